@@ -1,0 +1,15 @@
+// Why a dump couldn't be aligned. A failure is saved with its dump, and shown to the lab.
+
+pub table Reason   | message: Str {
+  bad_record       | "the line isn't sync,HUB_TIME,REFERENCE_TIME or reading,HUB_TIME,SENSOR,VALUE"
+  bad_time         | "a time isn't a whole number from 0 to 2^53 - 1"
+  bad_sensor       | "the sensor's name isn't a letter or digit and then up to 63 of those or _ - ."
+  bad_value        | "the value isn't a number from -1e300 to 1e300"
+  pulse_order      | "the pulse's hub time isn't after that of the pulse before it"
+  reading_order    | "the reading's hub time is before that of its sensor's previous reading"
+  too_many_sensors | "the dump has more than 1,000 sensors"
+  no_readings      | "the dump has no readings"
+}
+
+// `line` is the line of the dump that's at fault, counting from 1.
+pub data Failure { reason: Reason, line: Int? = none }

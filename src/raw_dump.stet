@@ -1,0 +1,79 @@
+// Reads a raw dump, which is text with a record on each line:
+//
+//     sync,HUB_TIME,REFERENCE_TIME
+//     reading,HUB_TIME,SENSOR,VALUE
+import ./failures { Failure, Reason }
+import ./samples { Name, Sample, Time, Value }
+
+const max_sensors = 1000
+
+pub data Pulse { line: Int, hub_time: Time, reference_time: Time }
+
+// The pulses' hub times strictly increase. Each sensor has at least one reading, and its readings'
+// times, which are on the hub's clock, never decrease.
+pub type RawDump {
+  pub readonly pulses: List<Pulse> = [],
+  pub readonly readings: Map<Text, List<Sample>> = Map(),
+}
+
+// Fails with the first line that's wrong.
+pub fn parse(contents: [u8]) -> RawDump {
+  var dump = RawDump {}, line = 0
+  for untrimmed in (contents.strip_prefix("\u{feff}") else contents).split('\n') {
+    line += 1
+    record = untrimmed.trim()
+    if record.is_empty() or record.starts_with("#") { continue }
+    dump.add_record(record, line) catch reason { fail Failure { reason, line } }
+  }
+
+  if dump.readings.is_empty() { fail Failure { reason: :no_readings } }
+  dump
+}
+
+fn RawDump.add_record(edit self, record: [u8], line: Int) {
+  (kind, after_kind) = record.cut(',')
+  (hub_time, after_time) = (after_kind else fail Reason.bad_record).cut(',')
+  (third, fourth) = (after_time else fail Reason.bad_record).cut(',')
+  if kind == "sync" and fourth is none {
+    @add_pulse(Pulse { line, hub_time: time_in(hub_time), reference_time: time_in(third) })
+  } else if kind == "reading" and fourth is some(value) and not value.has(',') {
+    @add_reading(sensor_in(third), Sample { time: time_in(hub_time), value: value_in(value) })
+  } else {
+    fail Reason.bad_record
+  }
+}
+
+fn RawDump.add_pulse(edit self, pulse: Pulse) {
+  if @pulses.last() is some(previous) and pulse.hub_time <= previous.hub_time {
+    fail Reason.pulse_order
+  }
+
+  @pulses.push(pulse)
+}
+
+// A reading that goes back in time isn't sorted into place. It means that the hub's clock was
+// reset, and then no one correction is right for the whole dump.
+fn RawDump.add_reading(edit self, sensor: Str, reading: Sample) {
+  if @readings.size == max_sensors and not @readings.has(sensor) { fail Reason.too_many_sensors }
+
+  edit readings = @readings.get_or_insert(sensor, [])
+  if readings.last() is some(previous) and reading.time < previous.time {
+    fail Reason.reading_order
+  }
+
+  readings.push(reading)
+}
+
+fn time_in(cell: [u8]) -> Time {
+  Time.of(cell.trim().to_int() else fail Reason.bad_time) else fail Reason.bad_time
+}
+
+fn value_in(cell: [u8]) -> Value {
+  Value.of(cell.trim().to_float() else fail Reason.bad_value) else fail Reason.bad_value
+}
+
+fn sensor_in(cell: [u8]) -> Str {
+  name = cell.trim().utf8() else fail Reason.bad_sensor
+  if not samples.is_name(name) { fail Reason.bad_sensor }
+  name
+}

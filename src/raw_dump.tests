@@ -1,0 +1,59 @@
+fn failure_of(contents: [u8]) -> Failure? {
+  _ = parse(contents) catch failure { return failure }
+  none
+}
+
+test "interleaved records are sorted into pulses and each sensor's readings" {
+  dump =
+    parse("\u{feff}# hub 7\r\nsync,0,100\r\nreading,5,a,1.5\n\nreading, 3, b, -2e3\nreading,5,a,2")
+  expect dump.pulses == [Pulse { line: 2, hub_time: 0, reference_time: 100 }]
+  expect dump.readings.keys() == ["a", "b"]
+  expect dump.readings["a"] == [Sample { time: 5, value: 1.5 }, Sample { time: 5, value: 2.0 }]
+  expect dump.readings["b"] == [Sample { time: 3, value: -2000.0 }]
+}
+
+const bad_lines: List<(Text, Reason)> = [
+  ("sync", :bad_record),
+  ("sync,20", :bad_record),
+  ("sync,20,20,20", :bad_record),
+  ("reading,20,a", :bad_record),
+  ("reading,20,a,1,5", :bad_record),
+  ("pulse,20,20", :bad_record),
+  ("sync,-1,20", :bad_time),
+  ("sync,20,1.5", :bad_time),
+  ("reading,9007199254740992,a,1", :bad_time),
+  ("reading,20,,1", :bad_sensor),
+  ("reading,20,..,1", :bad_sensor),
+  ("reading,20,a/b,1", :bad_sensor),
+  ("reading,20,{"a".repeat(65)},1", :bad_sensor),
+  ("reading,20,a,", :bad_value),
+  ("reading,20,a,NaN", :bad_value),
+  ("reading,20,a,inf", :bad_value),
+  ("reading,20,a,1e301", :bad_value),
+  ("sync,10,20", :pulse_order),
+  ("reading,9,a,1", :reading_order),
+]
+
+test "the first bad line is named" {
+  for (line, reason) in bad_lines {
+    expect failure_of("sync,10,10\nreading,10,a,1\n{line}\nnonsense") == Failure { reason, line: 3 }
+  }
+}
+
+expect failure_of("") == Failure { reason: :no_readings }
+expect failure_of("sync,1,1\nsync,2,2\n") == Failure { reason: :no_readings }
+
+test "a dump may have 1,000 sensors and no more" {
+  var text = ""
+  for i in 0..1000 { text.add("reading,0,s{i},1\n") }
+  expect failure_of(text + "reading,1,s0,1") is none
+  expect failure_of(text + "reading,1,new,1") == Failure { reason: :too_many_sensors, line: 1001 }
+}
+
+test "a reading reads back exactly" (reading: Sample) {
+  expect parse("reading,{reading.time},a,{reading.value}").readings["a"] == [reading]
+}
+
+test "no bytes cause a panic" (tail: List<u8>) {
+  _ = failure_of(concat([each("", "sync,1,", "reading,1,", "reading,1,a,"), tail]))
+}

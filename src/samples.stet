@@ -1,0 +1,23 @@
+// Times, spans of time and samples, which every other module shares.
+
+// The largest whole number that every reader of JSON keeps exact.
+pub const max_time = (1 << 53) - 1
+
+// Microseconds, on a hub's clock or on the lab's reference clock.
+pub type Time = Int where 0 <= it <= max_time
+
+// The limit keeps the difference of two values finite.
+pub type Value = F64 where -1e300 <= it <= 1e300
+
+pub data Sample { time: Time, value: Value }
+
+// A name is safe in a path and as a file's name.
+pub type Name = Text
+  where is_name(it), "must be a letter or digit, and then up to 63 of those or of _ - ."
+
+const name_bytes = ascii_set_where(c => c is 'a'..='z' | 'A'..='Z' | '0'..='9' | '_' | '-' | '.')
+
+pub fn is_name(text: [u8]) -> Bool {
+  first = text.first() else return false
+  (first.is_letter() or first.is_digit()) and text.size <= 64 and text.all(c => name_bytes.has(c))
+}
