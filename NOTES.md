@@ -5,9 +5,9 @@
   Real hubs may need a converter.
 - **Is drift a straight line?** It's taken to be one line for each dump. A clock that changes its
   rate within a dump by more than the tolerance allows fails, and has to be sent in shorter dumps.
-- **Which pulse "misses" when no line fits them all?** That depends on the line. If there's exactly
-  one pulse without which all the others fit, it's that one. Otherwise it's the first that can't be
-  fitted together with those before it.
+- **Which pulse "misses" when no line fits them all?** That depends on the line. If leaving out one
+  pulse lets all the others fit, it's that one, or of several such, the one whose absence leaves the
+  closest fit. Otherwise it's the first that can't be fitted together with those before it.
 - **Who may start a lab?** Anyone who can reach the service may sign up and start one.
 
 ## Rules that must always hold

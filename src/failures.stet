@@ -9,7 +9,13 @@ pub table Reason   | message: Str {
   reading_order    | "the reading's hub time is before that of its sensor's previous reading"
   too_many_sensors | "the dump has more than 1,000 sensors"
   no_readings      | "the dump has no readings"
+  too_few_pulses   | "it takes at least two sync pulses to fit the drift"
+  pulse_misses     | "this sync pulse can't be brought within the tolerance of its reference time"
+  clock_reversed   | "the pulses' reference times don't advance"
 }
 
+// `number` says which of the dump's pulses it is, counting from 1.
+pub data MissedPulse { number: Int, hub_time_us: Int, reference_time_us: Int }
+
 // `line` is the line of the dump that's at fault, counting from 1.
-pub data Failure { reason: Reason, line: Int? = none }
+pub data Failure { reason: Reason, line: Int? = none, pulse: MissedPulse? = none }

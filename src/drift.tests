@@ -1,0 +1,101 @@
+const today = 1_800_000_000_000_000
+
+// A pulse each second, whose reference times are off by these many microseconds.
+fn pulses_off_by(errors: [Int]) -> List<Pulse> {
+  List.filled_by(errors.size, i => {
+    Pulse { line: 10 + i, hub_time: i * 1_000_000, reference_time: today + i * 999_950 + errors[i] }
+  })
+}
+
+// Returns the number of the pulse that's said to miss.
+fn missed(pulses: [Pulse], tolerance: Time) -> Int? {
+  _ = fit(pulses, tolerance) catch failure { return failure.pulse?.number }
+  none
+}
+
+test "a steady drift is removed exactly, between the pulses and beyond them" {
+  correction = fit(pulses_off_by([0, 0, 0]), 0)
+  expect correction.apply(500_000) == today + 499_975
+  expect correction.apply(10_000_000) == today + 9_999_500
+  expect correction.drift_ppm().to_fixed(2) == "50.00"
+}
+
+test "a pulse may be exactly at the tolerance" {
+  // Least squares would leave the middle pulse 16 away.
+  pulses = pulses_off_by([0, 0, 20, 0, 0])
+  expect missed(pulses, 10) is none
+  expect fit(pulses, 9) fails Failure {
+    reason: :pulse_misses,
+    line: some(12),
+    pulse: some(MissedPulse { number: 3, hub_time_us: 2_000_000, .. }),
+  }
+}
+
+test "one bad pulse is named, wherever it is" {
+  var errors = List.filled(8, 0)
+  at = each(0..8)
+  errors[at] = each(-5_000_000, -25, 25, 5_000_000)
+  expect missed(pulses_off_by(errors), 10) == at + 1
+}
+
+expect missed(pulses_off_by([0, 0, 0, 500, 0, 0, 900, 0]), 10) == 4        // two bad pulses
+expect missed(pulses_off_by([0, 0, 0, 900, 900, 900, 900, 900]), 10) == 4  // The clock jumps.
+expect fit([], 10) fails Failure { reason: :too_few_pulses, .. }
+expect fit(pulses_off_by([0]), 10) fails Failure { reason: :too_few_pulses, .. }
+expect fit(pulses_off_by([0, -999_950]), 10) fails Failure { reason: :clock_reversed, .. }
+expect fit(pulses_off_by([0, -2_000_000]), 10) fails Failure { reason: :clock_reversed, .. }
+
+// A plain version that shares nothing with the code. A line can pass close enough to every pulse
+// exactly when one can for every three of them, and for three it goes halfway to the middle one.
+fn tolerance_needed(pulses: [Pulse]) -> i128 {
+  var needed = i128(0)
+  for i, a in pulses {
+    for j, b in pulses[i + 1..] {
+      for c in pulses[i + j + 2..] {
+        width = i128(c.hub_time - a.hub_time)
+        bend = width * (b.reference_time - a.reference_time)
+          - i128(c.reference_time - a.reference_time) * (b.hub_time - a.hub_time)
+        needed = max(needed, (bend.abs() + width) / (2 * width))
+      }
+    }
+  }
+
+  needed
+}
+
+fn expect_plain_answer(pulses: [Pulse], tolerance: Time) {
+  if tolerance_needed(pulses) <= tolerance {
+    expect missed(pulses, tolerance) is none
+    return
+  }
+
+  positions = List.filled_by(pulses.size, at => at)
+  without = positions.map(at => tolerance_needed(pulses[..at] + pulses[at + 1..]))
+  outliers = positions.filter(at => without[at] <= tolerance and without[at] == without.min())
+  breaks = positions.filter(at => tolerance_needed(pulses[..at + 1]) > tolerance)
+  expect missed(pulses, tolerance) == 1 + (outliers.last() else breaks[0])
+}
+
+type Small = Int where 0 <= it <= 12
+
+test "a dump fails only if no line fits, and the right pulse is named" (
+  steps: List<(Small, Small)>,
+  tolerance: Small,
+) {
+  var pulses = List<Pulse>(), hub_time = 0
+  for (step, error) in steps.first_items(12) {
+    hub_time += step + 1
+    pulses.push(Pulse { line: 1, hub_time, reference_time: 20 * hub_time + error })
+  }
+
+  expect_plain_answer(pulses, tolerance)
+}
+
+test "times of any size are fitted exactly" (times: List<(Time, Time)>, tolerance: Time) {
+  var pulses = times.first_items(12)
+    .sorted()
+    .map(((hub_time, reference_time)) => { Pulse { line: 1, hub_time, reference_time } })
+
+  pulses.dedup_by(pulse => pulse.hub_time)
+  expect_plain_answer(pulses, tolerance)
+}
