@@ -6,6 +6,9 @@ pub const max_time = (1 << 53) - 1
 // Microseconds, on a hub's clock or on the lab's reference clock.
 pub type Time = Int where 0 <= it <= max_time
 
+// The times from `first` to `last`, including both.
+pub data Span { first: Time, last: Time } where first <= last
+
 // The limit keeps the difference of two values finite.
 pub type Value = F64 where -1e300 <= it <= 1e300
 

@@ -1,0 +1,51 @@
+// Turns a raw dump into samples on the reference timebase, for each of its sensors.
+import ./drift { Correction }
+import ./failures { Failure }
+import ./raw_dump
+import ./resample { Grid }
+import ./samples { Sample, Span, Time }
+
+// All of a dump's samples are saved in one change, so they have to fit in one.
+const max_samples = 2_000_000
+
+// `span` runs from the sensor's first reading to its last, and is what the samples replace.
+pub data Track { sensor: Text, span: Span, samples: List<Sample> }
+
+// What the sync pulses showed about the hub's clock.
+pub data ClockReport { pulses: Int, drift_ppm: F64, worst_error_us: Int }
+
+pub data Alignment { clock: ClockReport, tracks: List<Track> }
+
+pub fn align(contents: [u8], grid: Grid, tolerance: Time) -> Alignment {
+  dump = raw_dump.parse(contents)
+  correction = drift.fit(dump.pulses, tolerance)
+  var tracks = List<Track>(), room = max_samples
+  for sensor, readings in dump.readings {
+    corrected = correct(readings, correction)
+    span = Span { first: corrected[0].time, last: corrected[corrected.size - 1].time }
+    resampled = resample.resample(corrected, grid, room)
+    room -= resampled.size
+    tracks.push(Track { sensor, span, samples: resampled })
+  }
+
+  clock = ClockReport {
+    pulses: dump.pulses.size,
+    drift_ppm: correction.drift_ppm(),
+    worst_error_us: Int(correction.worst_error(dump.pulses)),
+  }
+
+  Alignment { clock, tracks }
+}
+
+// Moves readings to reference time. Of those that land on the same microsecond, the last is kept.
+fn correct(readings: [Sample], correction: Correction) -> List<Sample> {
+  var corrected = List<Sample>()
+  for reading in readings {
+    time = correction.apply(reading.time)
+    if not (0 <= time <= samples.max_time) { fail Failure { reason: :out_of_range } }
+    if corrected.last()?.time == Int(time) { _ = corrected.pop() }
+    corrected.push(Sample { time: Int(time), value: reading.value })
+  }
+
+  corrected
+}

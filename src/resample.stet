@@ -1,0 +1,48 @@
+// Resamples a sensor's readings onto its hub's grid of reference times.
+import ./failures { Failure }
+import ./samples { Sample, Time, max_time }
+
+pub type Interval = Int where 1 <= it <= max_time
+
+// A series has its samples at the multiples of `period`, so that those of every dump line up. It
+// has none between two readings that are more than `max_gap` apart.
+pub data Grid { period: Interval, max_gap: Interval? = none }
+
+// Interpolates linearly between readings, whose times must strictly increase. Fails if that would
+// take more than `room` samples.
+pub fn resample(readings: [Sample], grid: Grid, room: Size) -> List<Sample> {
+  var resampled = List<Sample>()
+  for at, reading in readings {
+    var time = reading.time.round_up(grid.period)
+    if at > 0 and grid.bridges(readings[at - 1], reading) {
+      time = (readings[at - 1].time + 1).round_up(grid.period)
+    }
+
+    while time <= reading.time {
+      if resampled.size >= room { fail Failure { reason: :too_many_samples } }
+
+      value = if time == reading.time {
+        reading.value
+      } else {
+        interpolate(readings[at - 1], reading, time)
+      }
+
+      resampled.push(Sample { time, value })
+      time += grid.period
+    }
+  }
+
+  resampled
+}
+
+fn Grid.bridges(self, earlier: Sample, later: Sample) -> Bool {
+  @max_gap is none or (@max_gap is some(max_gap) and later.time - earlier.time <= max_gap)
+}
+
+fn interpolate(earlier: Sample, later: Sample, time: Time) -> F64 {
+  fraction = F64(time - earlier.time) / F64(later.time - earlier.time)
+  value = earlier.value + (later.value - earlier.value) * fraction
+
+  // Rounding can carry the sum just past the later reading.
+  value.clamp(min(earlier.value, later.value), max(earlier.value, later.value))
+}
