@@ -9,6 +9,8 @@ pub type Time = Int where 0 <= it <= max_time
 // The times from `first` to `last`, including both.
 pub data Span { first: Time, last: Time } where first <= last
 
+pub fn Span.has(self, time: Int) -> Bool { @first <= time <= @last }
+
 // The limit keeps the difference of two values finite.
 pub type Value = F64 where -1e300 <= it <= 1e300
 
