@@ -1,21 +1,30 @@
-// These tests run the real server on a simulated network, disk and clock.
-import server/scenarios { TestClient, anonymous, as_user }
+// These tests find every route by themselves, including any that's added later.
+import server/access_test { Customer }
+import server/request_search
+import server/scenarios
+import ./scenes { sign_up, start_lab, with_server }
 
-fn with_server(scene: fn()) { scenarios.run(main, scene) }
+with scenarios
 
-fn sign_up(name: Str) -> TestClient {
-  as_user(name).with_login(anonymous().post("/join", "name={name}&password={name}+password", :form))
+fn set_up_customer(name: Str) -> Customer {
+  lab = start_lab(name)
+  (analyst, spare) = (sign_up("{name}-analyst"), sign_up("{name}-spare"))
+  _ = lab.set_member("{name}-analyst", "analyst")
+  spare_id = lab.set_member("{name}-spare", "manager").text_at("id")
+  Customer {
+    people: [lab.manager, analyst],
+    refused: [(analyst, "POST PUT DELETE /labs/:lab/*")],
+    leavers: [(spare, lab.manager.new_request("DELETE", "{lab.path}/members/{spare_id}", ""))],
+  }
 }
 
-test "a member may start up to 20 labs" with scenarios {
-  with_server(() => {
-    ann = sign_up("ann")
-    expect anonymous().post("/labs", `{"name":"Optics"}`).status() == 401
-    expect ann.post("/labs", `{"name":" "}`).status() == 400
-    for _ in 0..20 {
-      expect ann.post("/labs", `{"name":"Optics"}`).status() == 201
-    }
+test "each route keeps labs apart" {
+  set_time_limit(5m)
 
-    expect ann.post("/labs", `{"name":"Optics"}`).status() == 409
-  })
+  // An account isn't any one lab's. A manager may add anyone whose name they know.
+  access_test.run(with_server, set_up_customer, [:shared_input("POST /labs/:lab/members", "name")])
+}
+
+test "no sequence of requests breaks a rule" (seed: request_search.Seed) {
+  request_search.run(with_server, seed, set_up_customer)
 }

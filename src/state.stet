@@ -1,4 +1,5 @@
 // The stored data, and the rules that every change to it has to follow.
+import json { Json }
 import server/private_rows { Private }
 import server/saved_state { Tx }
 import server/store
@@ -15,22 +16,70 @@ pub LabIndexes is store.Indexes<Text, Private<Lab>> {
   }
 }
 
+pub type Role = manager | analyst
+pub Role is Json
+
+pub data SeatIndexes { member: store.Index<Text>, managed_lab: store.Index<Text> }
+
+pub SeatIndexes is store.Indexes<(Text, Text), Role> {
+  fn add_keys(edit self, key: (Text, Text), role: Role) {
+    (lab, member) = key
+    @member.add(member)
+    if role == :manager { @managed_lab.add(lab) }
+  }
+}
+
 // A `Private` row's owner is its lab.
 pub type State {
   pub labs: store.Table<Text, Private<Lab>, store.InMemory, LabIndexes> = store.Table(),
+  // by lab and member
+  seats: store.Table<(Text, Text), Role, store.InMemory, SeatIndexes> = store.Table(),
 }
 
 pub State is store.Tables
 
 pub const database = saved_state.Database<State>.new()
 
+pub fn State.role_of(self, lab: Str, member: Str) -> Role? { @seats.get((lab, member)) }
+
+pub fn State.set_role(edit self, lab: Str, member: Str, role: Role) {
+  @seats.put((lab, member), role)
+}
+
+pub fn State.remove_member(edit self, lab: Str, member: Str) { @seats.remove((lab, member)) }
+
+// Returns the labs that a member is in, with their role in each.
+pub fn State.labs_of(self, member: Str, cursor: Str, limit: Int) -> store.Page<(Text, Role)> {
+  @seats.all_with_key(it => it.member, member).page(cursor, limit, ((lab, _), role) => (lab, role))
+}
+
+pub fn State.seats_in(self, lab: Str) -> List<((Text, Text), Role)> {
+  @seats.all().under(lab).to_list()
+}
+
 pub State is saved_state.Stored {
   keeps_members = true
 
   fn rules(before: State, after: State, edit tx: Tx) {
     // A new table won't compile until it's listed here.
-    State { labs } = after
+    State { labs, seats } = after
 
     tx.guard_rule("a lab is never changed or removed", labs.all_old_rows(before.labs, _ => false))
+
+    seats_by_manager = seats.all_changes(before.seats, ((lab, member), _, role) => {
+      is_founding_or_leaving = member == tx.user_id and (not before.labs.has(lab) or role is none)
+      is_founding_or_leaving or before.role_of(lab, tx.user_id) == :manager
+    })
+
+    tx.guard_rule("only a manager decides who is in a lab", seats_by_manager)
+
+    has_manager = seats.all_changes(before.seats, ((lab, _), _, _) => {
+      seats.count_by(it => it.managed_lab, lab) > 0
+    })
+
+    tx.guard_rule("a lab has a manager", has_manager, message: "A lab has to keep a manager.")
+
+    is_small = seats.all_changes(before.seats, ((lab, _), _, _) => seats.count_under(lab) <= 1000)
+    tx.guard_rule("a lab has at most 1,000 members", is_small, message: "The lab is full.")
   }
 }

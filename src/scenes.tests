@@ -1,0 +1,24 @@
+// Helpers for scenes, which run the real server on a simulated network, disk and clock.
+import json
+import server/scenarios { Reply, TestClient, anonymous, as_user }
+import ./main
+
+pub fn with_server(scene: fn()) { scenarios.run(main.main, scene) }
+
+pub fn sign_up(name: Str) -> TestClient {
+  as_user(name).with_login(anonymous().post("/join", "name={name}&password={name}+password", :form))
+}
+
+// `path` is /labs/ID.
+pub data TestLab { manager: TestClient, path: Text }
+
+// Signs someone up, and has them start a lab.
+pub fn start_lab(name: Str) -> TestLab {
+  manager = sign_up(name)
+  id = manager.post("/labs", json.object().put("name", "{name}'s lab").finish()).text_at("id")
+  TestLab { manager, path: "/labs/{id}" }
+}
+
+pub fn TestLab.set_member(self, name: Str, role: Str) -> Reply {
+  @manager.post("{@path}/members", json.object().put("name", name).put("role", role).finish())
+}
