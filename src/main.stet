@@ -11,6 +11,7 @@ import server/private_rows
 import server/saved_state
 import ./access
 import ./accounts
+import ./hubs
 import ./labs
 import ./state { database }
 
@@ -20,6 +21,7 @@ claim never uses private_rows.read_as except [access.viewer_for]
 fn add_routes(edit router: http.Router<Text>) {
   accounts.add_routes(edit router)
   labs.add_routes(edit router)
+  hubs.add_routes(edit router)
   router.health("/healthz", () => true)
 }
 

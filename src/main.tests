@@ -11,6 +11,7 @@ fn set_up_customer(name: Str) -> Customer {
   (analyst, spare) = (sign_up("{name}-analyst"), sign_up("{name}-spare"))
   _ = lab.set_member("{name}-analyst", "analyst")
   spare_id = lab.set_member("{name}-spare", "manager").text_at("id")
+  _ = lab.declare_hub("{name}-hub", `{"period_us":10,"tolerance_us":2}`)
   Customer {
     people: [lab.manager, analyst],
     refused: [(analyst, "POST PUT DELETE /labs/:lab/*")],

@@ -22,3 +22,7 @@ pub fn start_lab(name: Str) -> TestLab {
 pub fn TestLab.set_member(self, name: Str, role: Str) -> Reply {
   @manager.post("{@path}/members", json.object().put("name", name).put("role", role).finish())
 }
+
+pub fn TestLab.declare_hub(self, name: Str, declaration: Str) -> Reply {
+  @manager.put("{@path}/hubs/{name}", declaration)
+}

@@ -3,6 +3,8 @@ import json { Json }
 import server/private_rows { Private }
 import server/saved_state { Tx }
 import server/store
+import ./resample { Grid }
+import ./samples { Time }
 
 pub type LabName = Text where not it.is_blank() and it.char_count() <= 80
 
@@ -29,11 +31,16 @@ pub SeatIndexes is store.Indexes<(Text, Text), Role> {
   }
 }
 
+// How a hub's dumps are aligned.
+pub data Hub { grid: Grid, tolerance: Time }
+
 // A `Private` row's owner is its lab.
 pub type State {
   pub labs: store.Table<Text, Private<Lab>, store.InMemory, LabIndexes> = store.Table(),
   // by lab and member
   seats: store.Table<(Text, Text), Role, store.InMemory, SeatIndexes> = store.Table(),
+  // by lab and name
+  pub hubs: store.Table<(Text, Text), Private<Hub>> = store.Table(),
 }
 
 pub State is store.Tables
@@ -62,7 +69,7 @@ pub State is saved_state.Stored {
 
   fn rules(before: State, after: State, edit tx: Tx) {
     // A new table won't compile until it's listed here.
-    State { labs, seats } = after
+    State { labs, seats, hubs } = after
 
     tx.guard_rule("a lab is never changed or removed", labs.all_old_rows(before.labs, _ => false))
 
@@ -81,5 +88,9 @@ pub State is saved_state.Stored {
 
     is_small = seats.all_changes(before.seats, ((lab, _), _, _) => seats.count_under(lab) <= 1000)
     tx.guard_rule("a lab has at most 1,000 members", is_small, message: "The lab is full.")
+
+    hubs_by_manager =
+      hubs.all_changes(before.hubs, ((lab, _), _, _) => before.role_of(lab, tx.user_id) == :manager)
+    tx.guard_rule("only a manager declares a hub", hubs_by_manager)
   }
 }

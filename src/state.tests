@@ -42,3 +42,11 @@ test "a lab has a manager, and at most 1,000 members" {
     for i in 0..count { state.set_role("lab", "{i}", :analyst) }
   })
 }
+
+const hub = Hub { grid: Grid { period: 10 }, tolerance: 2 }
+
+test "only a manager declares a hub" {
+  user = each("ann", "bo", "")
+  expect (user == "ann")
+    == is_allowed(with_lab(), user, state => state.hubs.put(("lab", "h"), Private("lab", hub)))
+}

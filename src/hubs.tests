@@ -1,0 +1,38 @@
+import server/scenarios
+import ./scenes { start_lab, with_server }
+
+with scenarios
+
+test "a hub's tolerance and gap can be changed, but not its period" {
+  with_server(() => {
+    lab = start_lab("ann")
+    expect lab.declare_hub("h", `{"period_us":10,"tolerance_us":2}`).status() == 200
+    expect lab.declare_hub("h", `{"period_us":10,"tolerance_us":0,"max_gap_us":50}`).status() == 200
+    expect lab.declare_hub("h", `{"period_us":20,"tolerance_us":9}`).status() == 409
+    expect lab.manager.get("{lab.path}/hubs").body
+      == `{"items":[{"name":"h","period_us":10,"tolerance_us":0,"max_gap_us":50}]}`
+  })
+}
+
+test "a hub needs a good name, a period and a tolerance" {
+  with_server(() => {
+    lab = start_lab("ann")
+    expect lab.declare_hub("-h", `{"period_us":10,"tolerance_us":2}`).status() == 404
+    expect lab.declare_hub("h", `{"period_us":0,"tolerance_us":2}`).status() == 400
+    expect lab.declare_hub("h", `{"period_us":10,"tolerance_us":-1}`).status() == 400
+    expect lab.declare_hub("h", `{"period_us":10}`).status() == 400
+  })
+}
+
+test "a list comes in pages" {
+  with_server(() => {
+    lab = start_lab("ann")
+    for name in ["c", "a", "b"] {
+      _ = lab.declare_hub(name, `{"period_us":1,"tolerance_us":0}`)
+    }
+
+    cursor = lab.manager.get("{lab.path}/hubs?limit=2").text_at("next")
+    expect lab.manager.get("{lab.path}/hubs?limit=2&cursor={cursor}").body
+      == `{"items":[{"name":"c","period_us":1,"tolerance_us":0}]}`
+  })
+}
