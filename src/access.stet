@@ -8,12 +8,12 @@ import ./state { Role, State }
 // The right to read one lab's rows.
 pub check Viewer { reader: Reader }
 
-pub type Action = read | manage
+pub type Action = read | upload | manage
 
 table may(role: Role, action: Action) -> Bool {
-  :manager | _       => true
-  :analyst | :read   => true
-  :analyst | :manage => false
+  :manager | _                  => true
+  :analyst | :read              => true
+  :analyst | :upload or :manage => false
 }
 
 // Someone else's lab gets 404, as if it didn't exist.

@@ -9,8 +9,10 @@ import server/http
 import server/members
 import server/private_rows
 import server/saved_state
+import server/saved_state_disk
 import ./access
 import ./accounts
+import ./dumps
 import ./hubs
 import ./labs
 import ./state { database }
@@ -22,6 +24,7 @@ fn add_routes(edit router: http.Router<Text>) {
   accounts.add_routes(edit router)
   labs.add_routes(edit router)
   hubs.add_routes(edit router)
+  dumps.add_routes(edit router)
   router.health("/healthz", () => true)
 }
 
@@ -37,7 +40,8 @@ fn main() {
 
   // Check the settings first, since opening the data may upgrade it, and that can't be undone.
   http_config.validate(host)
-  with saved_state.Store = database.open() {
+  with saved_state.Store =
+      saved_state_disk.open(database, saved_state.Options { files: dumps.quotas }) {
     cores.each(config.core_count(port), _ => {
       http.serve(
         host,

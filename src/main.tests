@@ -12,6 +12,8 @@ fn set_up_customer(name: Str) -> Customer {
   _ = lab.set_member("{name}-analyst", "analyst")
   spare_id = lab.set_member("{name}-spare", "manager").text_at("id")
   _ = lab.declare_hub("{name}-hub", `{"period_us":10,"tolerance_us":2}`)
+  dump = "sync,0,0\nsync,100,100\nreading,10,{name}-sensor,1\nreading,30,{name}-sensor,2"
+  _ = lab.manager.post("{lab.path}/hubs/{name}-hub/dumps", dump, :text)
   Customer {
     people: [lab.manager, analyst],
     refused: [(analyst, "POST PUT DELETE /labs/:lab/*")],

@@ -26,3 +26,10 @@ pub fn TestLab.set_member(self, name: Str, role: Str) -> Reply {
 pub fn TestLab.declare_hub(self, name: Str, declaration: Str) -> Reply {
   @manager.put("{@path}/hubs/{name}", declaration)
 }
+
+// The hub is called "h".
+pub fn start_lab_with_hub(name: Str) -> TestLab {
+  lab = start_lab(name)
+  expect lab.declare_hub("h", `{"period_us":10,"tolerance_us":2}`).status() == 200
+  lab
+}

@@ -1,5 +1,6 @@
 // The stored data, and the rules that every change to it has to follow.
 import json { Json }
+import server/attachments
 import server/private_rows { Private }
 import server/saved_state { Tx }
 import server/store
@@ -34,6 +35,17 @@ pub SeatIndexes is store.Indexes<(Text, Text), Role> {
 // How a hub's dumps are aligned.
 pub data Hub { grid: Grid, tolerance: Time }
 
+pub type Status = waiting
+
+// `settings` are the hub's as they were when the dump arrived.
+pub data Dump {
+  hub: Text,
+  settings: Hub,
+  received_at: Moment,
+  file: attachments.File?,
+  status: Status = :waiting,
+}
+
 // A `Private` row's owner is its lab.
 pub type State {
   pub labs: store.Table<Text, Private<Lab>, store.InMemory, LabIndexes> = store.Table(),
@@ -41,6 +53,8 @@ pub type State {
   seats: store.Table<(Text, Text), Role, store.InMemory, SeatIndexes> = store.Table(),
   // by lab and name
   pub hubs: store.Table<(Text, Text), Private<Hub>> = store.Table(),
+  // by lab and id, which is the order that they arrived in
+  pub dumps: store.Table<(Text, Text), Private<Dump>, store.OnDisk> = store.Table(),
 }
 
 pub State is store.Tables
@@ -66,10 +80,11 @@ pub fn State.seats_in(self, lab: Str) -> List<((Text, Text), Role)> {
 
 pub State is saved_state.Stored {
   keeps_members = true
+  keeps_files = true
 
   fn rules(before: State, after: State, edit tx: Tx) {
     // A new table won't compile until it's listed here.
-    State { labs, seats, hubs } = after
+    State { labs, seats, hubs, dumps: _ } = after
 
     tx.guard_rule("a lab is never changed or removed", labs.all_old_rows(before.labs, _ => false))
 

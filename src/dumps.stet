@@ -1,0 +1,107 @@
+// The routes for uploading dumps, and for following what becomes of them.
+import error
+import json { Json }
+import server/attachments
+import server/http { Request, SignedIn }
+import server/private_rows { Private }
+import server/rules
+import server/verbs { Verbs }
+import ./access { Viewer }
+import ./paging { Listing, Paging }
+import ./samples { Name }
+import ./state { Dump, Hub, State, database }
+
+const max_dump_bytes = 32 << 20
+const max_dumps_per_lab = 1_000_000
+
+pub const quotas: attachments.Options = attachments.Options {
+  max_bytes_per_owner: 256 << 30,
+  max_files_per_owner: max_dumps_per_lab,
+}
+
+pub fn add_routes(edit router: http.Router<Text>) {
+  router.with(
+    http.Options { max_body: max_dump_bytes, stream_body: true, time_limit: 1h },
+    group => {
+      group.write_stream("POST /labs/:lab/hubs/:hub/dumps", upload)
+    },
+  )
+
+  router.read("GET /labs/:lab/dumps/:dump", show)
+  router.read("GET /labs/:lab/dumps", list)
+  router.stream("GET /labs/:lab/dumps/:dump/raw", download)
+}
+
+data DumpView is Json { id: Text, hub: Text, received_at: Moment, tolerance_us: Int, status: Text }
+
+fn view(id: Str, dump: Dump) -> DumpView {
+  status = match dump.status {
+    :waiting => "waiting"
+  }
+
+  DumpView {
+    id,
+    hub: dump.hub,
+    received_at: dump.received_at,
+    tolerance_us: dump.settings.tolerance,
+    status,
+  }
+}
+
+fn upload(caller: SignedIn<Text>, edit out: http.Stream, request: Request, lab: Str, hub: Name) {
+  attachments.receive(
+    request,
+    rules.caller(caller),
+    database.upload_folder(),
+    max_dump_bytes,
+    edit out,
+    database,
+    // This runs before the body is read, and again in the change that saves the dump.
+    (state, _) => {
+      viewer = access.viewer_for(state, caller, lab, :upload)
+      _ = error.found(state.hubs.get((lab, hub)))
+      if state.dumps.count_under(lab) >= max_dumps_per_lab {
+        fail error.forbidden("the lab has too many dumps", code: "over_quota")
+      }
+
+      copy viewer.lab()
+    },
+    (state, tx, file) => {
+      viewer = access.viewer_for(state, caller, lab, :upload)
+      settings = viewer.open(error.found(state.hubs.get((lab, hub))))
+      dump = Dump { hub, settings, received_at: tx.now, file }
+      id = tx.new_id()
+      state.dumps.insert((lab, id), Private(lab, dump))
+      http.json_of(202, view(id, dump))
+    },
+  )
+}
+
+fn find(state: State, viewer: Viewer, id: Str) -> Dump {
+  viewer.open(error.found(state.dumps.get((viewer.lab(), id))))
+}
+
+fn show(caller: SignedIn<Text>, request: Request, lab: Str, dump: Str) -> DumpView {
+  database.read(
+    request,
+    state => view(dump, find(state, access.viewer_for(state, caller, lab, :read), dump)),
+  )
+}
+
+// The newest come first.
+fn list(caller: SignedIn<Text>, request: Request, lab: Str, wanted: Paging) -> Listing<DumpView> {
+  database.read(request, state => {
+    viewer = access.viewer_for(state, caller, lab, :read)
+    rows = state.dumps.all().under(lab).reversed()
+    paging.listing(
+      rows.page(wanted.cursor, wanted.limit, ((_, id), dump) => view(id, viewer.open(dump)))
+    )
+  })
+}
+
+fn download(caller: SignedIn<Text>, edit out: http.Stream, request: Request, lab: Str, dump: Str) {
+  found =
+    database.read(request, state => find(state, access.viewer_for(state, caller, lab, :read), dump))
+  file = error.found(found.file)
+  attachments.send(request, database.upload_folder(), file, "text/plain", "{dump}.txt", edit out)
+}
