@@ -1,7 +1,9 @@
 // Who may do what. Handlers look inside rows only through a Viewer, and don't test the caller
 // themselves.
 import error
+import server/api_keys
 import server/http { SignedIn }
+import server/members { Members }
 import server/private_rows { Private, Reader }
 import ./state { Role, State }
 
@@ -28,6 +30,26 @@ pub fn viewer_for(state: State, caller: SignedIn<Text>, lab: Str, action: Action
   }
 
   Viewer { reader: private_rows.read_as(lab) }
+}
+
+// A collector signs in with one of its lab's keys, which only work on routes under these options.
+pub const open_to_collectors: http.Options = http.Options { caller_kinds: ["_", "team_key"] }
+
+// Like `viewer_for`, but also lets in the lab's collectors.
+pub fn viewer_or_collector(
+  state: State,
+  accounts: Members,
+  caller: SignedIn<Text>,
+  lab: Str,
+  action: Action,
+) -> Viewer {
+  claim if succeeds { result.reader.owner == lab }
+
+  if api_keys.team_of(accounts, caller) == lab {
+    return Viewer { reader: private_rows.read_as(lab) }
+  }
+
+  viewer_for(state, caller, lab, action)
 }
 
 // Anyone may leave a lab, but only a manager may remove someone else.

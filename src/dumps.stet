@@ -20,14 +20,12 @@ pub const quotas: attachments.Options = attachments.Options {
 }
 
 pub fn add_routes(edit router: http.Router<Text>) {
-  router.with(
-    http.Options { max_body: max_dump_bytes, stream_body: true, time_limit: 1h },
-    group => {
-      group.write_stream("POST /labs/:lab/hubs/:hub/dumps", upload)
-    },
-  )
+  router.with(access.open_to_collectors, group => {
+    group.read("GET /labs/:lab/dumps/:dump", show)
+    large = http.Options { max_body: max_dump_bytes, stream_body: true, time_limit: 1h }
+    group.with(large, uploads => uploads.write_stream("POST /labs/:lab/hubs/:hub/dumps", upload))
+  })
 
-  router.read("GET /labs/:lab/dumps/:dump", show)
   router.read("GET /labs/:lab/dumps", list)
   router.stream("GET /labs/:lab/dumps/:dump/raw", download)
 }
@@ -57,8 +55,8 @@ fn upload(caller: SignedIn<Text>, edit out: http.Stream, request: Request, lab: 
     edit out,
     database,
     // This runs before the body is read, and again in the change that saves the dump.
-    (state, _) => {
-      viewer = access.viewer_for(state, caller, lab, :upload)
+    (state, tx) => {
+      viewer = access.viewer_or_collector(state, tx.members, caller, lab, :upload)
       _ = error.found(state.hubs.get((lab, hub)))
       if state.dumps.count_under(lab) >= max_dumps_per_lab {
         fail error.forbidden("the lab has too many dumps", code: "over_quota")
@@ -67,7 +65,7 @@ fn upload(caller: SignedIn<Text>, edit out: http.Stream, request: Request, lab: 
       copy viewer.lab()
     },
     (state, tx, file) => {
-      viewer = access.viewer_for(state, caller, lab, :upload)
+      viewer = access.viewer_or_collector(state, tx.members, caller, lab, :upload)
       settings = viewer.open(error.found(state.hubs.get((lab, hub))))
       dump = Dump { hub, settings, received_at: tx.now, file }
       id = tx.new_id()
@@ -82,10 +80,11 @@ fn find(state: State, viewer: Viewer, id: Str) -> Dump {
 }
 
 fn show(caller: SignedIn<Text>, request: Request, lab: Str, dump: Str) -> DumpView {
-  database.read(
-    request,
-    state => view(dump, find(state, access.viewer_for(state, caller, lab, :read), dump)),
-  )
+  accounts = database.members()
+  database.read(request, state => {
+    viewer = access.viewer_or_collector(state, accounts, caller, lab, :read)
+    view(dump, find(state, viewer, dump))
+  })
 }
 
 // The newest come first.

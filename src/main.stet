@@ -14,15 +14,17 @@ import ./access
 import ./accounts
 import ./dumps
 import ./hubs
+import ./keys
 import ./labs
 import ./state { database }
 
 // These are the only ways to look inside a lab's rows.
-claim never uses private_rows.read_as except [access.viewer_for]
+claim never uses private_rows.read_as except [access.viewer_for, access.viewer_or_collector]
 
 fn add_routes(edit router: http.Router<Text>) {
   accounts.add_routes(edit router)
   labs.add_routes(edit router)
+  keys.add_routes(edit router)
   hubs.add_routes(edit router)
   dumps.add_routes(edit router)
   router.health("/healthz", () => true)

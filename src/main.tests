@@ -13,9 +13,14 @@ fn set_up_customer(name: Str) -> Customer {
   spare_id = lab.set_member("{name}-spare", "manager").text_at("id")
   _ = lab.declare_hub("{name}-hub", `{"period_us":10,"tolerance_us":2}`)
   dump = "sync,0,0\nsync,100,100\nreading,10,{name}-sensor,1\nreading,30,{name}-sensor,2"
-  _ = lab.manager.post("{lab.path}/hubs/{name}-hub/dumps", dump, :text)
+  (collector, _) = lab.add_collector("{name}-collector")
+  for sender in [lab.manager, collector] {
+    id = sender.post("{lab.path}/hubs/{name}-hub/dumps", dump, :text).text_at("id")
+    _ = sender.get("{lab.path}/dumps/{id}")
+  }
+
   Customer {
-    people: [lab.manager, analyst],
+    people: [lab.manager, analyst, collector],
     refused: [(analyst, "POST PUT DELETE /labs/:lab/*")],
     leavers: [(spare, lab.manager.new_request("DELETE", "{lab.path}/members/{spare_id}", ""))],
   }

@@ -33,3 +33,9 @@ pub fn start_lab_with_hub(name: Str) -> TestLab {
   expect lab.declare_hub("h", `{"period_us":10,"tolerance_us":2}`).status() == 200
   lab
 }
+
+// Returns a client that has a new key of the lab's, and the key's id.
+pub fn TestLab.add_collector(self, label: Str) -> (TestClient, Text) {
+  key = @manager.post("{@path}/keys", json.object().put("label", label).finish())
+  (as_user(label).with_login(key, token_at: "key"), key.text_at("id"))
+}

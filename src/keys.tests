@@ -1,0 +1,46 @@
+import server/scenarios { wait }
+import ./scenes { sign_up, start_lab_with_hub, with_server }
+
+with scenarios
+
+const contents = "sync,0,0\nsync,100,100\nreading,10,a,1"
+
+test "a key uploads to its own lab and follows the dump, and does nothing else" {
+  with_server(() => {
+    (lab, other) = (start_lab_with_hub("ann"), start_lab_with_hub("bo"))
+    (collector, _) = lab.add_collector("attic")
+    id = collector.post("{lab.path}/hubs/h/dumps", contents, :text).text_at("id")
+    expect collector.get("{lab.path}/dumps/{id}").status() == 200
+    expect collector.post("{other.path}/hubs/h/dumps", contents, :text).status() == 404
+    expect collector.get("{lab.path}/dumps/{id}/raw").status() == 401
+    expect collector.post("{lab.path}/keys", `{"label":"more"}`).status() == 401
+    expect collector.post("/labs", `{"name":"Mine"}`).status() == 401
+  })
+}
+
+test "a revoked key stops working" {
+  with_server(() => {
+    lab = start_lab_with_hub("ann")
+    (collector, id) = lab.add_collector("attic")
+    expect lab.manager.get("{lab.path}/keys").text_at("items.0.label") == "attic"
+    dump = collector.post("{lab.path}/hubs/h/dumps", contents, :text).text_at("id")
+    expect lab.manager.delete("{lab.path}/keys/{id}").status() == 204
+    expect collector.get("{lab.path}/dumps/{dump}").status() == 401
+    expect collector.post("{lab.path}/hubs/h/dumps", contents, :text).status() == 401
+  })
+}
+
+test "only a manager makes a key, and an old session needs the password" {
+  with_server(() => {
+    (lab, bo) = (start_lab_with_hub("ann"), sign_up("bo"))
+    keys = "{lab.path}/keys"
+    expect bo.post(keys, `{"label":"a"}`).status() == 404
+    _ = lab.set_member("bo", "analyst")
+    expect bo.post(keys, `{"label":"a"}`).status() == 403
+
+    wait(1h, jumps: 2)
+    expect lab.manager.post(keys, `{"label":"a"}`).status() == 403
+    expect lab.manager.post(keys, `{"label":"a","password":"ann password"}`).status() == 201
+    expect lab.manager.get(keys).int_at("items.size") == 1
+  })
+}
