@@ -52,6 +52,9 @@ pub fn viewer_or_collector(
   viewer_for(state, caller, lab, action)
 }
 
+// package.stet lets only the worker call this.
+pub fn viewer_for_worker(lab: Str) -> Viewer { Viewer { reader: private_rows.read_as(lab) } }
+
 // Anyone may leave a lab, but only a manager may remove someone else.
 pub fn to_remove(caller: SignedIn<Text>, member: Str) -> Action {
   if member == caller.id { :read } else { :manage }

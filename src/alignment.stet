@@ -1,4 +1,5 @@
 // Turns a raw dump into samples on the reference timebase, for each of its sensors.
+import json { Json }
 import ./drift { Correction }
 import ./failures { Failure }
 import ./raw_dump
@@ -13,6 +14,7 @@ pub data Track { sensor: Text, span: Span, samples: List<Sample> }
 
 // What the sync pulses showed about the hub's clock.
 pub data ClockReport { pulses: Int, drift_ppm: F64, worst_error_us: Int }
+pub ClockReport is Json
 
 pub data Alignment { clock: ClockReport, tracks: List<Track> }
 

@@ -3,13 +3,15 @@ import error
 import json { Json }
 import server/attachments
 import server/http { Request, SignedIn }
-import server/private_rows { Private }
 import server/rules
 import server/verbs { Verbs }
 import ./access { Viewer }
+import ./alignment { ClockReport }
+import ./failures { Failure, MissedPulse }
 import ./paging { Listing, Paging }
 import ./samples { Name }
-import ./state { Dump, Hub, State, database }
+import ./state { Aligned, Dump, NewVersion, State, database }
+import ./worker
 
 const max_dump_bytes = 32 << 20
 const max_dumps_per_lab = 1_000_000
@@ -30,19 +32,39 @@ pub fn add_routes(edit router: http.Router<Text>) {
   router.stream("GET /labs/:lab/dumps/:dump/raw", download)
 }
 
-data DumpView is Json { id: Text, hub: Text, received_at: Moment, tolerance_us: Int, status: Text }
+data FailureView is Json { code: Text, message: Text, line: Int?, pulse: MissedPulse? }
+
+data DumpView is Json {
+  id: Text,
+  hub: Text,
+  received_at: Moment,
+  tolerance_us: Int,
+  status: Text = "waiting",
+  clock: ClockReport? = none,
+  versions: List<NewVersion>? = none,
+  failure: FailureView? = none,
+}
 
 fn view(id: Str, dump: Dump) -> DumpView {
-  status = match dump.status {
-    :waiting => "waiting"
-  }
-
-  DumpView {
+  received = DumpView {
     id,
     hub: dump.hub,
     received_at: dump.received_at,
     tolerance_us: dump.settings.tolerance,
-    status,
+  }
+
+  match dump.status {
+    :waiting => received
+    :aligned(Aligned { clock, versions }) => DumpView {
+      ..received,
+      status: "aligned",
+      clock,
+      versions,
+    }
+    :failed(Failure { reason, line, pulse }) => {
+      failure = FailureView { code: reason.name, message: reason.message, line, pulse }
+      DumpView { ..received, status: "failed", failure }
+    }
   }
 }
 
@@ -68,8 +90,7 @@ fn upload(caller: SignedIn<Text>, edit out: http.Stream, request: Request, lab: 
       viewer = access.viewer_or_collector(state, tx.members, caller, lab, :upload)
       settings = viewer.open(error.found(state.hubs.get((lab, hub))))
       dump = Dump { hub, settings, received_at: tx.now, file }
-      id = tx.new_id()
-      state.dumps.insert((lab, id), Private(lab, dump))
+      id = worker.enqueue(edit state, edit tx, lab, dump)
       http.json_of(202, view(id, dump))
     },
   )

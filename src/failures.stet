@@ -1,4 +1,5 @@
 // Why a dump couldn't be aligned. A failure is saved with its dump, and shown to the lab.
+import json { Json }
 
 pub table Reason   | message: Str {
   bad_record       | "the line isn't sync,HUB_TIME,REFERENCE_TIME or reading,HUB_TIME,SENSOR,VALUE"
@@ -14,10 +15,13 @@ pub table Reason   | message: Str {
   clock_reversed   | "the pulses' reference times don't advance"
   out_of_range     | "a reading's corrected time isn't from 0 to 2^53 - 1"
   too_many_samples | "the dump would make more than 2,000,000 samples"
+  over_quota       | "the lab has no room for this many more samples"
+  server_fault     | "the server couldn't process the dump, which its log explains"
 }
 
 // `number` says which of the dump's pulses it is, counting from 1.
 pub data MissedPulse { number: Int, hub_time_us: Int, reference_time_us: Int }
+pub MissedPulse is Json
 
 // `line` is the line of the dump that's at fault, counting from 1.
 pub data Failure { reason: Reason, line: Int? = none, pulse: MissedPulse? = none }

@@ -17,16 +17,22 @@ import ./hubs
 import ./keys
 import ./labs
 import ./state { database }
+import ./worker
 
 // These are the only ways to look inside a lab's rows.
-claim never uses private_rows.read_as except [access.viewer_for, access.viewer_or_collector]
+claim never uses private_rows.read_as except [
+  access.viewer_for,
+  access.viewer_or_collector,
+  access.viewer_for_worker,
+]
 
-fn add_routes(edit router: http.Router<Text>) {
+fn add_routes(edit router: http.Router<Text>, workers: Int) {
   accounts.add_routes(edit router)
   labs.add_routes(edit router)
   keys.add_routes(edit router)
   hubs.add_routes(edit router)
   dumps.add_routes(edit router)
+  router.background(() => worker.run(workers))
   router.health("/healthz", () => true)
 }
 
@@ -38,6 +44,7 @@ fn main() {
   system.private_file_modes()  // so that this machine's other users can't read what it saves
   host = settings.host("HOST") else "127.0.0.1"
   port = settings.port("PORT") else 8080
+  workers = settings.int("WORKERS", 1, 64) else 4
   http_config = http.Config { max_body: 65_536 }
 
   // Check the settings first, since opening the data may upgrade it, and that can't be undone.
@@ -51,7 +58,7 @@ fn main() {
         http_config,
         sign_in,
         http.coded_errors,
-        add_routes,
+        router => add_routes(edit router, workers),
         store: database.upkeep(),
       )
     })

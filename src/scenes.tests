@@ -1,6 +1,6 @@
 // Helpers for scenes, which run the real server on a simulated network, disk and clock.
 import json
-import server/scenarios { Reply, TestClient, anonymous, as_user }
+import server/scenarios { Reply, TestClient, anonymous, as_user, becomes_true }
 import ./main
 
 pub fn with_server(scene: fn()) { scenarios.run(main.main, scene) }
@@ -39,3 +39,17 @@ pub fn TestLab.add_collector(self, label: Str) -> (TestClient, Text) {
   key = @manager.post("{@path}/keys", json.object().put("label", label).finish())
   (as_user(label).with_login(key, token_at: "key"), key.text_at("id"))
 }
+
+// Returns the dump's id.
+pub fn TestLab.upload(self, contents: Str) -> Text {
+  @manager.post("{@path}/hubs/h/dumps", contents, :text).text_at("id")
+}
+
+// Waits until a dump has been aligned or has failed, and returns it.
+pub fn TestLab.outcome(self, id: Str) -> Reply {
+  path = "{@path}/dumps/{id}"
+  expect becomes_true(20m, () => @manager.get(path).text_at("status") != "waiting")
+  @manager.get(path)
+}
+
+pub fn TestLab.align(self, contents: Str) -> Reply { @outcome(@upload(contents)) }

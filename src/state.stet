@@ -4,8 +4,10 @@ import server/attachments
 import server/private_rows { Private }
 import server/saved_state { Tx }
 import server/store
+import ./alignment { ClockReport }
+import ./failures { Failure }
 import ./resample { Grid }
-import ./samples { Time }
+import ./samples { Sample, Span, Time }
 
 pub type LabName = Text where not it.is_blank() and it.char_count() <= 80
 
@@ -35,7 +37,11 @@ pub SeatIndexes is store.Indexes<(Text, Text), Role> {
 // How a hub's dumps are aligned.
 pub data Hub { grid: Grid, tolerance: Time }
 
-pub type Status = waiting
+pub data NewVersion { sensor: Text, version: Int, samples: Int }
+pub NewVersion is Json
+
+pub data Aligned { clock: ClockReport, versions: List<NewVersion> }
+pub type Status = waiting | aligned(Aligned) | failed(Failure)
 
 // `settings` are the hub's as they were when the dump arrived.
 pub data Dump {
@@ -46,6 +52,20 @@ pub data Dump {
   status: Status = :waiting,
 }
 
+pub data DumpIndexes { waiting_lab: store.Index<Text> }
+
+pub DumpIndexes is store.Indexes<(Text, Text), Private<Dump>> {
+  fn add_keys(edit self, key: (Text, Text), dump: Private<Dump>) {
+    if dump.read_for_index(@waiting_lab).status is :waiting { @waiting_lab.add(key.0) }
+  }
+}
+
+pub data SeriesId { lab: Text, hub: Text, sensor: Text }
+pub SeriesId is Ordered
+
+// A version is the one before it, with the samples in `span` replaced by those that `dump` made.
+pub data Version { dump: Text, span: Span, sample_count: Int, created_at: Moment }
+
 // A `Private` row's owner is its lab.
 pub type State {
   pub labs: store.Table<Text, Private<Lab>, store.InMemory, LabIndexes> = store.Table(),
@@ -54,10 +74,21 @@ pub type State {
   // by lab and name
   pub hubs: store.Table<(Text, Text), Private<Hub>> = store.Table(),
   // by lab and id, which is the order that they arrived in
-  pub dumps: store.Table<(Text, Text), Private<Dump>, store.OnDisk> = store.Table(),
+  pub dumps: store.Table<(Text, Text), Private<Dump>, store.OnDisk, DumpIndexes> = store.Table(),
+  // the number of each series' latest version
+  pub latest: store.Table<SeriesId, Private<Int>, store.OnDisk> = store.Table(),
+  // by series and number, from 1
+  pub versions: store.Table<(SeriesId, Int), Private<Version>, store.OnDisk> = store.Table(),
+  // the samples that each version's own dump made, by series, version and the block's first time
+  pub blocks: store.Table<(SeriesId, Int, Int), Private<List<Sample>>, store.OnDisk> =
+    store.Table(),
+  // by lab
+  pub sample_totals: store.Table<Text, Int> = store.Table(),
 }
 
 pub State is store.Tables
+
+pub fn State.new() -> State { State {} }
 
 pub const database = saved_state.Database<State>.new()
 
@@ -81,10 +112,12 @@ pub fn State.seats_in(self, lab: Str) -> List<((Text, Text), Role)> {
 pub State is saved_state.Stored {
   keeps_members = true
   keeps_files = true
+  keeps_jobs = true
 
   fn rules(before: State, after: State, edit tx: Tx) {
     // A new table won't compile until it's listed here.
-    State { labs, seats, hubs, dumps: _ } = after
+    State { labs, seats, hubs, dumps: _, latest: _, versions: _, blocks: _, sample_totals: _ } =
+      after
 
     tx.guard_rule("a lab is never changed or removed", labs.all_old_rows(before.labs, _ => false))
 

@@ -1,0 +1,45 @@
+import server/scenarios { becomes_true, count_files_containing }
+import ./scenes { start_lab_with_hub, with_server }
+import ./resample
+
+test "each sensor in a dump gets a new version" with scenarios {
+  with_server(() => {
+    lab = start_lab_with_hub("ann")
+    first = lab.align("sync,0,0\nreading,0,a,1\nsync,50,54\nreading,90,a,2\nsync,100,100")
+    expect first.text_at("status") == "aligned"
+    expect first.json_at("clock") == `{"pulses":3,"drift_ppm":0,"worst_error_us":2}`
+    expect first.json_at("versions") == `[{"sensor":"a","version":1,"samples":9}]`
+
+    second = lab.align("sync,0,0\nsync,100,100\nreading,0,b,1\nreading,5,a,2")
+    expect second.json_at("versions")
+      == `[{"sensor":"b","version":1,"samples":1},{"sensor":"a","version":2,"samples":0}]`
+  })
+}
+
+test "a dump whose pulse misses names it, writes no version and isn't kept" with scenarios {
+  with_server(() => {
+    lab = start_lab_with_hub("ann")
+    contents = "reading,0,a,1\nsync,0,0\nsync,50,50\nsync,100,109\nsync,150,150\nsync,200,200 "
+    failed = lab.align(contents)
+    expect failed.text_at("status") == "failed"
+    expect failed.text_at("failure.code") == "pulse_misses" and failed.int_at("failure.line") == 4
+    expect failed.json_at("failure.pulse")
+      == `{"number":3,"hub_time_us":100,"reference_time_us":109}`
+    expect lab.manager.get("{lab.path}/dumps/{failed.text_at("id")}/raw").status() == 404
+    expect becomes_true(1m, () => count_files_containing(contents) == 0)
+
+    _ = lab.declare_hub("h", `{"period_us":10,"tolerance_us":5}`)
+    expect lab.align(contents).int_at("versions.0.version") == 1
+    expect count_files_containing(contents) == 1
+  })
+}
+
+test "a lab can't go past its quota of samples" {
+  var state = State()
+  state.sample_totals.put("lab", max_samples_per_lab - 1)
+  result = alignment.align("sync,0,0\nsync,1,1\nreading,0,a,1", resample.Grid { period: 1 }, 0)
+  (viewer, now) = (access.viewer_for_worker("lab"), Moment.epoch())
+  expect add_versions(edit state, viewer, "h", "1", result, now) is :aligned(_)
+  expect add_versions(edit state, viewer, "h", "2", result, now)
+    == :failed(Failure { reason: :over_quota })
+}
