@@ -1,7 +1,11 @@
 // A series' versions, which are only ever added to.
+import error
 import server/private_rows { Private }
+import server/store
 import ./access { Viewer }
 import ./alignment { Track }
+import ./layout { Layout, Piece }
+import ./samples { Sample, Span }
 import ./state { SeriesId, State, Version }
 
 const samples_per_block = 1024
@@ -16,14 +20,47 @@ pub fn add_version(
   now: Moment,
 ) -> Int {
   lab = viewer.lab()
+  key = (lab, hub, track.sensor[..])
   series = SeriesId { lab, hub, sensor: track.sensor }
-  number = if state.latest.get(series) is some(latest) { viewer.open(latest) + 1 } else { 1 }
+  number = if state.latest.get(key) is some(latest) { viewer.open(latest) + 1 } else { 1 }
   version = Version { dump, span: track.span, sample_count: track.samples.size, created_at: now }
   state.versions.insert((series, number), Private(lab, version))
   for block in track.samples.chunks(samples_per_block) {
     state.blocks.insert((series, number, block[0].time), Private(lab, copy block))
   }
 
-  state.latest.put(series, Private(lab, number))
+  state.latest.put(key, Private(lab, number))
   number
+}
+
+// Fails with 404 if the series has no such version.
+pub fn layout_of(state: State, viewer: Viewer, series: SeriesId, number: Int) -> Layout {
+  if not state.versions.has((series, number)) { fail error.not_found() }
+
+  var spans = List<Span>()
+  for row in state.versions.all().under(series).through((series, number)) {
+    spans.push(viewer.open(row.value()).span)
+  }
+
+  Layout.of(spans)
+}
+
+pub type Blocks = store.Iter<(SeriesId, Int, Int), Private<List<Sample>>, store.OnDisk>
+
+// Returns the blocks that have a piece's samples, in order. Pass each to `samples_in`, since the
+// first and the last can have others too.
+pub fn blocks_of(state: State, series: SeriesId, piece: Piece) -> Blocks {
+  from state
+  claim not result.has_started
+
+  Piece { span, version } = piece
+  earlier = state.blocks.all().under((series, version)).through((series, version, span.first))
+  start = earlier.reversed().limit(1).keys().first() else (series, version, span.first)
+  state.blocks.all().from(start).through((series, version, span.last))
+}
+
+pub fn samples_in(block: [Sample], span: Span) -> [Sample] {
+  start = block.partition_point(sample => sample.time < span.first)
+  end = block.partition_point(sample => sample.time <= span.last)
+  block[start..end]
 }

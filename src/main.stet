@@ -16,6 +16,7 @@ import ./dumps
 import ./hubs
 import ./keys
 import ./labs
+import ./series
 import ./state { database }
 import ./worker
 
@@ -32,6 +33,7 @@ fn add_routes(edit router: http.Router<Text>, workers: Int) {
   keys.add_routes(edit router)
   hubs.add_routes(edit router)
   dumps.add_routes(edit router)
+  series.add_routes(edit router)
   router.background(() => worker.run(workers))
   router.health("/healthz", () => true)
 }

@@ -16,8 +16,10 @@ fn set_up_customer(name: Str) -> Customer {
   (collector, _) = lab.add_collector("{name}-collector")
   for sender in [lab.manager, collector] {
     id = sender.post("{lab.path}/hubs/{name}-hub/dumps", dump, :text).text_at("id")
-    _ = sender.get("{lab.path}/dumps/{id}")
+    _ = lab.outcome(id)
   }
+
+  _ = lab.manager.get("{lab.path}/series/{name}-hub/{name}-sensor/versions/1/sheet")
 
   Customer {
     people: [lab.manager, analyst, collector],

@@ -53,3 +53,23 @@ pub fn TestLab.outcome(self, id: Str) -> Reply {
 }
 
 pub fn TestLab.align(self, contents: Str) -> Reply { @outcome(@upload(contents)) }
+
+// A dump with a perfect clock, in which sensor "a" has one value from `first` to `last`.
+pub fn dump_of(first: Int, last: Int, value: Int) -> Text {
+  "sync,0,0\nsync,100,100\nreading,{first},a,{value}\nreading,{last},a,{value}\n"
+}
+
+// The sheet that has these runs of one value, each from its first time to its last.
+pub fn sheet_of(runs: [(Int, Int, Int)]) -> Text {
+  var sheet = "time_us,value\r\n"
+  for (first, last, value) in runs {
+    for time in first.round_up(10)..=last by 10 { sheet.add("{time},{value}\r\n") }
+  }
+
+  sheet
+}
+
+// Downloads a version of sensor "a".
+pub fn TestLab.sheet(self, version: Int) -> Text {
+  @manager.get("{@path}/series/h/a/versions/{version}/sheet").body
+}

@@ -75,8 +75,8 @@ pub type State {
   pub hubs: store.Table<(Text, Text), Private<Hub>> = store.Table(),
   // by lab and id, which is the order that they arrived in
   pub dumps: store.Table<(Text, Text), Private<Dump>, store.OnDisk, DumpIndexes> = store.Table(),
-  // the number of each series' latest version
-  pub latest: store.Table<SeriesId, Private<Int>, store.OnDisk> = store.Table(),
+  // the number of each series' latest version, by lab, hub and sensor
+  pub latest: store.Table<(Text, Text, Text), Private<Int>, store.OnDisk> = store.Table(),
   // by series and number, from 1
   pub versions: store.Table<(SeriesId, Int), Private<Version>, store.OnDisk> = store.Table(),
   // the samples that each version's own dump made, by series, version and the block's first time

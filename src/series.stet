@@ -1,0 +1,122 @@
+// The routes for reading aligned series and their versions.
+import csv
+import error
+import json { Json }
+import server/exports
+import server/http { Request, SignedIn }
+import server/sheets
+import server/verbs { Verbs }
+import ./access
+import ./history
+import ./paging { Listing, Paging }
+import ./samples { Name, Span, Time, max_time }
+import ./state { SeriesId, Version, database }
+
+pub fn add_routes(edit router: http.Router<Text>) {
+  router.read("GET /labs/:lab/series", list)
+  router.read("GET /labs/:lab/series/:hub/:sensor/versions", list_versions)
+  router.with(exports.long, group => {
+    group.stream("GET /labs/:lab/series/:hub/:sensor/versions/:version/sheet", send_sheet)
+  })
+}
+
+data SeriesView is Json { hub: Text, sensor: Text, latest_version: Int }
+
+fn list(caller: SignedIn<Text>, request: Request, lab: Str, wanted: Paging) -> Listing<SeriesView> {
+  database.read(request, state => {
+    viewer = access.viewer_for(state, caller, lab, :read)
+    page = state.latest.all()
+      .under(lab)
+      .page(wanted.cursor, wanted.limit, ((_, hub, sensor), latest) => {
+        SeriesView { hub, sensor, latest_version: viewer.open(latest) }
+      })
+
+    paging.listing(page)
+  })
+}
+
+data VersionView is Json {
+  version: Int,
+  dump: Text,
+  created_at: Moment,
+  from_us: Int,
+  to_us: Int,
+  samples: Int,
+}
+
+fn version_view(number: Int, version: Version) -> VersionView {
+  Version { dump, span, sample_count, created_at } = version
+  VersionView {
+    version: number,
+    dump,
+    created_at,
+    from_us: span.first,
+    to_us: span.last,
+    samples: sample_count,
+  }
+}
+
+// The newest come first.
+fn list_versions(
+  caller: SignedIn<Text>,
+  request: Request,
+  lab: Str,
+  hub: Name,
+  sensor: Name,
+  wanted: Paging,
+) -> Listing<VersionView> {
+  database.read(request, state => {
+    viewer = access.viewer_for(state, caller, lab, :read)
+    if not state.latest.has((lab, hub, sensor)) { fail error.not_found() }
+
+    rows = state.versions.all().under(SeriesId { lab, hub, sensor }).reversed()
+    page = rows.page(wanted.cursor, wanted.limit, ((_, number), version) => {
+      version_view(number, viewer.open(version))
+    })
+
+    paging.listing(page)
+  })
+}
+
+data Window is http.Query { from_us: Time = 0, to_us: Time = max_time }
+
+fn Window.span(self) -> Span {
+  if @from_us > @to_us {
+    fail error.bad_request("from_us is after to_us", code: "bad_window")
+  }
+
+  Span { first: @from_us, last: @to_us }
+}
+
+fn send_sheet(
+  caller: SignedIn<Text>,
+  edit out: http.Stream,
+  lab: Str,
+  hub: Name,
+  sensor: Name,
+  version: Int,
+  window: Window,
+) {
+  (series, span) = (SeriesId { lab, hub, sensor }, window.span())
+  var sheet = csv.Writer.for_programs(',')
+  sheet.write_row(["time_us", "value"])
+  sheets.send(
+    database.upload_folder().path,
+    caller.id,
+    exports.File { name: "{hub}-{sensor}-v{version}.csv" },
+    take sheet,
+    database.state(),
+    (state, rows) => {
+      viewer = access.viewer_for(state, caller, lab, :read)
+      for piece in history.layout_of(state, viewer, series, version).within(span) {
+        rows.of(history.blocks_of(state, series, piece), (_, block, cells) => {
+          for sample in history.samples_in(viewer.open(block), piece.span) {
+            cells.write_row(["{sample.time}", "{sample.value}"])
+          }
+        })
+      }
+    },
+    () => access.is_member(database.state(), caller, lab),
+    edit out,
+  )
+}
