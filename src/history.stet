@@ -64,3 +64,23 @@ pub fn samples_in(block: [Sample], span: Span) -> [Sample] {
   end = block.partition_point(sample => sample.time <= span.last)
   block[start..end]
 }
+
+// Returns the pieces' samples in order, up to `limit` of them.
+pub fn first_samples(
+  state: State,
+  viewer: Viewer,
+  series: SeriesId,
+  pieces: [Piece],
+  limit: Size,
+) -> List<Sample> {
+  var found = List<Sample>()
+  for piece in pieces {
+    for row in blocks_of(state, series, piece) {
+      block = row.value()
+      found.extend(samples_in(viewer.open(block), piece.span).first_items(limit - found.size))
+      if found.size == limit { return found }
+    }
+  }
+
+  found
+}

@@ -20,6 +20,7 @@ fn set_up_customer(name: Str) -> Customer {
   }
 
   _ = lab.manager.get("{lab.path}/series/{name}-hub/{name}-sensor/versions/1/sheet")
+  _ = lab.manager.get("{lab.path}/series/{name}-hub/{name}-sensor/compare?before=1&after=2")
 
   Customer {
     people: [lab.manager, analyst, collector],

@@ -7,6 +7,7 @@ import server/http { Request, SignedIn }
 import server/sheets
 import server/verbs { Verbs }
 import ./access
+import ./comparison { Comparison, PageLimits }
 import ./history
 import ./paging { Listing, Paging }
 import ./samples { Name, Span, Time, max_time }
@@ -15,6 +16,7 @@ import ./state { SeriesId, Version, database }
 pub fn add_routes(edit router: http.Router<Text>) {
   router.read("GET /labs/:lab/series", list)
   router.read("GET /labs/:lab/series/:hub/:sensor/versions", list_versions)
+  router.read("GET /labs/:lab/series/:hub/:sensor/compare", compare)
   router.with(exports.long, group => {
     group.stream("GET /labs/:lab/series/:hub/:sensor/versions/:version/sheet", send_sheet)
   })
@@ -119,4 +121,24 @@ fn send_sheet(
     () => access.is_member(database.state(), caller, lab),
     edit out,
   )
+}
+
+type DifferenceLimit = Int where 1 <= it <= 100_000
+data Versions is http.Query { before: Int, after: Int, limit: DifferenceLimit = 1000 }
+
+fn compare(
+  caller: SignedIn<Text>,
+  request: Request,
+  lab: Str,
+  hub: Name,
+  sensor: Name,
+  wanted: Versions,
+  window: Window,
+) -> Comparison {
+  (series, span) = (SeriesId { lab, hub, sensor }, window.span())
+  limits = PageLimits { differences: wanted.limit }
+  database.read(request, state => {
+    viewer = access.viewer_for(state, caller, lab, :read)
+    comparison.compare(state, viewer, series, wanted.before, wanted.after, span, limits)
+  })
 }

@@ -66,3 +66,21 @@ test "a version that doesn't exist isn't found" {
     }
   })
 }
+
+test "two versions are compared sample by sample" {
+  with_server(() => {
+    lab = start_lab_with_hub("ann")
+    _ = lab.align(dump_of(0, 20, 1))
+    _ = lab.align(dump_of(20, 30, 2))
+    _ = lab.align(dump_of(20, 30, 2))
+    path = "{lab.path}/series/h/a/compare"
+    expect lab.manager.get("{path}?before=1&after=2").body
+      == `{"differences":[{"time_us":20,"before":1,"after":2},{"time_us":30,"before":null,"after":2}]}`
+    expect lab.manager.get("{path}?before=3&after=1&limit=1").body
+      == `{"differences":[{"time_us":20,"before":2,"after":1}],"next_from_us":30}`
+    expect lab.manager.get("{path}?before=1&after=2&from_us=30").int_at("differences.size") == 1
+    expect lab.manager.get("{path}?before=2&after=3").body == `{"differences":[]}`
+    expect lab.manager.get("{path}?before=1&after=4").status() == 404
+    expect lab.manager.get("{path}?before=1").status() == 400
+  })
+}
