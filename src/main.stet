@@ -25,6 +25,7 @@ claim never uses private_rows.read_as except [
   access.viewer_for,
   access.viewer_or_collector,
   access.viewer_for_worker,
+  state.State.rules,
 ]
 
 fn add_routes(edit router: http.Router<Text>, workers: Int) {

@@ -50,7 +50,7 @@ pub data Dump {
   received_at: Moment,
   file: attachments.File?,
   status: Status = :waiting,
-}
+} where file is not none or status is :failed(_)
 
 pub data DumpIndexes { waiting_lab: store.Index<Text> }
 
@@ -116,8 +116,7 @@ pub State is saved_state.Stored {
 
   fn rules(before: State, after: State, edit tx: Tx) {
     // A new table won't compile until it's listed here.
-    State { labs, seats, hubs, dumps: _, latest: _, versions: _, blocks: _, sample_totals: _ } =
-      after
+    State { labs, seats, hubs, dumps, latest: _, versions, blocks, sample_totals: _ } = after
 
     tx.guard_rule("a lab is never changed or removed", labs.all_old_rows(before.labs, _ => false))
 
@@ -140,5 +139,40 @@ pub State is saved_state.Stored {
     hubs_by_manager =
       hubs.all_changes(before.hubs, ((lab, _), _, _) => before.role_of(lab, tx.user_id) == :manager)
     tx.guard_rule("only a manager declares a hub", hubs_by_manager)
+
+    // A version is read from its own rows and those of the versions before it. So these two rules
+    // keep what it reads as the same forever.
+    versions_are_appended = versions.all_changes(
+      before.versions,
+      ((series, number), old_row, _) => {
+        old_row is none and (number == 1 or (number > 1 and versions.has((series, number - 1))))
+      },
+    )
+    tx.guard_rule(
+      "versions are numbered from 1, and never changed or removed",
+      versions_are_appended,
+    )
+
+    samples_are_fixed = blocks.all_changes(before.blocks, ((series, number, _), _, _) => {
+      not before.versions.has((series, number)) and versions.has((series, number))
+    })
+
+    tx.guard_rule("samples are only saved along with their version", samples_are_fixed)
+
+    // A `Dump` that's aligned has its file, so these two keep each version's raw dump.
+    finished_is_final = dumps.all_old_rows(before.dumps, row => {
+      row.read(private_rows.read_as(row.owner))?.status is some(:waiting)
+    })
+
+    tx.guard_rule("a dump that has been aligned or has failed never changes", finished_is_final)
+
+    dump_was_aligned = versions.all_changes(before.versions, ((series, _), _, row) => {
+      reader = private_rows.read_as(series.lab)
+      key = (series.lab[..], (row?.read(reader) else return false).dump[..])
+      before.dumps.get(key)?.read(reader)?.status is some(:waiting)
+        and dumps.get(key)?.read(reader)?.status is some(:aligned(_))
+    })
+
+    tx.guard_rule("a version is saved by the change that aligns its dump", dump_was_aligned)
   }
 }

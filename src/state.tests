@@ -50,3 +50,65 @@ test "only a manager declares a hub" {
   expect (user == "ann")
     == is_allowed(with_lab(), user, state => state.hubs.put(("lab", "h"), Private("lab", hub)))
 }
+
+const series = SeriesId { lab: "lab", hub: "h", sensor: "a" }
+const failed: Status = :failed(Failure { reason: :pulse_misses })
+
+const aligned: Status = :aligned(Aligned {
+  clock: ClockReport { pulses: 2, drift_ppm: 0.0, worst_error_us: 0 },
+  versions: [],
+})
+
+fn put_dump(edit state: State, id: Str, status: Status) {
+  file = attachments.fake_file()
+  dump = Dump { hub: "h", settings: hub, received_at: Moment.epoch(), file, status }
+  state.dumps.put(("lab", id), Private("lab", dump))
+}
+
+fn put_block(edit state: State, number: Int, time: Time) {
+  state.blocks.put((series, number, time), Private<List<Sample>>("lab", [
+    Sample { time, value: 1.0 },
+  ]))
+}
+
+// Ends a dump with this status, and saves a version from it.
+fn finish(edit state: State, dump: Str, status: Status, number: Int) {
+  put_dump(edit state, dump, status)
+  span = Span { first: 0, last: 10 }
+  version = Version { dump, span, sample_count: 1, created_at: Moment.epoch() }
+  state.versions.put((series, number), Private("lab", version))
+  put_block(edit state, number, 0)
+}
+
+// Returns whether the rules allow this edit, once the dump "first" has made version 1 and while the
+// dump "second" is waiting.
+fn may_follow_version_1(make_edit: fn(edit State)) -> Bool {
+  var state = with_lab()
+  finish(edit state, "first", aligned, 1)
+  put_dump(edit state, "second", :waiting)
+  is_allowed(state, "", make_edit)
+}
+
+test "versions are only added, one after another" {
+  expect may_follow_version_1(state => finish(edit state, "second", aligned, 2))
+  expect not may_follow_version_1(state => finish(edit state, "second", aligned, each(0, 1, 3)))
+  expect not may_follow_version_1(state => state.versions.remove((series, 1)))
+}
+
+test "a version's samples never change" {
+  expect not may_follow_version_1(state => state.blocks.remove((series, 1, 0)))
+  expect not may_follow_version_1(state => put_block(edit state, 1, 10))
+  expect not may_follow_version_1(state => put_block(edit state, 2, 10))
+}
+
+test "a version's dump is kept as it is" {
+  expect not may_follow_version_1(state => state.dumps.remove(("lab", "first")))
+  expect not may_follow_version_1(state => put_dump(edit state, "first", failed))
+}
+
+test "a dump makes no version unless it's aligned, and none later on" {
+  expect may_follow_version_1(state => put_dump(edit state, "second", failed))
+  expect not may_follow_version_1(state => finish(edit state, "second", failed, 2))
+  expect not may_follow_version_1(state => finish(edit state, "second", :waiting, 2))
+  expect not may_follow_version_1(state => finish(edit state, "first", aligned, 2))
+}
