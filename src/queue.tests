@@ -1,0 +1,135 @@
+// What becomes of accepted dumps when labs compete, and when things fail.
+import io
+import tasks
+import server/scenarios {
+  Reply, kill, move_clock, power_loss, read_file_bytes, remove_file, set_disk_fault, start, wait,
+}
+import ./main
+import ./scenes { TestLab, dump_of, sheet_of, start_lab_with_hub, with_server }
+
+with scenarios
+
+// Sends a dump whose value is `n`. Sending it again is a retry.
+fn send(lab: TestLab, n: Int) -> Reply {
+  sender = lab.manager.with_header("idempotency-key", "key-{n}")
+  sender.post("{lab.path}/hubs/h/dumps", dump_of(0, 20, n) + "reading,0,b,{n}", :text)
+}
+
+fn count_waiting(lab: TestLab) -> Int {
+  lab.manager.get("{lab.path}/dumps").body.count(`"waiting"`)
+}
+
+// Expects that each of these replies' dumps made one version of each sensor, in order of arrival.
+fn expect_aligned_once_in_order(lab: TestLab, replies: [Reply]) {
+  ids = replies.map(reply => reply.text_at("id"))
+  for n, id in ids {
+    (dump, version) = (lab.outcome(id), ids.count(other => other <= id))
+    expect dump.int_at("versions.0.version") == version
+      and dump.int_at("versions.1.version") == version
+    expect lab.sheet(version) == sheet_of([(0, 20, n)])
+    expect lab.manager.get("{lab.path}/dumps/{id}/raw").body.starts_with(dump_of(0, 20, n))
+  }
+
+  expect lab.manager.get("{lab.path}/dumps").int_at("items.size") == ids.size
+}
+
+test "dumps that two labs send at once are each aligned once, in order" {
+  with_server(() => {
+    labs = [start_lab_with_hub("ann"), start_lab_with_hub("bo")]
+    replies = simulate(only: [], () => {
+      sent = tasks.map_index(6, i => send(labs[i / 3], i % 3))
+      wait(1s)
+      sent
+    })
+
+    expect_aligned_once_in_order(labs[0], replies[..3])
+    expect_aligned_once_in_order(labs[1], replies[3..])
+  })
+}
+
+test "whatever fails, an accepted dump is aligned once, and an earlier version is unchanged" {
+  set_time_limit(5m)
+  with_server(() => {
+    lab = start_lab_with_hub("ann")
+    _ = lab.outcome(send(lab, 0).text_at("id"))
+    replies = simulate(() => {
+      sent = tasks.map_index(2, i => send(lab, i + 1))
+      wait(1s)
+      sent
+    })
+
+    for reply in replies {
+      if reply.end is :status(202) {
+        expect lab.outcome(reply.text_at("id")).text_at("status") == "aligned"
+      }
+    }
+
+    // A collector that got no reply can't tell if its dump was saved, so it tries again.
+    expect_aligned_once_in_order(lab, [0, 1, 2].map(n => send(lab, n)))
+  })
+}
+
+// The server's work takes no simulated time, so a slow disk is what lets a backlog build up.
+test "a lab's single dump doesn't wait for other labs' backlogs, even with one worker" {
+  scenarios.run(main.main, settings: ["WORKERS=1"], () => {
+    busy = [start_lab_with_hub("ann"), start_lab_with_hub("bo")]
+    quiet = start_lab_with_hub("cy")
+    set_disk_fault(:slow(100ms))
+    _ = tasks.map_index(80, i => send(busy[i % 2], i))
+
+    id = quiet.upload(dump_of(0, 20, 1))
+    backlogs = busy.map(count_waiting)
+    expect quiet.outcome(id).text_at("status") == "aligned"
+    for i, lab in busy {
+      expect backlogs[i] >= 20 and count_waiting(lab) >= backlogs[i] - 3
+    }
+  })
+}
+
+test "a backlog keeps its order through a power loss, and a clock that's set back" {
+  with_server(() => {
+    lab = start_lab_with_hub("ann")
+    set_disk_fault(:slow(100ms))
+    var replies = tasks.map_index(10, n => send(lab, n))
+    expect count_waiting(lab) >= 5
+
+    power_loss()
+    move_clock(-2h)
+    start([])
+    replies.push(send(lab, 10))
+    expect lab.outcome(replies[10].text_at("id")).int_at("versions.0.version") == 11
+    expect_aligned_once_in_order(lab, replies)
+  })
+}
+
+test "a dump is aligned as its hub was declared when it arrived" {
+  with_server(() => {
+    lab = start_lab_with_hub("ann")
+    set_disk_fault(:slow(100ms))
+    _ = tasks.map_index(20, n => send(lab, n))
+    id = lab.upload("sync,0,0\nsync,50,54\nsync,100,100\nreading,10,a,1")
+    _ = lab.declare_hub("h", `{"period_us":10,"tolerance_us":0}`)
+    expect count_waiting(lab) > 0
+    expect lab.outcome(id).text_at("status") == "aligned"
+  })
+}
+
+test "a dump that the server can't read fails in the end, and its lab's later dumps go on" {
+  with_server(() => {
+    lab = start_lab_with_hub("ann")
+    set_disk_fault(:slow(100ms))
+    _ = tasks.map_index(20, n => send(lab, n))
+    (lost, later) = (lab.upload(dump_of(0, 20, 77)), lab.upload(dump_of(0, 20, 78)))
+    for name in io.list_names("data/blobs") {
+      path = "data/blobs/{name}"
+      if read_file_bytes(path) is some(stored) and stored.contains(dump_of(0, 20, 77)) {
+        remove_file(path)
+      }
+    }
+
+    set_disk_fault(:ok)
+    wait(3h)
+    expect lab.outcome(lost).text_at("failure.code") == "server_fault"
+    expect lab.outcome(later).int_at("versions.0.version") == 21
+  })
+}
