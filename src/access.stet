@@ -32,10 +32,6 @@ pub fn viewer_for(state: State, caller: SignedIn<Text>, lab: Str, action: Action
   Viewer { reader: private_rows.read_as(lab) }
 }
 
-pub fn is_member(state: State, caller: SignedIn<Text>, lab: Str) -> Bool {
-  state.role_of(lab, caller.id) is not none
-}
-
 // A collector signs in with one of its lab's keys, which only work on routes under these options.
 pub const open_to_collectors: http.Options = http.Options { caller_kinds: ["_", "team_key"] }
 

@@ -1,7 +1,6 @@
 // A series' versions, which are only ever added to.
 import error
 import server/private_rows { Private }
-import server/store
 import ./access { Viewer }
 import ./alignment { Track }
 import ./layout { Layout, Piece }
@@ -45,26 +44,6 @@ pub fn layout_of(state: State, viewer: Viewer, series: SeriesId, number: Int) ->
   Layout.of(spans)
 }
 
-pub type Blocks = store.Iter<(SeriesId, Int, Int), Private<List<Sample>>, store.OnDisk>
-
-// Returns the blocks that have a piece's samples, in order. Pass each to `samples_in`, since the
-// first and the last can have others too.
-pub fn blocks_of(state: State, series: SeriesId, piece: Piece) -> Blocks {
-  from state
-  claim not result.has_started
-
-  Piece { span, version } = piece
-  earlier = state.blocks.all().under((series, version)).through((series, version, span.first))
-  start = earlier.reversed().limit(1).keys().first() else (series, version, span.first)
-  state.blocks.all().from(start).through((series, version, span.last))
-}
-
-pub fn samples_in(block: [Sample], span: Span) -> [Sample] {
-  start = block.partition_point(sample => sample.time < span.first)
-  end = block.partition_point(sample => sample.time <= span.last)
-  block[start..end]
-}
-
 // Returns the pieces' samples in order, up to `limit` of them.
 pub fn first_samples(
   state: State,
@@ -75,12 +54,23 @@ pub fn first_samples(
 ) -> List<Sample> {
   var found = List<Sample>()
   for piece in pieces {
-    for row in blocks_of(state, series, piece) {
+    Piece { span, version } = piece
+
+    // The span's first samples may be in a block that begins before it does.
+    earlier = state.blocks.all().under((series, version)).through((series, version, span.first))
+    start = earlier.reversed().limit(1).keys().first() else (series, version, span.first)
+    for row in state.blocks.all().from(start).through((series, version, span.last)) {
       block = row.value()
-      found.extend(samples_in(viewer.open(block), piece.span).first_items(limit - found.size))
+      found.extend(samples_in(viewer.open(block), span).first_items(limit - found.size))
       if found.size == limit { return found }
     }
   }
 
   found
+}
+
+fn samples_in(block: [Sample], span: Span) -> [Sample] {
+  start = block.partition_point(sample => sample.time < span.first)
+  end = block.partition_point(sample => sample.time <= span.last)
+  block[start..end]
 }

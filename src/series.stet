@@ -2,9 +2,9 @@
 import csv
 import error
 import json { Json }
-import server/exports
 import server/http { Request, SignedIn }
 import server/sheets
+import server/slots
 import server/verbs { Verbs }
 import ./access
 import ./comparison { Comparison, PageLimits }
@@ -13,11 +13,14 @@ import ./paging { Listing, Paging }
 import ./samples { Name, Span, Time, max_time }
 import ./state { SeriesId, Version, database }
 
+const samples_per_batch = 10_000
+const downloads = slots.Limit { name: "sheets", max_per_key: 8 }
+
 pub fn add_routes(edit router: http.Router<Text>) {
   router.read("GET /labs/:lab/series", list)
   router.read("GET /labs/:lab/series/:hub/:sensor/versions", list_versions)
   router.read("GET /labs/:lab/series/:hub/:sensor/compare", compare)
-  router.with(exports.long, group => {
+  router.with(http.Options { time_limit: 6h, cpu: 5s }, group => {
     group.stream("GET /labs/:lab/series/:hub/:sensor/versions/:version/sheet", send_sheet)
   })
 }
@@ -93,6 +96,7 @@ fn Window.span(self) -> Span {
 fn send_sheet(
   caller: SignedIn<Text>,
   edit out: http.Stream,
+  request: Request,
   lab: Str,
   hub: Name,
   sensor: Name,
@@ -100,27 +104,34 @@ fn send_sheet(
   window: Window,
 ) {
   (series, span) = (SeriesId { lab, hub, sensor }, window.span())
-  var sheet = csv.Writer.for_programs(',')
-  sheet.write_row(["time_us", "value"])
-  sheets.send(
-    database.upload_folder().path,
-    caller.id,
-    exports.File { name: "{hub}-{sensor}-v{version}.csv" },
-    take sheet,
-    database.state(),
-    (state, rows) => {
-      viewer = access.viewer_for(state, caller, lab, :read)
-      for piece in history.layout_of(state, viewer, series, version).within(span) {
-        rows.of(history.blocks_of(state, series, piece), (_, block, cells) => {
-          for sample in history.samples_in(viewer.open(block), piece.span) {
-            cells.write_row(["{sample.time}", "{sample.value}"])
-          }
-        })
+  layout = database.read(request, state => {
+    history.layout_of(state, access.viewer_for(state, caller, lab, :read), series, version)
+  })
+
+  // `sheets.send` would write the whole sheet to a file first, and a year of dumps is too much for
+  // that. A version never changes, so it can be read a batch at a time with no snapshot.
+  head = sheets.download("{hub}-{sensor}-v{version}.csv", csv.Writer.for_programs(','))
+  sent = slots.try_run(downloads, caller.id, () => out.send_with(head, to => {
+    var sheet = csv.Writer.for_programs(','), unsent: Span? = span
+    sheet.write_row(["time_us", "value"])
+    while unsent is some(rest) {
+      batch = database.read(request, state => {
+        viewer = access.viewer_for(state, caller, lab, :read)
+        history.first_samples(state, viewer, series, layout.within(rest), samples_per_batch + 1)
+      })
+
+      for sample in batch.first_items(samples_per_batch) {
+        sheet.write_row(["{sample.time}", "{sample.value}"])
       }
-    },
-    () => access.is_member(database.state(), caller, lab),
-    edit out,
-  )
+
+      to.add(sheet.take_text())
+      unsent = batch.get(samples_per_batch).map(next => Span { ..span, first: next.time })
+    }
+  }))
+
+  if sent is none {
+    fail error.new(429, "you have too many downloads under way", code: "too_many")
+  }
 }
 
 type DifferenceLimit = Int where 1 <= it <= 100_000

@@ -84,3 +84,12 @@ test "two versions are compared sample by sample" {
     expect lab.manager.get("{path}?before=1").status() == 400
   })
 }
+
+test "a sheet of several batches has each sample once" {
+  with_server(() => {
+    lab = start_lab_with_hub("ann")
+    _ = lab.align(dump_of(0, 200_000, 1))
+    _ = lab.align(dump_of(99_990, 100_000, 2))
+    expect lab.sheet(2) == sheet_of([(0, 99_980, 1), (99_990, 100_000, 2), (100_010, 200_000, 1)])
+  })
+}
