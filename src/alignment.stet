@@ -4,7 +4,7 @@ import ./drift { Correction }
 import ./failures { Failure }
 import ./raw_dump
 import ./resample { Grid }
-import ./samples { Sample, Span, Time }
+import ./samples { Sample, Span, Time, strictly_increase }
 
 // All of a dump's samples are saved in one change, so they have to fit in one.
 const max_samples = 2_000_000
@@ -19,6 +19,16 @@ pub ClockReport is Json
 pub data Alignment { clock: ClockReport, tracks: List<Track> }
 
 pub fn align(contents: [u8], grid: Grid, tolerance: Time) -> Alignment {
+  claim if succeeds {
+    every track in result.tracks {
+      strictly_increase(track.samples) and every sample in track.samples {
+        track.span.has(sample.time) and sample.time % grid.period == 0
+      }
+    }
+  }
+
+  claim if succeeds { result.clock.worst_error_us <= tolerance }
+
   dump = raw_dump.parse(contents)
   correction = drift.fit(dump.pulses, tolerance)
   var tracks = List<Track>(), room = max_samples
@@ -41,11 +51,17 @@ pub fn align(contents: [u8], grid: Grid, tolerance: Time) -> Alignment {
 
 // Moves readings to reference time. Of those that land on the same microsecond, the last is kept.
 fn correct(readings: [Sample], correction: Correction) -> List<Sample> {
+  claim if succeeds { strictly_increase(result) }
+
   var corrected = List<Sample>()
   for reading in readings {
     time = correction.apply(reading.time)
     if not (0 <= time <= samples.max_time) { fail Failure { reason: :out_of_range } }
-    if corrected.last()?.time == Int(time) { _ = corrected.pop() }
+    if corrected.last() is some(previous) and previous.time >= time {
+      if previous.time > time { panic("a correction keeps readings in order") }
+      _ = corrected.pop()
+    }
+
     corrected.push(Sample { time: Int(time), value: reading.value })
   }
 

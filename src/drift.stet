@@ -29,6 +29,10 @@ pub fn Correction.drift_ppm(self) -> F64 { F64(@slope.run - @slope.rise) * 1e6 /
 
 // How far the correction leaves the furthest of these pulses from its reference time.
 pub fn Correction.worst_error(self, pulses: [Pulse]) -> i128 {
+  claim every pulse in pulses {
+    -result <= @apply(pulse.hub_time) - pulse.reference_time <= result
+  }
+
   var worst = i128(0)
   for pulse in pulses {
     worst = max(worst, (@apply(pulse.hub_time) - pulse.reference_time).abs())
@@ -39,6 +43,12 @@ pub fn Correction.worst_error(self, pulses: [Pulse]) -> i128 {
 
 // The pulses' hub times must strictly increase.
 pub fn fit(pulses: [Pulse], tolerance: Time) -> Correction {
+  claim if succeeds {
+    every pulse in pulses {
+      -tolerance <= result.apply(pulse.hub_time) - pulse.reference_time <= tolerance
+    }
+  }
+
   if pulses.size < 2 { fail Failure { reason: :too_few_pulses } }
 
   best = best_fit(pulses)

@@ -16,6 +16,12 @@ pub type Value = F64 where -1e300 <= it <= 1e300
 
 pub data Sample { time: Time, value: Value }
 
+pub spec fn strictly_increase(samples: [Sample]) -> Bool {
+  every i in 0..samples.size {
+    every j in i + 1..samples.size { samples[i].time < samples[j].time }
+  }
+}
+
 // A name is safe in a path and as a file's name.
 pub type Name = Text
   where is_name(it), "must be a letter or digit, and then up to 63 of those or of _ - ."
