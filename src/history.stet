@@ -9,6 +9,18 @@ import ./state { SeriesId, State, Version }
 
 const samples_per_block = 1024
 
+// Every earlier version is still there, and the only blocks that differ belong to new versions.
+pub spec fn only_adds_versions(before: State, after: State) -> Bool {
+  (every key: (SeriesId, Int) {
+    if before.versions.row(key) is not none { after.versions.row(key) is not none }
+  })
+    and every key: (SeriesId, Int, Int) {
+      identical(after.blocks.row(key), before.blocks.row(key))
+        or (before.versions.row((key.0, key.1)) is none
+          and after.versions.row((key.0, key.1)) is not none)
+    }
+}
+
 // Adds the next version of a series, and returns its number.
 pub fn add_version(
   edit state: State,
@@ -18,6 +30,8 @@ pub fn add_version(
   dump: Str,
   now: Moment,
 ) -> Int {
+  claim only_adds_versions(old state, state)
+
   lab = viewer.lab()
   key = (lab, hub, track.sensor[..])
   series = SeriesId { lab, hub, sensor: track.sensor }
@@ -25,6 +39,8 @@ pub fn add_version(
   version = Version { dump, span: track.span, sample_count: track.samples.size, created_at: now }
   state.versions.insert((series, number), Private(lab, version))
   for block in track.samples.chunks(samples_per_block) {
+    invariant only_adds_versions(old state, state)
+
     state.blocks.insert((series, number, block[0].time), Private(lab, copy block))
   }
 

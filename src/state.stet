@@ -140,24 +140,25 @@ pub State is saved_state.Stored {
       hubs.all_changes(before.hubs, ((lab, _), _, _) => before.role_of(lab, tx.user_id) == :manager)
     tx.guard_rule("only a manager declares a hub", hubs_by_manager)
 
-    // A version is read from its own rows and those of the versions before it. So these two rules
+    // A version is read from its own rows and those of the versions before it. So these three rules
     // keep what it reads as the same forever.
-    versions_are_appended = versions.all_changes(
-      before.versions,
-      ((series, number), old_row, _) => {
-        old_row is none and (number == 1 or (number > 1 and versions.has((series, number - 1))))
-      },
-    )
-    tx.guard_rule(
-      "versions are numbered from 1, and never changed or removed",
-      versions_are_appended,
-    )
+    versions_are_fixed = versions.all_old_rows(before.versions, _ => false)
+    kept_versions = tx.keeps_rule("a version is never changed or removed", versions_are_fixed)
+    proved require kept_versions
+
+    none_is_skipped = versions.all_changes(before.versions, ((series, number), _, _) => {
+      number == 1 or (number > 1 and versions.has((series, number - 1)))
+    })
+
+    tx.guard_rule("versions are numbered from 1, with none skipped", none_is_skipped)
 
     samples_are_fixed = blocks.all_changes(before.blocks, ((series, number, _), _, _) => {
       not before.versions.has((series, number)) and versions.has((series, number))
     })
 
-    tx.guard_rule("samples are only saved along with their version", samples_are_fixed)
+    kept_samples =
+      tx.keeps_rule("samples are only saved along with their version", samples_are_fixed)
+    proved require kept_samples
 
     // A `Dump` that's aligned has its file, so these two keep each version's raw dump.
     finished_is_final = dumps.all_old_rows(before.dumps, row => {

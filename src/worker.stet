@@ -125,6 +125,8 @@ fn add_versions(
 
   var versions = List<NewVersion>()
   for track in result.tracks {
+    invariant history.only_adds_versions(old state, state)
+
     version = history.add_version(edit state, viewer, hub, track, dump, now)
     versions.push(NewVersion { sensor: track.sensor, version, samples: track.samples.size })
   }
