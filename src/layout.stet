@@ -1,6 +1,6 @@
 // Says where a version's samples are. Each version stores only the samples of the dump that made
 // it, and takes the rest from earlier versions, so a re-upload never rewrites anything.
-import ./samples { Span }
+import ./samples { Span, max_time }
 
 // In this span, the samples are those that were stored with this version.
 pub data Piece { span: Span, version: Int }
@@ -22,33 +22,28 @@ spec fn takes_from(pieces: [Piece], time: Int, version: Int) -> Bool {
   }
 }
 
-// The latest version whose dump covers this time, or 0 if none does.
-spec fn latest_at(spans: [Span], time: Int) -> Int {
-  last = spans.last() else return 0
-  if last.first <= time <= last.last {
-    spans.size
-  } else {
-    latest_at(spans[..spans.size - 1], time)
-  }
+spec fn covers(pieces: [Piece], time: Int) -> Bool {
+  any piece in pieces { piece.span.first <= time <= piece.span.last }
+}
+
+// Of the versions after `start` and up to `end`, the latest whose dump covers this time, or else 0.
+spec fn latest_at(spans: [Span], start: Int, end: Int, time: Int) -> Int {
+  claim result == 0 or start < result <= end
+  decreases end - start
+
+  if end <= start or end < 1 or end > spans.size { return 0 }
+  span = spans[end - 1]
+  if span.first <= time <= span.last { end } else { latest_at(spans, start, end - 1, time) }
 }
 
 // Returns the layout of a series' version, given the spans of its dumps from version 1 up to it.
 pub fn Layout.of(spans: [Span]) -> Layout {
   claim every time: Int, version: Int {
-    takes_from(result.pieces, time, version) == (version > 0 and version == latest_at(spans, time))
+    takes_from(result.pieces, time, version)
+      == (version > 0 and version == latest_at(spans, 0, spans.size, time))
   }
 
-  var layout = Layout {}
-  for at, span in spans {
-    invariant every time: Int, version: Int {
-      takes_from(layout.pieces, time, version)
-        == (version > 0 and version == latest_at(spans[..at], time))
-    }
-
-    layout.overlay(Piece { span, version: at + 1 })
-  }
-
-  layout
+  if spans.is_empty() { Layout {} } else { layout_between(spans, 0, spans.size) }
 }
 
 // Outside the span of the latest dump, its version has the same samples as the one before.
@@ -56,64 +51,147 @@ pub proof fn reupload_changes_only_its_span(spans: [Span], time: Int, version: I
   require spans.last() is some(reupload) and not reupload.has(time)
   claim takes_from(Layout.of(spans).pieces, time, version)
     == takes_from(Layout.of(spans[..spans.size - 1]).pieces, time, version)
+
+  later_spans_are_ignored(spans, spans.size - 1, spans.size - 1, time)
 }
 
-fn Layout.overlay(edit self, new: Piece) {
+proof fn later_spans_are_ignored(spans: [Span], count: Int, end: Int, time: Int) {
+  require 0 <= end <= count <= spans.size
+  claim latest_at(spans[..count], 0, end, time) == latest_at(spans, 0, end, time)
+
+  if end > 0 { later_spans_are_ignored(spans, count, end - 1, time) }
+}
+
+// This works by halves, since adding one dump at a time takes quadratic time on a long history.
+fn layout_between(spans: [Span], start: Int, end: Int) -> Layout {
+  require 0 <= start < end <= spans.size
+  claim terminates
+  decreases end - start
+  claim every time: Int, version: Int {
+    takes_from(result.pieces, time, version)
+      == (version > 0 and version == latest_at(spans, start, end, time))
+  }
+
+  if end - start == 1 {
+    return Layout { pieces: [Piece { span: spans[start], version: end }] }
+  }
+
+  middle = start + (end - start) / 2
+  (earlier, later) = (layout_between(spans, start, middle), layout_between(spans, middle, end))
+  prove every time: Int {
+    latest_at(spans, start, end, time)
+      == if latest_at(spans, middle, end, time) > 0 {
+        latest_at(spans, middle, end, time)
+      } else {
+        latest_at(spans, start, middle, time)
+      }
+  } by {
+    later_half_wins(spans, start, middle, end, time)
+  }
+
+  prove every piece in later.pieces {
+    every time: Int {
+      if piece.span.first <= time <= piece.span.last {
+        takes_from(later.pieces, time, piece.version)
+      }
+    }
+  }
+
+  prove every time: Int {
+    covers(later.pieces, time)
+      == takes_from(later.pieces, time, latest_at(spans, middle, end, time))
+  }
+
+  earlier.overlaid_by(later)
+}
+
+proof fn later_half_wins(spans: [Span], start: Int, middle: Int, end: Int, time: Int) {
+  require 0 <= start <= middle <= end <= spans.size
+
+  spec later = latest_at(spans, middle, end, time)
+  claim latest_at(spans, start, end, time)
+    == if later > 0 { later } else { latest_at(spans, start, middle, time) }
+
+  if end > middle { later_half_wins(spans, start, middle, end - 1, time) }
+}
+
+spec fn shows(under: [Piece], over: [Piece], time: Int, version: Int) -> Bool {
+  if covers(over, time) {
+    takes_from(over, time, version)
+  } else {
+    takes_from(under, time, version)
+  }
+}
+
+// Returns `later`, with its gaps filled from this layout.
+fn Layout.overlaid_by(self, later: Layout) -> Layout {
+  claim every time: Int, version: Int {
+    takes_from(result.pieces, time, version) == shows(@pieces, later.pieces, time, version)
+  }
+
+  var merged = Layout {}, gap_start = 0
+  for at, piece in later.pieces {
+    invariant gap_start == if at == 0 { 0 } else { later.pieces[at - 1].span.last + 1 }
+    invariant every done in merged.pieces { done.span.last < gap_start }
+    invariant every time: Int, version: Int {
+      takes_from(merged.pieces, time, version)
+        == (time < gap_start and shows(@pieces, later.pieces, time, version))
+    }
+
+    prove every time in gap_start..piece.span.first { not covers(later.pieces, time) }
+    prove every time: Int, version: Int {
+      if piece.span.has(time) {
+        shows(@pieces, later.pieces, time, version) == (version == piece.version)
+      }
+    }
+
+    if gap_start < piece.span.first {
+      merged.extend(@within(Span { first: gap_start, last: piece.span.first - 1 }))
+    }
+
+    merged.extend([piece])
+    gap_start = piece.span.last + 1
+  }
+
+  prove every time: Int {
+    if time >= gap_start { not covers(later.pieces, time) }
+  }
+
+  if gap_start <= max_time {
+    merged.extend(@within(Span { first: gap_start, last: max_time }))
+  }
+
+  merged
+}
+
+fn Layout.extend(edit self, more: [Piece]) {
+  proved require are_in_order(more)
+  proved require every done in @pieces {
+    every piece in more { done.span.last < piece.span.first }
+  }
+
+  claim @pieces == old @pieces + more
   claim every time: Int, version: Int {
     takes_from(@pieces, time, version)
-      == if new.span.has(time) {
-        version == new.version
-      } else {
-        takes_from(old @pieces, time, version)
-      }
+      == (takes_from(old @pieces, time, version) or takes_from(more, time, version))
   }
 
-  @split_before(new.span.first)
-  @split_before(new.span.last + 1)
-  (start, end) = @overlapping(new.span)
-  spec split = @pieces
-  @pieces.remove_range(start, end)
-  @pieces.insert(start, new)
-  prove every i in 0..start { @pieces[i] == split[i] }
-  prove every i in end..split.size { @pieces[i - end + start + 1] == split[i] }
-  prove @pieces[start] == new
-}
-
-spec fn has_break_before(pieces: [Piece], time: Int) -> Bool {
-  every piece in pieces { not (piece.span.first < time <= piece.span.last) }
-}
-
-// If a piece has both this time and the one before it, makes it two pieces.
-fn Layout.split_before(edit self, boundary: Int) {
-  claim has_break_before(@pieces, boundary)
-  claim every time: Int {
-    if has_break_before(old @pieces, time) { has_break_before(@pieces, time) }
-  }
-
-  claim every time: Int, version: Int {
-    takes_from(@pieces, time, version) == takes_from(old @pieces, time, version)
-  }
-
-  at = @pieces.partition_point(piece => piece.span.last < boundary)
-  if at == @pieces.size or @pieces[at].span.first >= boundary { return }
-
-  Piece { span, version } = @pieces[at]
-  spec whole = @pieces
-  @pieces[at] = Piece { span: Span { ..span, last: boundary - 1 }, version }
-  @pieces.insert(at + 1, Piece { span: Span { ..span, first: boundary }, version })
-  prove every i in 0..at { @pieces[i] == whole[i] }
-  prove every i in at + 1..whole.size { @pieces[i + 1] == whole[i] }
-  prove @pieces[at].version == version and @pieces[at + 1].version == version
+  @pieces.extend(more)
 }
 
 // Returns the parts of the pieces that are inside the window, in order.
 pub fn Layout.within(self, window: Span) -> List<Piece> {
   claim are_in_order(result)
+  claim every piece in result {
+    window.first <= piece.span.first and piece.span.last <= window.last
+  }
+
   claim every time: Int, version: Int {
     takes_from(result, time, version) == (window.has(time) and takes_from(@pieces, time, version))
   }
 
-  (start, end) = @overlapping(window)
+  start = @pieces.partition_point(piece => piece.span.last < window.first)
+  end = @pieces.partition_point(piece => piece.span.first <= window.last)
   @pieces[start..end].map(piece => {
     span = Span {
       first: max(piece.span.first, window.first),
@@ -122,17 +200,4 @@ pub fn Layout.within(self, window: Span) -> List<Piece> {
 
     Piece { ..piece, span }
   })
-}
-
-// Returns the range of the pieces that share a time with the span.
-fn Layout.overlapping(self, span: Span) -> (Int, Int) {
-  claim 0 <= result.0 <= result.1 <= @pieces.size
-  claim every i in 0..@pieces.size {
-    (i < result.0) == (@pieces[i].span.last < span.first)
-      and (i >= result.1) == (@pieces[i].span.first > span.last)
-  }
-
-  start = @pieces.partition_point(piece => piece.span.last < span.first)
-  end = @pieces.partition_point(piece => piece.span.first <= span.last)
-  (start, end)
 }

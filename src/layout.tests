@@ -37,3 +37,10 @@ test "it matches painting each dump over the earlier ones" (
 
   expect found == expected
 }
+
+test "a long history that's sent twice is laid out quickly" {
+  count = 100_000
+  spans = List.filled_by(2 * count, i => Span { first: i % count * 10, last: i % count * 10 + 11 })
+  pieces = Layout.of(spans).pieces
+  expect pieces.size == count and pieces[0] == piece(0, 9, count + 1)
+}
