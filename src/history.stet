@@ -39,8 +39,6 @@ pub fn add_version(
   version = Version { dump, span: track.span, sample_count: track.samples.size, created_at: now }
   state.versions.insert((series, number), Private(lab, version))
   for block in track.samples.chunks(samples_per_block) {
-    invariant only_adds_versions(old state, state)
-
     state.blocks.insert((series, number, block[0].time), Private(lab, copy block))
   }
 

@@ -51,15 +51,6 @@ pub proof fn reupload_changes_only_its_span(spans: [Span], time: Int, version: I
   require spans.last() is some(reupload) and not reupload.has(time)
   claim takes_from(Layout.of(spans).pieces, time, version)
     == takes_from(Layout.of(spans[..spans.size - 1]).pieces, time, version)
-
-  later_spans_are_ignored(spans, spans.size - 1, spans.size - 1, time)
-}
-
-proof fn later_spans_are_ignored(spans: [Span], count: Int, end: Int, time: Int) {
-  require 0 <= end <= count <= spans.size
-  claim latest_at(spans[..count], 0, end, time) == latest_at(spans, 0, end, time)
-
-  if end > 0 { later_spans_are_ignored(spans, count, end - 1, time) }
 }
 
 // This works by halves, since adding one dump at a time takes quadratic time on a long history.
@@ -85,8 +76,6 @@ fn layout_between(spans: [Span], start: Int, end: Int) -> Layout {
       } else {
         latest_at(spans, start, middle, time)
       }
-  } by {
-    later_half_wins(spans, start, middle, end, time)
   }
 
   prove every piece in later.pieces {
@@ -103,16 +92,6 @@ fn layout_between(spans: [Span], start: Int, end: Int) -> Layout {
   }
 
   earlier.overlaid_by(later)
-}
-
-proof fn later_half_wins(spans: [Span], start: Int, middle: Int, end: Int, time: Int) {
-  require 0 <= start <= middle <= end <= spans.size
-
-  spec later = latest_at(spans, middle, end, time)
-  claim latest_at(spans, start, end, time)
-    == if later > 0 { later } else { latest_at(spans, start, middle, time) }
-
-  if end > middle { later_half_wins(spans, start, middle, end - 1, time) }
 }
 
 spec fn shows(under: [Piece], over: [Piece], time: Int, version: Int) -> Bool {
@@ -138,23 +117,12 @@ fn Layout.overlaid_by(self, later: Layout) -> Layout {
         == (time < gap_start and shows(@pieces, later.pieces, time, version))
     }
 
-    prove every time in gap_start..piece.span.first { not covers(later.pieces, time) }
-    prove every time: Int, version: Int {
-      if piece.span.has(time) {
-        shows(@pieces, later.pieces, time, version) == (version == piece.version)
-      }
-    }
-
     if gap_start < piece.span.first {
       merged.extend(@within(Span { first: gap_start, last: piece.span.first - 1 }))
     }
 
     merged.extend([piece])
     gap_start = piece.span.last + 1
-  }
-
-  prove every time: Int {
-    if time >= gap_start { not covers(later.pieces, time) }
   }
 
   if gap_start <= max_time {

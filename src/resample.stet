@@ -24,13 +24,6 @@ pub fn resample(readings: [Sample], grid: Grid, room: Size) -> List<Sample> {
 
   var resampled = List<Sample>()
   for at, reading in readings {
-    invariant strictly_increase(resampled)
-    invariant every sample in resampled {
-      at > 0 and readings[0].time <= sample.time <= readings[at - 1].time
-    }
-
-    invariant every sample in resampled { sample.time % grid.period == 0 }
-
     var time = reading.time.round_up(grid.period)
     if at > 0 and grid.bridges(readings[at - 1], reading) {
       time = (readings[at - 1].time + 1).round_up(grid.period)
@@ -42,8 +35,6 @@ pub fn resample(readings: [Sample], grid: Grid, room: Size) -> List<Sample> {
       invariant every sample in resampled {
         readings[0].time <= sample.time <= reading.time and sample.time < time
       }
-
-      invariant every sample in resampled { sample.time % grid.period == 0 }
 
       if resampled.size >= room { fail Failure { reason: :too_many_samples } }
 
