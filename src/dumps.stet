@@ -3,7 +3,6 @@ import error
 import json { Json }
 import server/attachments
 import server/http { Request, SignedIn }
-import server/rules
 import server/verbs { Verbs }
 import ./access { Viewer }
 import ./alignment { ClockReport }
@@ -14,18 +13,12 @@ import ./state { Aligned, Dump, NewVersion, State, database }
 import ./worker
 
 const max_dump_bytes = 32 << 20
-const max_dumps_per_lab = 1_000_000
-
-pub const quotas: attachments.Options = attachments.Options {
-  max_bytes_per_owner: 256 << 30,
-  max_files_per_owner: max_dumps_per_lab,
-}
 
 pub fn add_routes(edit router: http.Router<Text>) {
   router.with(access.open_to_collectors, group => {
     group.read("GET /labs/:lab/dumps/:dump", show)
-    large = http.Options { max_body: max_dump_bytes, stream_body: true, time_limit: 1h }
-    group.with(large, uploads => uploads.write_stream("POST /labs/:lab/hubs/:hub/dumps", upload))
+    large = http.Options { max_body: max_dump_bytes, cpu: 2s, time_limit: 5m }
+    group.with(large, uploads => uploads.write("POST /labs/:lab/hubs/:hub/dumps", upload))
   })
 
   router.read("GET /labs/:lab/dumps", list)
@@ -68,32 +61,20 @@ fn view(id: Str, dump: Dump) -> DumpView {
   }
 }
 
-fn upload(caller: SignedIn<Text>, edit out: http.Stream, request: Request, lab: Str, hub: Name) {
-  attachments.receive(
-    request,
-    rules.caller(caller),
-    database.upload_folder(),
-    max_dump_bytes,
-    edit out,
-    database,
-    // This runs before the body is read, and again in the change that saves the dump.
-    (state, tx) => {
-      viewer = access.viewer_or_collector(state, tx.members, caller, lab, :upload)
-      _ = error.found(state.hubs.get((lab, hub)))
-      if state.dumps.count_under(lab) >= max_dumps_per_lab {
-        fail error.forbidden("the lab has too many dumps", code: "over_quota")
-      }
-
-      copy viewer.lab()
-    },
-    (state, tx, file) => {
-      viewer = access.viewer_or_collector(state, tx.members, caller, lab, :upload)
-      settings = viewer.open(error.found(state.hubs.get((lab, hub))))
-      dump = Dump { hub, settings, received_at: tx.now, file }
-      id = worker.enqueue(edit state, edit tx, lab, dump)
-      http.json_of(202, view(id, dump))
-    },
-  )
+fn upload(
+  caller: SignedIn<Text>,
+  request: Request,
+  lab: Str,
+  hub: Name,
+  body: http.Body,
+) -> http.Response {
+  database.write(request, caller, (state, tx) => {
+    viewer = access.viewer_or_collector(state, tx.members, caller, lab, :upload)
+    settings = viewer.open(error.found(state.hubs.get((lab, hub))))
+    dump = Dump { hub, settings, received_at: tx.now, size: body.bytes.size }
+    id = worker.enqueue(edit state, edit tx, viewer, dump, body.bytes)
+    http.json_of(202, view(id, dump))
+  })
 }
 
 fn find(state: State, viewer: Viewer, id: Str) -> Dump {
@@ -122,6 +103,6 @@ fn list(caller: SignedIn<Text>, request: Request, lab: Str, wanted: Paging) -> L
 fn download(caller: SignedIn<Text>, edit out: http.Stream, request: Request, lab: Str, dump: Str) {
   found =
     database.read(request, state => find(state, access.viewer_for(state, caller, lab, :read), dump))
-  file = error.found(found.file)
+  file = found.file else fail error.not_found("a dump's bytes are only kept once it's aligned")
   attachments.send(request, database.upload_folder(), file, "text/plain", "{dump}.txt", edit out)
 }

@@ -17,7 +17,8 @@ test "a dump is saved once for each idempotency key, and kept byte for byte" {
     start([])
     dumps = lab.manager.get("{lab.path}/dumps")
     expect dumps.int_at("items.size") == 1
-    expect lab.manager.get("{lab.path}/dumps/{dumps.text_at("items.0.id")}/raw").body == contents
+    id = lab.outcome(dumps.text_at("items.0.id")).text_at("id")
+    expect lab.manager.get("{lab.path}/dumps/{id}/raw").body == contents
   })
 }
 

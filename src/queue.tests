@@ -2,7 +2,7 @@
 import io
 import tasks
 import server/scenarios {
-  Reply, kill, move_clock, power_loss, read_file_bytes, remove_file, set_disk_fault, start, wait,
+  Reply, kill, move_clock, power_loss, write_file, remove_file, set_disk_fault, start, wait,
 }
 import ./main
 import ./scenes { TestLab, dump_of, sheet_of, start_lab_with_hub, with_server }
@@ -114,22 +114,32 @@ test "a dump is aligned as its hub was declared when it arrived" {
   })
 }
 
-test "a dump that the server can't read fails in the end, and its lab's later dumps go on" {
+test "a dump that the server can't file fails in the end, and its lab's later dumps go on" {
+  with_server(() => {
+    lab = start_lab_with_hub("ann")
+    _ = lab.align(dump_of(0, 20, 1))
+    io.rename("data/blobs", "data/moved")
+    write_file("data/blobs", "not a folder")
+    (stuck, later) = (lab.upload(dump_of(0, 20, 2)), lab.upload(dump_of(0, 20, 3)))
+    wait(150m)
+    expect lab.outcome(stuck).text_at("failure.code") == "server_fault"
+
+    remove_file("data/blobs")
+    io.rename("data/moved", "data/blobs")
+    expect lab.outcome(later).int_at("versions.0.version") == 2
+  })
+}
+
+test "a backlog outlasts a disk that's full for a day" {
   with_server(() => {
     lab = start_lab_with_hub("ann")
     set_disk_fault(:slow(100ms))
-    _ = tasks.map_index(20, n => send(lab, n))
-    (lost, later) = (lab.upload(dump_of(0, 20, 77)), lab.upload(dump_of(0, 20, 78)))
-    for name in io.list_names("data/blobs") {
-      path = "data/blobs/{name}"
-      if read_file_bytes(path) is some(stored) and stored.contains(dump_of(0, 20, 77)) {
-        remove_file(path)
-      }
-    }
+    replies = tasks.map_index(10, n => send(lab, n))
+    set_disk_fault(:full)
+    wait(24h)
+    expect count_waiting(lab) >= 5
 
     set_disk_fault(:ok)
-    wait(3h)
-    expect lab.outcome(lost).text_at("failure.code") == "server_fault"
-    expect lab.outcome(later).int_at("versions.0.version") == 21
+    expect_aligned_once_in_order(lab, replies)
   })
 }

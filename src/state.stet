@@ -48,9 +48,10 @@ pub data Dump {
   hub: Text,
   settings: Hub,
   received_at: Moment,
-  file: attachments.File?,
+  size: Int,
+  file: attachments.File? = none,
   status: Status = :waiting,
-} where file is not none or status is :failed(_)
+} where file is not none or status is not :aligned(_)
 
 pub data DumpIndexes { waiting_lab: store.Index<Text> }
 
@@ -66,6 +67,9 @@ pub SeriesId is Ordered
 // A version is the one before it, with the samples in `span` replaced by those that `dump` made.
 pub data Version { dump: Text, span: Span, sample_count: Int, created_at: Moment }
 
+// What counts toward a lab's quotas. `raw_bytes` leaves out dumps that have failed.
+pub data Usage { raw_bytes: Int = 0, samples: Int = 0 }
+
 // A `Private` row's owner is its lab.
 pub type State {
   pub labs: store.Table<Text, Private<Lab>, store.InMemory, LabIndexes> = store.Table(),
@@ -75,6 +79,8 @@ pub type State {
   pub hubs: store.Table<(Text, Text), Private<Hub>> = store.Table(),
   // by lab and id, which is the order that they arrived in
   pub dumps: store.Table<(Text, Text), Private<Dump>, store.OnDisk, DumpIndexes> = store.Table(),
+  // the bytes of each waiting dump, by lab, id and position
+  pub inbox: store.Table<(Text, Text, Int), Private<List<u8>>, store.OnDisk> = store.Table(),
   // the number of each series' latest version, by lab, hub and sensor
   pub latest: store.Table<(Text, Text, Text), Private<Int>, store.OnDisk> = store.Table(),
   // by series and number, from 1
@@ -83,7 +89,7 @@ pub type State {
   pub blocks: store.Table<(SeriesId, Int, Int), Private<List<Sample>>, store.OnDisk> =
     store.Table(),
   // by lab
-  pub sample_totals: store.Table<Text, Int> = store.Table(),
+  pub usage: store.Table<Text, Usage> = store.Table(),
 }
 
 pub State is store.Tables
@@ -91,6 +97,8 @@ pub State is store.Tables
 pub fn State.new() -> State { State {} }
 
 pub const database = saved_state.Database<State>.new()
+
+pub fn State.usage_of(self, lab: Str) -> Usage { @usage.get(lab) else Usage {} }
 
 pub fn State.role_of(self, lab: Str, member: Str) -> Role? { @seats.get((lab, member)) }
 
@@ -116,7 +124,7 @@ pub State is saved_state.Stored {
 
   fn rules(before: State, after: State, edit tx: Tx) {
     // A new table won't compile until it's listed here.
-    State { labs, seats, hubs, dumps, latest: _, versions, blocks, sample_totals: _ } = after
+    State { labs, seats, hubs, dumps, latest: _, versions, blocks, inbox: _, usage: _ } = after
 
     tx.guard_rule("a lab is never changed or removed", labs.all_old_rows(before.labs, _ => false))
 

@@ -61,7 +61,7 @@ const aligned: Status = :aligned(Aligned {
 
 fn put_dump(edit state: State, id: Str, status: Status) {
   file = attachments.fake_file()
-  dump = Dump { hub: "h", settings: hub, received_at: Moment.epoch(), file, status }
+  dump = Dump { hub: "h", settings: hub, received_at: Moment.epoch(), size: 0, file, status }
   state.dumps.put(("lab", id), Private("lab", dump))
 }
 

@@ -6,23 +6,35 @@
 import cores
 import error
 import json { Json }
+import system
 import tasks
-import server/blobs
+import server/attachments
 import server/jobs
 import server/private_rows { Private }
+import server/rules
 import server/saved_state { Tx }
 import server/store
 import ./access { Viewer }
 import ./alignment { Alignment }
 import ./failures { Failure }
 import ./history
-import ./state { Aligned, Dump, NewVersion, State, Status, database }
+import ./inbox
+import ./state { Aligned, Dump, Hub, NewVersion, State, Status, Usage, database }
 
 // The waits between tries double up to ten minutes, so these take about two hours.
 const max_tries = 20
 
+const max_dumps_per_lab = 1_000_000
+const max_raw_bytes_per_lab = 256 << 30
+
 // A tiny dump can make millions of samples, so the quota on raw bytes doesn't limit these.
 const max_samples_per_lab = 20_000_000_000
+
+// `enqueue` enforces the quotas, so that a dump that was accepted isn't refused later.
+pub const file_quotas: attachments.Options = attachments.Options {
+  max_bytes_per_owner: system.no_limit,
+  max_files_per_owner: max_dumps_per_lab,
+}
 
 data DumpId { lab: Text, id: Text }
 DumpId is Json { is_saved = true }
@@ -37,10 +49,24 @@ Alignments is jobs.Queue {
 type Outcome = aligned(Frozen<Alignment>) | failed(Failure)
 
 // Saves a new dump, and returns its id.
-pub fn enqueue(edit state: State, edit tx: Tx, lab: Str, take dump: Dump) -> Text {
-  id = tx.new_id()
+pub fn enqueue(
+  edit state: State,
+  edit tx: Tx,
+  viewer: Viewer,
+  take dump: Dump,
+  contents: [u8],
+) -> Text {
+  (lab, id) = (viewer.lab(), tx.new_id())
+  var usage = state.usage_of(lab)
+  usage.raw_bytes += dump.size
+  if usage.raw_bytes > max_raw_bytes_per_lab or state.dumps.count_under(lab) >= max_dumps_per_lab {
+    fail error.forbidden("the lab has no room for this dump", code: "over_quota")
+  }
+
   if oldest_waiting(state, lab) is none { Alignments {}.add(edit tx, lab, DumpId { lab, id }) }
+  state.usage.put(lab, usage)
   state.dumps.insert((lab, id), Private(lab, dump))
+  inbox.add(edit state, viewer, id, contents)
   id
 }
 
@@ -66,25 +92,38 @@ pub fn run(workers: Int) {
 fn align(job: jobs.Job<DumpId>) -> Outcome {
   if job.earlier_tries >= max_tries { return :failed(Failure { reason: :server_fault }) }
 
-  viewer = access.viewer_for_worker(job.value.lab)
-  dump = store.read_state(database.state(), state => find(state, viewer, job.value.id))
-  file = dump.file else panic("a waiting dump has its file")
-  var contents = List<u8>()
-  blobs.read(
-    database.upload_folder(),
-    file.blob,
-    0,
-    file.blob.size,
-    chunk => contents.extend(chunk),
-  )
+  (viewer, id) = (access.viewer_for_worker(job.value.lab), job.value.id)
+  (dump, contents) = store.read_state(database.state(), state => {
+    (find(state, viewer, id), Frozen.of(inbox.contents_of(state, viewer, id)))
+  })
 
+  Hub { grid, tolerance } = dump.settings
   aligned = cores.compute(
-    () => Frozen.of(alignment.align(contents, dump.settings.grid, dump.settings.tolerance))
+    () => Frozen.of(alignment.align(contents, grid, tolerance))
   ) catch failure {
     return :failed(failure)
   }
 
-  :aligned(aligned else fail error.unavailable("the alignment was cut short"))
+  result = aligned else fail error.unavailable("the alignment was cut short")
+  if dump.file is none { keep_file(viewer, id, contents) }
+  :aligned(result)
+}
+
+fn keep_file(viewer: Viewer, id: Str, contents: [u8]) {
+  lab = viewer.lab()
+  attachments.create_many(
+    rules.no_caller(),
+    lab,
+    database.upload_folder(),
+    [contents],
+    database,
+    (state, _, files) => {
+      state.dumps.put((lab, id), Private(lab, Dump { ..find(state, viewer, id), file: files[0] }))
+    },
+  ) catch error.Error { status: 507, .. } {
+    // A full disk is no reason to give up on a dump, however long it lasts.
+    fail jobs.again_in(1m)
+  }
 }
 
 fn find(state: State, viewer: Viewer, id: Str) -> Dump {
@@ -100,11 +139,16 @@ fn save(edit state: State, edit tx: Tx, job: DumpId, outcome: Outcome) {
     :failed(failure) => :failed(failure)
   }
 
-  // No version refers to a failed dump, so its file is freed, unless the fault was the server's.
-  is_refused = status is :failed(failure) and failure.reason != :server_fault
-  file = if is_refused { none } else { dump.file }
-  state.dumps.put((job.lab, job.id), Private(job.lab, Dump { ..dump, status, file }))
+  var finished = Dump { ..dump, status }
+  if status is :failed(_) {
+    // No version refers to a failed dump, so its bytes aren't kept.
+    finished.file = none
+    usage = state.usage_of(job.lab)
+    state.usage.put(job.lab, Usage { ..usage, raw_bytes: usage.raw_bytes - dump.size })
+  }
 
+  state.dumps.put((job.lab, job.id), Private(job.lab, finished))
+  inbox.remove(edit state, viewer, job.id)
   if oldest_waiting(state, job.lab) is some(id) {
     Alignments {}.add(edit tx, job.lab, DumpId { lab: job.lab, id })
   }
@@ -118,10 +162,10 @@ fn add_versions(
   result: Alignment,
   now: Moment,
 ) -> Status {
-  total =
-    (state.sample_totals.get(viewer.lab()) else 0) + result.tracks.sum(track => track.samples.size)
-  if total > max_samples_per_lab { return :failed(Failure { reason: :over_quota }) }
-  state.sample_totals.put(viewer.lab(), total)
+  var usage = state.usage_of(viewer.lab())
+  usage.samples += result.tracks.sum(track => track.samples.size)
+  if usage.samples > max_samples_per_lab { return :failed(Failure { reason: :over_quota }) }
+  state.usage.put(viewer.lab(), usage)
 
   var versions = List<NewVersion>()
   for track in result.tracks {

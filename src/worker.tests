@@ -1,6 +1,13 @@
-import server/scenarios { becomes_true, count_files_containing }
+import io
+import server/scenarios { read_file_bytes }
 import ./scenes { start_lab_with_hub, with_server }
 import ./resample
+
+fn count_attachments_with(contents: Str) -> Int {
+  io.list_names("data/blobs").count(name => {
+    read_file_bytes("data/blobs/{name}") is some(stored) and stored.contains(contents)
+  })
+}
 
 test "each sensor in a dump gets a new version" with scenarios {
   with_server(() => {
@@ -19,6 +26,7 @@ test "each sensor in a dump gets a new version" with scenarios {
 test "a dump whose pulse misses names it, writes no version and isn't kept" with scenarios {
   with_server(() => {
     lab = start_lab_with_hub("ann")
+    _ = lab.align("sync,0,0\nsync,100,100\nreading,0,other,1")
     contents = "reading,0,a,1\nsync,0,0\nsync,50,50\nsync,100,109\nsync,150,150\nsync,200,200 "
     failed = lab.align(contents)
     expect failed.text_at("status") == "failed"
@@ -26,20 +34,37 @@ test "a dump whose pulse misses names it, writes no version and isn't kept" with
     expect failed.json_at("failure.pulse")
       == `{"number":3,"hub_time_us":100,"reference_time_us":109}`
     expect lab.manager.get("{lab.path}/dumps/{failed.text_at("id")}/raw").status() == 404
-    expect becomes_true(1m, () => count_files_containing(contents) == 0)
+    expect count_attachments_with(contents) == 0
 
     _ = lab.declare_hub("h", `{"period_us":10,"tolerance_us":5}`)
     expect lab.align(contents).int_at("versions.0.version") == 1
-    expect count_files_containing(contents) == 1
+    expect count_attachments_with(contents) == 1
   })
 }
 
 test "a lab can't go past its quota of samples" {
   var state = State()
-  state.sample_totals.put("lab", max_samples_per_lab - 1)
+  state.usage.put("lab", Usage { samples: max_samples_per_lab - 1 })
   result = alignment.align("sync,0,0\nsync,1,1\nreading,0,a,1", resample.Grid { period: 1 }, 0)
   (viewer, now) = (access.viewer_for_worker("lab"), Moment.epoch())
   expect add_versions(edit state, viewer, "h", "1", result, now) is :aligned(_)
   expect add_versions(edit state, viewer, "h", "2", result, now)
     == :failed(Failure { reason: :over_quota })
+}
+
+test "a waiting dump counts toward the quota of bytes, and a failed one is let go" {
+  var state = State(), tx = saved_state.fake_tx("", Moment.epoch())
+  state.usage.put("lab", Usage { raw_bytes: max_raw_bytes_per_lab - 100_000 })
+  viewer = access.viewer_for_worker("lab")
+  settings = Hub { grid: resample.Grid { period: 1 }, tolerance: 0 }
+  dump = Dump { hub: "h", settings, received_at: Moment.epoch(), size: 100_000 }
+  contents = List.filled_by(100_000, i => u8(i % 251))
+
+  id = enqueue(edit state, edit tx, viewer, dump, contents)
+  expect inbox.contents_of(state, viewer, id) == contents
+  expect enqueue(edit state, edit tx, viewer, dump, contents) fails error.Error { status: 403, .. }
+
+  save(edit state, edit tx, DumpId { lab: "lab", id }, :failed(Failure { reason: :bad_record }))
+  expect state.inbox.size() == 0
+  _ = enqueue(edit state, edit tx, viewer, dump, contents)
 }
