@@ -12,11 +12,13 @@ fn set_up_customer(name: Str) -> Customer {
   _ = lab.set_member("{name}-analyst", "analyst")
   spare_id = lab.set_member("{name}-spare", "manager").text_at("id")
   _ = lab.declare_hub("{name}-hub", `{"period_us":10,"tolerance_us":2}`)
-  dump = "sync,0,0\nsync,100,100\nreading,10,{name}-sensor,1\nreading,30,{name}-sensor,2"
   (collector, _) = lab.add_collector("{name}-collector")
-  for sender in [lab.manager, collector] {
+  for i, sender in [lab.manager, collector] {
+    value = name.bytes.sum(letter => Int(letter)) * 1_000_003 + i  // It differs between labs.
+    dump = "sync,0,0\nsync,100,100\nreading,10,{name}-sensor,1\nreading,30,{name}-sensor,{value}"
     id = sender.post("{lab.path}/hubs/{name}-hub/dumps", dump, :text).text_at("id")
     _ = lab.outcome(id)
+    _ = sender.get("{lab.path}/dumps/{id}")
   }
 
   _ = lab.manager.get("{lab.path}/series/{name}-hub/{name}-sensor/versions/1/sheet")

@@ -1,5 +1,5 @@
 import server/scenarios
-import ./scenes { dump_of, sheet_of, start_lab_with_hub, with_server }
+import ./scenes { dump_of, sheet_of, sign_up, start_lab_with_hub, with_server }
 
 with scenarios
 
@@ -91,5 +91,20 @@ test "a sheet of several batches has each sample once" {
     _ = lab.align(dump_of(0, 200_000, 1))
     _ = lab.align(dump_of(99_990, 100_000, 2))
     expect lab.sheet(2) == sheet_of([(0, 99_980, 1), (99_990, 100_000, 2), (100_010, 200_000, 1)])
+  })
+}
+
+test "an analyst can read the lab's series, and nobody outside it can" {
+  with_server(() => {
+    (lab, other, analyst) = (start_lab_with_hub("ann"), start_lab_with_hub("bo"), sign_up("cy"))
+    _ = lab.set_member("cy", "analyst")
+    _ = lab.align(dump_of(0, 10, 1))
+    (collector, _) = lab.add_collector("attic")
+    for path in ["versions", "versions/1/sheet", "compare?before=1&after=1"] {
+      expect analyst.get("{lab.path}/series/h/a/{path}").status() == 200
+      expect collector.get("{lab.path}/series/h/a/{path}").status() == 401
+      expect other.manager.get("{lab.path}/series/h/a/{path}").status() == 404
+      expect other.manager.get("{other.path}/series/h/a/{path}").status() == 404
+    }
   })
 }
