@@ -19,3 +19,25 @@
 5. A dump that was accepted is processed exactly once, in the order I sent it, even after a crash.
 6. Another lab's backlog doesn't hold up my dump.
 7. Nobody outside my lab can see or change its data.
+
+## Other rules
+- A series is one sensor of one hub. Two hubs' sensors of the same name are separate series.
+- A dump's span is worked out for each sensor, from its first reading to its last. Everything in that
+  span is replaced, so a gap in a re-upload removes the earlier samples there.
+- Every sensor in an aligned dump gets a new version, even if no sample changed.
+- No sample is made between the last reading of one dump and the first of the next.
+- Readings before the first pulse or after the last are corrected by the same line.
+- Of a sensor's readings that land on the same microsecond, the last is used.
+- One bad line fails the whole dump. So do pulses whose reference times don't advance.
+- A dump is aligned with the settings that its hub had when it arrived. A hub's period never changes.
+- A lab's dumps are aligned one at a time, in the order that their uploads finished. Labs take turns
+  for the workers. They do share one store, so while a lab sends the largest dumps without a pause,
+  everyone's writes can be held up for a second or two.
+- A failed dump's bytes aren't kept, so a collector should keep its copy until the dump is aligned.
+- If the server keeps failing on a dump for about two hours, that dump fails with `server_fault`, and
+  the lab's later ones go on. A full disk only delays it.
+- Nothing can be deleted but a membership or a key. A lab may have 1,000,000 dumps, 256 GiB of raw
+  dumps, 20 billion samples, 10,000 hubs, 1,000 members and 100 keys. A person may start 20 labs, and
+  download 8 sheets at once.
+- A manager may add anyone who has an account, without asking them. A lab always keeps a manager.
+- A key works until it's revoked, even if the manager who made it leaves.

@@ -1,3 +1,112 @@
 # Hub dump realignment service
 
-An HTTP service that turns labs' raw hub dumps into aligned, versioned series. See SPEC.md.
+Labs upload raw dumps from sensor hubs whose clocks drift. A background job fits the drift to a
+dump's sync pulses, and resamples each sensor onto the lab's reference timebase. Each dump makes a
+new version of its sensors' series, in which only the span that it covers is replaced. Any version
+can be downloaded as a sheet, or compared with another.
+
+## Running it
+
+    stet build      # writes tmp/main
+    tmp/main
+
+Its settings are `HOST` (127.0.0.1), `PORT` (8080), `DATA` (data), and `WORKERS` (4), which is how
+many dumps are aligned at once. In another shell:
+
+```sh
+field() { python3 -c "import json, sys; print(json.load(sys.stdin)['$1'])"; }
+api=http://127.0.0.1:8080
+token=$(curl -s $api/join --json '{"name": "ann", "password": "a long password"}' | field token)
+ann="Authorization: Bearer $token"
+lab=$api/labs/$(curl -s -H "$ann" $api/labs --json '{"name": "Optics"}' | field id)
+curl -s -H "$ann" -X PUT $lab/hubs/attic --json '{"period_us": 1000000, "tolerance_us": 500}'
+key=$(curl -s -H "$ann" $lab/keys --json '{"label": "attic collector"}' | field key)
+
+upload() { curl -s -H "Authorization: Bearer $key" $lab/hubs/attic/dumps --data-binary @-; }
+upload <<END
+sync,0,1800000000000000
+reading,0,temp,20
+reading,4000400,temp,22
+sync,10001000,1800000010000000
+END
+upload <<END
+sync,0,1800000000000000
+reading,2000200,temp,30
+reading,3000300,temp,31
+sync,10001000,1800000010000000
+END
+
+sleep 1
+curl -s -H "$ann" $lab/series/attic/temp/versions/2/sheet    # 20, 20.5, 30, 31, 22
+curl -s -H "$ann" "$lab/series/attic/temp/compare?before=1&after=2"
+```
+
+## Dumps
+
+A dump is text with one record on each line. Blank lines, and those that begin with `#`, are skipped.
+
+    sync,HUB_TIME,REFERENCE_TIME
+    reading,HUB_TIME,SENSOR,VALUE
+
+Times are whole microseconds from 0 to 2^53 - 1, and values are numbers from -1e300 to 1e300. The
+name of a sensor or a hub is a letter or digit, and then up to 63 of those or of `_ - .`. A dump needs
+at least two pulses. Their hub times must increase, and a sensor's hub times mustn't go back. It may
+have 32 MiB and 1,000 sensors, and make 2,000,000 samples.
+
+The drift is the straight line whose worst error is smallest. Samples are at the multiples of the
+hub's `period_us`, and are interpolated linearly, except between readings that are more than its
+optional `max_gap_us` apart.
+
+A dump's `status` is `waiting`, then `aligned` or `failed`. An aligned dump lists the `versions` that
+it made, and reports on the hub's `clock`. A failed one has a `failure` with a `code`, a `message`,
+the `line` at fault if there is one, and for `pulse_misses`, that `pulse`'s number and times.
+
+## Routes
+
+`POST /join` and `POST /login` take `{name, password}` and return a bearer token, which `POST /logout`
+ends. `POST /labs {name}` starts a lab with you as its manager, and `GET /labs` lists yours. The rest
+are under `/labs/LAB`. A lab's members are managers and analysts, and its collectors use keys.
+
+| Route | Who | What it does |
+|-|-|-|
+| `GET /members`, `GET /hubs` | members | Lists them |
+| `POST /members {name, role}` | managers | Adds a `manager` or an `analyst`, or changes their role |
+| `DELETE /members/ID` | managers, or that member | Removes a member |
+| `POST /keys {label, password}` | managers | Makes a key, which is shown once. The password is needed from ten minutes after logging in |
+| `GET /keys`, `DELETE /keys/ID` | managers | Lists or revokes keys |
+| `PUT /hubs/HUB {period_us, tolerance_us, max_gap_us}` | managers | Declares a hub |
+| `POST /hubs/HUB/dumps` | managers, keys | Accepts a dump, with 202. Send an `Idempotency-Key` to retry safely |
+| `GET /dumps/ID` | members, keys | Shows what became of a dump |
+| `GET /dumps`, `GET /dumps/ID/raw` | members | Lists dumps, or downloads one that was aligned |
+| `GET /series`, `GET /series/HUB/SENSOR/versions` | members | Lists series, or versions with the dump and span of each |
+| `GET /series/HUB/SENSOR/versions/N/sheet` | members | Downloads a version as CSV |
+| `GET /series/HUB/SENSOR/compare?before=N&after=M` | members | Lists the samples that were changed, added or removed |
+
+A sheet or a comparison takes `from_us` and `to_us`, which are inclusive. A comparison returns up to
+`limit` differences (1,000 by default, and 100,000 at most). While it has a `next_from_us`, pass that
+as `from_us` for more, even if the page was empty. Lists of labs, hubs, dumps, series and versions
+take a `limit`, and a `cursor`, which is the last page's `next`.
+
+## What's proved, and what's only tested
+
+Proved:
+- At each time, a version takes its sample from the latest dump, up to its own, that covers that
+  time, and from no other. So outside a re-upload's span, it takes the same ones as the version
+  before. Fetching the spans and samples from the store, and writing the sheet, are only tested.
+- The samples that a dump makes for a sensor are on the hub's grid and inside the dump's span, and
+  their times strictly increase. This rests on a check, at each reading, that correcting the drift
+  kept the readings in order. Which grid times get a sample, and their values, are only tested.
+- No route or job changes or removes a saved version, or adds to, changes or removes its samples.
+  This takes the store's library on trust.
+
+Checked at run time:
+- On every dump, that each corrected pulse is within the tolerance.
+- On every change, that version numbers have no gaps, that a version is saved only along with its
+  dump's success, that an aligned dump and its file are kept, and that only a manager changes a
+  lab's hubs or its other members.
+
+Only tested:
+- That a dump is refused for its pulses only if no line fits them, and which pulse is named.
+- Reading dumps, and comparing versions.
+- That each accepted dump is aligned once and in order, through crashes, power losses and full disks.
+- That a lab's dump doesn't wait for another's backlog, and that labs are kept apart.

@@ -1,4 +1,5 @@
 // A service that aligns labs' raw hub dumps into versioned series, one for each sensor.
+// NOTES.md lists what must never happen, and README.md says what stops each of those things.
 
 import cores
 import settings
