@@ -30,9 +30,11 @@
 - Of a sensor's readings that land on the same microsecond, the last is used.
 - One bad line fails the whole dump. So do pulses whose reference times don't advance.
 - A dump is aligned with the settings that its hub had when it arrived. A hub's period never changes.
-- A lab's dumps are aligned one at a time, in the order that their uploads finished. Labs take turns
+- A lab's dumps are aligned one at a time, in the order that they were accepted. Labs take turns
   for the workers. They do share one store, so while a lab sends the largest dumps without a pause,
-  everyone's writes can be held up for a second or two.
+  everyone's writes can be held up for a second or two, however many of them it sends.
+- A lab's uploads of over 1 MiB are accepted one at a time, and at no more than 64 MiB a second while
+  it has a dump waiting. An upload that hasn't had its turn in four minutes gets 429.
 - A failed dump's bytes aren't kept, so a collector should keep its copy until the dump is aligned.
 - If the server keeps failing on a dump for about two hours, that dump fails with `server_fault`, and
   the lab's later ones go on. A full disk only delays it.

@@ -1,8 +1,10 @@
 // The routes for uploading dumps, and for following what becomes of them.
 import error
 import json { Json }
+import tasks
 import server/attachments
 import server/http { Request, SignedIn }
+import server/slots
 import server/verbs { Verbs }
 import ./access { Viewer }
 import ./alignment { ClockReport }
@@ -13,6 +15,15 @@ import ./state { Aligned, Dump, NewVersion, State, database }
 import ./worker
 
 const max_dump_bytes = 32 << 20
+
+// Every lab's changes wait in one line for the store. A lab may have this many bytes of uploads in
+// that line, or one larger dump, and the rest wait outside it.
+const max_bytes_in_line = 1 << 20
+
+// While its lab has a backlog, a larger dump first lets others go ahead for this long. That admits
+// large dumps about as fast as they're aligned. Any faster, and the store falls behind for
+// everyone.
+const rest_per_mib = 16ms
 
 pub fn add_routes(edit router: http.Router<Text>) {
   router.with(access.open_to_collectors, group => {
@@ -68,13 +79,29 @@ fn upload(
   hub: Name,
   body: http.Body,
 ) -> http.Response {
-  database.write(request, caller, (state, tx) => {
-    viewer = access.viewer_or_collector(state, tx.members, caller, lab, :upload)
-    settings = viewer.open(error.found(state.hubs.get((lab, hub))))
-    dump = Dump { hub, settings, received_at: tx.now, size: body.bytes.size }
-    id = worker.enqueue(edit state, edit tx, viewer, dump, body.bytes)
-    http.json_of(202, view(id, dump))
+  // Only those who may upload get to wait for the lab's turn, so that no stranger can take it.
+  accounts = database.members()
+  database.read(request, state => {
+    _ = access.viewer_or_collector(state, accounts, caller, lab, :upload)
   })
+
+  size = body.bytes.size
+  reply = slots.run_when_free_by_size("uploads of {lab}", size, max_bytes_in_line, 4m, () => {
+    if size > max_bytes_in_line
+        and database.read(request, state => worker.has_backlog(state, lab)) {
+      _ = tasks.sleep(rest_per_mib * (size >> 20))
+    }
+
+    database.write(request, caller, (state, tx) => {
+      viewer = access.viewer_or_collector(state, tx.members, caller, lab, :upload)
+      settings = viewer.open(error.found(state.hubs.get((lab, hub))))
+      dump = Dump { hub, settings, received_at: tx.now, size }
+      id = worker.enqueue(edit state, edit tx, viewer, dump, body.bytes)
+      http.json_of(202, view(id, dump))
+    })
+  })
+
+  reply else fail error.new(429, "the lab has too many uploads under way", code: "too_many")
 }
 
 fn find(state: State, viewer: Viewer, id: Str) -> Dump {

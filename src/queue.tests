@@ -86,6 +86,41 @@ test "a lab's single dump doesn't wait for other labs' backlogs, even with one w
   })
 }
 
+test "a lab's small dump doesn't wait for another's large uploads" {
+  with_server(() => {
+    (busy, quiet) = (start_lab_with_hub("ann"), start_lab_with_hub("bo"))
+    large = dump_of(0, 20, 1) + "#".repeat(1 << 20)
+    set_disk_fault(:slow(100ms))
+    (large_ids, small_id) = tasks.all(
+      () => tasks.map_index(8, _ => busy.upload(large)),
+      () => {
+        _ = tasks.sleep(50ms)
+        quiet.upload(dump_of(0, 20, 1))
+      },
+    )
+
+    // Ids are in the order that the store accepted their dumps.
+    expect large_ids.count(id => id < small_id) == 1
+    expect large_ids.all(id => busy.outcome(id).text_at("status") == "aligned")
+  })
+}
+
+test "a large upload that never gets its turn is refused, and isn't saved" {
+  with_server(() => {
+    lab = start_lab_with_hub("ann")
+    large = dump_of(0, 20, 1) + "#".repeat(1 << 20)
+    sender = lab.manager.with_timeout(10m)
+    set_disk_fault(:slow(20s))
+    statuses =
+      tasks.map_index(14, _ => sender.post("{lab.path}/hubs/h/dumps", large, :text).status())
+    set_disk_fault(:ok)
+
+    (accepted, refused) = (statuses.count(it => it == 202), statuses.count(it => it == 429))
+    expect accepted > 0 and refused > 0 and accepted + refused == 14
+    expect lab.manager.get("{lab.path}/dumps").int_at("items.size") == accepted
+  })
+}
+
 test "a backlog keeps its order through a power loss, and a clock that's set back" {
   with_server(() => {
     lab = start_lab_with_hub("ann")

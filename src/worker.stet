@@ -63,12 +63,14 @@ pub fn enqueue(
     fail error.forbidden("the lab has no room for this dump", code: "over_quota")
   }
 
-  if oldest_waiting(state, lab) is none { Alignments {}.add(edit tx, lab, DumpId { lab, id }) }
+  if not has_backlog(state, lab) { Alignments {}.add(edit tx, lab, DumpId { lab, id }) }
   state.usage.put(lab, usage)
   state.dumps.insert((lab, id), Private(lab, dump))
   inbox.add(edit state, viewer, id, contents)
   id
 }
+
+pub fn has_backlog(state: State, lab: Str) -> Bool { oldest_waiting(state, lab) is not none }
 
 fn oldest_waiting(state: State, lab: Str) -> Text? {
   (_, id) = try state.dumps.all_with_key(it => it.waiting_lab, lab).limit(1).keys().first()
