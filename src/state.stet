@@ -124,7 +124,7 @@ pub State is saved_state.Stored {
 
   fn rules(before: State, after: State, edit tx: Tx) {
     // A new table won't compile until it's listed here.
-    State { labs, seats, hubs, dumps, latest: _, versions, blocks, inbox: _, usage: _ } = after
+    State { labs, seats, hubs, dumps, latest, versions, blocks, inbox: _, usage: _ } = after
 
     tx.guard_rule("a lab is never changed or removed", labs.all_old_rows(before.labs, _ => false))
 
@@ -148,6 +148,14 @@ pub State is saved_state.Stored {
       hubs.all_changes(before.hubs, ((lab, _), _, _) => before.role_of(lab, tx.user_id) == :manager)
     tx.guard_rule("only a manager declares a hub", hubs_by_manager)
 
+    // Every dump of a hub has to put its samples on the same grid.
+    period_is_fixed = hubs.all_changes(before.hubs, (_, was, now) => {
+      was is none or period_of(now) == period_of(was)
+    })
+
+    kept_period = tx.keeps_rule("a hub is never removed, and keeps its period", period_is_fixed)
+    proved require kept_period
+
     // A version is read from its own rows and those of the versions before it. So these three rules
     // keep what it reads as the same forever.
     versions_are_fixed = versions.all_old_rows(before.versions, _ => false)
@@ -160,6 +168,16 @@ pub State is saved_state.Stored {
 
     tx.guard_rule("versions are numbered from 1, with none skipped", none_is_skipped)
 
+    latest_is_highest = latest.all_changes(before.latest, ((lab, hub, sensor), _, _) => {
+      after.is_latest_highest(SeriesId { lab, hub, sensor })
+    })
+      and versions.all_changes(
+        before.versions,
+        ((series, _), _, _) => after.is_latest_highest(series),
+      )
+
+    tx.guard_rule("a series' latest number is its highest version", latest_is_highest)
+
     samples_are_fixed = blocks.all_changes(before.blocks, ((series, number, _), _, _) => {
       not before.versions.has((series, number)) and versions.has((series, number))
     })
@@ -169,9 +187,7 @@ pub State is saved_state.Stored {
     proved require kept_samples
 
     // A `Dump` that's aligned has its file, so these two keep each version's raw dump.
-    finished_is_final = dumps.all_old_rows(before.dumps, row => {
-      row.read(private_rows.read_as(row.owner))?.status is some(:waiting)
-    })
+    finished_is_final = dumps.all_old_rows(before.dumps, row => opened(row).status is :waiting)
 
     tx.guard_rule("a dump that has been aligned or has failed never changes", finished_is_final)
 
@@ -184,4 +200,17 @@ pub State is saved_state.Stored {
 
     tx.guard_rule("a version is saved by the change that aligns its dump", dump_was_aligned)
   }
+}
+
+// The rules look inside every lab's rows. main.stet's claim keeps other code from calling this.
+fn opened<T>(row: Private<T>) -> read T {
+  row.read(private_rows.read_as(row.owner)) else panic("a row's owner can read it")
+}
+
+fn period_of(hub: Private<Hub>?) -> Int? { opened(try hub).grid.period }
+
+// No version is skipped, so one that has none after it is the highest.
+fn State.is_latest_highest(self, series: SeriesId) -> Bool {
+  number = opened(@latest.get((series.lab, series.hub, series.sensor)) else return false)
+  @versions.has((series, number)) and not @versions.has((series, number + 1))
 }

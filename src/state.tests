@@ -45,10 +45,25 @@ test "a lab has a manager, and at most 1,000 members" {
 
 const hub = Hub { grid: Grid { period: 10 }, tolerance: 2 }
 
+fn put_hub(edit state: State, settings: Hub) {
+  state.hubs.put(("lab", "h"), Private("lab", settings))
+}
+
 test "only a manager declares a hub" {
   user = each("ann", "bo", "")
-  expect (user == "ann")
-    == is_allowed(with_lab(), user, state => state.hubs.put(("lab", "h"), Private("lab", hub)))
+  expect (user == "ann") == is_allowed(with_lab(), user, state => put_hub(edit state, hub))
+}
+
+test "a hub is never removed, and keeps its period" {
+  var state = with_lab()
+  put_hub(edit state, hub)
+  expect is_allowed(state, "ann", after => put_hub(edit after, Hub { ..hub, tolerance: 3 }))
+  expect not is_allowed(state, "ann", after => put_hub(edit after, Hub {
+    ..hub,
+    grid: Grid { period: 5 },
+  }))
+
+  expect not is_allowed(state, "ann", after => after.hubs.remove(("lab", "h")))
 }
 
 const series = SeriesId { lab: "lab", hub: "h", sensor: "a" }
@@ -71,6 +86,10 @@ fn put_block(edit state: State, number: Int, time: Time) {
   ]))
 }
 
+fn put_latest(edit state: State, number: Int) {
+  state.latest.put(("lab", "h", "a"), Private("lab", number))
+}
+
 // Ends a dump with this status, and saves a version from it.
 fn finish(edit state: State, dump: Str, status: Status, number: Int) {
   put_dump(edit state, dump, status)
@@ -78,6 +97,7 @@ fn finish(edit state: State, dump: Str, status: Status, number: Int) {
   version = Version { dump, span, sample_count: 1, created_at: Moment.epoch() }
   state.versions.put((series, number), Private("lab", version))
   put_block(edit state, number, 0)
+  put_latest(edit state, number)
 }
 
 // Returns whether the rules allow this edit, once the dump "first" has made version 1 and while the
@@ -93,6 +113,15 @@ test "versions are only added, one after another" {
   expect may_follow_version_1(state => finish(edit state, "second", aligned, 2))
   expect not may_follow_version_1(state => finish(edit state, "second", aligned, each(0, 1, 3)))
   expect not may_follow_version_1(state => state.versions.remove((series, 1)))
+}
+
+test "a series' latest number is its highest version" {
+  expect not may_follow_version_1(state => put_latest(edit state, each(0, 2)))
+  expect not may_follow_version_1(state => state.latest.remove(("lab", "h", "a")))
+  expect not may_follow_version_1(state => {
+    finish(edit state, "second", aligned, 2)
+    put_latest(edit state, 1)
+  })
 }
 
 test "a version's samples never change" {
