@@ -186,6 +186,15 @@ pub State is saved_state.Stored {
       tx.keeps_rule("samples are only saved along with their version", samples_are_fixed)
     proved require kept_samples
 
+    samples_fit = versions.all_changes(before.versions, ((series, number), _, row) => {
+      row is some(version) and after.has_sound_samples(series, number, opened(version))
+    })
+
+    tx.guard_rule(
+      "a version's samples are in order, on its hub's grid and in its span",
+      samples_fit,
+    )
+
     // A `Dump` that's aligned has its file, so these two keep each version's raw dump.
     finished_is_final = dumps.all_old_rows(before.dumps, row => opened(row).status is :waiting)
 
@@ -213,4 +222,26 @@ fn period_of(hub: Private<Hub>?) -> Int? { opened(try hub).grid.period }
 fn State.is_latest_highest(self, series: SeriesId) -> Bool {
   number = opened(@latest.get((series.lab, series.hub, series.sensor)) else return false)
   @versions.has((series, number)) and not @versions.has((series, number + 1))
+}
+
+// Readers find a block by its key, so that has to be the time of its first sample.
+fn State.has_sound_samples(self, series: SeriesId, number: Int, version: Version) -> Bool {
+  period = period_of(@hubs.get((series.lab, series.hub))) else return false
+  var earliest = Int(version.span.first), count = 0
+  for row in @blocks.all().under((series, number)) {
+    stored = row.value()
+    block = opened(stored)
+    if block.first()?.time != row.key().2 { return false }
+    for sample in block {
+      if not (earliest <= sample.time <= version.span.last and sample.time % period == 0) {
+        return false
+      }
+
+      earliest = sample.time + 1
+    }
+
+    count += block.size
+  }
+
+  count == version.sample_count
 }

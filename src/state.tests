@@ -1,12 +1,16 @@
 // These tests break each rule in `State.rules` on purpose. The routes never do, so nothing else
 // would notice if a rule were weakened or removed.
 
-// Returns whether the rules let `user_id` make this edit to `before`.
-fn is_allowed(before: State, user_id: Str, make_edit: fn(edit State)) -> Bool {
+// Returns the first rule that `user_id` would break by making this edit to `before`.
+fn rule_broken(before: State, user_id: Str, make_edit: fn(edit State)) -> Text? {
   var after = copy before, tx = saved_state.fake_tx(user_id, Moment.epoch())
   make_edit(edit after)
   saved_state.run_rules(before, after, edit tx)
-  tx.broken_rule is none
+  tx.broken_rule.map(rule => copy Str(rule.text()))
+}
+
+fn is_allowed(before: State, user_id: Str, make_edit: fn(edit State)) -> Bool {
+  rule_broken(before, user_id, make_edit) is none
 }
 
 fn add_lab(edit state: State) {
@@ -80,64 +84,99 @@ fn put_dump(edit state: State, id: Str, status: Status) {
   state.dumps.put(("lab", id), Private("lab", dump))
 }
 
-fn put_block(edit state: State, number: Int, time: Time) {
-  state.blocks.put((series, number, time), Private<List<Sample>>("lab", [
-    Sample { time, value: 1.0 },
-  ]))
+fn put_block(edit state: State, number: Int, key: Int, times: [Int]) {
+  block = times.map(time => Sample { time, value: 1.0 })
+  state.blocks.put((series, number, key), Private("lab", block))
 }
 
 fn put_latest(edit state: State, number: Int) {
   state.latest.put(("lab", "h", "a"), Private("lab", number))
 }
 
-// Ends a dump with this status, and saves a version from it.
-fn finish(edit state: State, dump: Str, status: Status, number: Int) {
+// Ends a dump with this status, and saves a version from it that spans 10 to 50, with no blocks.
+fn put_version(edit state: State, dump: Str, status: Status, number: Int, sample_count: Int) {
   put_dump(edit state, dump, status)
-  span = Span { first: 0, last: 10 }
-  version = Version { dump, span, sample_count: 1, created_at: Moment.epoch() }
+  span = Span { first: 10, last: 50 }
+  version = Version { dump, span, sample_count, created_at: Moment.epoch() }
   state.versions.put((series, number), Private("lab", version))
-  put_block(edit state, number, 0)
   put_latest(edit state, number)
 }
 
-// Returns whether the rules allow this edit, once the dump "first" has made version 1 and while the
-// dump "second" is waiting.
-fn may_follow_version_1(make_edit: fn(edit State)) -> Bool {
+// The same, with one sample.
+fn finish(edit state: State, dump: Str, status: Status, number: Int) {
+  put_version(edit state, dump, status, number, 1)
+  put_block(edit state, number, 10, [10])
+}
+
+// Returns the first rule that this edit breaks, once the dump "first" has made version 1 and while
+// the dump "second" is waiting. The tests name the rule, or another could hide that it had gone.
+fn after_version_1(make_edit: fn(edit State)) -> Text? {
   var state = with_lab()
+  put_hub(edit state, hub)
   finish(edit state, "first", aligned, 1)
   put_dump(edit state, "second", :waiting)
-  is_allowed(state, "", make_edit)
+  rule_broken(state, "", make_edit)
 }
 
 test "versions are only added, one after another" {
-  expect may_follow_version_1(state => finish(edit state, "second", aligned, 2))
-  expect not may_follow_version_1(state => finish(edit state, "second", aligned, each(0, 1, 3)))
-  expect not may_follow_version_1(state => state.versions.remove((series, 1)))
+  fixed = "a version is never changed or removed"
+  expect after_version_1(state => finish(edit state, "second", aligned, 2)) is none
+  expect after_version_1(state => finish(edit state, "second", aligned, 1)) == fixed
+  expect after_version_1(state => state.versions.remove((series, 1))) == fixed
+  expect after_version_1(state => finish(edit state, "second", aligned, each(0, 3)))
+    == "versions are numbered from 1, with none skipped"
 }
 
 test "a series' latest number is its highest version" {
-  expect not may_follow_version_1(state => put_latest(edit state, each(0, 2)))
-  expect not may_follow_version_1(state => state.latest.remove(("lab", "h", "a")))
-  expect not may_follow_version_1(state => {
+  rule = "a series' latest number is its highest version"
+  expect after_version_1(state => put_latest(edit state, each(0, 2))) == rule
+  expect after_version_1(state => state.latest.remove(("lab", "h", "a"))) == rule
+  expect rule == after_version_1(state => {
     finish(edit state, "second", aligned, 2)
     put_latest(edit state, 1)
   })
 }
 
 test "a version's samples never change" {
-  expect not may_follow_version_1(state => state.blocks.remove((series, 1, 0)))
-  expect not may_follow_version_1(state => put_block(edit state, 1, 10))
-  expect not may_follow_version_1(state => put_block(edit state, 2, 10))
+  rule = "samples are only saved along with their version"
+  expect after_version_1(state => state.blocks.remove((series, 1, 10))) == rule
+  expect after_version_1(state => put_block(edit state, each(1, 2), 20, [20])) == rule
+}
+
+// Saves version 2 with these blocks, each of which is its key and its samples' times.
+fn after_saving(sample_count: Int, blocks: [(Int, List<Int>)]) -> Text? {
+  after_version_1(state => {
+    put_version(edit state, "second", aligned, 2, sample_count)
+    for (key, times) in blocks { put_block(edit state, 2, key, times) }
+  })
+}
+
+test "a version's samples are in order, on its hub's grid and in its span" {
+  rule = "a version's samples are in order, on its hub's grid and in its span"
+  expect after_saving(0, []) is none
+  expect after_saving(4, [(10, [10, 20]), (40, [40, 50])]) is none
+  expect after_saving(3, [(10, [10, 30, 20])]) == rule
+  expect after_saving(2, [(10, [10, 10])]) == rule
+  expect after_saving(3, [(10, [10, 20]), (20, [20])]) == rule  // a time in two blocks
+  expect after_saving(3, [(10, [10, 30]), (20, [20])]) == rule  // a block inside another
+  expect after_saving(2, [(10, [10, 25])]) == rule
+  expect after_saving(1, [(0, [0])]) == rule
+  expect after_saving(2, [(50, [50, 60])]) == rule
+  expect after_saving(1, [(20, [10])]) == rule  // under the wrong key
+  expect after_saving(0, [(10, [])]) == rule
+  expect after_saving(2, [(10, [10])]) == rule  // One was lost.
 }
 
 test "a version's dump is kept as it is" {
-  expect not may_follow_version_1(state => state.dumps.remove(("lab", "first")))
-  expect not may_follow_version_1(state => put_dump(edit state, "first", failed))
+  rule = "a dump that has been aligned or has failed never changes"
+  expect after_version_1(state => state.dumps.remove(("lab", "first"))) == rule
+  expect after_version_1(state => put_dump(edit state, "first", failed)) == rule
 }
 
 test "a dump makes no version unless it's aligned, and none later on" {
-  expect may_follow_version_1(state => put_dump(edit state, "second", failed))
-  expect not may_follow_version_1(state => finish(edit state, "second", failed, 2))
-  expect not may_follow_version_1(state => finish(edit state, "second", :waiting, 2))
-  expect not may_follow_version_1(state => finish(edit state, "first", aligned, 2))
+  rule = "a version is saved by the change that aligns its dump"
+  expect after_version_1(state => put_dump(edit state, "second", failed)) is none
+  expect after_version_1(state => finish(edit state, "second", failed, 2)) == rule
+  expect after_version_1(state => finish(edit state, "second", :waiting, 2)) == rule
+  expect after_version_1(state => finish(edit state, "first", aligned, 2)) == rule
 }
