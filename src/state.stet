@@ -124,7 +124,7 @@ pub State is saved_state.Stored {
 
   fn rules(before: State, after: State, edit tx: Tx) {
     // A new table won't compile until it's listed here.
-    State { labs, seats, hubs, dumps, latest, versions, blocks, inbox: _, usage: _ } = after
+    State { labs, seats, hubs, dumps, latest, versions, blocks, inbox, usage: _ } = after
 
     tx.guard_rule("a lab is never changed or removed", labs.all_old_rows(before.labs, _ => false))
 
@@ -200,6 +200,49 @@ pub State is saved_state.Stored {
 
     tx.guard_rule("a dump that has been aligned or has failed never changes", finished_is_final)
 
+    arrives_whole = dumps.all_changes(before.dumps, ((lab, id), was, now) => {
+      was is not none
+        or (now is some(row)
+          and after.is_waiting(lab, id)
+          and after.inbox_size(lab, id) == opened(row).size)
+    })
+
+    tx.guard_rule("a new dump is waiting, with all of its bytes", arrives_whole)
+
+    stays_as_sent = dumps.all_changes(before.dumps, (_, was, now) => {
+      sent = opened(was else return true)
+      Dump { hub, settings, size, .. } = opened(now else return false)
+      hub == sent.hub and settings == sent.settings and size == sent.size
+    })
+
+    kept_dumps =
+      tx.keeps_rule("a dump is never removed, and keeps its hub and settings", stays_as_sent)
+    proved require kept_dumps
+
+    bytes_are_fixed = inbox.all_changes(before.inbox, ((lab, id, _), _, now) => {
+      if now is none {
+        not after.is_waiting(lab, id)
+      } else {
+        not before.dumps.has((lab, id)) and after.is_waiting(lab, id)
+      }
+    })
+
+    kept_bytes = tx.keeps_rule("a dump's bytes don't change while it's waiting", bytes_are_fixed)
+    proved require kept_bytes
+
+    // So a lab's finished dumps all come before its waiting ones, and only the oldest is finished.
+    is_in_turn = dumps.all_changes(before.dumps, ((lab, id), was, _) => {
+      in_lab = before.dumps.all().under(lab)
+      if was is none { return in_lab.after((lab, id)).limit(1).keys().is_empty() }
+      (_, previous) = in_lab.before((lab, id)).reversed().limit(1).keys().first() else return true
+      after.is_waiting(lab, id) or not before.is_waiting(lab, previous)
+    })
+
+    tx.guard_rule(
+      "a lab's dumps join the end of its line, and are finished in that order",
+      is_in_turn,
+    )
+
     dump_was_aligned = versions.all_changes(before.versions, ((series, _), _, row) => {
       reader = private_rows.read_as(series.lab)
       key = (series.lab[..], (row?.read(reader) else return false).dump[..])
@@ -217,6 +260,20 @@ fn opened<T>(row: Private<T>) -> read T {
 }
 
 fn period_of(hub: Private<Hub>?) -> Int? { opened(try hub).grid.period }
+
+fn State.is_waiting(self, lab: Str, id: Str) -> Bool {
+  @dumps.get((lab, id)) is some(row) and opened(row).status is :waiting
+}
+
+fn State.inbox_size(self, lab: Str, id: Str) -> Int {
+  var size = 0
+  for row in @inbox.all().under((lab, id)) {
+    part = row.value()
+    size += opened(part).size
+  }
+
+  size
+}
 
 // No version is skipped, so one that has none after it is the highest.
 fn State.is_latest_highest(self, series: SeriesId) -> Bool {

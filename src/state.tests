@@ -78,10 +78,13 @@ const aligned: Status = :aligned(Aligned {
   versions: [],
 })
 
+fn dump_with(take status: Status) -> Dump {
+  file = attachments.fake_file("abcd")
+  Dump { hub: "h", settings: hub, received_at: Moment.epoch(), size: 4, file, status }
+}
+
 fn put_dump(edit state: State, id: Str, status: Status) {
-  file = attachments.fake_file()
-  dump = Dump { hub: "h", settings: hub, received_at: Moment.epoch(), size: 0, file, status }
-  state.dumps.put(("lab", id), Private("lab", dump))
+  state.dumps.put(("lab", id), Private("lab", dump_with(status)))
 }
 
 fn put_block(edit state: State, number: Int, key: Int, times: [Int]) {
@@ -179,4 +182,72 @@ test "a dump makes no version unless it's aligned, and none later on" {
   expect after_version_1(state => finish(edit state, "second", failed, 2)) == rule
   expect after_version_1(state => finish(edit state, "second", :waiting, 2)) == rule
   expect after_version_1(state => finish(edit state, "first", aligned, 2)) == rule
+}
+
+fn put_bytes(edit state: State, id: Str, at: Int, part: Str) {
+  state.inbox.put(("lab", id, at), Private("lab", copy part.bytes))
+}
+
+// Adds a dump that should have four bytes, and has these.
+fn receive(edit state: State, id: Str, parts: [Str], status: Status = :waiting) {
+  put_dump(edit state, id, status)
+  for at, part in parts { put_bytes(edit state, id, at, part) }
+}
+
+// Returns the first rule that this edit breaks, while the dumps "2" and "4" are waiting.
+fn with_backlog(make_edit: fn(edit State)) -> Text? {
+  var state = with_lab()
+  put_dump(edit state, "1", failed)
+  for id in ["2", "4"] { receive(edit state, id, ["ab", "cd"]) }
+  rule_broken(state, "", make_edit)
+}
+
+test "a new dump is waiting, with all of its bytes" {
+  rule = "a new dump is waiting, with all of its bytes"
+  expect with_backlog(state => receive(edit state, "5", ["abc", "d"])) is none
+  expect with_backlog(state => receive(edit state, "5", ["abc"])) == rule
+  expect with_backlog(state => receive(edit state, "5", ["abc", "de"])) == rule
+  expect with_backlog(state => receive(edit state, "5", ["abcd"], aligned)) == rule
+}
+
+test "a dump is never removed, and keeps its hub and settings" {
+  rule = "a dump is never removed, and keeps its hub and settings"
+  expect with_backlog(state => state.dumps.remove(("lab", "4"))) == rule
+  changed = each(
+    Dump { ..dump_with(:waiting), hub: "other" },
+    Dump { ..dump_with(:waiting), settings: Hub { ..hub, tolerance: 3 } },
+    Dump { ..dump_with(:waiting), size: 2 },
+  )
+
+  expect with_backlog(state => state.dumps.put(("lab", "4"), Private("lab", changed))) == rule
+}
+
+test "a dump's bytes don't change while it's waiting" {
+  rule = "a dump's bytes don't change while it's waiting"
+  expect with_backlog(state => state.inbox.remove(("lab", "2", 1))) == rule
+  expect with_backlog(state => put_bytes(edit state, "2", each(1, 2), "xy")) == rule
+  expect with_backlog(state => put_bytes(edit state, each("1", "5"), 0, "xy")) == rule
+  expect with_backlog(state => {
+    put_dump(edit state, "2", failed)
+    for at in 0..2 { state.inbox.remove(("lab", "2", at)) }
+  }) is none
+}
+
+test "a lab's dumps join the end of its line, and are finished in that order" {
+  rule = "a lab's dumps join the end of its line, and are finished in that order"
+  status = each(aligned, failed)
+  expect with_backlog(state => put_dump(edit state, "2", status)) is none
+  expect with_backlog(state => put_dump(edit state, "4", status)) == rule
+  expect with_backlog(state => receive(edit state, each("0", "3"), ["abcd"])) == rule
+}
+
+test "another lab's waiting dumps don't come into it" {
+  var state = with_lab()
+  for other in ["a", "z"] {
+    state.dumps.put((other, "1"), Private(other, dump_with(:waiting)))
+  }
+
+  expect is_allowed(state, "", after => receive(edit after, "2", ["abcd"]))
+  receive(edit state, "2", ["abcd"])
+  expect is_allowed(state, "", after => put_dump(edit after, "2", failed))
 }
