@@ -3,9 +3,11 @@ import error
 import server/private_rows { Private }
 import ./access { Viewer }
 import ./alignment { Track }
-import ./layout { Layout, Piece }
-import ./samples { Sample, Span }
+import ./blocks { has_or_is_full, is_in_piece }
+import ./layout { Layout, Piece, latest_at, takes_from }
+import ./samples { Sample, Span, includes, strictly_increase }
 import ./state { SeriesId, State, Version }
+import ./stored { Versions, has_sample, is_at, is_before, source_of, span_of }
 
 const samples_per_block = 1024
 
@@ -46,16 +48,145 @@ pub fn add_version(
   number
 }
 
+// Whether the layout takes each time from the same version as this one does.
+pub spec fn lays_out(layout: Layout, versions: Versions, series: SeriesId, number: Int) -> Bool {
+  every time: Int, version: Int {
+    takes_from(layout.pieces, time, version)
+      == (version > 0 and version == source_of(versions, series, number, time))
+  }
+}
+
 // Fails with 404 if the series has no such version.
 pub fn layout_of(state: State, viewer: Viewer, series: SeriesId, number: Int) -> Layout {
+  claim fails == (state.versions.row((series, number)) is none)
+  claim if succeeds and stored.are_numbered(state.versions, series) {
+    lays_out(result, state.versions, series, number)
+  }
+
   if not state.versions.has((series, number)) { fail error.not_found() }
 
-  var spans = List<Span>()
-  for row in state.versions.all().under(series).through((series, number)) {
-    spans.push(viewer.open(row.value()).span)
+  spans = spans_through(state.versions, viewer, series, number)
+  prove if stored.are_numbered(state.versions, series) {
+    every time: Int {
+      latest_at(spans, 0, number, time) == source_of(state.versions, series, number, time)
+    }
   }
 
   Layout.of(spans)
+}
+
+fn spans_through(versions: Versions, viewer: Viewer, series: SeriesId, number: Int) -> List<Span> {
+  claim if stored.are_numbered(versions, series) and versions.row((series, number)) is not none {
+    result.size == number and every at, span in result { span_of(versions, series, at + 1) == span }
+  }
+
+  spec is_sound =
+    stored.are_numbered(versions, series) and versions.row((series, number)) is not none
+  rows = versions.all().under(series).through((series, number))
+  prove every key: (SeriesId, Int) {
+    identical(
+      rows.rows_left().get(key),
+      if key.0 == series and key.1 <= number { versions.row(key) } else { none },
+    )
+  } by {
+    is_under(series, key)
+    orders_by_number(series, number, key.1)
+  }
+
+  var spans = List<Span>()
+  for row in rows {
+    invariant if is_sound { spans.size <= number }
+    invariant if is_sound {
+      every at, span in spans { span_of(versions, series, at + 1) == span }
+    }
+
+    invariant if is_sound {
+      every key: (SeriesId, Int) {
+        (_rest.rows_left().get(key) is not none)
+          == (key.0 == series and spans.size < key.1 <= number)
+      }
+    }
+
+    prove if is_sound {
+      versions.row((series, spans.size + 1)) is not none and row.key().1 == spans.size + 1
+    }
+
+    spans.push(viewer.open(row.value()).span)
+  }
+
+  spans
+}
+
+proof fn is_under(series: SeriesId, key: (SeriesId, Int)) {
+  claim is_at(key, series) == (key.0 == series)
+}
+
+proof fn orders_by_number(series: SeriesId, bound: Int, number: Int) {
+  claim is_before((series, number), (series, bound)) == (number < bound)
+  claim is_at((series, number), (series, bound)) == (number == bound)
+}
+
+// Part of a sheet. `rest` is what's left of the window, and is none if it has no more samples.
+pub data Batch { samples: List<Sample>, rest: Span? }
+
+// Returns a version's first `size` samples in the window, given its layout.
+pub fn first_batch(
+  state: State,
+  viewer: Viewer,
+  series: SeriesId,
+  layout: Layout,
+  window: Span,
+  size: Size,
+) -> Batch {
+  require size > 0
+
+  // The samples are in order. They're all that the version has in the window up to `rest`, and no
+  // others.
+  claim every number: Int {
+    if stored.blocks_are_in_order(state.blocks)
+        and lays_out(layout, state.versions, series, number) {
+      strictly_increase(result.samples) and every sample: Sample {
+        is_left = result.rest is some(rest) and rest.has(sample.time)
+        includes(result.samples, sample)
+          == (window.has(sample.time) and not is_left and has_sample(state, series, number, sample))
+      }
+    }
+  }
+
+  // The next batch carries on from this one, and a download comes to an end.
+  claim if stored.blocks_are_in_order(state.blocks) and result.rest is some(rest) {
+    window.first < rest.first and rest.last == window.last and result.samples.size == size
+  }
+
+  pieces = layout.within(window)
+  var samples = first_samples(state, viewer, series, pieces, size + 1)
+  prove every number: Int, sample: Sample {
+    if lays_out(layout, state.versions, series, number) {
+      is_in_pieces(state, series, pieces, sample)
+        == (window.has(sample.time) and has_sample(state, series, number, sample))
+    }
+  } by {
+    source = source_of(state.versions, series, number, sample.time)
+    prove every piece in pieces {
+      if piece.span.has(sample.time) { takes_from(pieces, sample.time, piece.version) }
+    }
+
+    prove if lays_out(layout, state.versions, series, number) {
+      takes_from(pieces, sample.time, source) == (window.has(sample.time) and source > 0)
+    }
+  }
+
+  prove if stored.blocks_are_in_order(state.blocks) and samples.size > size {
+    window.first <= samples[0].time < samples[size].time
+  }
+
+  rest = samples.get(size).map(next => Span { ..window, first: next.time })
+  samples.truncate(size)
+  Batch { samples, rest }
+}
+
+spec fn is_in_pieces(state: State, series: SeriesId, pieces: [Piece], sample: Sample) -> Bool {
+  any piece in pieces { is_in_piece(state.blocks, series, piece, sample) }
 }
 
 // Returns the pieces' samples in order, up to `limit` of them.
@@ -66,25 +197,41 @@ pub fn first_samples(
   pieces: [Piece],
   limit: Size,
 ) -> List<Sample> {
-  var found = List<Sample>()
-  for piece in pieces {
-    Piece { span, version } = piece
+  claim result.size <= limit
+  claim if stored.blocks_are_in_order(state.blocks) and layout.are_in_order(pieces) {
+    strictly_increase(result)
+      and (every sample in result { is_in_pieces(state, series, pieces, sample) })
+      and every sample: Sample {
+        if is_in_pieces(state, series, pieces, sample) { has_or_is_full(result, limit, sample) }
+      }
+  }
 
-    // The span's first samples may be in a block that begins before it does.
-    earlier = state.blocks.all().under((series, version)).through((series, version, span.first))
-    start = earlier.reversed().limit(1).keys().first() else (series, version, span.first)
-    for row in state.blocks.all().from(start).through((series, version, span.last)) {
-      block = row.value()
-      found.extend(samples_in(viewer.open(block), span).first_items(limit - found.size))
-      if found.size == limit { return found }
+  spec is_sound = stored.blocks_are_in_order(state.blocks) and layout.are_in_order(pieces)
+  var found = List<Sample>()
+  for at, piece in pieces {
+    invariant found.size <= limit
+    invariant if is_sound { strictly_increase(found) }
+    invariant if is_sound {
+      every sample in found {
+        is_in_pieces(state, series, pieces, sample)
+          and at > 0
+          and sample.time <= pieces[at - 1].span.last
+      }
     }
+
+    invariant if is_sound {
+      every i in 0..at {
+        every sample: Sample {
+          if is_in_piece(state.blocks, series, pieces[i], sample) {
+            has_or_is_full(found, limit, sample)
+          }
+        }
+      }
+    }
+
+    if found.size == limit { break }
+    found.append(blocks.first_in_piece(state.blocks, viewer, series, piece, limit - found.size))
   }
 
   found
-}
-
-fn samples_in(block: [Sample], span: Span) -> [Sample] {
-  start = block.partition_point(sample => sample.time < span.first)
-  end = block.partition_point(sample => sample.time <= span.last)
-  block[start..end]
 }

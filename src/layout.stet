@@ -9,14 +9,14 @@ pub type Layout { pub readonly pieces: List<Piece> = [] }
   claim are_in_order(@pieces)
 
 // Each piece ends before the next begins, so no time is in two of them.
-spec fn are_in_order(pieces: [Piece]) -> Bool {
+pub spec fn are_in_order(pieces: [Piece]) -> Bool {
   every i in 0..pieces.size {
     every j in i + 1..pieces.size { pieces[i].span.last < pieces[j].span.first }
   }
 }
 
 // Whether these pieces take the sample at `time` from those stored with `version`.
-spec fn takes_from(pieces: [Piece], time: Int, version: Int) -> Bool {
+pub spec fn takes_from(pieces: [Piece], time: Int, version: Int) -> Bool {
   any piece in pieces {
     piece.version == version and piece.span.first <= time <= piece.span.last
   }
@@ -27,7 +27,7 @@ spec fn covers(pieces: [Piece], time: Int) -> Bool {
 }
 
 // Of the versions after `start` and up to `end`, the latest whose dump covers this time, or else 0.
-spec fn latest_at(spans: [Span], start: Int, end: Int, time: Int) -> Int {
+pub spec fn latest_at(spans: [Span], start: Int, end: Int, time: Int) -> Int {
   claim result == 0 or start < result <= end
   decreases end - start
 

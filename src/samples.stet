@@ -22,6 +22,10 @@ pub spec fn strictly_increase(samples: [Sample]) -> Bool {
   }
 }
 
+pub spec fn includes(samples: [Sample], sample: Sample) -> Bool {
+  any other in samples { identical(other, sample) }
+}
+
 // A name is safe in a path and as a file's name.
 pub type Name = Text
   where is_name(it), "must be a letter or digit, and then up to 63 of those or of _ - ."

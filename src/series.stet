@@ -117,15 +117,13 @@ fn send_sheet(
     while unsent is some(rest) {
       batch = database.read(request, state => {
         viewer = access.viewer_for(state, caller, lab, :read)
-        history.first_samples(state, viewer, series, layout.within(rest), samples_per_batch + 1)
+        history.first_batch(state, viewer, series, layout, rest, samples_per_batch)
       })
 
-      for sample in batch.first_items(samples_per_batch) {
-        sheet.write_row(["{sample.time}", "{sample.value}"])
-      }
+      for sample in batch.samples { sheet.write_row(["{sample.time}", "{sample.value}"]) }
 
       to.add(sheet.take_text())
-      unsent = batch.get(samples_per_batch).map(next => Span { ..span, first: next.time })
+      unsent = batch.rest
     }
   }))
 

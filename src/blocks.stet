@@ -1,0 +1,191 @@
+// Reads the samples that are stored with a version, which are in blocks.
+import server/private_rows { Private }
+import server/store
+import ./access { Viewer }
+import ./layout { Piece }
+import ./samples { Sample, Span, includes, strictly_increase }
+import ./state { SeriesId }
+import ./stored { Blocks, block_at, is_at, is_before, is_stored }
+
+type Key = (SeriesId, Int, Int)
+
+pub spec fn is_in_piece(blocks: Blocks, series: SeriesId, piece: Piece, sample: Sample) -> Bool {
+  piece.span.has(sample.time) and is_stored(blocks, series, piece.version, sample)
+}
+
+// Whether `found` has this sample, or was full before it came to it.
+pub spec fn has_or_is_full(found: [Sample], limit: Int, sample: Sample) -> Bool {
+  includes(found, sample)
+    or (found.size == limit and every other in found { other.time < sample.time })
+}
+
+// Returns a piece's samples in order, up to `limit` of them.
+pub fn first_in_piece(
+  blocks: Blocks,
+  viewer: Viewer,
+  series: SeriesId,
+  piece: Piece,
+  limit: Size,
+) -> List<Sample> {
+  claim result.size <= limit
+  claim if stored.are_in_order(blocks, series, piece.version) {
+    strictly_increase(result)
+      and (every sample in result { is_in_piece(blocks, series, piece, sample) })
+      and every sample: Sample {
+        if is_in_piece(blocks, series, piece, sample) { has_or_is_full(result, limit, sample) }
+      }
+  }
+
+  Piece { span, version } = piece
+  spec is_sound = stored.are_in_order(blocks, series, version)
+  start = start_of_block_with(blocks, series, version, span.first)
+  var found = List<Sample>()
+  for row in blocks_between(blocks, series, version, start, span.last) {
+    invariant found.size <= limit
+    invariant if is_sound { strictly_increase(found) }
+    invariant if is_sound {
+      every sample in found { is_in_piece(blocks, series, piece, sample) }
+    }
+
+    invariant every key: Key {
+      if _rest.rows_left().get(key) is not none {
+        key.0 == series
+          and key.1 == version
+          and start <= key.2 <= span.last
+          and blocks.row(key) is not none
+      }
+    }
+
+    invariant if is_sound {
+      every first: Int {
+        if _rest.rows_left().get((series, version, first)) is not none {
+          every sample in found { sample.time < first }
+        }
+      }
+    }
+
+    invariant if is_sound {
+      every first: Int {
+        if _rest.rows_left().get((series, version, first)) is none {
+          every sample in block_at(blocks, series, version, first) {
+            if span.has(sample.time) { includes(found, sample) }
+          }
+        }
+      }
+    }
+
+    spec this = row.key().2
+    spec earlier = found
+    block = row.value()
+    wanted = samples_in(viewer.open(block), span)
+    found.extend(wanted.first_items(limit - found.size))
+    if found.size == limit {
+      prove if is_sound {
+        every sample in wanted { has_or_is_full(found, limit, sample) }
+      }
+
+      prove if is_sound {
+        every sample in block_at(blocks, series, version, this) {
+          if span.has(sample.time) { has_or_is_full(found, limit, sample) }
+        }
+      }
+
+      prove if is_sound {
+        every first: Int {
+          if first > this {
+            every sample in block_at(blocks, series, version, first) {
+              every other in found { other.time < sample.time }
+            }
+          }
+        }
+      }
+
+      prove if is_sound {
+        every first: Int {
+          if first < this {
+            every sample in block_at(blocks, series, version, first) {
+              if span.has(sample.time) { includes(earlier, sample) }
+            }
+          }
+        }
+      }
+
+      prove if is_sound {
+        every first: Int {
+          if first < this {
+            every sample in block_at(blocks, series, version, first) {
+              if span.has(sample.time) { includes(found, sample) }
+            }
+          }
+        }
+      }
+
+      break
+    }
+  }
+
+  found
+}
+
+fn samples_in(block: [Sample], span: Span) -> [Sample] {
+  claim if strictly_increase(block) {
+    strictly_increase(result)
+      and (every sample in result { span.has(sample.time) and includes(block, sample) })
+      and every sample in block {
+        if span.has(sample.time) { includes(result, sample) }
+      }
+  }
+
+  start = block.partition_point(sample => sample.time < span.first)
+  end = block.partition_point(sample => sample.time <= span.last)
+  block[start..end]
+}
+
+// A time may be in a block that begins before it. This returns the start of the last block that
+// begins by then, or the time itself if there's none.
+fn start_of_block_with(blocks: Blocks, series: SeriesId, version: Int, time: Int) -> Int {
+  claim result <= time
+  claim every start: Int {
+    if start <= time and blocks.row((series, version, start)) is not none {
+      start <= result and blocks.row((series, version, result)) is not none
+    }
+  }
+
+  earlier = blocks_between(blocks, series, version, Int.min_value(), time)
+  for row in earlier.reversed().limit(1) { return row.key().2 }
+  time
+}
+
+// Returns a walk of the version's blocks that begin from `first` to `last`.
+fn blocks_between(
+  blocks: Blocks,
+  series: SeriesId,
+  version: Int,
+  first: Int,
+  last: Int,
+) -> store.Iter<Key, Private<List<Sample>>, store.OnDisk> {
+  claim result.plan.is_exact
+    and not (result.has_started or result.plan.is_reversed or result.plan.is_limited)
+  claim every key: Key {
+    is_between = key.0 == series and key.1 == version and first <= key.2 <= last
+    identical(result.rows_left().get(key), if is_between { blocks.row(key) } else { none })
+  } by {
+    is_under(series, version, key)
+    orders_by_time(series, version, first, key.2)
+    orders_by_time(series, version, last, key.2)
+  }
+
+  blocks.all()
+    .under((series, version))
+    .from((series, version, first))
+    .through((series, version, last))
+}
+
+proof fn is_under(series: SeriesId, version: Int, key: Key) {
+  claim is_at(key, (series, version)) == (key.0 == series and key.1 == version)
+}
+
+proof fn orders_by_time(series: SeriesId, version: Int, time: Int, start: Int) {
+  claim is_before((series, version, start), (series, version, time)) == (start < time)
+  claim is_at((series, version, start), (series, version, time)) == (start == time)
+}

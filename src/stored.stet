@@ -1,0 +1,80 @@
+// What the stored rows mean: which samples a version has. Only claims use these definitions, and
+// they share no code with what reads or writes the rows.
+import server/private_rows { Private }
+import server/store
+import ./samples { Sample, Span, includes, strictly_increase }
+import ./state { SeriesId, State, Version }
+
+pub type Versions = store.Table<(SeriesId, Int), Private<Version>, store.OnDisk>
+pub type Blocks = store.Table<(SeriesId, Int, Int), Private<List<Sample>>, store.OnDisk>
+
+// Whether a version has this sample. It has those that its own dump made, and outside that dump's
+// span, those of the version before.
+pub spec fn has_sample(state: State, series: SeriesId, number: Int, sample: Sample) -> Bool {
+  source = source_of(state.versions, series, number, sample.time)
+  source > 0 and is_stored(state.blocks, series, source, sample)
+}
+
+// The latest version up to this one whose dump covers the time, or else 0.
+pub spec fn source_of(versions: Versions, series: SeriesId, number: Int, time: Int) -> Int {
+  claim result == 0 or 1 <= result <= number
+  decreases number
+
+  if number < 1 { return 0 }
+  if span_of(versions, series, number) is some(span) and span.first <= time <= span.last {
+    return number
+  }
+
+  source_of(versions, series, number - 1, time)
+}
+
+// The span of the dump that made a version, or none if there's no such version.
+pub spec fn span_of(versions: Versions, series: SeriesId, number: Int) -> Span? {
+  row = try versions.row((series, number))
+  row.read(private_rows.read_as(row.owner))?.span
+}
+
+// The samples in a block, which are none if there's no such block.
+pub spec fn block_at(blocks: Blocks, series: SeriesId, number: Int, start: Int) -> [Sample] {
+  row = blocks.row((series, number, start)) else return []
+  row.read(private_rows.read_as(row.owner)) else []
+}
+
+// Whether the dump that made this version made this sample.
+pub spec fn is_stored(blocks: Blocks, series: SeriesId, number: Int, sample: Sample) -> Bool {
+  any start: Int { includes(block_at(blocks, series, number, start), sample) }
+}
+
+// Each block is keyed by its first time, and ends before its version's next block begins.
+pub spec fn are_in_order(blocks: Blocks, series: SeriesId, number: Int) -> Bool {
+  every start: Int {
+    if blocks.row((series, number, start)) is not none {
+      block = block_at(blocks, series, number, start)
+      block.size > 0 and block[0].time == start and strictly_increase(block) and every later: Int {
+        if later > start and blocks.row((series, number, later)) is not none {
+          block[block.size - 1].time < later
+        }
+      }
+    }
+  }
+}
+
+pub spec fn blocks_are_in_order(blocks: Blocks) -> Bool {
+  every series: SeriesId, number: Int { are_in_order(blocks, series, number) }
+}
+
+// A series' versions are numbered from 1, with none skipped.
+pub spec fn are_numbered(versions: Versions, series: SeriesId) -> Bool {
+  every number: Int {
+    if versions.row((series, number)) is not none {
+      number >= 1 and every earlier in 1..number { versions.row((series, earlier)) is not none }
+    }
+  }
+}
+
+// These are how a walk compares a key with the bound that narrows it.
+pub spec fn is_before<K: store.SavedKey>(key: K, bound: store.Prefix<K>) -> Bool {
+  bound.follows(key)
+}
+
+pub spec fn is_at<K: store.SavedKey>(key: K, bound: store.Prefix<K>) -> Bool { bound.covers(key) }
