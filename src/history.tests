@@ -1,0 +1,141 @@
+// Drawn histories that are long enough to fill blocks and batches, against whole copies of each
+// version. Their edges fall on and beside the ends of blocks and batches.
+import server/scenarios
+import ./comparison { Difference, PageLimits }
+import ./scenes { start_lab_with_hub, with_server }
+
+type Units = Int where 0 <= it <= 2
+type Nudge = Int where -1 <= it <= 1
+
+data Length { units: Units, nudge: Nudge }
+
+fn Length.of(self, unit: Int) -> Int { max(@units * unit + @nudge, 0) }
+
+// A dump has samples for `run` steps from `first`. It may then have a gap, and one more sample.
+data Upload { first: Length, run: Length, gap: Nudge? }
+
+// Paints the dump over a version that has a value, or none, for each step. Returns its first and
+// last steps.
+fn Upload.paint(self, edit values: List<F64?>, unit: Int, value_at: fn(Int) -> F64) -> (Int, Int) {
+  (first, run_end) = (@first.of(unit), @first.of(unit) + @run.of(unit))
+  last = if @gap is some(nudge) { run_end + 3 + nudge } else { run_end }
+  values.grow_to(last + 1, none)
+  for step in first..=last {
+    values[step] = if step <= run_end or step == last { value_at(step) } else { none }
+  }
+
+  (first, last)
+}
+
+fn samples_between(values: [F64?], first: Int, last: Int) -> List<Sample> {
+  var found = List<Sample>()
+  for time in first..=last {
+    if values.get(time) is some(some(value)) { found.push(Sample { time, value }) }
+  }
+
+  found
+}
+
+const series = SeriesId { lab: "lab", hub: "h", sensor: "a" }
+
+// Saves the uploads as versions, in which no two samples have the same value.
+fn saved(viewer: Viewer, uploads: [Upload]) -> (State, List<List<F64?>>) {
+  var state = State(), copies = List<List<F64?>>(), values = List<F64?>()
+  for at, upload in uploads {
+    (first, last) = upload.paint(edit values, samples_per_block, step => F64(step * 10 + at))
+    track = Track {
+      sensor: "a",
+      span: Span { first, last },
+      samples: samples_between(values, first, last),
+    }
+
+    _ = add_version(edit state, viewer, "h", track, "dump", Moment.epoch())
+    copies.push(values)
+  }
+
+  (state, copies)
+}
+
+test "every version reads back in batches, through any window" (
+  uploads: [Upload; 4],
+  from: Length,
+  length: Length,
+  batch_size: Length,
+) {
+  viewer = access.viewer_for_worker("lab")
+  (state, copies) = saved(viewer, uploads)
+  first = from.of(samples_per_block)
+  window = Span { first, last: first + 2 * length.of(samples_per_block) }
+  size = samples_per_block / 2 + batch_size.of(samples_per_block / 2)
+  for at, values in copies {
+    layout = layout_of(state, viewer, series, at + 1)
+    var found = List<Sample>(), unread: Span? = window
+    while unread is some(rest) {
+      batch = first_batch(state, viewer, series, layout, rest, size)
+      found.extend(batch.samples)
+      unread = batch.rest
+    }
+
+    expect found == samples_between(values, window.first, window.last)
+  }
+}
+
+test "a comparison of long versions has every difference once" (
+  uploads: [Upload; 4],
+  page: Length,
+) {
+  viewer = access.viewer_for_worker("lab")
+  (state, copies) = saved(viewer, uploads)
+  limits = PageLimits { differences: 1000, samples: 512 + page.of(512) }
+  var expected = List<Difference>(), found = List<Difference>(), next: Int? = 0
+  for time_us, after in copies[3] {
+    before = copies[1].get(time_us) else none
+    if before != after { expected.push(Difference { time_us, before, after }) }
+  }
+
+  while next is some(first) {
+    window = Span { first, last: samples.max_time }
+    compared = comparison.compare(state, viewer, series, 2, 4, window, limits)
+    found.extend(compared.differences)
+    next = compared.next_from_us
+  }
+
+  expect found == expected
+}
+
+// A step is 10 µs, which is the hub's period.
+fn dump_text(values: [F64?], first: Int, last: Int) -> Text {
+  var dump = "sync,0,0\nsync,100,100\n"
+  for sample in samples_between(values, first, last) {
+    dump.add("reading,{sample.time * 10},a,{sample.value}\n")
+  }
+
+  dump
+}
+
+fn sheet_text(values: [F64?]) -> Text {
+  var sheet = "time_us,value\r\n"
+  for sample in samples_between(values, 0, values.size) {
+    sheet.add("{sample.time * 10},{sample.value}\r\n")
+  }
+
+  sheet
+}
+
+test "the sheets that an analyst downloads match a copy of each version" (uploads: [Upload; 3])
+    with scenarios {
+  set_time_limit(5m)
+  with_server(() => {
+    lab = start_lab_with_hub("ann")
+    _ = lab.declare_hub("h", `{"period_us":10,"tolerance_us":0,"max_gap_us":10}`)
+    var sheets = List<Text>(), values = List<F64?>()
+    for at, upload in uploads {
+      // A sheet's batches have 10,000 samples.
+      (first, last) = upload.paint(edit values, 5000, step => F64(step * 10 + at))
+      _ = lab.align(dump_text(values, first, last))
+      sheets.push(sheet_text(values))
+    }
+
+    for at, sheet in sheets { expect lab.sheet(at + 1) == sheet }
+  })
+}
