@@ -10,7 +10,21 @@ import ./samples { Sample, Span, Time, strictly_increase }
 const max_samples = 2_000_000
 
 // `span` runs from the sensor's first reading to its last, and is what the samples replace.
-pub data Track { sensor: Text, span: Span, samples: List<Sample> }
+pub type Track {
+  pub readonly sensor: Text,
+  pub readonly span: Span,
+  pub readonly samples: List<Sample>,
+}
+  claim strictly_increase(@samples)
+  claim every sample in @samples { @span.has(sample.time) }
+
+pub Track is Equal
+
+pub fn Track.new(sensor: Str, span: Span, take samples: List<Sample>) -> Track {
+  proved require strictly_increase(samples) and every sample in samples { span.has(sample.time) }
+
+  Track { sensor, span, samples }
+}
 
 // What the sync pulses showed about the hub's clock.
 pub data ClockReport { pulses: Int, drift_ppm: F64, worst_error_us: Int }

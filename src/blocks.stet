@@ -1,4 +1,4 @@
-// Reads the samples that are stored with a version, which are in blocks.
+// Writes and reads the samples that are stored with a version, which are in blocks.
 import server/private_rows { Private }
 import server/store
 import ./access { Viewer }
@@ -7,7 +7,63 @@ import ./samples { Sample, Span, includes, strictly_increase }
 import ./state { SeriesId }
 import ./stored { Blocks, block_at, is_at, is_before, is_stored }
 
+pub const samples_per_block = 1024
+
 type Key = (SeriesId, Int, Int)
+
+// Stores the samples of a new version.
+pub fn add(edit blocks: Blocks, series: SeriesId, version: Int, samples: [Sample]) {
+  proved require strictly_increase(samples)
+  claim every key: Key {
+    (key.0 == series and key.1 == version) or identical(blocks.row(key), (old blocks).row(key))
+  }
+
+  claim if has_none(old blocks, series, version) {
+    stored.are_in_order(blocks, series, version) and every sample: Sample {
+      is_stored(blocks, series, version, sample) == includes(samples, sample)
+    }
+  }
+
+  spec is_new = has_none(blocks, series, version)
+  var done = 0
+  while done < samples.size {
+    invariant 0 <= done <= samples.size
+    invariant every key: Key {
+      (key.0 == series and key.1 == version) or identical(blocks.row(key), (old blocks).row(key))
+    }
+
+    invariant if is_new { stored.are_in_order(blocks, series, version) }
+    invariant if is_new {
+      every start: Int {
+        every sample in block_at(blocks, series, version, start) {
+          includes(samples, sample) and (done == samples.size or sample.time < samples[done].time)
+        }
+      }
+    }
+
+    invariant every at in 0..done { is_stored(blocks, series, version, samples[at]) }
+
+    spec earlier = blocks
+    block = samples[done..].first_items(samples_per_block)
+    blocks.insert((series, version, block[0].time), Private(series.lab, copy block))
+    prove identical(block_at(blocks, series, version, block[0].time), block)
+    prove block_at(earlier, series, version, block[0].time).is_empty()
+    prove every start: Int {
+      start == block[0].time
+        or identical(
+          block_at(blocks, series, version, start),
+          block_at(earlier, series, version, start),
+        )
+    }
+
+    prove every at in done..done + block.size { includes(block, samples[at]) }
+    done += block.size
+  }
+}
+
+pub spec fn has_none(blocks: Blocks, series: SeriesId, version: Int) -> Bool {
+  every start: Int { blocks.row((series, version, start)) is none }
+}
 
 pub spec fn is_in_piece(blocks: Blocks, series: SeriesId, piece: Piece, sample: Sample) -> Bool {
   piece.span.has(sample.time) and is_stored(blocks, series, piece.version, sample)

@@ -9,20 +9,6 @@ import ./samples { Sample, Span, includes, strictly_increase }
 import ./state { SeriesId, State, Version }
 import ./stored { Versions, has_sample, is_at, is_before, source_of, span_of }
 
-const samples_per_block = 1024
-
-// Every earlier version is still there, and the only blocks that differ belong to new versions.
-pub spec fn only_adds_versions(before: State, after: State) -> Bool {
-  (every key: (SeriesId, Int) {
-    if before.versions.row(key) is not none { after.versions.row(key) is not none }
-  })
-    and every key: (SeriesId, Int, Int) {
-      identical(after.blocks.row(key), before.blocks.row(key))
-        or (before.versions.row((key.0, key.1)) is none
-          and after.versions.row((key.0, key.1)) is not none)
-    }
-}
-
 // Adds the next version of a series, and returns its number.
 pub fn add_version(
   edit state: State,
@@ -32,7 +18,23 @@ pub fn add_version(
   dump: Str,
   now: Moment,
 ) -> Int {
-  claim only_adds_versions(old state, state)
+  spec series_id = SeriesId { lab: viewer.lab(), hub, sensor: track.sensor }
+  claim stored.only_adds_versions(old state, state)
+  claim if stored.is_sound(old state) {
+    stored.is_sound(state) and result == stored.latest_of(old state, series_id) + 1
+  }
+
+  // The new version has the track's samples in its span, and those of the version before elsewhere.
+  claim if stored.is_sound(old state) {
+    every sample: Sample {
+      has_sample(state, series_id, result, sample)
+        == if track.span.has(sample.time) {
+          includes(track.samples, sample)
+        } else {
+          has_sample(old state, series_id, result - 1, sample)
+        }
+    }
+  }
 
   lab = viewer.lab()
   key = (lab, hub, track.sensor[..])
@@ -40,11 +42,27 @@ pub fn add_version(
   number = if state.latest.get(key) is some(latest) { viewer.open(latest) + 1 } else { 1 }
   version = Version { dump, span: track.span, sample_count: track.samples.size, created_at: now }
   state.versions.insert((series, number), Private(lab, version))
-  for block in track.samples.chunks(samples_per_block) {
-    state.blocks.insert((series, number, block[0].time), Private(lab, copy block))
+  blocks.add(edit state.blocks, series, number, track.samples)
+  state.latest.put(key, Private(lab, number))
+  prove stored.only_adds_versions(old state, state)
+  proof stored.adding_versions_changes_none(old state, state)
+  prove span_of(state.versions, series, number) == track.span
+  prove if stored.is_sound(old state) { blocks.has_none((old state).blocks, series, number) }
+  prove every other: SeriesId {
+    stored.latest_of(state, other)
+      == if other == series { number } else { stored.latest_of(old state, other) }
   }
 
-  state.latest.put(key, Private(lab, number))
+  prove every other: SeriesId, n: Int, start: Int {
+    if not (other == series and n == number) {
+      identical(
+        stored.block_at(state.blocks, other, n, start),
+        stored.block_at((old state).blocks, other, n, start),
+      )
+    }
+  }
+
+  prove if stored.is_sound(old state) { stored.blocks_are_in_order(state.blocks) }
   number
 }
 
@@ -59,9 +77,7 @@ pub spec fn lays_out(layout: Layout, versions: Versions, series: SeriesId, numbe
 // Fails with 404 if the series has no such version.
 pub fn layout_of(state: State, viewer: Viewer, series: SeriesId, number: Int) -> Layout {
   claim fails == (state.versions.row((series, number)) is none)
-  claim if succeeds and stored.are_numbered(state.versions, series) {
-    lays_out(result, state.versions, series, number)
-  }
+  claim if succeeds and stored.is_sound(state) { lays_out(result, state.versions, series, number) }
 
   if not state.versions.has((series, number)) { fail error.not_found() }
 
@@ -143,8 +159,7 @@ pub fn first_batch(
   // The samples are in order. They're all that the version has in the window up to `rest`, and no
   // others.
   claim every number: Int {
-    if stored.blocks_are_in_order(state.blocks)
-        and lays_out(layout, state.versions, series, number) {
+    if stored.is_sound(state) and lays_out(layout, state.versions, series, number) {
       strictly_increase(result.samples) and every sample: Sample {
         is_left = result.rest is some(rest) and rest.has(sample.time)
         includes(result.samples, sample)
@@ -154,7 +169,7 @@ pub fn first_batch(
   }
 
   // The next batch carries on from this one, and a download comes to an end.
-  claim if stored.blocks_are_in_order(state.blocks) and result.rest is some(rest) {
+  claim if stored.is_sound(state) and result.rest is some(rest) {
     window.first < rest.first and rest.last == window.last and result.samples.size == size
   }
 
@@ -176,7 +191,7 @@ pub fn first_batch(
     }
   }
 
-  prove if stored.blocks_are_in_order(state.blocks) and samples.size > size {
+  prove if stored.is_sound(state) and samples.size > size {
     window.first <= samples[0].time < samples[size].time
   }
 

@@ -1,6 +1,7 @@
 // Drawn histories that are long enough to fill blocks and batches, against whole copies of each
 // version. Their edges fall on and beside the ends of blocks and batches.
 import server/scenarios
+import ./blocks { samples_per_block }
 import ./comparison { Difference, PageLimits }
 import ./scenes { start_lab_with_hub, with_server }
 
@@ -43,12 +44,7 @@ fn saved(viewer: Viewer, uploads: [Upload]) -> (State, List<List<F64?>>) {
   var state = State(), copies = List<List<F64?>>(), values = List<F64?>()
   for at, upload in uploads {
     (first, last) = upload.paint(edit values, samples_per_block, step => F64(step * 10 + at))
-    track = Track {
-      sensor: "a",
-      span: Span { first, last },
-      samples: samples_between(values, first, last),
-    }
-
+    track = Track("a", Span { first, last }, samples_between(values, first, last))
     _ = add_version(edit state, viewer, "h", track, "dump", Moment.epoch())
     copies.push(values)
   }

@@ -8,6 +8,7 @@ import ./alignment { ClockReport }
 import ./failures { Failure }
 import ./resample { Grid }
 import ./samples { Sample, Span, Time }
+import ./stored
 
 pub type LabName = Text where not it.is_blank() and it.char_count() <= 80
 
@@ -251,6 +252,13 @@ pub State is saved_state.Stored {
     })
 
     tx.guard_rule("a version is saved by the change that aligns its dump", dump_was_aligned)
+
+    // These never run. They're proved for every route and job, and are what a download relies on.
+    if not tx.skips_proof {
+      proof stored.adding_versions_changes_none(before, after)
+      proved require if stored.is_sound(before) { stored.is_sound(after) }
+      proved require if stored.is_sound(before) { stored.reads_the_same(before, after) }
+    }
   }
 }
 

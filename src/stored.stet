@@ -72,6 +72,96 @@ pub spec fn are_numbered(versions: Versions, series: SeriesId) -> Bool {
   }
 }
 
+// The number of a series' latest version, or 0 if it has none.
+pub spec fn latest_of(state: State, series: SeriesId) -> Int {
+  row = state.latest.row((series.lab, series.hub, series.sensor)) else return 0
+  row.read(private_rows.read_as(row.owner)) else 0
+}
+
+// What reading a version relies on. `State.rules` proves that every change keeps it true.
+pub spec fn is_sound(state: State) -> Bool {
+  blocks_are_in_order(state.blocks)
+    and (every key: (SeriesId, Int, Int) {
+      if state.blocks.row(key) is not none { state.versions.row((key.0, key.1)) is not none }
+    })
+    and (every series: SeriesId { latest_of(state, series) >= 0 })
+    and every series: SeriesId, number: Int {
+      (state.versions.row((series, number)) is not none)
+        == (1 <= number <= latest_of(state, series))
+    }
+}
+
+pub proof fn new_state_is_sound() { claim is_sound(State.new()) }
+
+// Every earlier version's rows are as they were, and the only blocks that differ are new versions'.
+pub spec fn only_adds_versions(before: State, after: State) -> Bool {
+  (every key: (SeriesId, Int) {
+    if before.versions.row(key) is not none {
+      identical(after.versions.row(key), before.versions.row(key))
+    }
+  })
+    and every key: (SeriesId, Int, Int) {
+      identical(after.blocks.row(key), before.blocks.row(key))
+        or (before.versions.row((key.0, key.1)) is none
+          and after.versions.row((key.0, key.1)) is not none)
+    }
+}
+
+// Every version that there was has the same samples as it had, from the same dumps.
+pub spec fn reads_the_same(before: State, after: State) -> Bool {
+  every series: SeriesId, number: Int {
+    if before.versions.row((series, number)) is not none {
+      after.versions.row((series, number)) is not none
+        and (every time: Int {
+          source_of(after.versions, series, number, time)
+            == source_of(before.versions, series, number, time)
+        })
+        and every sample: Sample {
+          has_sample(after, series, number, sample) == has_sample(before, series, number, sample)
+        }
+    }
+  }
+}
+
+pub proof fn adding_versions_changes_none(before: State, after: State) {
+  claim if is_sound(before) and only_adds_versions(before, after) { reads_the_same(before, after) }
+
+  if is_sound(before) and only_adds_versions(before, after) {
+    prove every series: SeriesId, number: Int, time: Int {
+      if before.versions.row((series, number)) is not none {
+        source_of(after.versions, series, number, time)
+          == source_of(before.versions, series, number, time)
+      }
+    } by {
+      same_source(before.versions, after.versions, series, number, time)
+    }
+
+    prove every series: SeriesId, number: Int, start: Int {
+      if before.versions.row((series, number)) is not none {
+        identical(
+          block_at(after.blocks, series, number, start),
+          block_at(before.blocks, series, number, start),
+        )
+      }
+    }
+
+    prove every series: SeriesId, number: Int, sample: Sample {
+      if before.versions.row((series, number)) is not none {
+        is_stored(after.blocks, series, number, sample)
+          == is_stored(before.blocks, series, number, sample)
+      }
+    }
+  }
+}
+
+proof fn same_source(before: Versions, after: Versions, series: SeriesId, number: Int, time: Int) {
+  claim if every earlier in 1..=number {
+    identical(after.row((series, earlier)), before.row((series, earlier)))
+  } {
+    source_of(after, series, number, time) == source_of(before, series, number, time)
+  }
+}
+
 // These are how a walk compares a key with the bound that narrows it.
 pub spec fn is_before<K: store.SavedKey>(key: K, bound: store.Prefix<K>) -> Bool {
   bound.follows(key)

@@ -20,6 +20,7 @@ import ./failures { Failure }
 import ./history
 import ./inbox
 import ./state { Aligned, Dump, Hub, NewVersion, State, Status, Usage, database }
+import ./stored
 
 // The waits between tries double up to ten minutes, so these take about two hours.
 const max_tries = 20
@@ -171,7 +172,8 @@ fn add_versions(
 
   var versions = List<NewVersion>()
   for track in result.tracks {
-    invariant history.only_adds_versions(old state, state)
+    invariant stored.only_adds_versions(old state, state)
+    invariant if stored.is_sound(old state) { stored.is_sound(state) }
 
     version = history.add_version(edit state, viewer, hub, track, dump, now)
     versions.push(NewVersion { sensor: track.sensor, version, samples: track.samples.size })
