@@ -3,8 +3,10 @@
 // The line is the one whose worst error is smallest. Least squares would sometimes leave a pulse
 // outside the tolerance when another line keeps them all inside. The arithmetic is exact, since a
 // float can't hold a fraction of a microsecond at today's dates.
+part proofs/drift
+
 import ./failures { Failure, MissedPulse }
-import ./raw_dump { Pulse }
+import ./raw_dump { Pulse, are_in_order }
 import ./samples { Time, max_time }
 
 type Run = Int where 1 <= it <= max_time
@@ -16,8 +18,54 @@ data Slope { rise: Rise, run: Run }
 // The line that has this slope, and lies halfway between the pulses `above` and `below`.
 pub type Correction { slope: Slope, above: Pulse, below: Pulse }
 
+// Any straight line at all. It takes a hub time to `(offset + rise * hub_time) / run`.
+pub spec data Line { offset: Int, rise: Int, run: Int }
+
+// How far past its reference time the line takes a pulse, multiplied by the line's run.
+pub spec fn Line.error(self, pulse: Pulse) -> Int {
+  @offset + @rise * pulse.hub_time - @run * pulse.reference_time
+}
+
+// Whether the line takes the pulse to within the tolerance, when rounded to a microsecond.
+pub spec fn Line.fits(self, pulse: Pulse, tolerance: Time) -> Bool {
+  @run > 0 and -(2 * tolerance + 1) * @run <= 2 * @error(pulse) < (2 * tolerance + 1) * @run
+}
+
+pub spec fn Line.fits_all(self, pulses: [Pulse], tolerance: Time) -> Bool {
+  every pulse in pulses { @fits(pulse, tolerance) }
+}
+
+pub spec fn Correction.line(self) -> Line {
+  offset = @slope.run * (@above.reference_time + @below.reference_time)
+    - @slope.rise * (@above.hub_time + @below.hub_time)
+  Line { offset, rise: 2 * @slope.rise, run: 2 * @slope.run }
+}
+
+// The line's reference time, to the nearest microsecond.
+pub spec fn Line.at(self, hub_time: Int) -> Int {
+  opaque
+  if @run > 0 {
+    (2 * (@offset + @rise * hub_time) + @run).floor_div(2 * @run)
+  } else {
+    0
+  }
+}
+
+pub proof fn fitting_is_rounding(line: Line, pulse: Pulse, tolerance: Time) {
+  require line.run > 0
+  claim line.fits(pulse, tolerance)
+    == (-tolerance <= line.at(pulse.hub_time) - pulse.reference_time <= tolerance)
+}
+
+pub proof fn keeps_order(line: Line, earlier: Int, later: Int) {
+  require line.rise > 0, earlier <= later
+  claim line.at(earlier) <= line.at(later)
+}
+
 // Returns the reference time, to the nearest microsecond. It may be outside the range of a Time.
 pub fn Correction.apply(self, hub_time: Time) -> i128 {
+  claim result == @line().at(hub_time)
+
   (rise, run) = (i128(@slope.rise), i128(@slope.run))
   by_above = run * @above.reference_time + rise * (hub_time - @above.hub_time)
   by_below = run * @below.reference_time + rise * (hub_time - @below.hub_time)
@@ -33,6 +81,10 @@ pub fn Correction.worst_error(self, pulses: [Pulse]) -> i128 {
     -result <= @apply(pulse.hub_time) - pulse.reference_time <= result
   }
 
+  claim result == 0 or any pulse in pulses {
+    result == (@apply(pulse.hub_time) - pulse.reference_time).abs()
+  }
+
   var worst = i128(0)
   for pulse in pulses {
     worst = max(worst, (@apply(pulse.hub_time) - pulse.reference_time).abs())
@@ -41,17 +93,40 @@ pub fn Correction.worst_error(self, pulses: [Pulse]) -> i128 {
   worst
 }
 
-// The pulses' hub times must strictly increase.
 pub fn fit(pulses: [Pulse], tolerance: Time) -> Correction {
+  proved require are_in_order(pulses)
   claim if succeeds {
     every pulse in pulses {
       -tolerance <= result.apply(pulse.hub_time) - pulse.reference_time <= tolerance
     }
   }
 
+  claim if succeeds { result.line().rise > 0 and result.line().run > 0 }
+
+  // Pulses that any line fits are accepted, if there are two and their reference times advance.
+  claim every line: Line {
+    if pulses.size >= 2 and line.fits_all(pulses, tolerance) {
+      succeeds or (fails Failure { reason: :clock_reversed, .. } and not advance(pulses))
+    }
+  }
+
   if pulses.size < 2 { fail Failure { reason: :too_few_pulses } }
 
   best = best_fit(pulses)
+  prove every line: Line {
+    if line.fits_all(pulses, tolerance) { best.correction.line().fits_all(pulses, tolerance) }
+  } by {
+    narrowest_fits_if_any_does(pulses, best.correction, best.worst, line, tolerance)
+  }
+
+  prove every pulse in pulses {
+    if best.correction.line().fits(pulse, tolerance) {
+      -tolerance <= best.correction.line().at(pulse.hub_time) - pulse.reference_time <= tolerance
+    }
+  } by {
+    fitting_is_rounding(best.correction.line(), pulse, tolerance)
+  }
+
   if best.correction.worst_error(pulses) > tolerance {
     at = lone_outlier(pulses, tolerance, best.worst) else first_break(pulses, tolerance)
     Pulse { line, hub_time, reference_time } = pulses[at]
@@ -63,15 +138,27 @@ pub fn fit(pulses: [Pulse], tolerance: Time) -> Correction {
   best.correction
 }
 
+pub spec fn advance(pulses: [Pulse]) -> Bool {
+  every i in 0..pulses.size {
+    every j in i + 1..pulses.size { pulses[i].reference_time < pulses[j].reference_time }
+  }
+}
+
 // ## Naming the pulse that misses
 // One bad pulse pulls the best line away from all the good ones, so the first pulse that's far from
 // that line is seldom the one to repair.
 
-fn least_tolerance(pulses: [Pulse]) -> i128 { best_fit(pulses).correction.worst_error(pulses) }
+fn least_tolerance(pulses: [Pulse]) -> i128 {
+  proved require are_in_order(pulses)
+
+  best_fit(pulses).correction.worst_error(pulses)
+}
 
 // Returns the position of a pulse without which all the others fit. If there are several, it's the
 // one whose absence leaves the closest fit, and then the latest.
 fn lone_outlier(pulses: [Pulse], tolerance: Time, suspects: [Int]) -> Int? {
+  proved require are_in_order(pulses)
+
   trials = suspects.map(at => (least_tolerance(pulses[..at] + pulses[at + 1..]), at))
   (needed, outlier) = try trials.min_by(((needed, at)) => (needed, -at))
   if needed <= tolerance { outlier } else { none }
@@ -79,6 +166,8 @@ fn lone_outlier(pulses: [Pulse], tolerance: Time, suspects: [Int]) -> Int? {
 
 // Returns the position of the first pulse that doesn't fit with those before it.
 fn first_break(pulses: [Pulse], tolerance: Time) -> Int {
+  proved require are_in_order(pulses)
+
   var fitting = 2, failing = pulses.size
   while failing - fitting > 1 {
     count = (fitting + failing) / 2
@@ -90,7 +179,7 @@ fn first_break(pulses: [Pulse], tolerance: Time) -> Int {
 
 // ## The best line
 
-// `worst` has the positions of three pulses that no other line would bring closer.
+// `worst` has the positions, in order, of three pulses that no other line would bring closer.
 data Fit { correction: Correction, worst: [Int; 3] }
 
 // The best line runs down the middle of the narrowest band that holds every pulse. One side of that
@@ -98,31 +187,101 @@ data Fit { correction: Correction, worst: [Int; 3] }
 // to the steepest. The band narrows until the pulses that its two sides rest on pass each other.
 fn best_fit(pulses: [Pulse]) -> Fit {
   require pulses.size >= 2
+  proved require are_in_order(pulses)
+  claim every at in result.worst { 0 <= at < pulses.size }
+  claim is_narrowest(
+    pulses,
+    result.correction,
+    pulses[result.worst[0]],
+    pulses[result.worst[1]],
+    pulses[result.worst[2]],
+  )
+  claim if advance(pulses) { result.correction.slope.rise > 0 }
 
-  lower = hull(pulses, (first, second) => first.is_less_than(second))
-  upper = hull(pulses, (first, second) => second.is_less_than(first))
+  (lower, upper) = (hull(pulses, :lower), hull(pulses, :upper))
   var low = 0, high = upper.size - 1
   loop {
+    invariant 0 <= low < lower.size and 0 <= high < upper.size and lower[low] < upper[high]
+    invariant low < lower.size - 1 and high > 0
+
+    // The edge that each side last passed is no steeper than the other side's next.
+    invariant low == 0
+      or is_no_steeper(
+        pulses[lower[low - 1]],
+        pulses[lower[low]],
+        pulses[upper[high - 1]],
+        pulses[upper[high]],
+      )
+    invariant high == upper.size - 1
+      or is_no_steeper(
+        pulses[upper[high]],
+        pulses[upper[high + 1]],
+        pulses[lower[low]],
+        pulses[lower[low + 1]],
+      )
+
     lower_edge = slope_between(pulses[lower[low]], pulses[lower[low + 1]])
     upper_edge = slope_between(pulses[upper[high - 1]], pulses[upper[high]])
     is_lower = lower_edge.is_less_than(upper_edge)
-    passed = if is_lower { lower[low] } else { upper[high] }
+    slope = if is_lower { lower_edge } else { upper_edge }
+    proof turn_band(pulses, lower, upper, low, high, is_lower, slope)
     if is_lower { low += 1 } else { high -= 1 }
-    if lower[low] >= upper[high] {
-      slope = if is_lower { lower_edge } else { upper_edge }
-      correction = Correction { slope, above: pulses[upper[high]], below: pulses[lower[low]] }
-      return Fit { correction, worst: [passed, lower[low], upper[high]] }
+    (below, above) = (lower[low], upper[high])
+    if below >= above {
+      worst = if is_lower {
+        [lower[low - 1], above, below]
+      } else {
+        [above, below, upper[high + 1]]
+      }
+
+      return Fit {
+        correction: Correction { slope, above: pulses[above], below: pulses[below] },
+        worst,
+      }
     }
   }
 }
 
+type Side = lower | upper
+
 // Returns the positions of the corners on one side of the convex hull, from left to right.
-fn hull(pulses: [Pulse], is_corner: fn(Slope, Slope) -> Bool) -> List<Int> {
+fn hull(pulses: [Pulse], side: Side) -> List<Int> {
+  proved require are_in_order(pulses) and pulses.size > 0
+  claim is_hull(pulses, result, side)
+
   var corners = List<Int>()
   for at, pulse in pulses {
+    invariant is_convex(pulses, corners, side)
+    invariant if at == 0 {
+      corners.is_empty()
+    } else {
+      corners.first() == 0 and corners.last() == at - 1
+    }
+
+    invariant every slope: Slope, floor: Pulse {
+      if corners_are_above(pulses, corners, side, slope, floor) {
+        are_above(pulses[..at], side, slope, floor)
+      }
+    }
+
     while corners.size >= 2 {
+      invariant is_convex(pulses, corners, side)
+      invariant (at == 0 or corners.first() == 0) and every corner in corners { corner < at }
+      invariant every slope: Slope, floor: Pulse {
+        if corners_are_above(pulses, corners, side, slope, floor)
+            and level(side, slope, floor) <= level(side, slope, pulse) {
+          are_above(pulses[..at], side, slope, floor)
+        }
+      }
+
       (previous, last) = (pulses[corners[corners.size - 2]], pulses[corners[corners.size - 1]])
-      if is_corner(slope_between(previous, last), slope_between(last, pulse)) { break }
+      if is_corner(side, previous, last, pulse) { break }
+      prove every slope: Slope {
+        level(side, slope, last) >= min(level(side, slope, previous), level(side, slope, pulse))
+      } by {
+        bend_shapes_heights(slope, previous, last, pulse)
+      }
+
       _ = corners.pop()
     }
 
@@ -130,6 +289,13 @@ fn hull(pulses: [Pulse], is_corner: fn(Slope, Slope) -> Bool) -> List<Int> {
   }
 
   corners
+}
+
+fn is_corner(side: Side, previous: Pulse, pulse: Pulse, next: Pulse) -> Bool {
+  claim result == turns(side, previous, pulse, next)
+
+  (before, after) = (slope_between(previous, pulse), slope_between(pulse, next))
+  if side == :lower { before.is_less_than(after) } else { after.is_less_than(before) }
 }
 
 fn slope_between(earlier: Pulse, later: Pulse) -> Slope {

@@ -9,12 +9,19 @@ const max_sensors = 1000
 
 pub data Pulse { line: Int, hub_time: Time, reference_time: Time }
 
-// The pulses' hub times strictly increase. Each sensor has at least one reading, and its readings'
-// times, which are on the hub's clock, never decrease.
+pub spec fn are_in_order(pulses: [Pulse]) -> Bool {
+  every i in 0..pulses.size {
+    every j in i + 1..pulses.size { pulses[i].hub_time < pulses[j].hub_time }
+  }
+}
+
+// Each sensor has at least one reading, and its readings' times, which are on the hub's clock,
+// never decrease.
 pub type RawDump {
   pub readonly pulses: List<Pulse> = [],
   pub readonly readings: Map<Text, List<Sample>> = Map(),
 }
+  claim are_in_order(@pulses)
 
 // Fails with the first line that's wrong.
 pub fn parse(contents: [u8]) -> RawDump {
