@@ -1,8 +1,8 @@
 // Turns a raw dump into samples on the reference timebase, for each of its sensors.
 import json { Json }
-import ./drift { Correction }
+import ./drift { Correction, Line }
 import ./failures { Failure }
-import ./raw_dump
+import ./raw_dump { RawDump }
 import ./resample { Grid }
 import ./samples { Sample, Span, Time, strictly_increase }
 
@@ -32,6 +32,52 @@ pub ClockReport is Json
 
 pub data Alignment { clock: ClockReport, tracks: List<Track> }
 
+// The line moved each reading to one of these times, and of those that it moved to the same time,
+// the last is the one that's kept.
+spec fn are_moved(moved: [Sample], readings: [Sample], line: Line) -> Bool {
+  strictly_increase(moved)
+    and (every reading in readings {
+      any sample in moved { sample.time == line.at(reading.time) }
+    })
+    and every sample in moved {
+      any at in 0..readings.size { is_last_moved_to(sample, readings, at, line) }
+    }
+}
+
+spec fn is_last_moved_to(sample: Sample, readings: [Sample], at: Int, line: Line) -> Bool {
+  0 <= at < readings.size
+    and sample.time == line.at(readings[at].time)
+    and sample.value == readings[at].value
+    and (at == readings.size - 1 or line.at(readings[at + 1].time) > sample.time)
+}
+
+spec fn is_made_from(track: Track, readings: [Sample], line: Line, grid: Grid) -> Bool {
+  readings.size > 0
+    and track.span.first == line.at(readings[0].time)
+    and track.span.last == line.at(readings[readings.size - 1].time)
+    and any moved: List<Sample> {
+      are_moved(moved, readings, line) and resample.are_resampled(track.samples, moved, grid)
+    }
+}
+
+// This one line brings every pulse within the tolerance, and makes each sensor's track.
+spec fn is_aligned_by(
+  line: Line,
+  tracks: [Track],
+  dump: RawDump,
+  grid: Grid,
+  tolerance: Time,
+) -> Bool {
+  sensors = dump.readings.entry_list()
+  (every pulse in dump.pulses {
+    -tolerance <= line.at(pulse.hub_time) - pulse.reference_time <= tolerance
+  })
+    and tracks.size == sensors.size
+    and every at, track in tracks {
+      track.sensor == sensors[at].key and is_made_from(track, sensors[at].value, line, grid)
+    }
+}
+
 pub fn align(contents: [u8], grid: Grid, tolerance: Time) -> Alignment {
   claim if succeeds {
     every track in result.tracks {
@@ -43,17 +89,42 @@ pub fn align(contents: [u8], grid: Grid, tolerance: Time) -> Alignment {
 
   claim if succeeds { result.clock.worst_error_us <= tolerance }
 
+  // The readings are moved by the same line that the pulses were checked against.
+  claim if raw_dump.parse(contents) returns parsed {
+    if succeeds {
+      any line: Line { is_aligned_by(line, result.tracks, parsed, grid, tolerance) }
+    }
+  }
+
+  // A dump whose pulses fit is accepted, unless its times or its samples are past the limits.
+  claim if raw_dump.parse(contents) returns parsed {
+    every line: Line {
+      if parsed.pulses.size >= 2
+          and drift.advance(parsed.pulses)
+          and line.fits_all(parsed.pulses, tolerance) {
+        succeeds or fails Failure { reason: :out_of_range | :too_many_samples, .. }
+      }
+    }
+  }
+
   dump = raw_dump.parse(contents)
   correction = drift.fit(dump.pulses, tolerance)
   var tracks = List<Track>(), room = max_samples
   for sensor, readings in dump.readings {
-    corrected = correct(readings, correction)
-    span = Span { first: corrected[0].time, last: corrected[corrected.size - 1].time }
-    resampled = resample.resample(corrected, grid, room)
-    room -= resampled.size
-    tracks.push(Track { sensor, span, samples: resampled })
+    spec sensors = dump.readings.entry_list()
+
+    invariant tracks.size + _rest.size() == sensors.size
+    invariant every at, track in tracks {
+      track.sensor == sensors[at].key
+        and is_made_from(track, sensors[at].value, correction.line(), grid)
+    }
+
+    track = track_of(sensor, readings, correction, grid, room)
+    room -= track.samples.size
+    tracks.push(track)
   }
 
+  prove is_aligned_by(correction.line(), tracks, dump, grid, tolerance)
   clock = ClockReport {
     pulses: dump.pulses.size,
     drift_ppm: correction.drift_ppm(),
@@ -63,21 +134,80 @@ pub fn align(contents: [u8], grid: Grid, tolerance: Time) -> Alignment {
   Alignment { clock, tracks }
 }
 
+fn track_of(
+  sensor: Str,
+  readings: [Sample],
+  correction: Correction,
+  grid: Grid,
+  room: Size,
+) -> Track {
+  proved require readings.size > 0
+    and raw_dump.never_go_back(readings)
+    and correction.line().rise > 0
+  claim if succeeds {
+    result.sensor == sensor and is_made_from(result, readings, correction.line(), grid)
+  }
+
+  claim if succeeds {
+    every sample in result.samples { sample.time % grid.period == 0 }
+  }
+
+  claim succeeds or fails Failure { reason: :out_of_range | :too_many_samples, .. }
+
+  corrected = correct(readings, correction)
+  span = Span { first: corrected[0].time, last: corrected[corrected.size - 1].time }
+  Track { sensor, span, samples: resample.resample(corrected, grid, room) }
+}
+
 // Moves readings to reference time. Of those that land on the same microsecond, the last is kept.
 fn correct(readings: [Sample], correction: Correction) -> List<Sample> {
-  claim if succeeds { strictly_increase(result) }
+  proved require readings.size > 0
+    and raw_dump.never_go_back(readings)
+    and correction.line().rise > 0
+  spec line = correction.line()
+  claim if succeeds { are_moved(result, readings, line) }
+  claim if succeeds {
+    result.first()?.time == line.at(readings[0].time)
+      and result.last()?.time == line.at(readings[readings.size - 1].time)
+  }
+
+  claim succeeds or fails Failure { reason: :out_of_range, .. }
+  claim succeeds == every reading in readings { 0 <= line.at(reading.time) <= samples.max_time }
 
   var corrected = List<Sample>()
-  for reading in readings {
-    time = correction.apply(reading.time)
-    if not (0 <= time <= samples.max_time) { fail Failure { reason: :out_of_range } }
-    if corrected.last() is some(previous) and previous.time >= time {
-      if previous.time > time { panic("a correction keeps readings in order") }
-      _ = corrected.pop()
+  for at, reading in readings {
+    invariant strictly_increase(corrected)
+    invariant if at == 0 {
+      corrected.is_empty()
+    } else {
+      corrected.size > 0
+        and corrected[0].time == line.at(readings[0].time)
+        and corrected[corrected.size - 1].time == line.at(readings[at - 1].time)
+        and corrected[corrected.size - 1].value == readings[at - 1].value
     }
 
+    invariant every i in 0..at {
+      any sample in corrected { sample.time == line.at(readings[i].time) }
+    }
+
+    invariant every k in 0..corrected.size - 1 {
+      any i in 0..readings.size { is_last_moved_to(corrected[k], readings, i, line) }
+    }
+
+    time = correction.apply(reading.time)
+    if not (0 <= time <= samples.max_time) { fail Failure { reason: :out_of_range } }
+    prove if at > 0 { line.at(readings[at - 1].time) <= time } by {
+      drift.keeps_order(line, readings[at - 1].time, reading.time)
+    }
+
+    prove if at > 0 and corrected[corrected.size - 1].time < time {
+      is_last_moved_to(corrected[corrected.size - 1], readings, at - 1, line)
+    }
+
+    if corrected.last() is some(previous) and previous.time == time { _ = corrected.pop() }
     corrected.push(Sample { time: Int(time), value: reading.value })
   }
 
+  prove is_last_moved_to(corrected[corrected.size - 1], readings, readings.size - 1, line)
   corrected
 }

@@ -15,13 +15,19 @@ pub spec fn are_in_order(pulses: [Pulse]) -> Bool {
   }
 }
 
-// Each sensor has at least one reading, and its readings' times, which are on the hub's clock,
-// never decrease.
+pub spec fn never_go_back(readings: [Sample]) -> Bool {
+  every i in 0..readings.size {
+    every j in i + 1..readings.size { readings[i].time <= readings[j].time }
+  }
+}
+
+// The readings' times are on the hub's clock.
 pub type RawDump {
   pub readonly pulses: List<Pulse> = [],
   pub readonly readings: Map<Text, List<Sample>> = Map(),
 }
   claim are_in_order(@pulses)
+  claim every _, readings in @readings { readings.size > 0 and never_go_back(readings) }
 
 // Fails with the first line that's wrong.
 pub fn parse(contents: [u8]) -> RawDump {

@@ -8,6 +8,42 @@ pub type Interval = Int where 1 <= it <= max_time
 // has none between two readings that are more than `max_gap` apart.
 pub data Grid { period: Interval, max_gap: Interval? = none }
 
+// Whether a time is that of this reading, or is in a gap before it that's short enough to bridge.
+spec fn reaches(readings: [Sample], at: Int, grid: Grid, time: Int) -> Bool {
+  0 <= at < readings.size
+    and (time == readings[at].time
+      or (at > 0
+        and readings[at - 1].time < time < readings[at].time
+        and readings[at].time - readings[at - 1].time <= (grid.max_gap else max_time)))
+}
+
+// A sample has the value of a reading at its time, or else one between those on either side.
+spec fn is_taken_from(readings: [Sample], at: Int, grid: Grid, sample: Sample) -> Bool {
+  reaches(readings, at, grid, sample.time)
+    and if sample.time == readings[at].time {
+      sample.value == readings[at].value
+    } else {
+      (before, after) = (readings[at - 1].value, readings[at].value)
+      before <= sample.value <= after or after <= sample.value <= before
+    }
+}
+
+// There's a sample at each time on the grid that the readings reach, and at no other.
+pub spec fn are_resampled(samples: [Sample], readings: [Sample], grid: Grid) -> Bool {
+  (every sample in samples {
+    sample.time % grid.period == 0
+      and any at in 0..readings.size { is_taken_from(readings, at, grid, sample) }
+  }) and every at in 0..readings.size { has_all_that_reach(samples, readings, at, grid) }
+}
+
+spec fn has_all_that_reach(samples: [Sample], readings: [Sample], at: Int, grid: Grid) -> Bool {
+  every time: Int {
+    if time % grid.period == 0 and reaches(readings, at, grid, time) {
+      any sample in samples { sample.time == time }
+    }
+  }
+}
+
 // Interpolates linearly between readings. Fails if that would take more than `room` samples.
 pub fn resample(readings: [Sample], grid: Grid, room: Size) -> List<Sample> {
   proved require strictly_increase(readings)
@@ -22,8 +58,17 @@ pub fn resample(readings: [Sample], grid: Grid, room: Size) -> List<Sample> {
     every sample in result { sample.time % grid.period == 0 }
   }
 
+  claim if succeeds { are_resampled(result, readings, grid) }
+  claim succeeds or fails Failure { reason: :too_many_samples, .. }
+
   var resampled = List<Sample>()
   for at, reading in readings {
+    invariant every sample in resampled {
+      any i in 0..readings.size { is_taken_from(readings, i, grid, sample) }
+    }
+
+    invariant every i in 0..at { has_all_that_reach(resampled, readings, i, grid) }
+
     var time = reading.time.round_up(grid.period)
     if at > 0 and grid.bridges(readings[at - 1], reading) {
       time = (readings[at - 1].time + 1).round_up(grid.period)
@@ -36,6 +81,18 @@ pub fn resample(readings: [Sample], grid: Grid, room: Size) -> List<Sample> {
         readings[0].time <= sample.time <= reading.time and sample.time < time
       }
 
+      invariant every sample in resampled {
+        any i in 0..readings.size { is_taken_from(readings, i, grid, sample) }
+      }
+
+      invariant every i in 0..at { has_all_that_reach(resampled, readings, i, grid) }
+      invariant time > reading.time or reaches(readings, at, grid, time)
+      invariant every earlier: Int {
+        if earlier < time and earlier % grid.period == 0 and reaches(readings, at, grid, earlier) {
+          any sample in resampled { sample.time == earlier }
+        }
+      }
+
       if resampled.size >= room { fail Failure { reason: :too_many_samples } }
 
       value = if time == reading.time {
@@ -45,6 +102,11 @@ pub fn resample(readings: [Sample], grid: Grid, room: Size) -> List<Sample> {
       }
 
       resampled.push(Sample { time, value })
+      prove is_taken_from(readings, at, grid, resampled[resampled.size - 1])
+      prove every other: Int {
+        if time < other < time + grid.period { other % grid.period != 0 }
+      }
+
       time += grid.period
     }
   }
@@ -57,6 +119,10 @@ fn Grid.bridges(self, earlier: Sample, later: Sample) -> Bool {
 }
 
 fn interpolate(earlier: Sample, later: Sample, time: Time) -> F64 {
+  claim result.is_nan()
+    or earlier.value <= result <= later.value
+    or later.value <= result <= earlier.value
+
   fraction = F64(time - earlier.time) / F64(later.time - earlier.time)
   value = earlier.value + (later.value - earlier.value) * fraction
 
