@@ -24,6 +24,11 @@ pub fn viewer_for(state: State, caller: SignedIn<Text>, lab: Str, action: Action
     result.reader.owner == lab and state.role_of(lab, caller.id) is not none
   }
 
+  // A manager may do anything, and an analyst may only read.
+  claim succeeds
+    == (state.role_of(lab, caller.id) == :manager
+      or (state.role_of(lab, caller.id) == :analyst and action == :read))
+
   role = error.found(state.role_of(lab, caller.id))
   if not may(role, action) {
     fail error.forbidden("your role doesn't allow that", code: "not_allowed")
@@ -44,6 +49,9 @@ pub fn viewer_or_collector(
   action: Action,
 ) -> Viewer {
   claim if succeeds { result.reader.owner == lab }
+  claim succeeds
+    == (api_keys.team_of(accounts, caller) == lab
+      or viewer_for(state, caller, lab, action) succeeds)
 
   if api_keys.team_of(accounts, caller) == lab {
     return Viewer { reader: private_rows.read_as(lab) }
