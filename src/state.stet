@@ -1,4 +1,6 @@
 // The stored data, and the rules that every change to it has to follow.
+part state_checks
+
 import json { Json }
 import server/attachments
 import server/private_rows { Private }
@@ -125,7 +127,7 @@ pub State is saved_state.Stored {
 
   fn rules(before: State, after: State, edit tx: Tx) {
     // A new table won't compile until it's listed here.
-    State { labs, seats, hubs, dumps, latest, versions, blocks, inbox, usage: _ } = after
+    State { labs, seats, hubs, dumps, latest: _, versions, blocks, inbox: _, usage: _ } = after
 
     tx.guard_rule("a lab is never changed or removed", labs.all_old_rows(before.labs, _ => false))
 
@@ -157,27 +159,13 @@ pub State is saved_state.Stored {
     kept_period = tx.keeps_rule("a hub is never removed, and keeps its period", period_is_fixed)
     proved require kept_period
 
-    // A version is read from its own rows and those of the versions before it. So these three rules
-    // keep what it reads as the same forever.
+    // A version is read from its own rows and those of the versions before it, so none may change.
     versions_are_fixed = versions.all_old_rows(before.versions, _ => false)
     kept_versions = tx.keeps_rule("a version is never changed or removed", versions_are_fixed)
     proved require kept_versions
 
-    none_is_skipped = versions.all_changes(before.versions, ((series, number), _, _) => {
-      number == 1 or (number > 1 and versions.has((series, number - 1)))
-    })
-
-    tx.guard_rule("versions are numbered from 1, with none skipped", none_is_skipped)
-
-    latest_is_highest = latest.all_changes(before.latest, ((lab, hub, sensor), _, _) => {
-      after.is_latest_highest(SeriesId { lab, hub, sensor })
-    })
-      and versions.all_changes(
-        before.versions,
-        ((series, _), _, _) => after.is_latest_highest(series),
-      )
-
-    tx.guard_rule("a series' latest number is its highest version", latest_is_highest)
+    tx.guard_rule("versions are numbered from 1, with none skipped", skips_none(before, after))
+    tx.guard_rule("a series' latest number is its highest version", tracks_latest(before, after))
 
     samples_are_fixed = blocks.all_changes(before.blocks, ((series, number, _), _, _) => {
       not before.versions.has((series, number)) and versions.has((series, number))
@@ -196,62 +184,29 @@ pub State is saved_state.Stored {
       samples_fit,
     )
 
-    // A `Dump` that's aligned has its file, so these two keep each version's raw dump.
+    // A `Dump` that's aligned has its file, so this keeps each version's raw dump.
     finished_is_final = dumps.all_old_rows(before.dumps, row => opened(row).status is :waiting)
-
     tx.guard_rule("a dump that has been aligned or has failed never changes", finished_is_final)
+    tx.guard_rule("a new dump is waiting, with all of its bytes", arrives_whole(before, after))
 
-    arrives_whole = dumps.all_changes(before.dumps, ((lab, id), was, now) => {
-      was is not none
-        or (now is some(row)
-          and after.is_waiting(lab, id)
-          and after.inbox_size(lab, id) == opened(row).size)
-    })
-
-    tx.guard_rule("a new dump is waiting, with all of its bytes", arrives_whole)
-
-    stays_as_sent = dumps.all_changes(before.dumps, (_, was, now) => {
-      sent = opened(was else return true)
-      Dump { hub, settings, size, .. } = opened(now else return false)
-      hub == sent.hub and settings == sent.settings and size == sent.size
-    })
-
-    kept_dumps =
-      tx.keeps_rule("a dump is never removed, and keeps its hub and settings", stays_as_sent)
+    kept_dumps = tx.keeps_rule(
+      "a dump is never removed, and keeps its hub and settings",
+      stays_as_sent(before, after),
+    )
     proved require kept_dumps
 
-    bytes_are_fixed = inbox.all_changes(before.inbox, ((lab, id, _), _, now) => {
-      if now is none {
-        not after.is_waiting(lab, id)
-      } else {
-        not before.dumps.has((lab, id)) and after.is_waiting(lab, id)
-      }
-    })
-
-    kept_bytes = tx.keeps_rule("a dump's bytes don't change while it's waiting", bytes_are_fixed)
+    kept_bytes =
+      tx.keeps_rule("a dump's bytes don't change while it's waiting", keeps_bytes(before, after))
     proved require kept_bytes
-
-    // So a lab's finished dumps all come before its waiting ones, and only the oldest is finished.
-    is_in_turn = dumps.all_changes(before.dumps, ((lab, id), was, _) => {
-      in_lab = before.dumps.all().under(lab)
-      if was is none { return in_lab.after((lab, id)).limit(1).keys().is_empty() }
-      (_, previous) = in_lab.before((lab, id)).reversed().limit(1).keys().first() else return true
-      after.is_waiting(lab, id) or not before.is_waiting(lab, previous)
-    })
 
     tx.guard_rule(
       "a lab's dumps join the end of its line, and are finished in that order",
-      is_in_turn,
+      is_in_turn(before, after),
     )
-
-    dump_was_aligned = versions.all_changes(before.versions, ((series, _), _, row) => {
-      reader = private_rows.read_as(series.lab)
-      key = (series.lab[..], (row?.read(reader) else return false).dump[..])
-      before.dumps.get(key)?.read(reader)?.status is some(:waiting)
-        and dumps.get(key)?.read(reader)?.status is some(:aligned(_))
-    })
-
-    tx.guard_rule("a version is saved by the change that aligns its dump", dump_was_aligned)
+    tx.guard_rule(
+      "a version is saved by the change that aligns its dump",
+      aligns_its_dump(before, after),
+    )
 
     // These never run. They're proved for every route and job, and are what a download relies on.
     if not tx.skips_proof {
@@ -260,53 +215,4 @@ pub State is saved_state.Stored {
       proved require if stored.is_sound(before) { stored.reads_the_same(before, after) }
     }
   }
-}
-
-// The rules look inside every lab's rows. main.stet's claim keeps other code from calling this.
-fn opened<T>(row: Private<T>) -> read T {
-  row.read(private_rows.read_as(row.owner)) else panic("a row's owner can read it")
-}
-
-fn period_of(hub: Private<Hub>?) -> Int? { opened(try hub).grid.period }
-
-fn State.is_waiting(self, lab: Str, id: Str) -> Bool {
-  @dumps.get((lab, id)) is some(row) and opened(row).status is :waiting
-}
-
-fn State.inbox_size(self, lab: Str, id: Str) -> Int {
-  var size = 0
-  for row in @inbox.all().under((lab, id)) {
-    part = row.value()
-    size += opened(part).size
-  }
-
-  size
-}
-
-// No version is skipped, so one that has none after it is the highest.
-fn State.is_latest_highest(self, series: SeriesId) -> Bool {
-  number = opened(@latest.get((series.lab, series.hub, series.sensor)) else return false)
-  @versions.has((series, number)) and not @versions.has((series, number + 1))
-}
-
-// Readers find a block by its key, so that has to be the time of its first sample.
-fn State.has_sound_samples(self, series: SeriesId, number: Int, version: Version) -> Bool {
-  period = period_of(@hubs.get((series.lab, series.hub))) else return false
-  var earliest = Int(version.span.first), count = 0
-  for row in @blocks.all().under((series, number)) {
-    stored = row.value()
-    block = opened(stored)
-    if block.first()?.time != row.key().2 { return false }
-    for sample in block {
-      if not (earliest <= sample.time <= version.span.last and sample.time % period == 0) {
-        return false
-      }
-
-      earliest = sample.time + 1
-    }
-
-    count += block.size
-  }
-
-  count == version.sample_count
 }
