@@ -208,6 +208,11 @@ pub State is saved_state.Stored {
       aligns_its_dump(before, after),
     )
 
+    tx.guard_rule(
+      "an aligned dump has made each version that it lists",
+      has_its_versions(before, after),
+    )
+
     // These never run. They're proved for every route and job, and are what a download relies on.
     if not tx.skips_proof {
       proof stored.adding_versions_changes_none(before, after)

@@ -72,11 +72,8 @@ test "a hub is never removed, and keeps its period" {
 
 const series = SeriesId { lab: "lab", hub: "h", sensor: "a" }
 const failed: Status = :failed(Failure { reason: :pulse_misses })
-
-const aligned: Status = :aligned(Aligned {
-  clock: ClockReport { pulses: 2, drift_ppm: 0.0, worst_error_us: 0 },
-  versions: [],
-})
+const clock = ClockReport { pulses: 2, drift_ppm: 0.0, worst_error_us: 0 }
+const aligned: Status = :aligned(Aligned { clock, versions: [] })
 
 fn dump_with(take status: Status) -> Dump {
   file = attachments.fake_file("abcd")
@@ -182,6 +179,20 @@ test "a dump makes no version unless it's aligned, and none later on" {
   expect after_version_1(state => finish(edit state, "second", failed, 2)) == rule
   expect after_version_1(state => finish(edit state, "second", :waiting, 2)) == rule
   expect after_version_1(state => finish(edit state, "first", aligned, 2)) == rule
+}
+
+test "an aligned dump has made each version that it lists" {
+  (sensor, version) = each(("a", 2), ("a", 1), ("a", 3), ("b", 2))
+  broken = after_version_1(state => {
+    listed = [NewVersion { sensor, version, samples: 1 }]
+    finish(edit state, "second", :aligned(Aligned { clock, versions: listed }), 2)
+  })
+
+  if (sensor, version) == ("a", 2) {
+    expect broken is none
+  } else {
+    expect broken == "an aligned dump has made each version that it lists"
+  }
 }
 
 fn put_bytes(edit state: State, id: Str, at: Int, part: Str) {

@@ -101,6 +101,17 @@ fn aligns_its_dump(before: State, after: State) -> Bool {
   })
 }
 
+fn has_its_versions(before: State, after: State) -> Bool {
+  after.dumps.all_changes(before.dumps, ((lab, id), _, now) => {
+    dump = opened(now else return true)
+    :aligned(aligned) = dump.status else return true
+    aligned.versions.all(made => {
+      series = SeriesId { lab, hub: dump.hub, sensor: made.sensor }
+      after.versions.get((series, made.version)) is some(row) and opened(row).dump == id
+    })
+  })
+}
+
 fn State.is_waiting(self, lab: Str, id: Str) -> Bool {
   @dumps.get((lab, id)) is some(row) and opened(row).status is :waiting
 }
