@@ -124,7 +124,6 @@ pub fn align(contents: [u8], grid: Grid, tolerance: Time) -> Alignment {
     tracks.push(track)
   }
 
-  prove is_aligned_by(correction.line(), tracks, dump, grid, tolerance)
   clock = ClockReport {
     pulses: dump.pulses.size,
     drift_ppm: correction.drift_ppm(),
@@ -200,14 +199,9 @@ fn correct(readings: [Sample], correction: Correction) -> List<Sample> {
       drift.keeps_order(line, readings[at - 1].time, reading.time)
     }
 
-    prove if at > 0 and corrected[corrected.size - 1].time < time {
-      is_last_moved_to(corrected[corrected.size - 1], readings, at - 1, line)
-    }
-
     if corrected.last() is some(previous) and previous.time == time { _ = corrected.pop() }
     corrected.push(Sample { time: Int(time), value: reading.value })
   }
 
-  prove is_last_moved_to(corrected[corrected.size - 1], readings, readings.size - 1, line)
   corrected
 }

@@ -112,6 +112,7 @@ pub fn first_in_piece(
       }
     }
 
+    // The blocks still to come are later than all that's been found.
     invariant if is_sound {
       every first: Int {
         if _rest.rows_left().get((series, version, first)) is not none {
@@ -120,6 +121,7 @@ pub fn first_in_piece(
       }
     }
 
+    // No other block has a sample of the piece that's been missed.
     invariant if is_sound {
       every first: Int {
         if _rest.rows_left().get((series, version, first)) is none {
@@ -131,15 +133,10 @@ pub fn first_in_piece(
     }
 
     spec this = row.key().2
-    spec earlier = found
     block = row.value()
-    wanted = samples_in(viewer.open(block), span)
-    found.extend(wanted.first_items(limit - found.size))
+    found.extend(samples_in(viewer.open(block), span).first_items(limit - found.size))
     if found.size == limit {
-      prove if is_sound {
-        every sample in wanted { has_or_is_full(found, limit, sample) }
-      }
-
+      // What's left out is in the rest of this block, or in a later one.
       prove if is_sound {
         every sample in block_at(blocks, series, version, this) {
           if span.has(sample.time) { has_or_is_full(found, limit, sample) }
@@ -148,29 +145,13 @@ pub fn first_in_piece(
 
       prove if is_sound {
         every first: Int {
-          if first > this {
-            every sample in block_at(blocks, series, version, first) {
+          every sample in block_at(blocks, series, version, first) {
+            if first > this {
               every other in found { other.time < sample.time }
-            }
-          }
-        }
-      }
-
-      prove if is_sound {
-        every first: Int {
-          if first < this {
-            every sample in block_at(blocks, series, version, first) {
-              if span.has(sample.time) { includes(earlier, sample) }
-            }
-          }
-        }
-      }
-
-      prove if is_sound {
-        every first: Int {
-          if first < this {
-            every sample in block_at(blocks, series, version, first) {
-              if span.has(sample.time) { includes(found, sample) }
+            } else if first < this and span.has(sample.time) {
+              includes(found, sample)
+            } else {
+              true
             }
           }
         }

@@ -251,29 +251,20 @@ fn hull(pulses: [Pulse], side: Side) -> List<Int> {
 
   var corners = List<Int>()
   for at, pulse in pulses {
-    invariant is_convex(pulses, corners, side)
-    invariant if at == 0 {
-      corners.is_empty()
-    } else {
-      corners.first() == 0 and corners.last() == at - 1
-    }
-
+    // A pulse is only dropped if, whatever the slope, one that's kept is at least as low.
     invariant every slope: Slope, floor: Pulse {
       if corners_are_above(pulses, corners, side, slope, floor) {
         are_above(pulses[..at], side, slope, floor)
       }
     }
 
-    while corners.size >= 2 {
-      invariant is_convex(pulses, corners, side)
-      invariant (at == 0 or corners.first() == 0) and every corner in corners { corner < at }
-      invariant every slope: Slope, floor: Pulse {
-        if corners_are_above(pulses, corners, side, slope, floor)
-            and level(side, slope, floor) <= level(side, slope, pulse) {
-          are_above(pulses[..at], side, slope, floor)
-        }
-      }
+    invariant if at == 0 {
+      corners.is_empty()
+    } else {
+      corners.first() == 0 and corners.last() == at - 1
+    }
 
+    while corners.size >= 2 {
       (previous, last) = (pulses[corners[corners.size - 2]], pulses[corners[corners.size - 1]])
       if is_corner(side, previous, last, pulse) { break }
       prove every slope: Slope {

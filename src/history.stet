@@ -45,24 +45,12 @@ pub fn add_version(
   blocks.add(edit state.blocks, series, number, track.samples)
   state.latest.put(key, Private(lab, number))
   prove stored.only_adds_versions(old state, state)
-  proof stored.adding_versions_changes_none(old state, state)
   prove span_of(state.versions, series, number) == track.span
-  prove if stored.is_sound(old state) { blocks.has_none((old state).blocks, series, number) }
   prove every other: SeriesId {
     stored.latest_of(state, other)
       == if other == series { number } else { stored.latest_of(old state, other) }
   }
 
-  prove every other: SeriesId, n: Int, start: Int {
-    if not (other == series and n == number) {
-      identical(
-        stored.block_at(state.blocks, other, n, start),
-        stored.block_at((old state).blocks, other, n, start),
-      )
-    }
-  }
-
-  prove if stored.is_sound(old state) { stored.blocks_are_in_order(state.blocks) }
   number
 }
 
@@ -224,23 +212,11 @@ pub fn first_samples(
   spec is_sound = stored.blocks_are_in_order(state.blocks) and layout.are_in_order(pieces)
   var found = List<Sample>()
   for at, piece in pieces {
-    invariant found.size <= limit
-    invariant if is_sound { strictly_increase(found) }
     invariant if is_sound {
       every sample in found {
         is_in_pieces(state, series, pieces, sample)
           and at > 0
           and sample.time <= pieces[at - 1].span.last
-      }
-    }
-
-    invariant if is_sound {
-      every i in 0..at {
-        every sample: Sample {
-          if is_in_piece(state.blocks, series, pieces[i], sample) {
-            has_or_is_full(found, limit, sample)
-          }
-        }
       }
     }
 

@@ -63,12 +63,6 @@ pub fn resample(readings: [Sample], grid: Grid, room: Size) -> List<Sample> {
 
   var resampled = List<Sample>()
   for at, reading in readings {
-    invariant every sample in resampled {
-      any i in 0..readings.size { is_taken_from(readings, i, grid, sample) }
-    }
-
-    invariant every i in 0..at { has_all_that_reach(resampled, readings, i, grid) }
-
     var time = reading.time.round_up(grid.period)
     if at > 0 and grid.bridges(readings[at - 1], reading) {
       time = (readings[at - 1].time + 1).round_up(grid.period)
@@ -85,8 +79,6 @@ pub fn resample(readings: [Sample], grid: Grid, room: Size) -> List<Sample> {
         any i in 0..readings.size { is_taken_from(readings, i, grid, sample) }
       }
 
-      invariant every i in 0..at { has_all_that_reach(resampled, readings, i, grid) }
-      invariant time > reading.time or reaches(readings, at, grid, time)
       invariant every earlier: Int {
         if earlier < time and earlier % grid.period == 0 and reaches(readings, at, grid, earlier) {
           any sample in resampled { sample.time == earlier }
@@ -102,10 +94,6 @@ pub fn resample(readings: [Sample], grid: Grid, room: Size) -> List<Sample> {
       }
 
       resampled.push(Sample { time, value })
-      prove is_taken_from(readings, at, grid, resampled[resampled.size - 1])
-      prove every other: Int {
-        if time < other < time + grid.period { other % grid.period != 0 }
-      }
 
       time += grid.period
     }

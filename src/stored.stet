@@ -132,33 +132,7 @@ pub proof fn adding_versions_changes_none(before: State, after: State) {
         source_of(after.versions, series, number, time)
           == source_of(before.versions, series, number, time)
       }
-    } by {
-      same_source(before.versions, after.versions, series, number, time)
     }
-
-    prove every series: SeriesId, number: Int, start: Int {
-      if before.versions.row((series, number)) is not none {
-        identical(
-          block_at(after.blocks, series, number, start),
-          block_at(before.blocks, series, number, start),
-        )
-      }
-    }
-
-    prove every series: SeriesId, number: Int, sample: Sample {
-      if before.versions.row((series, number)) is not none {
-        is_stored(after.blocks, series, number, sample)
-          == is_stored(before.blocks, series, number, sample)
-      }
-    }
-  }
-}
-
-proof fn same_source(before: Versions, after: Versions, series: SeriesId, number: Int, time: Int) {
-  claim if every earlier in 1..=number {
-    identical(after.row((series, earlier)), before.row((series, earlier)))
-  } {
-    source_of(after, series, number, time) == source_of(before, series, number, time)
   }
 }
 

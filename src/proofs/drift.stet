@@ -185,26 +185,17 @@ proof fn turn_band(
 
   (a, b) = if is_lower { (l0, l1) } else { (u0, u1) }
   compare_by_heights(slope, a, b, l0, l1)
-  compare_by_heights(slope, a, b, u0, u1)
-  if low > 0 {
-    compare_by_heights(slope, a, b, pulses[lower[low - 1]], l0)
-    corner_is_valley(pulses, lower, :lower, slope, low)
-  }
+  if low > 0 { corner_is_valley(pulses, lower, :lower, slope, low) }
 
-  if high + 1 < upper.size {
-    compare_by_heights(slope, a, b, u1, pulses[upper[high + 1]])
-    corner_is_valley(pulses, upper, :upper, slope, high)
-  }
+  if high + 1 < upper.size { corner_is_valley(pulses, upper, :upper, slope, high) }
 
   lowest_corner(pulses, lower, :lower, slope, low)
   lowest_corner(pulses, upper, :upper, slope, high)
   if is_lower and low + 2 < lower.size and high + 1 < upper.size {
-    corner_is_valley(pulses, lower, :lower, slope, low + 1)
     is_between(slope, u1, pulses[upper[high + 1]], l1, pulses[lower[low + 2]])
   }
 
   if not is_lower and high >= 2 and low > 0 {
-    corner_is_valley(pulses, upper, :upper, slope, high - 1)
     is_between(slope, pulses[lower[low - 1]], l0, pulses[upper[high - 2]], u0)
   }
 }
@@ -241,16 +232,6 @@ spec fn is_narrowest(
       or (height(slope, a) == height(slope, above) and height(slope, b) == height(slope, below)))
 }
 
-// A pulse in a band is within half of its width of the line down its middle.
-proof fn band_bounds_error(correction: Correction, pulse: Pulse, tolerance: Time) {
-  require height(correction.slope, correction.below)
-    <= height(correction.slope, pulse)
-    <= height(correction.slope, correction.above)
-  require height(correction.slope, correction.above) - height(correction.slope, correction.below)
-    < (2 * tolerance + 1) * correction.slope.run
-  claim correction.line().fits(pulse, tolerance)
-}
-
 // A line that fits two pulses on one side of a band, and one between them on the other, shows that
 // the band is narrow.
 proof fn line_bounds_band(line: Line, slope: Slope, a: Pulse, b: Pulse, c: Pulse, tolerance: Time) {
@@ -268,8 +249,6 @@ proof fn line_bounds_band(line: Line, slope: Slope, a: Pulse, b: Pulse, c: Pulse
     == tilt * (b.hub_time - a.hub_time) - line.run * width
   prove slope.run * (line.error(b) - line.error(c))
     == tilt * (b.hub_time - c.hub_time) - line.run * width
-  prove -limit < line.error(b) - line.error(a) < limit
-    and -limit < line.error(b) - line.error(c) < limit
   prove -slope.run * limit < slope.run * (line.error(b) - line.error(a)) < slope.run * limit
   prove -slope.run * limit < slope.run * (line.error(b) - line.error(c)) < slope.run * limit
   prove -slope.run * limit < line.run * width < slope.run * limit by { cases tilt >= 0 }
@@ -295,7 +274,4 @@ proof fn narrowest_fits_if_any_does(
     pulses[worst[2]],
     tolerance,
   )
-  prove every pulse in pulses { correction.line().fits(pulse, tolerance) } by {
-    band_bounds_error(correction, pulse, tolerance)
-  }
 }
