@@ -5,7 +5,7 @@ import server/scenarios {
   Reply, kill, move_clock, power_loss, write_file, remove_file, set_disk_fault, start, wait,
 }
 import ./main
-import ./scenes { TestLab, dump_of, sheet_of, start_lab_with_hub, with_server }
+import ./scenes { TestLab, dump_of, sheet_of, sign_up, start_lab_with_hub, with_server }
 
 with scenarios
 
@@ -102,6 +102,23 @@ test "a lab's small dump doesn't wait for another's large uploads" {
     // Ids are in the order that the store accepted their dumps.
     expect large_ids.count(id => id < small_id) == 1
     expect large_ids.all(id => busy.outcome(id).text_at("status") == "aligned")
+  })
+}
+
+test "a stranger's upload is refused without joining the lab's line" {
+  with_server(() => {
+    (lab, stranger) = (start_lab_with_hub("ann"), sign_up("bo"))
+    large = dump_of(0, 20, 1) + "#".repeat(1 << 20)
+    set_disk_fault(:slow(1s))
+    _ = tasks.all(
+      () => tasks.map_index(4, _ => lab.upload(large)),
+      () => {
+        _ = tasks.sleep(50ms)
+        sent = Clock.monotonic()
+        expect stranger.post("{lab.path}/hubs/h/dumps", large, :text).status() == 404
+        expect Clock.monotonic() - sent < 100ms
+      },
+    )
   })
 }
 
