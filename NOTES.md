@@ -33,8 +33,7 @@
 - A lab's dumps are aligned one at a time, in the order that they were accepted. Labs take turns
   for the workers. They do share one store, so while a lab sends the largest dumps without a pause,
   everyone's writes can be held up for a second or two, however many of them it sends.
-- A lab's uploads of over 1 MiB are accepted one at a time, and at no more than 64 MiB a second while
-  it has a dump waiting. An upload that hasn't had its turn in four minutes gets 429.
+- While a lab has a dump waiting, its uploads of over 1 MiB are slowed to about 64 MiB a second.
 - A failed dump's bytes aren't kept, so a collector should keep its copy until the dump is aligned.
 - If the server keeps failing on a dump for about two hours, that dump fails with `server_fault`, and
   the lab's later ones go on. A full disk only delays it.

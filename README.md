@@ -53,6 +53,9 @@ name of a sensor or a hub is a letter or digit, and then up to 63 of those or of
 at least two pulses. Their hub times must increase, and a sensor's hub times mustn't go back. It may
 have 32 MiB and 1,000 sensors, and make 2,000,000 samples.
 
+A lab's dumps of over 1 MiB take turns to be accepted, so during a backlog an upload may wait. After
+four minutes it gets 429, and should be sent again.
+
 The drift is the straight line whose worst error is smallest. Samples are at the multiples of the
 hub's `period_us`, and are interpolated linearly, except between readings that are more than its
 optional `max_gap_us` apart.
@@ -89,24 +92,46 @@ take a `limit`, and a `cursor`, which is the last page's `next`.
 
 ## What's proved, and what's only tested
 
-Proved:
-- At each time, a version takes its sample from the latest dump, up to its own, that covers that
-  time, and from no other. So outside a re-upload's span, it takes the same ones as the version
-  before. Fetching the spans and samples from the store, and writing the sheet, are only tested.
-- The samples that a dump makes for a sensor are on the hub's grid and inside the dump's span, and
-  their times strictly increase. This rests on a check, at each reading, that correcting the drift
-  kept the readings in order. Which grid times get a sample, and their values, are only tested.
-- No route or job changes or removes a saved version, or adds to, changes or removes its samples.
-  This takes the store's library on trust.
+The numbers are those of the rules in NOTES.md. The proofs take the store's library on trust. They
+start from an empty store, and don't rule out a panic, which would fail a request or a dump.
 
-Checked at run time:
-- On every dump, that each corrected pulse is within the tolerance.
-- On every change, that version numbers have no gaps, that a version is saved only along with its
-  dump's success, that an aligned dump and its file are kept, and that only a manager changes a
-  lab's hubs or its other members.
+Proved:
+- (1) A new version has the samples that it's given inside their span, and exactly those of the
+  version before outside it. That the worker gives it the right dump's samples is only tested.
+- (2) No route or job removes a version, or changes which samples it has.
+- (1, 3) Each batch of a sheet has all of the version's samples in its part of the window, and no
+  others, in strictly increasing time. What's left of the window begins after it. Going on from
+  batch to batch, and writing the CSV, are only tested.
+- (3) No route or job leaves a series with a gap in its version numbers, a latest number that isn't
+  its highest, or a version whose stored samples are out of order. None removes a hub or changes its
+  period.
+- (4) If a dump is aligned, one straight line brings every pulse within the tolerance, and that same
+  line moves every sensor's readings. A sensor gets a sample at just those grid times that have a
+  reading, or are between two that are within `max_gap_us`. Its value is that reading's, or is between
+  those two. That it's the linear interpolation is only tested.
+- (4) If any straight line fits a dump's two or more pulses, and their reference times strictly
+  increase, it isn't refused for its pulses. Which pulse a refusal names is only tested. Both of
+  these start from the parsed dump, and from the settings that the worker passes in.
+- (5) No route or job removes a dump, changes the hub or settings that it arrived with, or changes
+  its bytes while it's waiting.
+- (7) The check that opens a lab's rows lets in its managers, its analysts only to read, its own keys
+  where a route takes keys, and nobody else. Only that check, the worker and the rules can open a row.
+  That each route asks for the right lab and action is only tested.
+
+Checked at run time, on every change:
+- (3) A new version's samples are on its hub's grid and inside its span, and none is missing from
+  its count.
+- (2, 4) A version is saved only along with its dump's success, and an aligned dump has each version
+  that it lists. A finished dump never changes, and an aligned one keeps its file.
+- (5) A new dump has all of its bytes, and comes last in its lab's line. The dump that's finished is
+  its lab's oldest waiting one.
+- (7) Only a manager changes a lab's hubs or its other members.
 
 Only tested:
-- That a dump is refused for its pulses only if no line fits them, and which pulse is named.
-- Reading dumps, and comparing versions.
-- That each accepted dump is aligned once and in order, through crashes, power losses and full disks.
-- That a lab's dump doesn't wait for another's backlog, and that labs are kept apart.
+- Reading dumps, the limits on them, and comparing versions.
+- (5) That each accepted dump does get aligned, through crashes, power losses and full disks.
+- (6) That a lab's dump doesn't wait for another's backlog. test/backlog.stet sends 16 of the largest
+  dumps at once, and counts how many get ahead of another lab's small one. On four cores, that one
+  took about 0.03 s at the median, and 1 to 2 s at worst. No test limits those times, or has several
+  labs send the largest dumps together.
+- (7) That an outsider's replies don't depend on what a lab has, for a fixed list of requests.
