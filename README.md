@@ -114,9 +114,10 @@ Proved:
   these start from the parsed dump, and from the settings that the worker passes in.
 - (5) No route or job removes a dump, changes the hub or settings that it arrived with, or changes
   its bytes while it's waiting.
-- (7) The check that opens a lab's rows lets in its managers, its analysts only to read, its own keys
-  where a route takes keys, and nobody else. Only that check, the worker and the rules can open a row.
-  That each route asks for the right lab and action is only tested.
+- (7) The check that gives access to a lab lets in its managers, its analysts only to read, its own
+  keys where a route takes keys, and nobody else. Apart from it, only the worker and the rules can get
+  a reader for a lab's hubs, dumps and series. That each route asks for the right lab and action is
+  only tested.
 
 Checked at run time, on every change:
 - (3) A new version's samples are on its hub's grid and inside its span, and none is missing from
