@@ -105,6 +105,27 @@ test "a lab's small dump doesn't wait for another's large uploads" {
   })
 }
 
+test "a repair isn't overwritten by a dump that was sent before it" {
+  with_server(() => {
+    lab = start_lab_with_hub("ann")
+    (collector, _) = lab.add_collector("attic")
+    faulty = dump_of(0, 20, 1) + "#".repeat(1 << 20)
+    set_disk_fault(:slow(100ms))
+    (replies, repair) = tasks.all(
+      () => tasks.map_index(6, _ => collector.post("{lab.path}/hubs/h/dumps", faulty, :text)),
+      () => {
+        _ = tasks.sleep(250ms)
+        lab.upload(dump_of(0, 20, 2))
+      },
+    )
+
+    for reply in replies { _ = lab.outcome(reply.text_at("id")) }
+
+    expect lab.outcome(repair).int_at("versions.0.version") == 7
+    expect lab.sheet(7) == sheet_of([(0, 20, 2)])
+  })
+}
+
 test "a stranger's upload is refused without joining the lab's line" {
   with_server(() => {
     (lab, stranger) = (start_lab_with_hub("ann"), sign_up("bo"))
