@@ -126,6 +126,46 @@ test "a repair isn't overwritten by a dump that was sent before it" {
   })
 }
 
+type Sender = manager | collector | other_collector
+
+table DumpSize | padding: Int {
+  small        | 0
+  medium       | 600_000
+  large        | 1_100_000
+}
+
+data Upload { sender: Sender, size: DumpSize }
+
+test "a hub's dumps make versions in the order that they were sent, whoever sends them" (
+  drawn: List<Upload>,
+) {
+  set_time_limit(2m)
+  (burst, uploads) = (10, drawn.first_items(5))
+  with_server(() => {
+    lab = start_lab_with_hub("ann")
+    senders = [lab.manager, lab.add_collector("attic").0, lab.add_collector("cellar").0]
+    path = "{lab.path}/hubs/h/dumps"
+    large = dump_of(0, 20, -1) + "#".repeat(DumpSize.large.padding)
+    set_disk_fault(:slow(100ms))
+
+    // A burst keeps the later uploads waiting. Nobody waits for a reply, but each pause is long
+    // enough for the server to have read the last byte of the upload before.
+    (_, replies) = tasks.all(
+      () => tasks.map_index(burst, _ => senders[1].post(path, large, :text)),
+      () => tasks.map_index(uploads.size, n => {
+        _ = tasks.sleep(250ms * (n + 1))
+        contents = dump_of(0, 20, n) + "#".repeat(uploads[n].size.padding)
+        senders[Int(uploads[n].sender)].post(path, contents, :text)
+      }),
+    )
+
+    for n, reply in replies {
+      expect lab.outcome(reply.text_at("id")).int_at("versions.0.version") == burst + n + 1
+      expect lab.sheet(burst + n + 1) == sheet_of([(0, 20, n)])
+    }
+  })
+}
+
 test "a stranger's upload is refused without joining the lab's line" {
   with_server(() => {
     (lab, stranger) = (start_lab_with_hub("ann"), sign_up("bo"))
