@@ -30,6 +30,8 @@
 - Of a sensor's readings that land on the same microsecond, the last is used.
 - One bad line fails the whole dump. So do pulses whose reference times don't advance.
 - A dump is aligned with the settings that its hub had when it arrived. A hub's period never changes.
+- An upload counts as sent once the server has read its last byte. Different hubs' uploads that are
+  under way together may be accepted in either order, which changes no series.
 - A lab's dumps are aligned one at a time, in the order that they were accepted. Labs take turns
   for the workers. They do share one store, so while a lab sends the largest dumps without a pause,
   everyone's writes can be held up for a second or two, however many of them it sends.

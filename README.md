@@ -53,8 +53,9 @@ name of a sensor or a hub is a letter or digit, and then up to 63 of those or of
 at least two pulses. Their hub times must increase, and a sensor's hub times mustn't go back. It may
 have 32 MiB and 1,000 sensors, and make 2,000,000 samples.
 
-A lab's dumps of over 1 MiB take turns to be accepted, so during a backlog an upload may wait. After
-four minutes it gets 429, and should be sent again.
+A hub's dumps are accepted one at a time, in the order that they arrive, and a lab's dumps of over
+1 MiB take turns too. So during a backlog an upload may wait. After four minutes it gets 429, and
+should be sent again. It then counts as a new upload, and replaces any repair that was sent meanwhile.
 
 The drift is the straight line whose worst error is smallest. Samples are at the multiples of the
 hub's `period_us`, and are interpolated linearly, except between readings that are more than its
@@ -130,7 +131,8 @@ Checked at run time, on every change:
 
 Only tested:
 - Reading dumps, the limits on them, and comparing versions.
-- (5) That each accepted dump does get aligned, through crashes, power losses and full disks.
+- (5) That a hub's uploads are accepted in the order that they arrived, and that each accepted dump
+  does get aligned, through crashes, power losses and full disks.
 - (6) That a lab's dump doesn't wait for another's backlog. test/backlog.stet sends 16 of the largest
   dumps at once, and counts how many get ahead of another lab's small one. On four cores, that one
   took about 0.03 s at the median, and 1 to 2 s at worst. No test limits those times, or has several

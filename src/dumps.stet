@@ -12,9 +12,11 @@ import ./failures { Failure, MissedPulse }
 import ./paging { Listing, Paging }
 import ./samples { Name }
 import ./state { Aligned, Dump, NewVersion, State, database }
+import ./turns
 import ./worker
 
 const max_dump_bytes = 32 << 20
+const max_wait = 4m
 
 // Every lab's changes wait in one line for the store. A lab may have this many bytes of uploads in
 // that line, or one larger dump, and the rest wait outside it.
@@ -79,19 +81,11 @@ fn upload(
   hub: Name,
   body: http.Body,
 ) -> http.Response {
-  // Only those who may upload get to wait for the lab's turn, so that no stranger can take it.
-  accounts = database.members()
-  database.read(request, state => {
-    _ = access.viewer_or_collector(state, accounts, caller, lab, :upload)
-  })
+  // Only those who may upload get to wait for a turn, so that no stranger can take one.
+  _ = access.viewer_or_collector(database.state(), database.members(), caller, lab, :upload)
 
   size = body.bytes.size
-  reply = slots.run_when_free_by_size("uploads of {lab}", size, max_bytes_in_line, 4m, () => {
-    if size > max_bytes_in_line
-        and database.read(request, state => worker.has_backlog(state, lab)) {
-      _ = tasks.sleep(rest_per_mib * (size >> 20))
-    }
-
+  reply = when_admitted(request, lab, hub, size, () => {
     database.write(request, caller, (state, tx) => {
       viewer = access.viewer_or_collector(state, tx.members, caller, lab, :upload)
       settings = viewer.open(error.found(state.hubs.get((lab, hub))))
@@ -102,6 +96,29 @@ fn upload(
   })
 
   reply else fail error.new(429, "the lab has too many uploads under way", code: "too_many")
+}
+
+// Calls `save` when it's an upload's turn, or returns none if that takes too long. A later dump
+// replaces an earlier one's samples, so a hub's are saved one at a time, in the order they came.
+fn when_admitted(
+  request: Request,
+  lab: Str,
+  hub: Str,
+  size: Size,
+  save: fn() -> http.Response fails error.Error,
+) -> http.Response? {
+  deadline = Clock.monotonic() + max_wait
+  try turns.run_in_turn("{lab}/{hub}", max_wait, () => {
+    time_left = deadline - Clock.monotonic()
+    slots.run_when_free_by_size("uploads of {lab}", size, max_bytes_in_line, time_left, () => {
+      if size > max_bytes_in_line
+          and database.read(request, state => worker.has_backlog(state, lab)) {
+        _ = tasks.sleep(rest_per_mib * (size >> 20))
+      }
+
+      save()
+    })
+  })
 }
 
 fn find(state: State, viewer: Viewer, id: Str) -> Dump {

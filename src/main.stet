@@ -19,6 +19,7 @@ import ./keys
 import ./labs
 import ./series
 import ./state { database }
+import ./turns
 import ./worker
 
 // These are the only ways to look inside a lab's rows.
@@ -54,7 +55,8 @@ fn main() {
   // Check the settings first, since opening the data may upgrade it, and that can't be undone.
   http_config.validate(host)
   with saved_state.Store =
-      saved_state_disk.open(database, saved_state.Options { files: worker.file_quotas }) {
+        saved_state_disk.open(database, saved_state.Options { files: worker.file_quotas }),
+      turns.Lines = turns.OpenLines.new() {
     cores.each(config.core_count(port), _ => {
       http.serve(
         host,
