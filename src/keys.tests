@@ -44,3 +44,18 @@ test "only a manager makes a key, and an old session needs the password" {
     expect lab.manager.get(keys).int_at("items.size") == 1
   })
 }
+
+test "only a manager learns that a lab has all the keys that it may" {
+  with_server(() => {
+    (lab, bo) = (start_lab_with_hub("ann"), sign_up("bo"))
+    keys = "{lab.path}/keys"
+    for _ in 0..100 {
+      expect lab.manager.post(keys, `{"label":"a"}`).status() == 201
+    }
+
+    expect lab.manager.post(keys, `{"label":"a"}`).text_at("error") == "too_many_keys"
+    expect bo.post(keys, `{"label":"a"}`).status() == 404
+    _ = lab.set_member("bo", "analyst")
+    expect bo.post(keys, `{"label":"a"}`).status() == 403
+  })
+}
