@@ -15,10 +15,20 @@ pub fn add_routes(edit router: http.Router<Text>) {
   router.write("DELETE /labs/:lab/keys/:key", revoke)
 }
 
+// Keys aren't `Private` rows, and even a refusal can say something about them. So a handler mustn't
+// reach a lab's keys until it has checked that its caller may manage that lab.
+spec fn has_checked(caller: SignedIn<Text>, lab: Str) -> Bool {
+  any access.viewer_for(_, who, checked, action) returned _ {
+    who.id == caller.id and checked == lab and action == :manage
+  }
+}
+
 data NewKey is Json { label: Text, password: account.Password? }
 
 // A key outlasts a session, so ten minutes after logging in, this needs the manager's password.
 fn create(caller: SignedIn<Text>, request: Request, lab: Str, new: NewKey) -> Response {
+  claim before api_keys.create(rights: rights) { rights == :team(lab) and has_checked(caller, lab) }
+
   api_keys.create(
     request,
     caller,
@@ -35,6 +45,8 @@ fn create(caller: SignedIn<Text>, request: Request, lab: Str, new: NewKey) -> Re
 }
 
 fn list(caller: SignedIn<Text>, request: Request, lab: Str) -> Listing<Key> {
+  claim before api_keys.list(_, owner) { owner == :team(lab) and has_checked(caller, lab) }
+
   accounts = database.members()
   database.read(request, state => {
     viewer = access.viewer_for(state, caller, lab, :manage)
@@ -43,6 +55,8 @@ fn list(caller: SignedIn<Text>, request: Request, lab: Str) -> Listing<Key> {
 }
 
 fn revoke(caller: SignedIn<Text>, request: Request, lab: Str, key: Str) -> Response {
+  claim before api_keys.revoke(_, owner, _) { owner == :team(lab) and has_checked(caller, lab) }
+
   database.write(request, caller, (state, tx) => {
     viewer = access.viewer_for(state, caller, lab, :manage)
     api_keys.revoke(edit tx, :team(viewer.lab()), key)

@@ -4,6 +4,7 @@
 import cores
 import settings
 import system
+import server/api_keys
 import server/auth
 import server/config
 import server/http
@@ -29,6 +30,12 @@ claim never uses private_rows.read_as except [
   access.viewer_for_worker,
   state.State.rules,
 ]
+
+// A lab's keys are only reached through these handlers, whose claims say that they check access.
+claim never uses api_keys.add except [keys.create]
+claim never uses api_keys.list except [keys.list]
+claim never uses api_keys.revoke except [keys.create, keys.revoke]
+claim never uses api_keys.revoke_team_keys
 
 fn add_routes(edit router: http.Router<Text>, workers: Int) {
   accounts.add_routes(edit router)
