@@ -29,6 +29,7 @@ data NewKey is Json { label: Text, password: account.Password? }
 fn create(caller: SignedIn<Text>, request: Request, lab: Str, new: NewKey) -> Response {
   claim before api_keys.create(rights: rights) { rights == :team(lab) and has_checked(caller, lab) }
 
+  _ = access.viewer_for(database.state(), caller, lab, :manage)
   api_keys.create(
     request,
     caller,
@@ -37,6 +38,7 @@ fn create(caller: SignedIn<Text>, request: Request, lab: Str, new: NewKey) -> Re
     database,
     password_grace: 10m,
     (state, _, key) => {
+      // They may have lost their role while this waited.
       _ = access.viewer_for(state, caller, lab, :manage)
       http.json_of(201, key)
     },

@@ -1,4 +1,5 @@
-import server/scenarios { wait }
+import tasks
+import server/scenarios { set_disk_fault, wait }
 import ./scenes { sign_up, start_lab_with_hub, with_server }
 
 with scenarios
@@ -57,5 +58,23 @@ test "only a manager learns that a lab has all the keys that it may" {
     expect bo.post(keys, `{"label":"a"}`).status() == 404
     _ = lab.set_member("bo", "analyst")
     expect bo.post(keys, `{"label":"a"}`).status() == 403
+  })
+}
+
+test "a manager who's removed while their request waits gets no key" {
+  with_server(() => {
+    (lab, bo) = (start_lab_with_hub("ann"), sign_up("bo"))
+    id = lab.set_member("bo", "manager").text_at("id")
+    set_disk_fault(:slow(100ms))
+    (_, key) = tasks.all(
+      () => lab.manager.delete("{lab.path}/members/{id}"),
+      () => {
+        _ = tasks.sleep(20ms)
+        bo.post("{lab.path}/keys", `{"label":"a"}`)
+      },
+    )
+
+    expect key.status() == 404
+    expect lab.manager.get("{lab.path}/keys").int_at("items.size") == 0
   })
 }
