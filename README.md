@@ -54,8 +54,9 @@ at least two pulses. Their hub times must increase, and a sensor's hub times mus
 have 32 MiB and 1,000 sensors, and make 2,000,000 samples.
 
 A hub's dumps are accepted one at a time, in the order that they arrive, and a lab's dumps of over
-1 MiB take turns too. So during a backlog an upload may wait. After four minutes it gets 429, and
-should be sent again. It then counts as a new upload, and replaces any repair that was sent meanwhile.
+1 MiB take turns too. So during a backlog an upload may wait. It gets 429 after four minutes, or 503
+if the server has no memory to hold it, and should then be sent again. It counts as a new upload, so
+it replaces any repair that was sent meanwhile.
 
 The drift is the straight line whose worst error is smallest. Samples are at the multiples of the
 hub's `period_us`, and are interpolated linearly, except between readings that are more than its
@@ -119,6 +120,8 @@ Proved:
   keys where a route takes keys, and nobody else. Apart from it, only the worker and the rules can get
   a reader for a lab's hubs, dumps and series. That each route asks for the right lab and action is
   only tested.
+- (7) No route makes, lists or revokes a lab's keys until that check has let its caller in as the
+  lab's manager.
 
 Checked at run time, on every change:
 - (3) A new version's samples are on its hub's grid and inside its span, and none is missing from
@@ -134,7 +137,7 @@ Only tested:
 - (5) That a hub's uploads are accepted in the order that they arrived, and that each accepted dump
   does get aligned, through crashes, power losses and full disks.
 - (6) That a lab's dump doesn't wait for another's backlog. test/backlog.stet sends 16 of the largest
-  dumps at once, and counts how many get ahead of another lab's small one. On four cores, that one
-  took about 0.03 s at the median, and 1 to 2 s at worst. No test limits those times, or has several
-  labs send the largest dumps together.
+  dumps at once, and counts how many get ahead of another lab's small one. No test limits how long
+  that one takes, or has several labs send the largest dumps together. NOTES.md has the times that
+  were measured.
 - (7) That an outsider's replies don't depend on what a lab has, for a fixed list of requests.
