@@ -32,9 +32,10 @@ claim never uses private_rows.read_as except [
 ]
 
 // A lab's keys are only reached through these handlers, whose claims say that they check access.
-claim never uses api_keys.add except [keys.create]
+claim never uses api_keys.create except [keys.create]
+claim never uses api_keys.add except [api_keys.create]
 claim never uses api_keys.list except [keys.list]
-claim never uses api_keys.revoke except [keys.create, keys.revoke]
+claim never uses api_keys.revoke except [keys.revoke, api_keys.create]
 claim never uses api_keys.revoke_team_keys
 
 fn add_routes(edit router: http.Router<Text>, workers: Int) {
