@@ -1,0 +1,55 @@
+// A damaged dump is refused, and says where to look, before it can replace good samples.
+import server/scenarios { Reply }
+import ./scenes { TestLab, start_lab, with_server }
+
+with scenarios
+
+// Declares the hub "h", with these members after its period and its tolerance.
+fn TestLab.set_limits(self, limits: [Str]) -> Reply {
+  members = limits.map(limit => ",{limit}").join("")
+  @declare_hub("h", `{"period_us":1000000,"tolerance_us":500` + members + "}")
+}
+
+fn start_lab_with_limits(limits: [Str]) -> TestLab {
+  lab = start_lab("ann")
+  expect lab.set_limits(limits).status() == 200
+  lab
+}
+
+// ## A wrong digit in a pulse
+
+const drift_limit = `"max_drift_ppm":100`
+
+test "a dump that a wrong digit stretches tenfold is refused, if its hub limits the drift" {
+  with_server(() => {
+    lab = start_lab_with_limits([drift_limit])
+    good = "sync,0,0\nreading,0,temp,20\nreading,100000000,temp,20\nsync,100000000,100000000\n"
+    expect lab.align(good).json_at("versions") == `[{"sensor":"temp","version":1,"samples":101}]`
+
+    stretched = "sync,0,0\nreading,0,temp,30\nreading,1000000,temp,30\nsync,1000000,10000000\n"
+    refused = lab.align(stretched)
+    expect refused.text_at("status") == "failed"
+    expect refused.text_at("failure.code") == "drift_too_large"
+    expect refused.json_at("failure.drift_ppm") == "-900000"
+    expect lab.manager.get("{lab.path}/series").int_at("items.0.latest_version") == 1
+
+    _ = lab.set_limits([])
+    expect lab.align(stretched).json_at("versions")
+      == `[{"sensor":"temp","version":2,"samples":11}]`
+  })
+}
+
+test "the drift may be exactly at the limit, either way" {
+  with_server(() => {
+    lab = start_lab_with_limits([drift_limit])
+    for hub_time in [10_001_000, 9_999_000] {
+      dump = lab.align("sync,0,0\nreading,0,temp,1\nsync,{hub_time},10000000\n")
+      expect dump.text_at("status") == "aligned"
+    }
+
+    for hub_time in [10_001_001, 9_998_999] {
+      dump = lab.align("sync,0,0\nreading,0,temp,1\nsync,{hub_time},10000000\n")
+      expect dump.text_at("failure.code") == "drift_too_large"
+    }
+  })
+}
