@@ -1,6 +1,6 @@
 // Turns a raw dump into samples on the reference timebase, for each of its sensors.
 import json { Json }
-import ./drift { Correction, Line }
+import ./drift { Correction, Line, MaxDrift }
 import ./failures { Failure }
 import ./raw_dump { RawDump }
 import ./resample { Grid }
@@ -8,6 +8,9 @@ import ./samples { Sample, Span, Time, strictly_increase }
 
 // All of a dump's samples are saved in one change, so they have to fit in one.
 const max_samples = 2_000_000
+
+// What a hub's sound dumps stay within. One that goes further is taken to be damaged.
+pub data Limits { max_drift: MaxDrift? = none }
 
 // `span` runs from the sensor's first reading to its last, and is what the samples replace.
 pub type Track {
@@ -78,7 +81,7 @@ spec fn is_aligned_by(
     }
 }
 
-pub fn align(contents: [u8], grid: Grid, tolerance: Time) -> Alignment {
+pub fn align(contents: [u8], grid: Grid, tolerance: Time, limits: Limits) -> Alignment {
   claim if succeeds {
     every track in result.tracks {
       strictly_increase(track.samples) and every sample in track.samples {
@@ -89,20 +92,38 @@ pub fn align(contents: [u8], grid: Grid, tolerance: Time) -> Alignment {
 
   claim if succeeds { result.clock.worst_error_us <= tolerance }
 
-  // The readings are moved by the same line that the pulses were checked against.
+  // The readings are moved by the same line that the pulses were checked against, and it stretches
+  // or squeezes them by no more than the hub's clock could.
   claim if raw_dump.parse(contents) returns parsed {
     if succeeds {
-      any line: Line { is_aligned_by(line, result.tracks, parsed, grid, tolerance) }
+      any line: Line {
+        is_aligned_by(line, result.tracks, parsed, grid, tolerance)
+          and line.drifts_within(limits.max_drift)
+      }
     }
   }
 
-  // A dump whose pulses fit is accepted, unless its times or its samples are past the limits.
+  // The hub's limits refuse just the dumps that are past them, and don't change the line.
+  claim if raw_dump.parse(contents) returns parsed {
+    if drift.fit(parsed.pulses, tolerance) returns fitted {
+      if not fitted.line().drifts_within(limits.max_drift) {
+        fails Failure { reason: :drift_too_large, .. }
+      } else if succeeds {
+        is_aligned_by(fitted.line(), result.tracks, parsed, grid, tolerance)
+      } else {
+        fails Failure { reason: :out_of_range | :too_many_samples, .. }
+      }
+    }
+  }
+
+  // A dump whose pulses fit is accepted, unless it's past one of the limits.
   claim if raw_dump.parse(contents) returns parsed {
     every line: Line {
       if parsed.pulses.size >= 2
           and drift.advance(parsed.pulses)
           and line.fits_all(parsed.pulses, tolerance) {
-        succeeds or fails Failure { reason: :out_of_range | :too_many_samples, .. }
+        succeeds
+          or fails Failure { reason: :drift_too_large | :out_of_range | :too_many_samples, .. }
       }
     }
   }

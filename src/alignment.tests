@@ -1,9 +1,10 @@
 const every_ten = Grid { period: 10 }
+const no_limits = Limits {}
 
 test "each sensor is corrected and resampled over its own span" {
   // The hub's clock runs at twice the speed, and starts at reference time 1000.
   contents = "sync,0,1000\nreading,10,a,1\nreading,40,b,8\nreading,50,a,5\nsync,100,1050"
-  expect align(contents, every_ten, 0) == Alignment {
+  expect align(contents, every_ten, 0, no_limits) == Alignment {
     clock: ClockReport { pulses: 2, drift_ppm: 1e6, worst_error_us: 0 },
     tracks: [
       Track {
@@ -22,7 +23,8 @@ test "each sensor is corrected and resampled over its own span" {
 
 test "readings that land on one time make one sample, from the last of them" {
   contents = "sync,0,0\nsync,1000,100\nreading,100,a,1\nreading,100,a,2\nreading,101,a,3"
-  expect align(contents, every_ten, 0).tracks[0].samples == [Sample { time: 10, value: 3.0 }]
+  expect align(contents, every_ten, 0, no_limits).tracks[0].samples
+    == [Sample { time: 10, value: 3.0 }]
 }
 
 test "a reading can't be corrected to a time that's out of range" {
@@ -31,13 +33,14 @@ test "a reading can't be corrected to a time that's out of range" {
     "sync,0,0\nsync,1,9007199254740991\nreading,9007199254740991,a,1",
   )
 
-  expect align(contents, every_ten, 0) fails Failure { reason: :out_of_range, .. }
+  expect align(contents, every_ten, 0, no_limits) fails Failure { reason: :out_of_range, .. }
 }
 
 test "the limit on samples is for all the sensors together" {
   contents = "sync,0,0\nsync,1,1\nreading,1,a,1\nreading,1999999,a,1\nreading,1,b,1"
-  expect align(contents, Grid { period: 1 }, 0).tracks.sum(track => track.samples.size) == 2_000_000
-  expect align(contents + "\nreading,2,b,1", Grid { period: 1 }, 0) fails Failure {
+  expect align(contents, Grid { period: 1 }, 0, no_limits).tracks.sum(track => track.samples.size)
+    == 2_000_000
+  expect align(contents + "\nreading,2,b,1", Grid { period: 1 }, 0, no_limits) fails Failure {
     reason: :too_many_samples,
     ..,
   }

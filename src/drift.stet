@@ -12,6 +12,9 @@ import ./samples { Time, max_time }
 type Run = Int where 1 <= it <= max_time
 type Rise = Int where -max_time <= it <= max_time
 
+// A limit on drift, in the microseconds that a clock may gain or lose in each second.
+pub type MaxDrift = Int where 0 <= it <= 1_000_000
+
 // `rise` microseconds of reference time for every `run` on the hub's clock.
 data Slope { rise: Rise, run: Run }
 
@@ -33,6 +36,12 @@ pub spec fn Line.fits(self, pulse: Pulse, tolerance: Time) -> Bool {
 
 pub spec fn Line.fits_all(self, pulses: [Pulse], tolerance: Time) -> Bool {
   every pulse in pulses { @fits(pulse, tolerance) }
+}
+
+// Whether the hub's clock counts a million, give or take the limit, in a second of reference time.
+pub spec fn Line.drifts_within(self, limit: MaxDrift?) -> Bool {
+  ppm = limit else return true
+  (1_000_000 - ppm) * @rise <= 1_000_000 * @run <= (1_000_000 + ppm) * @rise
 }
 
 pub spec fn Correction.line(self) -> Line {

@@ -5,6 +5,8 @@ import server/http { Request, Response, SignedIn }
 import server/private_rows { Private }
 import server/verbs { Verbs }
 import ./access
+import ./alignment { Limits }
+import ./drift { MaxDrift }
 import ./paging { Listing, Paging }
 import ./resample { Grid, Interval }
 import ./samples { Name, Time }
@@ -17,8 +19,20 @@ pub fn add_routes(edit router: http.Router<Text>) {
   router.read("GET /labs/:lab/hubs", list)
 }
 
-data Declaration is Json { period_us: Interval, tolerance_us: Time, max_gap_us: Interval? }
-data HubView is Json { name: Text, period_us: Int, tolerance_us: Int, max_gap_us: Interval? }
+data Declaration is Json {
+  period_us: Interval,
+  tolerance_us: Time,
+  max_gap_us: Interval?,
+  max_drift_ppm: MaxDrift?,
+}
+
+data HubView is Json {
+  name: Text,
+  period_us: Int,
+  tolerance_us: Int,
+  max_gap_us: Interval?,
+  max_drift_ppm: MaxDrift?,
+}
 
 fn view(name: Str, hub: Hub) -> HubView {
   HubView {
@@ -26,6 +40,7 @@ fn view(name: Str, hub: Hub) -> HubView {
     period_us: hub.grid.period,
     tolerance_us: hub.tolerance,
     max_gap_us: hub.grid.max_gap,
+    max_drift_ppm: hub.limits.max_drift,
   }
 }
 
@@ -47,7 +62,8 @@ fn declare(
     }
 
     grid = Grid { period: wanted.period_us, max_gap: wanted.max_gap_us }
-    declared = Hub { grid, tolerance: wanted.tolerance_us }
+    limits = Limits { max_drift: wanted.max_drift_ppm }
+    declared = Hub { grid, tolerance: wanted.tolerance_us, limits }
     state.hubs.put((lab, hub), Private(lab, declared))
     http.json_of(200, view(hub, declared))
   })

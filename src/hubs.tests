@@ -1,3 +1,4 @@
+import json
 import server/scenarios
 import ./scenes { start_lab, with_server }
 
@@ -21,6 +22,23 @@ test "a hub needs a good name, a period and a tolerance" {
     expect lab.declare_hub("h", `{"period_us":0,"tolerance_us":2}`).status() == 400
     expect lab.declare_hub("h", `{"period_us":10,"tolerance_us":-1}`).status() == 400
     expect lab.declare_hub("h", `{"period_us":10}`).status() == 400
+  })
+}
+
+test "a hub's limits are shown, changed and removed, and a bad one changes nothing" {
+  (name, largest) = ("max_drift_ppm", 1_000_000)
+  plain = json.object().put("period_us", 10).put("tolerance_us", 2)
+  with_server(() => {
+    lab = start_lab("ann")
+    for settings in [plain.put(name, 0), plain.put(name, largest), plain] {
+      shown = settings.finish().replace(`{`, `{"name":"h",`)
+      expect lab.declare_hub("h", settings.finish()).body == shown
+      for bad in [plain.put(name, -1), plain.put(name, 1.5), plain.put(name, largest + 1)] {
+        expect lab.declare_hub("h", bad.finish()).status() == 400
+      }
+
+      expect lab.manager.get("{lab.path}/hubs").json_at("items") == "[{shown}]"
+    }
   })
 }
 

@@ -6,7 +6,7 @@ import server/attachments
 import server/private_rows { Private }
 import server/saved_state { Tx }
 import server/store
-import ./alignment { ClockReport }
+import ./alignment { ClockReport, Limits }
 import ./failures { Failure }
 import ./resample { Grid }
 import ./samples { Sample, Span, Time }
@@ -38,7 +38,7 @@ pub SeatIndexes is store.Indexes<(Text, Text), Role> {
 }
 
 // How a hub's dumps are aligned.
-pub data Hub { grid: Grid, tolerance: Time }
+pub data Hub { grid: Grid, tolerance: Time, limits: Limits = Limits {} }
 
 pub data NewVersion { sensor: Text, version: Int, samples: Int }
 pub NewVersion is Json

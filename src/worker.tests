@@ -45,7 +45,8 @@ test "a dump whose pulse misses names it, writes no version and isn't kept" with
 test "a lab can't go past its quota of samples" {
   var state = State()
   state.usage.put("lab", Usage { samples: max_samples_per_lab - 1 })
-  result = alignment.align("sync,0,0\nsync,1,1\nreading,0,a,1", resample.Grid { period: 1 }, 0)
+  contents = "sync,0,0\nsync,1,1\nreading,0,a,1"
+  result = alignment.align(contents, resample.Grid { period: 1 }, 0, alignment.Limits {})
   (viewer, now) = (access.viewer_for_worker("lab"), Moment.epoch())
   expect add_versions(edit state, viewer, "h", "1", result, now) is :aligned(_)
   expect add_versions(edit state, viewer, "h", "2", result, now)
