@@ -34,6 +34,8 @@
 5. A dump that was accepted is processed exactly once, in the order I sent it, even after a crash.
 6. Another lab's backlog doesn't hold up my dump.
 7. Nobody outside my lab can see or change its data.
+8. An aligned dump is within every limit that its hub had when it arrived, and a refused one makes
+   no version. The limits change nothing about a dump that's within them.
 
 ## Other rules
 - A series is one sensor of one hub. Two hubs' sensors of the same name are separate series.

@@ -62,6 +62,10 @@ The drift is the straight line whose worst error is smallest. Samples are at the
 hub's `period_us`, and are interpolated linearly, except between readings that are more than its
 optional `max_gap_us` apart.
 
+Any two pulses fit a line, so one wrong digit can stretch a dump over good samples. To stop that, a
+hub may declare `max_drift_ppm`, from 0 to 1,000,000. A dump whose fitted drift is further from zero
+than that fails with `drift_too_large`, and the failure gives the `drift_ppm` that was found.
+
 A dump's `status` is `waiting`, then `aligned` or `failed`. An aligned dump lists the `versions` that
 it made, and reports on the hub's `clock`. A failed one has a `failure` with a `code`, a `message`,
 the `line` at fault if there is one, and for `pulse_misses`, that `pulse`'s number and times.
@@ -79,7 +83,7 @@ are under `/labs/LAB`. A lab's members are managers and analysts, and its collec
 | `DELETE /members/ID` | managers, or that member | Removes a member |
 | `POST /keys {label, password}` | managers | Makes a key, which is shown once. The password is needed from ten minutes after logging in |
 | `GET /keys`, `DELETE /keys/ID` | managers | Lists or revokes keys |
-| `PUT /hubs/HUB {period_us, tolerance_us, max_gap_us}` | managers | Declares a hub |
+| `PUT /hubs/HUB {period_us, tolerance_us, max_gap_us, max_drift_ppm}` | managers | Declares a hub. An optional setting that's left out is removed |
 | `POST /hubs/HUB/dumps` | managers, keys | Accepts a dump, with 202. Send an `Idempotency-Key` to retry safely |
 | `GET /dumps/ID` | members, keys | Shows what became of a dump |
 | `GET /dumps`, `GET /dumps/ID/raw` | members | Lists dumps, or downloads one that was aligned |

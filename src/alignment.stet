@@ -130,6 +130,8 @@ pub fn align(contents: [u8], grid: Grid, tolerance: Time, limits: Limits) -> Ali
 
   dump = raw_dump.parse(contents)
   correction = drift.fit(dump.pulses, tolerance)
+  if limits.max_drift is some(limit) { correction.check_drift(limit) }
+
   var tracks = List<Track>(), room = max_samples
   for sensor, readings in dump.readings {
     spec sensors = dump.readings.entry_list()

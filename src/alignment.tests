@@ -45,3 +45,23 @@ test "the limit on samples is for all the sensors together" {
     ..,
   }
 }
+
+test "a drift is compared exactly, where its float is the limit itself" {
+  limits = Limits { max_drift: 999_999 }
+  contents = "sync,0,0\nsync,7999996000000002,4000000000000001\nreading,0,a,1\n"
+  expect align(contents, every_ten, 0, limits) fails Failure { reason: :drift_too_large, .. }
+  expect align(contents, every_ten, 0, no_limits).clock.drift_ppm == 999_999.0
+}
+
+test "the drift is checked after the pulses, and before the corrected times and the samples" {
+  (pulses, reason) = each(
+    ("sync,0,0", failures.Reason.too_few_pulses),
+    ("sync,0,0\nsync,10,90\nsync,20,100", :pulse_misses),
+    ("sync,0,10\nsync,10,10", :clock_reversed),
+    ("sync,10,0\nsync,20,20", :drift_too_large),     // or else out_of_range
+    ("sync,0,0\nsync,1,1000000", :drift_too_large),  // or else too_many_samples
+  )
+
+  contents = "{pulses}\nreading,0,a,1\nreading,100,a,1\n"
+  expect align(contents, every_ten, 0, Limits { max_drift: 0 }) fails Failure { reason, .. }
+}

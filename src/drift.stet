@@ -84,6 +84,20 @@ pub fn Correction.apply(self, hub_time: Time) -> i128 {
 // How many microseconds the hub's clock gains in each second of reference time.
 pub fn Correction.drift_ppm(self) -> F64 { F64(@slope.run - @slope.rise) * 1e6 / F64(@slope.rise) }
 
+// This doesn't use `drift_ppm`, which can round a drift that's just past the limit down to it.
+pub fn Correction.check_drift(self, limit: MaxDrift) {
+  claim if @line().drifts_within(limit) {
+    succeeds
+  } else {
+    fails Failure { reason: :drift_too_large, .. }
+  }
+
+  gain = i128(@slope.run - @slope.rise)
+  if gain.abs() * 1_000_000 > i128(limit) * @slope.rise {
+    fail Failure { reason: :drift_too_large, drift_ppm: @drift_ppm() }
+  }
+}
+
 // How far the correction leaves the furthest of these pulses from its reference time.
 pub fn Correction.worst_error(self, pulses: [Pulse]) -> i128 {
   claim every pulse in pulses {

@@ -28,6 +28,7 @@ test "a pulse may be exactly at the tolerance" {
     reason: :pulse_misses,
     line: some(12),
     pulse: some(MissedPulse { number: 3, hub_time_us: 2_000_000, .. }),
+    drift_ppm: none,
   }
 }
 

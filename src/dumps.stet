@@ -38,7 +38,13 @@ pub fn add_routes(edit router: http.Router<Text>) {
   router.stream("GET /labs/:lab/dumps/:dump/raw", download)
 }
 
-data FailureView is Json { code: Text, message: Text, line: Int?, pulse: MissedPulse? }
+data FailureView is Json {
+  code: Text,
+  message: Text,
+  line: Int?,
+  pulse: MissedPulse?,
+  drift_ppm: F64?,
+}
 
 data DumpView is Json {
   id: Text,
@@ -67,8 +73,8 @@ fn view(id: Str, dump: Dump) -> DumpView {
       clock,
       versions,
     }
-    :failed(Failure { reason, line, pulse }) => {
-      failure = FailureView { code: reason.name, message: reason.message, line, pulse }
+    :failed(Failure { reason, line, pulse, drift_ppm }) => {
+      failure = FailureView { code: reason.name, message: reason.message, line, pulse, drift_ppm }
       DumpView { ..received, status: "failed", failure }
     }
   }

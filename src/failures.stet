@@ -25,4 +25,9 @@ pub data MissedPulse { number: Int, hub_time_us: Int, reference_time_us: Int }
 pub MissedPulse is Json
 
 // `line` is the line of the dump that's at fault, counting from 1.
-pub data Failure { reason: Reason, line: Int? = none, pulse: MissedPulse? = none }
+pub data Failure {
+  reason: Reason,
+  line: Int? = none,
+  pulse: MissedPulse? = none,
+  drift_ppm: F64? = none,
+}

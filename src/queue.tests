@@ -227,6 +227,23 @@ test "a dump is aligned as its hub was declared when it arrived" {
   })
 }
 
+test "a dump is held to the limits that its hub had when it arrived" {
+  with_server(() => {
+    lab = start_lab_with_hub("ann")
+    set_disk_fault(:slow(100ms))
+    _ = tasks.map_index(20, n => send(lab, n))
+    drifting = "sync,0,0\nsync,100,101\nreading,10,a,1\n"
+    before = lab.upload(drifting)
+    _ = lab.declare_hub("h", `{"period_us":10,"tolerance_us":2,"max_drift_ppm":0}`)
+    during = lab.upload(drifting)
+    _ = lab.declare_hub("h", `{"period_us":10,"tolerance_us":2}`)
+    expect count_waiting(lab) >= 2
+
+    expect lab.outcome(before).text_at("status") == "aligned"
+    expect lab.outcome(during).text_at("failure.code") == "drift_too_large"
+  })
+}
+
 test "a dump that the server can't file fails in the end, and its lab's later dumps go on" {
   with_server(() => {
     lab = start_lab_with_hub("ann")
