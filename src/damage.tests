@@ -53,3 +53,37 @@ test "the drift may be exactly at the limit, either way" {
     }
   })
 }
+
+// ## A reading with a far-off time
+
+const reach_limit = `"max_extrapolation_us":5000000`
+
+fn expect_failure(dump: Reply, code: Str, line: Int) {
+  expect dump.text_at("failure.code") == code and dump.int_at("failure.line") == line
+}
+
+test "a reading may be as far outside the pulses as its hub allows, and no further" {
+  pulses = "sync,10000000,10000000\nsync,20000000,20000000\n"
+  with_server(() => {
+    lab = start_lab_with_limits([reach_limit])
+    within = lab.align("reading,5000000,temp,1\n{pulses}reading,25000000,temp,1\n")
+    expect within.int_at("versions.0.samples") == 21
+
+    early = lab.align("reading,4999999,temp,1\n{pulses}reading,25000000,temp,1\n")
+    expect_failure(early, "reading_too_far", line: 1)
+    late = lab.align("reading,5000000,temp,1\n{pulses}reading,25000001,temp,1\n")
+    expect_failure(late, "reading_too_far", line: 4)
+  })
+}
+
+test "the first far-off reading in the file is named, once the drift has been checked" {
+  (start, end) = ("sync,0,0\nreading,0,a,1\n", "reading,90000000,b,1\nreading,16000000,a,1\n")
+  with_server(() => {
+    lab = start_lab_with_limits([drift_limit, reach_limit])
+    expect_failure(lab.align("{start}sync,10000000,10000000\n{end}"), "reading_too_far", line: 4)
+    expect lab.manager.get("{lab.path}/series").int_at("items.size") == 0
+
+    expect lab.align("{start}sync,10000000,20000000\n{end}").text_at("failure.code")
+      == "drift_too_large"
+  })
+}
