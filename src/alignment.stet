@@ -10,7 +10,7 @@ import ./samples { Sample, Span, Time, strictly_increase }
 const max_samples = 2_000_000
 
 // What a hub's sound dumps stay within. One that goes further is taken to be damaged.
-pub data Limits { max_drift: MaxDrift? = none }
+pub data Limits { max_drift: MaxDrift? = none, max_extrapolation: Time? = none }
 
 // `span` runs from the sensor's first reading to its last, and is what the samples replace.
 pub type Track {
@@ -103,11 +103,18 @@ pub fn align(contents: [u8], grid: Grid, tolerance: Time, limits: Limits) -> Ali
     }
   }
 
+  // No reading is moved by a line that's carried further past the pulses than the hub allows.
+  claim if raw_dump.parse(contents) returns parsed {
+    if succeeds { parsed.reaches_all(limits.max_extrapolation) }
+  }
+
   // The hub's limits refuse just the dumps that are past them, and don't change the line.
   claim if raw_dump.parse(contents) returns parsed {
     if drift.fit(parsed.pulses, tolerance) returns fitted {
       if not fitted.line().drifts_within(limits.max_drift) {
         fails Failure { reason: :drift_too_large, .. }
+      } else if not parsed.reaches_all(limits.max_extrapolation) {
+        fails Failure { reason: :reading_too_far, .. }
       } else if succeeds {
         is_aligned_by(fitted.line(), result.tracks, parsed, grid, tolerance)
       } else {
@@ -123,7 +130,10 @@ pub fn align(contents: [u8], grid: Grid, tolerance: Time, limits: Limits) -> Ali
           and drift.advance(parsed.pulses)
           and line.fits_all(parsed.pulses, tolerance) {
         succeeds
-          or fails Failure { reason: :drift_too_large | :out_of_range | :too_many_samples, .. }
+          or fails Failure {
+            reason: :drift_too_large | :reading_too_far | :out_of_range | :too_many_samples,
+            ..,
+          }
       }
     }
   }

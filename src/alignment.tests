@@ -65,3 +65,38 @@ test "the drift is checked after the pulses, and before the corrected times and 
   contents = "{pulses}\nreading,0,a,1\nreading,100,a,1\n"
   expect align(contents, every_ten, 0, Limits { max_drift: 0 }) fails Failure { reason, .. }
 }
+
+// Returns each text that differs from this one by a digit that's added, dropped or changed.
+fn slips_in(text: Str) -> List<Text> {
+  var slips = List<Text>()
+  for at, byte in text.bytes {
+    if not byte.is_digit() { continue }
+    (before, after) = (text[..at], text[at + 1..])
+    slips.push("{before}{after}")
+    for digit in 0..10 {
+      slips.push("{before}{digit}{after}")
+      slips.push("{before}{digit}{Char(byte)}{after}")
+      slips.push("{before}{Char(byte)}{digit}{after}")
+    }
+  }
+
+  slips
+}
+
+test "whichever digit is wrong, a dump with limits replaces nothing far from its true span" {
+  // It covers the reference times from 200 s to 210 s.
+  sound = "sync,50000000,200000000\nreading,50000000,a,1\nreading,59000000,a,2\n"
+    + "reading,55000000,b,3\nsync,60000000,210000000\n"
+  grid = Grid { period: 1_000_000, max_gap: 10_000_000 }
+  limits = Limits { max_drift: 100, max_extrapolation: 2_000_000 }
+  expect align(sound, grid, 500, limits) succeeds
+
+  // A drift of 100 ppm moves the ends by a little over a millisecond.
+  allowed = Span { first: 197_998_000, last: 212_002_000 }
+  for contents in slips_in(sound) {
+    aligned = align(contents, grid, 500, limits) catch _ { continue }
+    for track in aligned.tracks {
+      expect allowed.has(track.span.first) and allowed.has(track.span.last)
+    }
+  }
+}

@@ -14,6 +14,7 @@ pub table Reason   | message: Str {
   pulse_misses     | "this sync pulse can't be brought within the tolerance of its reference time"
   clock_reversed   | "the pulses' reference times don't advance"
   drift_too_large  | "the fitted drift is further from zero than the hub's max_drift_ppm"
+  reading_too_far  | "the reading is further outside the pulses than the hub's max_extrapolation_us"
   out_of_range     | "a reading's corrected time isn't from 0 to 2^53 - 1"
   too_many_samples | "the dump would make more than 2,000,000 samples"
   over_quota       | "the lab has no room for this many more samples"

@@ -24,6 +24,7 @@ data Declaration is Json {
   tolerance_us: Time,
   max_gap_us: Interval?,
   max_drift_ppm: MaxDrift?,
+  max_extrapolation_us: Time?,
 }
 
 data HubView is Json {
@@ -32,6 +33,7 @@ data HubView is Json {
   tolerance_us: Int,
   max_gap_us: Interval?,
   max_drift_ppm: MaxDrift?,
+  max_extrapolation_us: Time?,
 }
 
 fn view(name: Str, hub: Hub) -> HubView {
@@ -41,6 +43,7 @@ fn view(name: Str, hub: Hub) -> HubView {
     tolerance_us: hub.tolerance,
     max_gap_us: hub.grid.max_gap,
     max_drift_ppm: hub.limits.max_drift,
+    max_extrapolation_us: hub.limits.max_extrapolation,
   }
 }
 
@@ -62,7 +65,11 @@ fn declare(
     }
 
     grid = Grid { period: wanted.period_us, max_gap: wanted.max_gap_us }
-    limits = Limits { max_drift: wanted.max_drift_ppm }
+    limits = Limits {
+      max_drift: wanted.max_drift_ppm,
+      max_extrapolation: wanted.max_extrapolation_us,
+    }
+
     declared = Hub { grid, tolerance: wanted.tolerance_us, limits }
     state.hubs.put((lab, hub), Private(lab, declared))
     http.json_of(200, view(hub, declared))

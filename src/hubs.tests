@@ -26,7 +26,7 @@ test "a hub needs a good name, a period and a tolerance" {
 }
 
 test "a hub's limits are shown, changed and removed, and a bad one changes nothing" {
-  (name, largest) = ("max_drift_ppm", 1_000_000)
+  (name, largest) = each(("max_drift_ppm", 1_000_000), ("max_extrapolation_us", (1 << 53) - 1))
   plain = json.object().put("period_us", 10).put("tolerance_us", 2)
   with_server(() => {
     lab = start_lab("ann")

@@ -29,6 +29,19 @@ pub type RawDump {
   claim are_in_order(@pulses)
   claim every _, readings in @readings { readings.size > 0 and never_go_back(readings) }
 
+// Whether a hub time is between two pulses, or is no further than the limit from being so.
+pub spec fn RawDump.reaches(self, time: Int, limit: Time?) -> Bool {
+  reach = limit else return true
+  (any pulse in @pulses { pulse.hub_time - reach <= time })
+    and any pulse in @pulses { time <= pulse.hub_time + reach }
+}
+
+pub spec fn RawDump.reaches_all(self, limit: Time?) -> Bool {
+  every _, readings in @readings {
+    every reading in readings { @reaches(reading.time, limit) }
+  }
+}
+
 // Fails with the first line that's wrong.
 pub fn parse(contents: [u8]) -> RawDump {
   var dump = RawDump {}, line = 0
