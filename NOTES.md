@@ -43,7 +43,8 @@
   span is replaced, so a gap in a re-upload removes the earlier samples there.
 - Every sensor in an aligned dump gets a new version, even if no sample changed.
 - No sample is made between the last reading of one dump and the first of the next.
-- Readings before the first pulse or after the last are corrected by the same line.
+- Readings before the first pulse or after the last are corrected by the same line, as far out as
+  the hub's `max_extrapolation_us` allows.
 - Of a sensor's readings that land on the same microsecond, the last is used.
 - One bad line fails the whole dump. So do pulses whose best line doesn't run forward. A pulse whose
   reference time stands still or goes back is accepted if it's within the tolerance.

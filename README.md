@@ -19,7 +19,8 @@ api=http://127.0.0.1:8080
 token=$(curl -s $api/join --json '{"name": "ann", "password": "a long password"}' | field token)
 ann="Authorization: Bearer $token"
 lab=$api/labs/$(curl -s -H "$ann" $api/labs --json '{"name": "Optics"}' | field id)
-curl -s -H "$ann" -X PUT $lab/hubs/attic --json '{"period_us": 1000000, "tolerance_us": 500}'
+curl -s -H "$ann" -X PUT $lab/hubs/attic --json '{"period_us": 1000000, "tolerance_us": 500,
+  "max_drift_ppm": 200, "max_extrapolation_us": 5000000}'
 key=$(curl -s -H "$ann" $lab/keys --json '{"label": "attic collector"}' | field key)
 
 upload() { curl -s -H "Authorization: Bearer $key" $lab/hubs/attic/dumps --data-binary @-; }
@@ -62,9 +63,16 @@ The drift is the straight line whose worst error is smallest. Samples are at the
 hub's `period_us`, and are interpolated linearly, except between readings that are more than its
 optional `max_gap_us` apart.
 
-Any two pulses fit a line, so one wrong digit can stretch a dump over good samples. To stop that, a
-hub may declare `max_drift_ppm`, from 0 to 1,000,000. A dump whose fitted drift is further from zero
-than that fails with `drift_too_large`, and the failure gives the `drift_ppm` that was found.
+One wrong digit in a pulse or a reading can stretch a dump over good samples. To stop that, a hub may
+declare two limits. Without one, there's no such limit.
+- `max_drift_ppm`, from 0 to 1,000,000. A dump whose fitted drift is further from zero than that
+  fails with `drift_too_large`, and the failure gives the `drift_ppm` that was found.
+- `max_extrapolation_us`, from 0 to 2^53 - 1. A dump with a reading more than that before its first
+  pulse or after its last, on the hub's clock, fails with `reading_too_far`. The `line` is that of
+  the first such reading in the file.
+
+They're checked in that order, after the lines and the pulses, and before `out_of_range` and
+`too_many_samples`.
 
 A dump's `status` is `waiting`, then `aligned` or `failed`. An aligned dump lists the `versions` that
 it made, and reports on the hub's `clock`. A failed one has a `failure` with a `code`, a `message`,
@@ -83,7 +91,7 @@ are under `/labs/LAB`. A lab's members are managers and analysts, and its collec
 | `DELETE /members/ID` | managers, or that member | Removes a member |
 | `POST /keys {label, password}` | managers | Makes a key, which is shown once. The password is needed from ten minutes after logging in |
 | `GET /keys`, `DELETE /keys/ID` | managers | Lists or revokes keys |
-| `PUT /hubs/HUB {period_us, tolerance_us, max_gap_us, max_drift_ppm}` | managers | Declares a hub. An optional setting that's left out is removed |
+| `PUT /hubs/HUB {period_us, tolerance_us, max_gap_us, max_drift_ppm, max_extrapolation_us}` | managers | Declares a hub. An optional setting that's left out is removed |
 | `POST /hubs/HUB/dumps` | managers, keys | Accepts a dump, with 202. Send an `Idempotency-Key` to retry safely |
 | `GET /dumps/ID` | members, keys | Shows what became of a dump |
 | `GET /dumps`, `GET /dumps/ID/raw` | members | Lists dumps, or downloads one that was aligned |

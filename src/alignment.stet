@@ -2,7 +2,7 @@
 import json { Json }
 import ./drift { Correction, Line, MaxDrift }
 import ./failures { Failure }
-import ./raw_dump { RawDump }
+import ./raw_dump { RawDump, Reading }
 import ./resample { Grid }
 import ./samples { Sample, Span, Time, strictly_increase }
 
@@ -37,7 +37,7 @@ pub data Alignment { clock: ClockReport, tracks: List<Track> }
 
 // The line moved each reading to one of these times, and of those that it moved to the same time,
 // the last is the one that's kept.
-spec fn are_moved(moved: [Sample], readings: [Sample], line: Line) -> Bool {
+spec fn are_moved(moved: [Sample], readings: [Reading], line: Line) -> Bool {
   strictly_increase(moved)
     and (every reading in readings {
       any sample in moved { sample.time == line.at(reading.time) }
@@ -47,14 +47,14 @@ spec fn are_moved(moved: [Sample], readings: [Sample], line: Line) -> Bool {
     }
 }
 
-spec fn is_last_moved_to(sample: Sample, readings: [Sample], at: Int, line: Line) -> Bool {
+spec fn is_last_moved_to(sample: Sample, readings: [Reading], at: Int, line: Line) -> Bool {
   0 <= at < readings.size
     and sample.time == line.at(readings[at].time)
     and sample.value == readings[at].value
     and (at == readings.size - 1 or line.at(readings[at + 1].time) > sample.time)
 }
 
-spec fn is_made_from(track: Track, readings: [Sample], line: Line, grid: Grid) -> Bool {
+spec fn is_made_from(track: Track, readings: [Reading], line: Line, grid: Grid) -> Bool {
   readings.size > 0
     and track.span.first == line.at(readings[0].time)
     and track.span.last == line.at(readings[readings.size - 1].time)
@@ -114,7 +114,8 @@ pub fn align(contents: [u8], grid: Grid, tolerance: Time, limits: Limits) -> Ali
       if not fitted.line().drifts_within(limits.max_drift) {
         fails Failure { reason: :drift_too_large, .. }
       } else if not parsed.reaches_all(limits.max_extrapolation) {
-        fails Failure { reason: :reading_too_far, .. }
+        fails Failure { reason: :reading_too_far, line: some(line), .. }
+          and parsed.first_strays_at(line, limits.max_extrapolation)
       } else if succeeds {
         is_aligned_by(fitted.line(), result.tracks, parsed, grid, tolerance)
       } else {
@@ -141,6 +142,7 @@ pub fn align(contents: [u8], grid: Grid, tolerance: Time, limits: Limits) -> Ali
   dump = raw_dump.parse(contents)
   correction = drift.fit(dump.pulses, tolerance)
   if limits.max_drift is some(limit) { correction.check_drift(limit) }
+  if limits.max_extrapolation is some(limit) { dump.check_extrapolation(limit) }
 
   var tracks = List<Track>(), room = max_samples
   for sensor, readings in dump.readings {
@@ -168,7 +170,7 @@ pub fn align(contents: [u8], grid: Grid, tolerance: Time, limits: Limits) -> Ali
 
 fn track_of(
   sensor: Str,
-  readings: [Sample],
+  readings: [Reading],
   correction: Correction,
   grid: Grid,
   room: Size,
@@ -192,7 +194,7 @@ fn track_of(
 }
 
 // Moves readings to reference time. Of those that land on the same microsecond, the last is kept.
-fn correct(readings: [Sample], correction: Correction) -> List<Sample> {
+fn correct(readings: [Reading], correction: Correction) -> List<Sample> {
   proved require readings.size > 0
     and raw_dump.never_go_back(readings)
     and correction.line().rise > 0

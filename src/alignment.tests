@@ -66,6 +66,17 @@ test "the drift is checked after the pulses, and before the corrected times and 
   expect align(contents, every_ten, 0, Limits { max_drift: 0 }) fails Failure { reason, .. }
 }
 
+test "a far-off reading is found before the corrected times and the samples are checked" {
+  // Without the limit, these are out_of_range and too_many_samples.
+  contents =
+    "sync,10,0\nsync,20,10\nreading,10,a,1\n" + each("reading,9,b,1\n", "reading,90000000,a,1\n")
+  expect align(contents, every_ten, 0, Limits { max_extrapolation: 0 }) fails Failure {
+    reason: :reading_too_far,
+    line: some(4),
+    ..,
+  }
+}
+
 // Returns each text that differs from this one by a digit that's added, dropped or changed.
 fn slips_in(text: Str) -> List<Text> {
   var slips = List<Text>()

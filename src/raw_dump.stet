@@ -3,11 +3,12 @@
 //     sync,HUB_TIME,REFERENCE_TIME
 //     reading,HUB_TIME,SENSOR,VALUE
 import ./failures { Failure, Reason }
-import ./samples { Name, Sample, Time, Value }
+import ./samples { Name, Time, Value }
 
 const max_sensors = 1000
 
 pub data Pulse { line: Int, hub_time: Time, reference_time: Time }
+pub data Reading { line: Int, time: Time, value: Value }
 
 pub spec fn are_in_order(pulses: [Pulse]) -> Bool {
   every i in 0..pulses.size {
@@ -15,7 +16,7 @@ pub spec fn are_in_order(pulses: [Pulse]) -> Bool {
   }
 }
 
-pub spec fn never_go_back(readings: [Sample]) -> Bool {
+pub spec fn never_go_back(readings: [Reading]) -> Bool {
   every i in 0..readings.size {
     every j in i + 1..readings.size { readings[i].time <= readings[j].time }
   }
@@ -24,7 +25,7 @@ pub spec fn never_go_back(readings: [Sample]) -> Bool {
 // The readings' times are on the hub's clock.
 pub type RawDump {
   pub readonly pulses: List<Pulse> = [],
-  pub readonly readings: Map<Text, List<Sample>> = Map(),
+  pub readonly readings: Map<Text, List<Reading>> = Map(),
 }
   claim are_in_order(@pulses)
   claim every _, readings in @readings { readings.size > 0 and never_go_back(readings) }
@@ -40,6 +41,39 @@ pub spec fn RawDump.reaches_all(self, limit: Time?) -> Bool {
   every _, readings in @readings {
     every reading in readings { @reaches(reading.time, limit) }
   }
+}
+
+// Whether this line has a reading that's out of reach, and no earlier line does.
+pub spec fn RawDump.first_strays_at(self, line: Int, limit: Time?) -> Bool {
+  (any _, readings in @readings {
+    any reading in readings { reading.line == line and not @reaches(reading.time, limit) }
+  })
+    and every _, readings in @readings {
+      every reading in readings { reading.line >= line or @reaches(reading.time, limit) }
+    }
+}
+
+// Fails with the first reading in the file that's more than `limit` outside the pulses.
+pub fn RawDump.check_extrapolation(self, limit: Time) {
+  proved require @pulses.size > 0
+  claim if @reaches_all(limit) {
+    succeeds
+  } else {
+    fails Failure { reason: :reading_too_far, line: some(line), .. }
+      and @first_strays_at(line, limit)
+  }
+
+  (earliest, latest) = (@pulses[0].hub_time - limit, @pulses[@pulses.size - 1].hub_time + limit)
+  var line: Int? = none
+  for _, readings in @readings {
+    for reading in readings {
+      if not (earliest <= reading.time <= latest) {
+        line = min(reading.line, line else reading.line)
+      }
+    }
+  }
+
+  if line is not none { fail Failure { reason: :reading_too_far, line } }
 }
 
 // Fails with the first line that's wrong.
@@ -63,7 +97,8 @@ fn RawDump.add_record(edit self, record: [u8], line: Int) {
   if kind == "sync" and fourth is none {
     @add_pulse(Pulse { line, hub_time: time_in(hub_time), reference_time: time_in(third) })
   } else if kind == "reading" and fourth is some(value) and not value.has(',') {
-    @add_reading(sensor_in(third), Sample { time: time_in(hub_time), value: value_in(value) })
+    sensor = sensor_in(third)
+    @add_reading(sensor, Reading { line, time: time_in(hub_time), value: value_in(value) })
   } else {
     fail Reason.bad_record
   }
@@ -79,7 +114,7 @@ fn RawDump.add_pulse(edit self, pulse: Pulse) {
 
 // A reading that goes back in time isn't sorted into place. It means that the hub's clock was
 // reset, and then no one correction is right for the whole dump.
-fn RawDump.add_reading(edit self, sensor: Str, reading: Sample) {
+fn RawDump.add_reading(edit self, sensor: Str, reading: Reading) {
   if @readings.size == max_sensors and not @readings.has(sensor) { fail Reason.too_many_sensors }
 
   edit readings = @readings.get_or_insert(sensor, [])

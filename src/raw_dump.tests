@@ -8,8 +8,9 @@ test "interleaved records are sorted into pulses and each sensor's readings" {
     parse("\u{feff}# hub 7\r\nsync,0,100\r\nreading,5,a,1.5\n\nreading, 3, b, -2e3\nreading,5,a,2")
   expect dump.pulses == [Pulse { line: 2, hub_time: 0, reference_time: 100 }]
   expect dump.readings.keys() == ["a", "b"]
-  expect dump.readings["a"] == [Sample { time: 5, value: 1.5 }, Sample { time: 5, value: 2.0 }]
-  expect dump.readings["b"] == [Sample { time: 3, value: -2000.0 }]
+  expect dump.readings["a"]
+    == [Reading { line: 3, time: 5, value: 1.5 }, Reading { line: 6, time: 5, value: 2.0 }]
+  expect dump.readings["b"] == [Reading { line: 5, time: 3, value: -2000.0 }]
 }
 
 const bad_lines: List<(Text, Reason)> = [
@@ -50,8 +51,8 @@ test "a dump may have 1,000 sensors and no more" {
   expect failure_of(text + "reading,1,new,1") == Failure { reason: :too_many_sensors, line: 1001 }
 }
 
-test "a reading reads back exactly" (reading: Sample) {
-  expect parse("reading,{reading.time},a,{reading.value}").readings["a"] == [reading]
+test "a reading reads back exactly" (time: Time, value: Value) {
+  expect parse("reading,{time},a,{value}").readings["a"] == [Reading { line: 1, time, value }]
 }
 
 test "no bytes cause a panic" (tail: List<u8>) {
