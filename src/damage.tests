@@ -87,3 +87,28 @@ test "the first far-off reading in the file is named, once the drift has been ch
       == "drift_too_large"
   })
 }
+
+// ## A file that was cut short
+
+const ends_in_a_record = "sync,0,0\nsync,10000000,10000000\nreading,10000000,temp,2"
+
+test "a dump that ends partway through a record is refused" {
+  with_server(() => {
+    lab = start_lab_with_limits([])
+    expect_failure(lab.align(ends_in_a_record), "cut_short", line: 3)
+    expect_failure(lab.align("sync,0,0\nsync,10000000,10000000\nreading,100"), "cut_short", line: 3)
+    expect_failure(lab.align(ends_in_a_record.replace("sync,0,0", "sync,0")), "bad_record", line: 1)
+    expect lab.manager.get("{lab.path}/series").int_at("items.size") == 0
+  })
+}
+
+test "only a record needs its line feed" {
+  with_server(() => {
+    lab = start_lab_with_limits([])
+    for ending in ["\n", "\r\n", "\n# end", "\n \r"] {
+      expect lab.align(ends_in_a_record + ending).text_at("status") == "aligned"
+    }
+
+    expect lab.align("").text_at("failure.code") == "no_readings"
+  })
+}
