@@ -55,6 +55,40 @@ test "a reading reads back exactly" (time: Time, value: Value) {
   expect parse("reading,{time},a,{value}").readings["a"] == [Reading { line: 1, time, value }]
 }
 
+type Row = pulse | reading(Value) | comment | blank
+type Rows = List<Row> where it.size <= 6
+
+fn text_of(row: Row, time: Time) -> Text {
+  match row {
+    :pulse => "sync,{time},{time}"
+    :reading(value) => "reading,{time},a,{value}"
+    :comment => "# a remark"
+    :blank => " "
+  }
+}
+
+test "wherever a dump is cut, no part of a record is read as a record" (
+  rows: Rows,
+  has_returns: Bool,
+) {
+  var whole_lines = "\u{feff}reading,0,a,1\n"
+  for at, row in rows {
+    text = text_of(row, 1000 + at) + if has_returns { "\r" } else { "" }
+    for size in 1..=text.size {
+      cut = whole_lines + text[..size]
+      if row is :comment | :blank {
+        (kept, expected) = (parse(cut), parse(whole_lines))
+        expect kept.pulses == expected.pulses and kept.readings == expected.readings
+      } else {
+        expect failure_of(cut) is some(failure) and failure.line == at + 2
+      }
+    }
+
+    whole_lines.add("{text}\n")
+    expect failure_of(whole_lines) is none
+  }
+}
+
 test "no bytes cause a panic" (tail: List<u8>) {
   _ = failure_of(concat([each("", "sync,1,", "reading,1,", "reading,1,a,"), tail]))
 }
