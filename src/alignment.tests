@@ -3,7 +3,7 @@ const no_limits = Limits {}
 
 test "each sensor is corrected and resampled over its own span" {
   // The hub's clock runs at twice the speed, and starts at reference time 1000.
-  contents = "sync,0,1000\nreading,10,a,1\nreading,40,b,8\nreading,50,a,5\nsync,100,1050"
+  contents = "sync,0,1000\nreading,10,a,1\nreading,40,b,8\nreading,50,a,5\nsync,100,1050\n"
   expect align(contents, every_ten, 0, no_limits) == Alignment {
     clock: ClockReport { pulses: 2, drift_ppm: 1e6, worst_error_us: 0 },
     tracks: [
@@ -22,25 +22,25 @@ test "each sensor is corrected and resampled over its own span" {
 }
 
 test "readings that land on one time make one sample, from the last of them" {
-  contents = "sync,0,0\nsync,1000,100\nreading,100,a,1\nreading,100,a,2\nreading,101,a,3"
+  contents = "sync,0,0\nsync,1000,100\nreading,100,a,1\nreading,100,a,2\nreading,101,a,3\n"
   expect align(contents, every_ten, 0, no_limits).tracks[0].samples
     == [Sample { time: 10, value: 3.0 }]
 }
 
 test "a reading can't be corrected to a time that's out of range" {
   contents = each(
-    "sync,10,0\nsync,20,10\nreading,9,a,1",
-    "sync,0,0\nsync,1,9007199254740991\nreading,9007199254740991,a,1",
+    "sync,10,0\nsync,20,10\nreading,9,a,1\n",
+    "sync,0,0\nsync,1,9007199254740991\nreading,9007199254740991,a,1\n",
   )
 
   expect align(contents, every_ten, 0, no_limits) fails Failure { reason: :out_of_range, .. }
 }
 
 test "the limit on samples is for all the sensors together" {
-  contents = "sync,0,0\nsync,1,1\nreading,1,a,1\nreading,1999999,a,1\nreading,1,b,1"
+  contents = "sync,0,0\nsync,1,1\nreading,1,a,1\nreading,1999999,a,1\nreading,1,b,1\n"
   expect align(contents, Grid { period: 1 }, 0, no_limits).tracks.sum(track => track.samples.size)
     == 2_000_000
-  expect align(contents + "\nreading,2,b,1", Grid { period: 1 }, 0, no_limits) fails Failure {
+  expect align(contents + "reading,2,b,1\n", Grid { period: 1 }, 0, no_limits) fails Failure {
     reason: :too_many_samples,
     ..,
   }

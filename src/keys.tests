@@ -4,7 +4,7 @@ import ./scenes { sign_up, start_lab_with_hub, with_server }
 
 with scenarios
 
-const contents = "sync,0,0\nsync,100,100\nreading,10,a,1"
+const contents = "sync,0,0\nsync,100,100\nreading,10,a,1\n"
 
 test "a key uploads to its own lab and follows the dump, and does nothing else" {
   with_server(() => {

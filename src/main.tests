@@ -15,7 +15,7 @@ fn set_up_customer(name: Str) -> Customer {
   (collector, _) = lab.add_collector("{name}-collector")
   for i, sender in [lab.manager, collector] {
     value = name.bytes.sum(letter => Int(letter)) * 1_000_003 + i  // It differs between labs.
-    dump = "sync,0,0\nsync,100,100\nreading,10,{name}-sensor,1\nreading,30,{name}-sensor,{value}"
+    dump = "sync,0,0\nsync,100,100\nreading,10,{name}-sensor,1\nreading,30,{name}-sensor,{value}\n"
     id = sender.post("{lab.path}/hubs/{name}-hub/dumps", dump, :text).text_at("id")
     _ = lab.outcome(id)
     _ = sender.get("{lab.path}/dumps/{id}")
@@ -85,7 +85,7 @@ test "to an outsider, a lab that's full of data is like one that was never start
     lab = start_lab_with_hub("ann")
     _ = lab.set_member("cy", "analyst")
     _ = lab.add_collector("cellar")
-    dumps = [dump_of(0, 20, 2), dump_of(10, 40, 3) + "reading,0,hidden,1", "nonsense"]
+    dumps = [dump_of(0, 20, 2), dump_of(10, 40, 3) + "reading,0,hidden,1\n", "nonsense\n"]
     ids = dumps.map(dump => lab.align(dump).text_at("id"))
 
     for id in ids {

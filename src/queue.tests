@@ -12,7 +12,7 @@ with scenarios
 // Sends a dump whose value is `n`. Sending it again is a retry.
 fn send(lab: TestLab, n: Int) -> Reply {
   sender = lab.manager.with_header("idempotency-key", "key-{n}")
-  sender.post("{lab.path}/hubs/h/dumps", dump_of(0, 20, n) + "reading,0,b,{n}", :text)
+  sender.post("{lab.path}/hubs/h/dumps", dump_of(0, 20, n) + "reading,0,b,{n}\n", :text)
 }
 
 fn count_waiting(lab: TestLab) -> Int {
@@ -220,7 +220,7 @@ test "a dump is aligned as its hub was declared when it arrived" {
     lab = start_lab_with_hub("ann")
     set_disk_fault(:slow(100ms))
     _ = tasks.map_index(20, n => send(lab, n))
-    id = lab.upload("sync,0,0\nsync,50,54\nsync,100,100\nreading,10,a,1")
+    id = lab.upload("sync,0,0\nsync,50,54\nsync,100,100\nreading,10,a,1\n")
     _ = lab.declare_hub("h", `{"period_us":10,"tolerance_us":0}`)
     expect count_waiting(lab) > 0
     expect lab.outcome(id).text_at("status") == "aligned"

@@ -4,8 +4,9 @@ fn failure_of(contents: [u8]) -> Failure? {
 }
 
 test "interleaved records are sorted into pulses and each sensor's readings" {
-  dump =
-    parse("\u{feff}# hub 7\r\nsync,0,100\r\nreading,5,a,1.5\n\nreading, 3, b, -2e3\nreading,5,a,2")
+  dump = parse(
+    "\u{feff}# hub 7\r\nsync,0,100\r\nreading,5,a,1.5\n\nreading, 3, b, -2e3\nreading,5,a,2\n"
+  )
   expect dump.pulses == [Pulse { line: 2, hub_time: 0, reference_time: 100 }]
   expect dump.readings.keys() == ["a", "b"]
   expect dump.readings["a"]
@@ -47,12 +48,12 @@ expect failure_of("sync,1,1\nsync,2,2\n") == Failure { reason: :no_readings }
 test "a dump may have 1,000 sensors and no more" {
   var text = ""
   for i in 0..1000 { text.add("reading,0,s{i},1\n") }
-  expect failure_of(text + "reading,1,s0,1") is none
-  expect failure_of(text + "reading,1,new,1") == Failure { reason: :too_many_sensors, line: 1001 }
+  expect failure_of(text + "reading,1,s0,1\n") is none
+  expect failure_of(text + "reading,1,new,1\n") == Failure { reason: :too_many_sensors, line: 1001 }
 }
 
 test "a reading reads back exactly" (time: Time, value: Value) {
-  expect parse("reading,{time},a,{value}").readings["a"] == [Reading { line: 1, time, value }]
+  expect parse("reading,{time},a,{value}\n").readings["a"] == [Reading { line: 1, time, value }]
 }
 
 type Row = pulse | reading(Value) | comment | blank
@@ -90,5 +91,5 @@ test "wherever a dump is cut, no part of a record is read as a record" (
 }
 
 test "no bytes cause a panic" (tail: List<u8>) {
-  _ = failure_of(concat([each("", "sync,1,", "reading,1,", "reading,1,a,"), tail]))
+  _ = failure_of(concat([each("", "sync,1,", "reading,1,", "reading,1,a,"), tail, each("", "\n")]))
 }

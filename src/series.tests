@@ -6,7 +6,9 @@ with scenarios
 test "a drifting hub's readings come back as a sheet on the reference timebase" {
   with_server(() => {
     lab = start_lab_with_hub("ann")
-    _ = lab.align("sync,0,1000\nreading,10,a,1\nreading,50,a,-4\nreading,80,a,1e-7\nsync,100,1050")
+    _ = lab.align(
+      "sync,0,1000\nreading,10,a,1\nreading,50,a,-4\nreading,80,a,1e-7\nsync,100,1050\n"
+    )
     sheet = lab.manager.get("{lab.path}/series/h/a/versions/1/sheet")
     expect sheet.header("content-disposition").contains("h-a-v1.csv")
     expect sheet.body
@@ -17,7 +19,7 @@ test "a drifting hub's readings come back as a sheet on the reference timebase" 
 test "a re-upload replaces only its own span of its own sensors" {
   with_server(() => {
     lab = start_lab_with_hub("ann")
-    _ = lab.align(dump_of(0, 60, 1) + "reading,0,b,7\nreading,60,b,7")
+    _ = lab.align(dump_of(0, 60, 1) + "reading,0,b,7\nreading,60,b,7\n")
     repair = lab.align(dump_of(15, 40, 2)).text_at("id")
     _ = lab.align(dump_of(60, 80, 3))
 

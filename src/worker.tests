@@ -12,12 +12,12 @@ fn count_attachments_with(contents: Str) -> Int {
 test "each sensor in a dump gets a new version" with scenarios {
   with_server(() => {
     lab = start_lab_with_hub("ann")
-    first = lab.align("sync,0,0\nreading,0,a,1\nsync,50,54\nreading,90,a,2\nsync,100,100")
+    first = lab.align("sync,0,0\nreading,0,a,1\nsync,50,54\nreading,90,a,2\nsync,100,100\n")
     expect first.text_at("status") == "aligned"
     expect first.json_at("clock") == `{"pulses":3,"drift_ppm":0,"worst_error_us":2}`
     expect first.json_at("versions") == `[{"sensor":"a","version":1,"samples":9}]`
 
-    second = lab.align("sync,0,0\nsync,100,100\nreading,0,b,1\nreading,5,a,2")
+    second = lab.align("sync,0,0\nsync,100,100\nreading,0,b,1\nreading,5,a,2\n")
     expect second.json_at("versions")
       == `[{"sensor":"b","version":1,"samples":1},{"sensor":"a","version":2,"samples":0}]`
   })
@@ -26,8 +26,8 @@ test "each sensor in a dump gets a new version" with scenarios {
 test "a dump whose pulse misses names it, writes no version and isn't kept" with scenarios {
   with_server(() => {
     lab = start_lab_with_hub("ann")
-    _ = lab.align("sync,0,0\nsync,100,100\nreading,0,other,1")
-    contents = "reading,0,a,1\nsync,0,0\nsync,50,50\nsync,100,109\nsync,150,150\nsync,200,200 "
+    _ = lab.align("sync,0,0\nsync,100,100\nreading,0,other,1\n")
+    contents = "reading,0,a,1\nsync,0,0\nsync,50,50\nsync,100,109\nsync,150,150\nsync,200,200 \n"
     failed = lab.align(contents)
     expect failed.text_at("status") == "failed"
     expect failed.text_at("failure.code") == "pulse_misses" and failed.int_at("failure.line") == 4
@@ -45,7 +45,7 @@ test "a dump whose pulse misses names it, writes no version and isn't kept" with
 test "a lab can't go past its quota of samples" {
   var state = State()
   state.usage.put("lab", Usage { samples: max_samples_per_lab - 1 })
-  contents = "sync,0,0\nsync,1,1\nreading,0,a,1"
+  contents = "sync,0,0\nsync,1,1\nreading,0,a,1\n"
   result = alignment.align(contents, resample.Grid { period: 1 }, 0, alignment.Limits {})
   (viewer, now) = (access.viewer_for_worker("lab"), Moment.epoch())
   expect add_versions(edit state, viewer, "h", "1", result, now) is :aligned(_)

@@ -14,7 +14,7 @@ const backlog = 16
 // result ahead of it. One more of each may fit in while its file is written.
 const max_ahead = 5
 
-const small_dump = "sync,0,0\nsync,100000,100000\nreading,0,s,1\nreading,90000,s,2"
+const small_dump = "sync,0,0\nsync,100000,100000\nreading,0,s,1\nreading,90000,s,2\n"
 
 data Listing<T> { items: List<T> }
 Listing<T: Json> is Json
