@@ -36,6 +36,7 @@
 7. Nobody outside my lab can see or change its data.
 8. An aligned dump is within every limit that its hub had when it arrived, and a refused one makes
    no version. The limits change nothing about a dump that's within them.
+9. Part of a record is never taken for a whole one.
 
 ## Other rules
 - A series is one sensor of one hub. Two hubs' sensors of the same name are separate series.

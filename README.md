@@ -49,6 +49,10 @@ A dump is text with one record on each line. Blank lines, and those that begin w
     sync,HUB_TIME,REFERENCE_TIME
     reading,HUB_TIME,SENSOR,VALUE
 
+Every record ends in a line feed. A last line without one fails the dump with `cut_short`, unless
+it's blank or a comment, or an earlier line is bad. A cut between two lines can't be seen, so what's
+left of such a file is taken to be the whole dump.
+
 Times are whole microseconds from 0 to 2^53 - 1, and values are numbers from -1e300 to 1e300. The
 name of a sensor or a hub is a letter or digit, and then up to 63 of those or of `_ - .`. A dump needs
 at least two pulses. Their hub times must increase, and a sensor's hub times mustn't go back. It may

@@ -9,6 +9,7 @@ pub table Reason   | message: Str {
   pulse_order      | "the pulse's hub time isn't after that of the pulse before it"
   reading_order    | "the reading's hub time is before that of its sensor's previous reading"
   too_many_sensors | "the dump has more than 1,000 sensors"
+  cut_short        | "the last line has no line feed, so the file may have been cut short"
   no_readings      | "the dump has no readings"
   too_few_pulses   | "it takes at least two sync pulses to fit the drift"
   pulse_misses     | "this sync pulse can't be brought within the tolerance of its reference time"

@@ -78,11 +78,16 @@ pub fn RawDump.check_extrapolation(self, limit: Time) {
 
 // Fails with the first line that's wrong.
 pub fn parse(contents: [u8]) -> RawDump {
-  var dump = RawDump {}, line = 0
-  for untrimmed in (contents.strip_prefix("\u{feff}") else contents).split('\n') {
+  text = contents.strip_prefix("\u{feff}") else contents
+  var dump = RawDump {}, line = 0, next_start = 0
+  for untrimmed in text.split('\n') {
     line += 1
+    next_start += untrimmed.size + 1
     record = untrimmed.trim()
     if record.is_empty() or record.starts_with("#") { continue }
+
+    // Part of a record can look like a whole one, so only its line feed shows that it's all there.
+    if next_start > text.size { fail Failure { reason: :cut_short, line } }
     dump.add_record(record, line) catch reason { fail Failure { reason, line } }
   }
 

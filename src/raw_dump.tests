@@ -42,6 +42,14 @@ test "the first bad line is named" {
   }
 }
 
+test "a last line with no line feed is cut short, whatever else is wrong with it" {
+  for (line, _) in bad_lines {
+    expect failure_of("sync,10,10\nreading,10,a,1\n{line}")
+      == Failure { reason: :cut_short, line: 3 }
+  }
+}
+
+expect failure_of("sync,1,1\nsync,2,2") == Failure { reason: :cut_short, line: 2 }
 expect failure_of("") == Failure { reason: :no_readings }
 expect failure_of("sync,1,1\nsync,2,2\n") == Failure { reason: :no_readings }
 
@@ -81,7 +89,7 @@ test "wherever a dump is cut, no part of a record is read as a record" (
         (kept, expected) = (parse(cut), parse(whole_lines))
         expect kept.pulses == expected.pulses and kept.readings == expected.readings
       } else {
-        expect failure_of(cut) is some(failure) and failure.line == at + 2
+        expect failure_of(cut) == Failure { reason: :cut_short, line: at + 2 }
       }
     }
 
