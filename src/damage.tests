@@ -1,5 +1,5 @@
 // A damaged dump is refused, and says where to look, before it can replace good samples.
-import server/scenarios { Reply }
+import server/scenarios { Reply, kill, start }
 import ./scenes { TestLab, start_lab, with_server }
 
 with scenarios
@@ -77,13 +77,13 @@ test "a reading may be as far outside the pulses as its hub allows, and no furth
 }
 
 test "the first far-off reading in the file is named, once the drift has been checked" {
-  (start, end) = ("sync,0,0\nreading,0,a,1\n", "reading,90000000,b,1\nreading,16000000,a,1\n")
+  (head, tail) = ("sync,0,0\nreading,0,a,1\n", "reading,90000000,b,1\nreading,16000000,a,1\n")
   with_server(() => {
     lab = start_lab_with_limits([drift_limit, reach_limit])
-    expect_failure(lab.align("{start}sync,10000000,10000000\n{end}"), "reading_too_far", line: 4)
+    expect_failure(lab.align("{head}sync,10000000,10000000\n{tail}"), "reading_too_far", line: 4)
     expect lab.manager.get("{lab.path}/series").int_at("items.size") == 0
 
-    expect lab.align("{start}sync,10000000,20000000\n{end}").text_at("failure.code")
+    expect lab.align("{head}sync,10000000,20000000\n{tail}").text_at("failure.code")
       == "drift_too_large"
   })
 }
@@ -110,5 +110,37 @@ test "only a record needs its line feed" {
     }
 
     expect lab.align("").text_at("failure.code") == "no_readings"
+  })
+}
+
+// ## Pulses that conflict
+
+const first_pulse_is_wrong =
+  "reading,0,temp,1\nsync,0,9000\nsync,10000000,10000000\nsync,20000000,20000000\n"
+
+test "a pulse that misses comes with two that it conflicts with" {
+  with_server(() => {
+    refused = start_lab_with_limits([]).align(first_pulse_is_wrong)
+    expect_failure(refused, "pulse_misses", line: 4)
+    expect refused.json_at("failure.pulse")
+      == `{"number":3,"hub_time_us":20000000,"reference_time_us":20000000}`
+    expect refused.json_at("failure.conflicts_with")
+      == `[{"number":1,"hub_time_us":0,"reference_time_us":9000,"line":2},`
+        + `{"number":2,"hub_time_us":10000000,"reference_time_us":10000000,"line":3}]`
+  })
+}
+
+test "when a good pulse is named, a wrong one is among its conflicts, even after a restart" {
+  sixth_is_wrong = "sync,30000000,30000000\nsync,40000000,40000000\nsync,50000000,50009000\n"
+    + "sync,60000000,60000000\n"
+  with_server(() => {
+    lab = start_lab_with_limits([])
+    refused = lab.align(first_pulse_is_wrong + sixth_is_wrong)
+    expect refused.int_at("failure.pulse.number") == 3
+    expect [0, 1].any(at => refused.int_at("failure.conflicts_with.{at}.number") is 1 | 6)
+
+    kill()
+    start([])
+    expect lab.outcome(refused.text_at("id")).body == refused.body
   })
 }
