@@ -124,6 +124,13 @@ pub fn align(contents: [u8], grid: Grid, tolerance: Time, limits: Limits) -> Ali
     }
   }
 
+  // If a pulse is said to miss, then it or one of the two that are given with it is really wrong.
+  claim if raw_dump.parse(contents) returns parsed {
+    if fails Failure { reason: :pulse_misses, .. } {
+      fails Failure(failure) and drift.shows_conflict(failure, parsed.pulses, tolerance)
+    }
+  }
+
   // A dump whose pulses fit is accepted, unless it's past one of the limits.
   claim if raw_dump.parse(contents) returns parsed {
     every line: Line {

@@ -5,7 +5,7 @@
 // float can't hold a fraction of a microsecond at today's dates.
 part proofs/drift
 
-import ./failures { Failure, MissedPulse }
+import ./failures { ConflictingPulse, Failure, MissedPulse }
 import ./raw_dump { Pulse, are_in_order }
 import ./samples { Time, max_time }
 
@@ -133,6 +133,10 @@ pub fn fit(pulses: [Pulse], tolerance: Time) -> Correction {
     }
   }
 
+  claim if fails Failure { reason: :pulse_misses, .. } {
+    fails Failure(failure) and shows_conflict(failure, pulses, tolerance)
+  }
+
   if pulses.size < 2 { fail Failure { reason: :too_few_pulses } }
 
   best = best_fit(pulses)
@@ -164,6 +168,43 @@ pub fn fit(pulses: [Pulse], tolerance: Time) -> Correction {
 pub spec fn advance(pulses: [Pulse]) -> Bool {
   every i in 0..pulses.size {
     every j in i + 1..pulses.size { pulses[i].reference_time < pulses[j].reference_time }
+  }
+}
+
+// The failure gives three different pulses just as the dump has them, and no line fits all three.
+pub spec fn shows_conflict(failure: Failure, pulses: [Pulse], tolerance: Time) -> Bool {
+  Failure { line: some(line), pulse: some(named), conflicts_with: some([a, b]), .. } =
+    failure else return false
+  a.number < b.number
+    and named.number != a.number
+    and named.number != b.number
+    and has_pulse(pulses, named.number, line, named.hub_time_us, named.reference_time_us)
+    and has_pulse(pulses, a.number, a.line, a.hub_time_us, a.reference_time_us)
+    and has_pulse(pulses, b.number, b.line, b.hub_time_us, b.reference_time_us)
+    and no_line_fits(
+      pulses[named.number - 1],
+      pulses[a.number - 1],
+      pulses[b.number - 1],
+      tolerance,
+    )
+}
+
+spec fn has_pulse(
+  pulses: [Pulse],
+  number: Int,
+  line: Int,
+  hub_time: Int,
+  reference_time: Int,
+) -> Bool {
+  pulses.get(number - 1) is some(pulse)
+    and pulse.line == line
+    and pulse.hub_time == hub_time
+    and pulse.reference_time == reference_time
+}
+
+spec fn no_line_fits(a: Pulse, b: Pulse, c: Pulse, tolerance: Time) -> Bool {
+  every line: Line {
+    not (line.fits(a, tolerance) and line.fits(b, tolerance) and line.fits(c, tolerance))
   }
 }
 

@@ -28,6 +28,7 @@ test "a pulse may be exactly at the tolerance" {
     reason: :pulse_misses,
     line: some(12),
     pulse: some(MissedPulse { number: 3, hub_time_us: 2_000_000, .. }),
+    conflicts_with: _,
     drift_ppm: none,
   }
 }
@@ -75,6 +76,20 @@ fn expect_plain_answer(pulses: [Pulse], tolerance: Time) {
   outliers = positions.filter(at => without[at] <= tolerance and without[at] == without.min())
   breaks = positions.filter(at => tolerance_needed(pulses[..at + 1]) > tolerance)
   expect missed(pulses, tolerance) == 1 + (outliers.last() else breaks[0])
+}
+
+test "however many pulses are wrong, a failure gives at least one of them" {
+  var errors = List.filled(8, 0)
+  wrong = each(1..255)  // Each bit says whether a pulse is wrong.
+  for at in 0..8 {
+    if (wrong >> at) & 1 == 1 { errors[at] = 9000 + 1000 * at * at }
+  }
+
+  expect fit(pulses_off_by(errors), 10) fails Failure {
+    pulse: some(named),
+    conflicts_with: some([a, b]),
+    ..,
+  } and [named.number, a.number, b.number].any(number => errors[number - 1] != 0)
 }
 
 type Small = Int where 0 <= it <= 12

@@ -8,7 +8,7 @@ import server/slots
 import server/verbs { Verbs }
 import ./access { Viewer }
 import ./alignment { ClockReport }
-import ./failures { Failure, MissedPulse }
+import ./failures { ConflictingPulse, Failure, MissedPulse }
 import ./paging { Listing, Paging }
 import ./samples { Name }
 import ./state { Aligned, Dump, NewVersion, State, database }
@@ -43,6 +43,7 @@ data FailureView is Json {
   message: Text,
   line: Int?,
   pulse: MissedPulse?,
+  conflicts_with: [ConflictingPulse; 2]?,
   drift_ppm: F64?,
 }
 
@@ -73,8 +74,8 @@ fn view(id: Str, dump: Dump) -> DumpView {
       clock,
       versions,
     }
-    :failed(Failure { reason, line, pulse, drift_ppm }) => {
-      failure = FailureView { code: reason.name, message: reason.message, line, pulse, drift_ppm }
+    :failed(Failure { reason, line, pulse, conflicts_with, drift_ppm }) => {
+      failure = FailureView { code: reason.name, message: reason.message, line, pulse, conflicts_with, drift_ppm }
       DumpView { ..received, status: "failed", failure }
     }
   }
