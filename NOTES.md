@@ -30,7 +30,7 @@
 2. A version that I could read once always reads the same, and its raw dump is kept.
 3. Times in a series strictly increase, so none appears twice.
 4. Either every sync pulse ends up within my tolerance, or I'm told the first that misses and no
-   version is written.
+   version is written. No straight line fits the three pulses that the failure gives me.
 5. A dump that was accepted is processed exactly once, in the order I sent it, even after a crash.
 6. Another lab's backlog doesn't hold up my dump.
 7. Nobody outside my lab can see or change its data.

@@ -82,6 +82,11 @@ A dump's `status` is `waiting`, then `aligned` or `failed`. An aligned dump list
 it made, and reports on the hub's `clock`. A failed one has a `failure` with a `code`, a `message`,
 the `line` at fault if there is one, and for `pulse_misses`, that `pulse`'s number and times.
 
+A `pulse_misses` failure also has `conflicts_with`: two other pulses, in the dump's order, each with
+its number, times and `line`. No straight line brings all three within the tolerance. So at least one
+of the three is wrong, and it may not be the one that's named. A failure that an earlier release
+stored has no `conflicts_with`.
+
 ## Routes
 
 `POST /join` and `POST /login` take `{name, password}` and return a bearer token, which `POST /logout`

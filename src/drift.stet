@@ -155,10 +155,10 @@ pub fn fit(pulses: [Pulse], tolerance: Time) -> Correction {
   }
 
   if best.correction.worst_error(pulses) > tolerance {
-    at = lone_outlier(pulses, tolerance, best.worst) else first_break(pulses, tolerance)
-    Pulse { line, hub_time, reference_time } = pulses[at]
-    pulse = MissedPulse { number: at + 1, hub_time_us: hub_time, reference_time_us: reference_time }
-    fail Failure { reason: :pulse_misses, line, pulse }
+    proof worst_conflict(pulses, best, tolerance)
+    if lone_outlier(pulses, tolerance, best.worst) is some(at) { fail miss(pulses, best.worst, at) }
+    conflict = first_break(pulses, tolerance, best.worst)
+    fail miss(pulses, conflict, conflict[2])
   }
 
   if best.correction.slope.rise <= 0 { fail Failure { reason: :clock_reversed } }
@@ -222,23 +222,58 @@ fn least_tolerance(pulses: [Pulse]) -> i128 {
 // one whose absence leaves the closest fit, and then the latest.
 fn lone_outlier(pulses: [Pulse], tolerance: Time, suspects: [Int]) -> Int? {
   proved require are_in_order(pulses)
+  claim if result is some(at) { suspects.has(at) }
 
   trials = suspects.map(at => (least_tolerance(pulses[..at] + pulses[at + 1..]), at))
   (needed, outlier) = try trials.min_by(((needed, at)) => (needed, -at))
   if needed <= tolerance { outlier } else { none }
 }
 
-// Returns the position of the first pulse that doesn't fit with those before it.
-fn first_break(pulses: [Pulse], tolerance: Time) -> Int {
-  proved require are_in_order(pulses)
+// Returns the positions of three pulses that no line fits. The last is the first pulse that doesn't
+// fit with those before it, since any conflict in the shortest run that fails has to include it.
+fn first_break(pulses: [Pulse], tolerance: Time, worst: [Int; 3]) -> [Int; 3] {
+  proved require are_in_order(pulses) and is_conflict(pulses, worst, tolerance)
+  claim is_conflict(pulses, result, tolerance)
 
-  var fitting = 2, failing = pulses.size
+  var fitting = 2, failing = pulses.size, conflict = worst
   while failing - fitting > 1 {
+    invariant is_conflict(pulses, conflict, tolerance)
+
     count = (fitting + failing) / 2
-    if least_tolerance(pulses[..count]) <= tolerance { fitting = count } else { failing = count }
+    best = best_fit(pulses[..count])
+    if best.correction.worst_error(pulses[..count]) <= tolerance {
+      fitting = count
+    } else {
+      proof worst_conflict(pulses[..count], best, tolerance)
+      failing = count
+      conflict = best.worst
+    }
   }
 
-  failing - 1
+  conflict
+}
+
+// Names the pulse at `at`, and gives the other two of its conflict.
+fn miss(pulses: [Pulse], conflict: [Int; 3], at: Int) -> Failure {
+  [first, second, third] = conflict
+  others = [if at == first { second } else { first }, if at == third { second } else { third }]
+  Pulse { line, hub_time, reference_time } = pulses[at]
+  Failure {
+    reason: :pulse_misses,
+    line,
+    pulse: MissedPulse { number: at + 1, hub_time_us: hub_time, reference_time_us: reference_time },
+    conflicts_with: [conflicting(pulses, others[0]), conflicting(pulses, others[1])],
+  }
+}
+
+fn conflicting(pulses: [Pulse], at: Int) -> ConflictingPulse {
+  Pulse { line, hub_time, reference_time } = pulses[at]
+  ConflictingPulse {
+    number: at + 1,
+    hub_time_us: hub_time,
+    reference_time_us: reference_time,
+    line,
+  }
 }
 
 // ## The best line

@@ -75,7 +75,11 @@ fn expect_plain_answer(pulses: [Pulse], tolerance: Time) {
   without = positions.map(at => tolerance_needed(pulses[..at] + pulses[at + 1..]))
   outliers = positions.filter(at => without[at] <= tolerance and without[at] == without.min())
   breaks = positions.filter(at => tolerance_needed(pulses[..at + 1]) > tolerance)
-  expect missed(pulses, tolerance) == 1 + (outliers.last() else breaks[0])
+  named = outliers.last() else breaks[0]
+  expect missed(pulses, tolerance) == named + 1
+  expect fit(pulses, tolerance) fails Failure { conflicts_with: some([a, b]), .. }
+    and tolerance_needed([named, a.number - 1, b.number - 1].sorted().map(at => pulses[at]))
+      > tolerance
 }
 
 test "however many pulses are wrong, a failure gives at least one of them" {

@@ -75,7 +75,15 @@ fn view(id: Str, dump: Dump) -> DumpView {
       versions,
     }
     :failed(Failure { reason, line, pulse, conflicts_with, drift_ppm }) => {
-      failure = FailureView { code: reason.name, message: reason.message, line, pulse, conflicts_with, drift_ppm }
+      failure = FailureView {
+        code: reason.name,
+        message: reason.message,
+        line,
+        pulse,
+        conflicts_with,
+        drift_ppm,
+      }
+
       DumpView { ..received, status: "failed", failure }
     }
   }

@@ -29,8 +29,8 @@ pub MissedPulse is Json
 pub data ConflictingPulse { number: Int, hub_time_us: Int, reference_time_us: Int, line: Int }
 pub ConflictingPulse is Json
 
-// `line` is the line of the dump that's at fault, counting from 1. No straight line fits `pulse` and
-// the two in `conflicts_with`, which a failure that an earlier release saved doesn't have.
+// `line` is the line of the dump that's at fault, counting from 1. No straight line fits `pulse`
+// and the two in `conflicts_with`, which a failure that an earlier release saved doesn't have.
 pub data Failure {
   reason: Reason,
   line: Int? = none,

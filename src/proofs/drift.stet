@@ -263,7 +263,7 @@ proof fn narrowest_fits_if_any_does(
 ) {
   require every at in worst { 0 <= at < pulses.size }
   require is_narrowest(pulses, correction, pulses[worst[0]], pulses[worst[1]], pulses[worst[2]])
-  require line.fits_all(pulses, tolerance)
+  require every at in worst { line.fits(pulses[at], tolerance) }
   claim correction.line().fits_all(pulses, tolerance)
 
   line_bounds_band(
@@ -274,4 +274,40 @@ proof fn narrowest_fits_if_any_does(
     pulses[worst[2]],
     tolerance,
   )
+}
+
+// These are the positions, in order, of three pulses that no line fits.
+spec fn is_conflict(pulses: [Pulse], at: [Int; 3], tolerance: Time) -> Bool {
+  0 <= at[0] < at[1] < at[2] < pulses.size
+    and no_line_fits(pulses[at[0]], pulses[at[1]], pulses[at[2]], tolerance)
+}
+
+// If the best line leaves any pulse too far away, then its three worst conflict by themselves.
+proof fn worst_conflict(pulses: [Pulse], best: Fit, tolerance: Time) {
+  require are_in_order(pulses), every at in best.worst { 0 <= at < pulses.size }
+
+  spec (a, b, c) = (pulses[best.worst[0]], pulses[best.worst[1]], pulses[best.worst[2]])
+
+  require is_narrowest(pulses, best.correction, a, b, c)
+  require any pulse in pulses {
+    (best.correction.line().at(pulse.hub_time) - pulse.reference_time).abs() > tolerance
+  }
+
+  claim is_conflict(pulses, best.worst, tolerance)
+
+  prove every pulse in pulses {
+    if best.correction.line().fits(pulse, tolerance) {
+      -tolerance <= best.correction.line().at(pulse.hub_time) - pulse.reference_time <= tolerance
+    }
+  } by {
+    fitting_is_rounding(best.correction.line(), pulse, tolerance)
+  }
+
+  prove every line: Line {
+    if line.fits(a, tolerance) and line.fits(b, tolerance) and line.fits(c, tolerance) {
+      best.correction.line().fits_all(pulses, tolerance)
+    }
+  } by {
+    narrowest_fits_if_any_does(pulses, best.correction, best.worst, line, tolerance)
+  }
 }
