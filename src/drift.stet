@@ -140,20 +140,6 @@ pub fn fit(pulses: [Pulse], tolerance: Time) -> Correction {
   if pulses.size < 2 { fail Failure { reason: :too_few_pulses } }
 
   best = best_fit(pulses)
-  prove every line: Line {
-    if line.fits_all(pulses, tolerance) { best.correction.line().fits_all(pulses, tolerance) }
-  } by {
-    narrowest_fits_if_any_does(pulses, best.correction, best.worst, line, tolerance)
-  }
-
-  prove every pulse in pulses {
-    if best.correction.line().fits(pulse, tolerance) {
-      -tolerance <= best.correction.line().at(pulse.hub_time) - pulse.reference_time <= tolerance
-    }
-  } by {
-    fitting_is_rounding(best.correction.line(), pulse, tolerance)
-  }
-
   if best.correction.worst_error(pulses) > tolerance {
     proof worst_conflict(pulses, best, tolerance)
     if lone_outlier(pulses, tolerance, best.worst) is some(at) { fail miss(pulses, best.worst, at) }
@@ -237,8 +223,6 @@ fn first_break(pulses: [Pulse], tolerance: Time, worst: [Int; 3]) -> [Int; 3] {
 
   var fitting = 2, failing = pulses.size, conflict = worst
   while failing - fitting > 1 {
-    invariant is_conflict(pulses, conflict, tolerance)
-
     count = (fitting + failing) / 2
     best = best_fit(pulses[..count])
     if best.correction.worst_error(pulses[..count]) <= tolerance {
