@@ -49,15 +49,16 @@ pub fn client_with(token: Str) -> web.Client {
 // `api` is its manager's client.
 pub data Lab { api: web.Client, id: Text }
 
-// Signs someone up, and has them start a lab with a hub called "h".
+// Signs someone up, and has them start a lab with a hub called "h". The largest dump is only
+// just within its limits.
 pub fn start_lab(name: Str) -> Lab {
   login = json.object().put("name", name).put("password", "a long password").finish()
   api = client_with(
     web.Client { site: web.site(address()) }.post_json<Joined>("/join", login).token
   )
   id = api.post_json<Created>("/labs", `{"name":"Optics"}`).id
-  declaration = web.Request { method: "PUT", body: :json(`{"period_us":10000,"tolerance_us":0}`) }
-  _ = api.request("/labs/{id}/hubs/h", declaration)
+  hub = `{"period_us":10000,"tolerance_us":0,"max_drift_ppm":100,"max_extrapolation_us":2000000}`
+  _ = api.request("/labs/{id}/hubs/h", web.Request { method: "PUT", body: :json(hub) })
   Lab { api, id }
 }
 
