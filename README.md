@@ -42,6 +42,14 @@ curl -s -H "$ann" $lab/series/attic/temp/versions/2/sheet    # 20, 20.5, 30, 31,
 curl -s -H "$ann" "$lab/series/attic/temp/compare?before=1&after=2"
 ```
 
+**Run it on a network that only its labs can reach.** Anyone who can reach the service may sign up
+and start 20 labs. An 85-byte dump can make 32 MB of samples, so a stranger could fill the disk, and
+in one trial held up every lab's dumps for 10 s.
+
+A dump never waits for another lab's backlog to clear, but labs share one store, so heavy uploads slow
+everyone's writes. On four cores, a small dump that takes 0.02 s alone took up to 2 s beside one lab's
+backlog of the largest dumps, and up to 18 s beside eight labs'.
+
 ## Dumps
 
 A dump is text with one record on each line. Blank lines, and those that begin with `#`, are skipped.
@@ -159,6 +167,6 @@ Only tested:
   does get aligned, through crashes, power losses and full disks.
 - (6) That a lab's dump doesn't wait for another's backlog. test/backlog.stet sends 16 of the largest
   dumps at once, and counts how many get ahead of another lab's small one. No test limits how long
-  that one takes, or has several labs send the largest dumps together. NOTES.md has the times that
-  were measured.
+  that one takes, or has several labs send the largest dumps together.
+  The times that were measured are under "Running it".
 - (7) That an outsider's replies don't depend on what a lab has, for a fixed list of requests.
