@@ -84,7 +84,7 @@ declare two limits. Without one, there's no such limit.
   the first such reading in the file.
 
 They're checked in that order, after the lines and the pulses, and before `out_of_range` and
-`too_many_samples`.
+`too_many_samples`. A wrong digit that leaves a dump within both isn't caught by them.
 
 A dump's `status` is `waiting`, then `aligned` or `failed`. An aligned dump lists the `versions` that
 it made, and reports on the hub's `clock`. A failed one has a `failure` with a `code`, a `message`,
@@ -124,7 +124,9 @@ take a `limit`, and a `cursor`, which is the last page's `next`.
 ## What's proved, and what's only tested
 
 The numbers are those of the rules in NOTES.md. The proofs take the store's library on trust. They
-start from an empty store, and don't rule out a panic, which would fail a request or a dump.
+start from an empty store, and don't rule out a panic, which would fail a request or a dump. Those of
+rules 4 and 8 start from the parsed dump, and from the settings and limits that the worker passes in.
+That those are the ones that the dump arrived with is only tested.
 
 Proved:
 - (1) A new version has the samples that it's given inside their span, and exactly those of the
@@ -141,8 +143,15 @@ Proved:
   reading, or are between two that are within `max_gap_us`. Its value is that reading's, or is between
   those two. That it's the linear interpolation is only tested.
 - (4) If any straight line fits a dump's two or more pulses, and their reference times strictly
-  increase, it isn't refused for its pulses. Which pulse a refusal names is only tested. Both of
-  these start from the parsed dump, and from the settings that the worker passes in.
+  increase, aligning it can only fail with `drift_too_large`, `reading_too_far`, `out_of_range` or
+  `too_many_samples`.
+- (4) A `pulse_misses` failure gives three different pulses, each with its own number, times and line,
+  and no straight line brings all three within the tolerance. Which of them is named is only tested.
+- (8) An aligned dump's line is within `max_drift_ppm`, and its readings are within
+  `max_extrapolation_us` of its pulses. Once its pulses are fitted, a dump fails with `drift_too_large`
+  just when the fitted line is past the first limit, and otherwise with `reading_too_far`, at the first
+  such line, just when a reading is past the second. The limits don't change the line that's used.
+  The `drift_ppm` that's reported is only tested.
 - (5) No route or job removes a dump, changes the hub or settings that it arrived with, or changes
   its bytes while it's waiting.
 - (7) The check that gives access to a lab lets in its managers, its analysts only to read, its own
@@ -155,14 +164,15 @@ Proved:
 Checked at run time, on every change:
 - (3) A new version's samples are on its hub's grid and inside its span, and none is missing from
   its count.
-- (2, 4) A version is saved only along with its dump's success, and an aligned dump has each version
+- (2, 4, 8) A version is saved only along with its dump's success, and an aligned dump has each version
   that it lists. A finished dump never changes, and an aligned one keeps its file.
 - (5) A new dump has all of its bytes, and comes last in its lab's line. The dump that's finished is
   its lab's oldest waiting one.
 - (7) Only a manager changes a lab's hubs or its other members.
 
 Only tested:
-- Reading dumps, the limits on them, and comparing versions.
+- Reading dumps, the limits on their size, and comparing versions.
+- (9) That a dump which was cut inside a record is refused. Drawn dumps are cut at every byte.
 - (5) That a hub's uploads are accepted in the order that they arrived, and that each accepted dump
   does get aligned, through crashes, power losses and full disks.
 - (6) That a lab's dump doesn't wait for another's backlog. test/backlog.stet sends 16 of the largest
