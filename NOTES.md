@@ -7,14 +7,19 @@ None.
 1. A re-upload changes none of my samples outside the span that it covers.
 2. A version that I could read once always reads the same, and its raw dump is kept.
 3. Times in a series strictly increase, so none appears twice.
-4. Either every sync pulse ends up within my tolerance, or I'm told the first that misses and no
-   version is written. No straight line fits the three pulses that the failure gives me.
+4. Either every sync pulse ends up within my tolerance, under the very correction that moves the
+   readings, or I'm told the first that misses and no version is written. No straight line fits the
+   three pulses that the failure gives me.
 5. A dump that was accepted is processed exactly once, in the order I sent it, even after a crash.
 6. My dump never waits for another lab's backlog to clear, though the shared store may add seconds.
 7. Nobody outside my lab can see or change its data.
 8. An aligned dump is within every limit that its hub had when it arrived, and a refused one makes
-   no version. The limits change nothing about a dump that's within them.
+   no version. The limits change nothing about a dump that's within them. The limit on drift is for
+   each segment's line, and not for the bridges between them.
 9. Part of a record is never taken for a whole one.
+10. Segments never put my readings out of order: within a dump, a later hub time never gets an
+    earlier corrected time.
+11. A dump with one segment gives the same samples or failure as from a hub without `segment_us`.
 
 ## Other rules
 - A series is one sensor of one hub. Two hubs' sensors of the same name are separate series.
@@ -22,16 +27,20 @@ None.
   span is replaced, so a gap in a re-upload removes the earlier samples there.
 - Every sensor in an aligned dump gets a new version, even if no sample changed.
 - No sample is made between the last reading of one dump and the first of the next.
-- Readings before the first pulse or after the last are corrected by the same line, as far out as
-  the hub's `max_extrapolation_us` allows.
+- Readings before the first pulse or after the last are corrected by the first or the last
+  segment's line, as far out as the hub's `max_extrapolation_us` allows.
 - Of a sensor's readings that land on the same microsecond, the last is used.
 - One bad line fails the whole dump. So do pulses whose best line doesn't run forward. A pulse whose
   reference time stands still or goes back is accepted if it's within the tolerance.
-- Each dump gets one straight line. A clock that changes its rate within a dump by more than the
-  tolerance allows fails, and has to be sent in shorter dumps.
-- When no line fits, the pulse that's named is the one without which all the others fit, or of several
-  such, the one whose absence leaves the closest fit, and then the latest. If there's none, it's the
-  first that can't be fitted together with those before it.
+- Each segment gets one straight line, and without `segment_us` a dump is one segment. A clock that
+  changes its rate within a segment by more than the tolerance allows fails the whole dump.
+- A shared pulse has to fit the lines of both its segments, though only the later one corrects it.
+- A pulse's corrected time may be outside 0 to 2^53 - 1, even at the end of a bridge. Only a
+  reading's has to be inside.
+- Segments' drifts are compared exactly, and not as they're rounded in `drift_ppm`.
+- When no line fits a segment, the pulse that's named is the one without which all its others fit, or
+  of several such, the one whose absence leaves the closest fit, and then the latest. If there's none,
+  it's the first that can't be fitted together with those before it in the segment.
 - A dump is aligned with the settings and limits that its hub had when it arrived. For an upload that
   had to wait, that's when it was accepted, which is its `received_at`. A hub's period never changes.
 - An upload counts as sent once the server has read its last byte. Different hubs' uploads that are
