@@ -127,7 +127,7 @@ pub fn align(contents: [u8], grid: Grid, tolerance: Time, limits: Limits) -> Ali
   // If a pulse is said to miss, then it or one of the two that are given with it is really wrong.
   claim if raw_dump.parse(contents) returns parsed {
     if fails Failure { reason: :pulse_misses, .. } {
-      fails Failure(failure) and drift.shows_conflict(failure, parsed.pulses, tolerance)
+      fails Failure(failure) and drift.shows_conflict(failure, parsed.pulses, tolerance, 0)
     }
   }
 

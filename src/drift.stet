@@ -116,7 +116,8 @@ pub fn Correction.worst_error(self, pulses: [Pulse]) -> i128 {
   worst
 }
 
-pub fn fit(pulses: [Pulse], tolerance: Time) -> Correction {
+// `skipped` is how many of the dump's pulses come before these, which a failure's numbers count.
+pub fn fit(pulses: [Pulse], tolerance: Time, skipped: Size = 0) -> Correction {
   proved require are_in_order(pulses)
   claim if succeeds {
     every pulse in pulses {
@@ -134,7 +135,7 @@ pub fn fit(pulses: [Pulse], tolerance: Time) -> Correction {
   }
 
   claim if fails Failure { reason: :pulse_misses, .. } {
-    fails Failure(failure) and shows_conflict(failure, pulses, tolerance)
+    fails Failure(failure) and shows_conflict(failure, pulses, tolerance, skipped)
   }
 
   if pulses.size < 2 { fail Failure { reason: :too_few_pulses } }
@@ -142,9 +143,12 @@ pub fn fit(pulses: [Pulse], tolerance: Time) -> Correction {
   best = best_fit(pulses)
   if best.correction.worst_error(pulses) > tolerance {
     proof worst_conflict(pulses, best, tolerance)
-    if lone_outlier(pulses, tolerance, best.worst) is some(at) { fail miss(pulses, best.worst, at) }
+    if lone_outlier(pulses, tolerance, best.worst) is some(at) {
+      fail miss(pulses, best.worst, at, skipped)
+    }
+
     conflict = first_break(pulses, tolerance, best.worst)
-    fail miss(pulses, conflict, conflict[2])
+    fail miss(pulses, conflict, conflict[2], skipped)
   }
 
   if best.correction.slope.rise <= 0 { fail Failure { reason: :clock_reversed } }
@@ -158,19 +162,25 @@ pub spec fn advance(pulses: [Pulse]) -> Bool {
 }
 
 // The failure gives three different pulses just as the dump has them, and no line fits all three.
-pub spec fn shows_conflict(failure: Failure, pulses: [Pulse], tolerance: Time) -> Bool {
+// They're among `pulses`, which come after `skipped` others.
+pub spec fn shows_conflict(
+  failure: Failure,
+  pulses: [Pulse],
+  tolerance: Time,
+  skipped: Int,
+) -> Bool {
   Failure { line: some(line), pulse: some(named), conflicts_with: some([a, b]), .. } =
     failure else return false
   a.number < b.number
     and named.number != a.number
     and named.number != b.number
-    and has_pulse(pulses, named.number, line, named.hub_time_us, named.reference_time_us)
-    and has_pulse(pulses, a.number, a.line, a.hub_time_us, a.reference_time_us)
-    and has_pulse(pulses, b.number, b.line, b.hub_time_us, b.reference_time_us)
+    and has_pulse(pulses, named.number - skipped, line, named.hub_time_us, named.reference_time_us)
+    and has_pulse(pulses, a.number - skipped, a.line, a.hub_time_us, a.reference_time_us)
+    and has_pulse(pulses, b.number - skipped, b.line, b.hub_time_us, b.reference_time_us)
     and no_line_fits(
-      pulses[named.number - 1],
-      pulses[a.number - 1],
-      pulses[b.number - 1],
+      pulses[named.number - skipped - 1],
+      pulses[a.number - skipped - 1],
+      pulses[b.number - skipped - 1],
       tolerance,
     )
 }
@@ -238,22 +248,29 @@ fn first_break(pulses: [Pulse], tolerance: Time, worst: [Int; 3]) -> [Int; 3] {
 }
 
 // Names the pulse at `at`, and gives the other two of its conflict.
-fn miss(pulses: [Pulse], conflict: [Int; 3], at: Int) -> Failure {
+fn miss(pulses: [Pulse], conflict: [Int; 3], at: Int, skipped: Size) -> Failure {
   [first, second, third] = conflict
   others = [if at == first { second } else { first }, if at == third { second } else { third }]
   Pulse { line, hub_time, reference_time } = pulses[at]
   Failure {
     reason: :pulse_misses,
     line,
-    pulse: MissedPulse { number: at + 1, hub_time_us: hub_time, reference_time_us: reference_time },
-    conflicts_with: [conflicting(pulses, others[0]), conflicting(pulses, others[1])],
+    pulse: MissedPulse {
+      number: skipped + at + 1,
+      hub_time_us: hub_time,
+      reference_time_us: reference_time,
+    },
+    conflicts_with: [
+      conflicting(pulses, others[0], skipped),
+      conflicting(pulses, others[1], skipped),
+    ],
   }
 }
 
-fn conflicting(pulses: [Pulse], at: Int) -> ConflictingPulse {
+fn conflicting(pulses: [Pulse], at: Int, skipped: Size) -> ConflictingPulse {
   Pulse { line, hub_time, reference_time } = pulses[at]
   ConflictingPulse {
-    number: at + 1,
+    number: skipped + at + 1,
     hub_time_us: hub_time,
     reference_time_us: reference_time,
     line,

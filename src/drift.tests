@@ -40,6 +40,18 @@ test "one bad pulse is named, wherever it is" {
   expect missed(pulses_off_by(errors), 10) == at + 1
 }
 
+test "a failure in a later part of a dump numbers its pulses from the dump's start" {
+  expect fit(pulses_off_by([0, 0, 0, 0, 90, 0, 0])[3..6], 10, skipped: 3) fails Failure {
+    line: some(15),
+    pulse: some(MissedPulse { number: 6, .. }),
+    conflicts_with: some([
+      ConflictingPulse { number: 4, line: 13, .. },
+      ConflictingPulse { number: 5, line: 14, .. },
+    ]),
+    ..,
+  }
+}
+
 expect missed(pulses_off_by([0, 0, 0, 500, 0, 0, 900, 0]), 10) == 4        // two bad pulses
 expect missed(pulses_off_by([0, 0, 0, 900, 900, 900, 900, 900]), 10) == 4  // The clock jumps.
 expect fit([], 10) fails Failure { reason: :too_few_pulses, .. }
