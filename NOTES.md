@@ -35,8 +35,7 @@ None.
 - Each segment gets one straight line, and without `segment_us` a dump is one segment. A clock that
   changes its rate within a segment by more than the tolerance allows fails the whole dump.
 - A shared pulse has to fit the lines of both its segments, though only the later one corrects it.
-- A pulse's corrected time may be outside 0 to 2^53 - 1, even at the end of a bridge. Only a
-  reading's has to be inside.
+- A pulse's corrected time may be outside 0 to 2^53 - 1. Only a reading's has to be inside.
 - Segments' drifts are compared exactly, and not as they're rounded in `drift_ppm`.
 - When no line fits a segment, the pulse that's named is the one without which all its others fit, or
   of several such, the one whose absence leaves the closest fit, and then the latest. If there's none,

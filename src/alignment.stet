@@ -1,10 +1,12 @@
 // Turns a raw dump into samples on the reference timebase, for each of its sensors.
 import json { Json }
-import ./drift { Correction, Line, MaxDrift }
+import ./drift { Line, MaxDrift }
 import ./failures { Failure }
 import ./raw_dump { RawDump, Reading }
-import ./resample { Grid }
+import ./resample { Grid, Interval }
 import ./samples { Sample, Span, Time, strictly_increase }
+import ./segments
+import ./timeline { Timeline }
 
 // All of a dump's samples are saved in one change, so they have to fit in one.
 const max_samples = 2_000_000
@@ -35,37 +37,42 @@ pub ClockReport is Json
 
 pub data Alignment { clock: ClockReport, tracks: List<Track> }
 
-// The line moved each reading to one of these times, and of those that it moved to the same time,
-// the last is the one that's kept.
-spec fn are_moved(moved: [Sample], readings: [Reading], line: Line) -> Bool {
+// The timeline moved each reading to one of these times, and of those that it moved to the same
+// time, the last is the one that's kept.
+spec fn are_moved(moved: [Sample], readings: [Reading], correction: Timeline) -> Bool {
   strictly_increase(moved)
     and (every reading in readings {
-      any sample in moved { sample.time == line.at(reading.time) }
+      any sample in moved { sample.time == correction.at(reading.time) }
     })
     and every sample in moved {
-      any at in 0..readings.size { is_last_moved_to(sample, readings, at, line) }
+      any at in 0..readings.size { is_last_moved_to(sample, readings, at, correction) }
     }
 }
 
-spec fn is_last_moved_to(sample: Sample, readings: [Reading], at: Int, line: Line) -> Bool {
+spec fn is_last_moved_to(
+  sample: Sample,
+  readings: [Reading],
+  at: Int,
+  correction: Timeline,
+) -> Bool {
   0 <= at < readings.size
-    and sample.time == line.at(readings[at].time)
+    and sample.time == correction.at(readings[at].time)
     and sample.value == readings[at].value
-    and (at == readings.size - 1 or line.at(readings[at + 1].time) > sample.time)
+    and (at == readings.size - 1 or correction.at(readings[at + 1].time) > sample.time)
 }
 
-spec fn is_made_from(track: Track, readings: [Reading], line: Line, grid: Grid) -> Bool {
+spec fn is_made_from(track: Track, readings: [Reading], correction: Timeline, grid: Grid) -> Bool {
   readings.size > 0
-    and track.span.first == line.at(readings[0].time)
-    and track.span.last == line.at(readings[readings.size - 1].time)
+    and track.span.first == correction.at(readings[0].time)
+    and track.span.last == correction.at(readings[readings.size - 1].time)
     and any moved: List<Sample> {
-      are_moved(moved, readings, line) and resample.are_resampled(track.samples, moved, grid)
+      are_moved(moved, readings, correction) and resample.are_resampled(track.samples, moved, grid)
     }
 }
 
-// This one line brings every pulse within the tolerance, and makes each sensor's track.
+// This one timeline brings every pulse within the tolerance, and makes each sensor's track.
 spec fn is_aligned_by(
-  line: Line,
+  correction: Timeline,
   tracks: [Track],
   dump: RawDump,
   grid: Grid,
@@ -73,15 +80,21 @@ spec fn is_aligned_by(
 ) -> Bool {
   sensors = dump.readings.entry_list()
   (every pulse in dump.pulses {
-    -tolerance <= line.at(pulse.hub_time) - pulse.reference_time <= tolerance
+    -tolerance <= correction.at(pulse.hub_time) - pulse.reference_time <= tolerance
   })
     and tracks.size == sensors.size
     and every at, track in tracks {
-      track.sensor == sensors[at].key and is_made_from(track, sensors[at].value, line, grid)
+      track.sensor == sensors[at].key and is_made_from(track, sensors[at].value, correction, grid)
     }
 }
 
-pub fn align(contents: [u8], grid: Grid, tolerance: Time, limits: Limits) -> Alignment {
+pub fn align(
+  contents: [u8],
+  grid: Grid,
+  tolerance: Time,
+  limits: Limits,
+  segment_length: Interval? = none,
+) -> Alignment {
   claim if succeeds {
     every track in result.tracks {
       strictly_increase(track.samples) and every sample in track.samples {
@@ -92,13 +105,14 @@ pub fn align(contents: [u8], grid: Grid, tolerance: Time, limits: Limits) -> Ali
 
   claim if succeeds { result.clock.worst_error_us <= tolerance }
 
-  // The readings are moved by the same line that the pulses were checked against, and it stretches
-  // or squeezes them by no more than the hub's clock could.
+  // The readings are moved by the same timeline that the pulses were checked against, and its lines
+  // stretch or squeeze them by no more than the hub's clock could. Without segments, it's straight.
   claim if raw_dump.parse(contents) returns parsed {
     if succeeds {
-      any line: Line {
-        is_aligned_by(line, result.tracks, parsed, grid, tolerance)
-          and line.drifts_within(limits.max_drift)
+      any used: Timeline {
+        is_aligned_by(used, result.tracks, parsed, grid, tolerance)
+          and used.drifts_within(limits.max_drift)
+          and (segment_length is not none or used.is_straight())
       }
     }
   }
@@ -108,16 +122,16 @@ pub fn align(contents: [u8], grid: Grid, tolerance: Time, limits: Limits) -> Ali
     if succeeds { parsed.reaches_all(limits.max_extrapolation) }
   }
 
-  // The hub's limits refuse just the dumps that are past them, and don't change the line.
+  // The hub's limits refuse just the dumps that are past them, and don't change the timeline.
   claim if raw_dump.parse(contents) returns parsed {
-    if drift.fit(parsed.pulses, tolerance) returns fitted {
-      if not fitted.line().drifts_within(limits.max_drift) {
+    if timeline.fit(parsed.pulses, tolerance, segment_length) returns fitted {
+      if not fitted.drifts_within(limits.max_drift) {
         fails Failure { reason: :drift_too_large, .. }
       } else if not parsed.reaches_all(limits.max_extrapolation) {
         fails Failure { reason: :reading_too_far, line: some(line), .. }
           and parsed.first_strays_at(line, limits.max_extrapolation)
       } else if succeeds {
-        is_aligned_by(fitted.line(), result.tracks, parsed, grid, tolerance)
+        is_aligned_by(fitted, result.tracks, parsed, grid, tolerance)
       } else {
         fails Failure { reason: :out_of_range | :too_many_samples, .. }
       }
@@ -131,10 +145,11 @@ pub fn align(contents: [u8], grid: Grid, tolerance: Time, limits: Limits) -> Ali
     }
   }
 
-  // A dump whose pulses fit is accepted, unless it's past one of the limits.
+  // A dump of one segment whose pulses fit is accepted, unless it's past one of the limits.
   claim if raw_dump.parse(contents) returns parsed {
     every line: Line {
       if parsed.pulses.size >= 2
+          and segments.split(parsed.pulses, segment_length).size == 1
           and drift.advance(parsed.pulses)
           and line.fits_all(parsed.pulses, tolerance) {
         succeeds
@@ -147,7 +162,7 @@ pub fn align(contents: [u8], grid: Grid, tolerance: Time, limits: Limits) -> Ali
   }
 
   dump = raw_dump.parse(contents)
-  correction = drift.fit(dump.pulses, tolerance)
+  correction = timeline.fit(dump.pulses, tolerance, segment_length)
   if limits.max_drift is some(limit) { correction.check_drift(limit) }
   if limits.max_extrapolation is some(limit) { dump.check_extrapolation(limit) }
 
@@ -157,8 +172,7 @@ pub fn align(contents: [u8], grid: Grid, tolerance: Time, limits: Limits) -> Ali
 
     invariant tracks.size + _rest.size() == sensors.size
     invariant every at, track in tracks {
-      track.sensor == sensors[at].key
-        and is_made_from(track, sensors[at].value, correction.line(), grid)
+      track.sensor == sensors[at].key and is_made_from(track, sensors[at].value, correction, grid)
     }
 
     track = track_of(sensor, readings, correction, grid, room)
@@ -168,7 +182,7 @@ pub fn align(contents: [u8], grid: Grid, tolerance: Time, limits: Limits) -> Ali
 
   clock = ClockReport {
     pulses: dump.pulses.size,
-    drift_ppm: correction.drift_ppm(),
+    drift_ppm: correction.most_drifting().drift_ppm(),
     worst_error_us: Int(correction.worst_error(dump.pulses)),
   }
 
@@ -178,15 +192,13 @@ pub fn align(contents: [u8], grid: Grid, tolerance: Time, limits: Limits) -> Ali
 fn track_of(
   sensor: Str,
   readings: [Reading],
-  correction: Correction,
+  correction: Timeline,
   grid: Grid,
   room: Size,
 ) -> Track {
-  proved require readings.size > 0
-    and raw_dump.never_go_back(readings)
-    and correction.line().rise > 0
+  proved require readings.size > 0 and raw_dump.never_go_back(readings)
   claim if succeeds {
-    result.sensor == sensor and is_made_from(result, readings, correction.line(), grid)
+    result.sensor == sensor and is_made_from(result, readings, correction, grid)
   }
 
   claim if succeeds {
@@ -201,19 +213,17 @@ fn track_of(
 }
 
 // Moves readings to reference time. Of those that land on the same microsecond, the last is kept.
-fn correct(readings: [Reading], correction: Correction) -> List<Sample> {
-  proved require readings.size > 0
-    and raw_dump.never_go_back(readings)
-    and correction.line().rise > 0
-  spec line = correction.line()
-  claim if succeeds { are_moved(result, readings, line) }
+fn correct(readings: [Reading], correction: Timeline) -> List<Sample> {
+  proved require readings.size > 0 and raw_dump.never_go_back(readings)
+  claim if succeeds { are_moved(result, readings, correction) }
   claim if succeeds {
-    result.first()?.time == line.at(readings[0].time)
-      and result.last()?.time == line.at(readings[readings.size - 1].time)
+    result.first()?.time == correction.at(readings[0].time)
+      and result.last()?.time == correction.at(readings[readings.size - 1].time)
   }
 
   claim succeeds or fails Failure { reason: :out_of_range, .. }
-  claim succeeds == every reading in readings { 0 <= line.at(reading.time) <= samples.max_time }
+  claim succeeds
+    == every reading in readings { 0 <= correction.at(reading.time) <= samples.max_time }
 
   var corrected = List<Sample>()
   for at, reading in readings {
@@ -222,23 +232,23 @@ fn correct(readings: [Reading], correction: Correction) -> List<Sample> {
       corrected.is_empty()
     } else {
       corrected.size > 0
-        and corrected[0].time == line.at(readings[0].time)
-        and corrected[corrected.size - 1].time == line.at(readings[at - 1].time)
+        and corrected[0].time == correction.at(readings[0].time)
+        and corrected[corrected.size - 1].time == correction.at(readings[at - 1].time)
         and corrected[corrected.size - 1].value == readings[at - 1].value
     }
 
     invariant every i in 0..at {
-      any sample in corrected { sample.time == line.at(readings[i].time) }
+      any sample in corrected { sample.time == correction.at(readings[i].time) }
     }
 
     invariant every k in 0..corrected.size - 1 {
-      any i in 0..readings.size { is_last_moved_to(corrected[k], readings, i, line) }
+      any i in 0..readings.size { is_last_moved_to(corrected[k], readings, i, correction) }
     }
 
     time = correction.apply(reading.time)
     if not (0 <= time <= samples.max_time) { fail Failure { reason: :out_of_range } }
-    prove if at > 0 { line.at(readings[at - 1].time) <= time } by {
-      drift.keeps_order(line, readings[at - 1].time, reading.time)
+    prove if at > 0 { correction.at(readings[at - 1].time) <= time } by {
+      timeline.keeps_order(correction, readings[at - 1].time, reading.time)
     }
 
     if corrected.last() is some(previous) and previous.time == time { _ = corrected.pop() }

@@ -81,8 +81,16 @@ pub fn Correction.apply(self, hub_time: Time) -> i128 {
   (by_above + by_below + run).floor_div(2 * run)
 }
 
+pub fn Correction.runs_forward(self) -> Bool { @slope.rise > 0 }
+
 // How many microseconds the hub's clock gains in each second of reference time.
 pub fn Correction.drift_ppm(self) -> F64 { F64(@slope.run - @slope.rise) * 1e6 / F64(@slope.rise) }
+
+// Whether this line's drift is further from zero than the other's. Both have to run forward.
+pub fn Correction.drifts_more_than(self, other: Correction) -> Bool {
+  i128(@slope.run - @slope.rise).abs() * other.slope.rise
+    > i128(other.slope.run - other.slope.rise).abs() * @slope.rise
+}
 
 // This doesn't use `drift_ppm`, which can round a drift that's just past the limit down to it.
 pub fn Correction.check_drift(self, limit: MaxDrift) {
@@ -99,7 +107,7 @@ pub fn Correction.check_drift(self, limit: MaxDrift) {
 }
 
 // How far the correction leaves the furthest of these pulses from its reference time.
-pub fn Correction.worst_error(self, pulses: [Pulse]) -> i128 {
+fn Correction.worst_error(self, pulses: [Pulse]) -> i128 {
   claim every pulse in pulses {
     -result <= @apply(pulse.hub_time) - pulse.reference_time <= result
   }
@@ -116,29 +124,27 @@ pub fn Correction.worst_error(self, pulses: [Pulse]) -> i128 {
   worst
 }
 
-// `skipped` is how many of the dump's pulses come before these, which a failure's numbers count.
+// The line may not run forward. `skipped` is how many of the dump's pulses come before these, which
+// a failure's numbers count.
 pub fn fit(pulses: [Pulse], tolerance: Time, skipped: Size = 0) -> Correction {
-  proved require are_in_order(pulses)
+  proved require pulses.size >= 2 and are_in_order(pulses)
   claim if succeeds {
     every pulse in pulses {
       -tolerance <= result.apply(pulse.hub_time) - pulse.reference_time <= tolerance
     }
   }
 
-  claim if succeeds { result.line().rise > 0 and result.line().run > 0 }
+  claim if succeeds and advance(pulses) { result.line().rise > 0 }
 
-  // Pulses that any line fits are accepted, if there are two and their reference times advance.
+  // Pulses that any line fits are accepted.
   claim every line: Line {
-    if pulses.size >= 2 and line.fits_all(pulses, tolerance) {
-      succeeds or (fails Failure { reason: :clock_reversed, .. } and not advance(pulses))
-    }
+    if line.fits_all(pulses, tolerance) { succeeds }
   }
 
-  claim if fails Failure { reason: :pulse_misses, .. } {
+  claim succeeds or fails Failure { reason: :pulse_misses, .. }
+  claim if fails {
     fails Failure(failure) and shows_conflict(failure, pulses, tolerance, skipped)
   }
-
-  if pulses.size < 2 { fail Failure { reason: :too_few_pulses } }
 
   best = best_fit(pulses)
   if best.correction.worst_error(pulses) > tolerance {
@@ -151,7 +157,6 @@ pub fn fit(pulses: [Pulse], tolerance: Time, skipped: Size = 0) -> Correction {
     fail miss(pulses, conflict, conflict[2], skipped)
   }
 
-  if best.correction.slope.rise <= 0 { fail Failure { reason: :clock_reversed } }
   best.correction
 }
 

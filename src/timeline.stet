@@ -1,0 +1,165 @@
+// Takes a dump's hub times to reference times, by a straight line for each segment of its pulses.
+//
+// Two segments' lines seldom agree at the pulse that they share. So from the pulse before that one,
+// a bridge leads from the earlier line to the later, and time doesn't jump.
+import ./drift { Correction, Line, MaxDrift }
+import ./failures { Failure }
+import ./raw_dump { Pulse, are_in_order }
+import ./resample { Interval }
+import ./samples { Time }
+import ./segments { Segment }
+
+const max_segments = 1000
+
+// A segment and its line. `start` is the hub time of its first pulse, and `bridge_start` that of
+// the one before its last, where a bridge begins if another segment follows.
+pub data Piece { segment: Segment, correction: Correction, start: Time, bridge_start: Time }
+
+pub type Timeline { pub readonly pieces: List<Piece> }
+  claim are_laid_out(@pieces) and run_forward(@pieces)
+
+spec fn are_laid_out(pieces: [Piece]) -> Bool {
+  pieces.size > 0 and every i in 0..pieces.size {
+    pieces[i].start <= pieces[i].bridge_start
+      and every j in i + 1..pieces.size { pieces[i].bridge_start < pieces[j].start }
+  }
+}
+
+spec fn run_forward(pieces: [Piece]) -> Bool {
+  (every piece in pieces { piece.correction.line().rise > 0 })
+    and every at in 1..pieces.size { bridge(pieces[at - 1], pieces[at]).rise > 0 }
+}
+
+// The straight line through the corrected times of a shared pulse and the one before it.
+spec fn bridge(earlier: Piece, later: Piece) -> Line {
+  from = earlier.correction.line().at(earlier.bridge_start)
+  (rise, run) = (later.correction.line().at(later.start) - from, later.start - earlier.bridge_start)
+  Line { offset: run * from - rise * earlier.bridge_start, rise, run }
+}
+
+// The line that moves a hub time which falls in the piece at `at`.
+spec fn line_in(pieces: [Piece], at: Int, hub_time: Int) -> Line {
+  piece = pieces.get(at) else return Line { offset: 0, rise: 0, run: 0 }
+  if pieces.get(at + 1) is some(next) and hub_time > piece.bridge_start {
+    bridge(piece, next)
+  } else {
+    piece.correction.line()
+  }
+}
+
+// The corrected time, to the nearest microsecond.
+pub spec fn Timeline.at(self, hub_time: Int) -> Int {
+  opaque
+  at = @pieces.find_last_where(piece => piece.start <= hub_time) else 0
+  line_in(@pieces, at, hub_time).at(hub_time)
+}
+
+// It's one straight line throughout.
+pub spec fn Timeline.is_straight(self) -> Bool {
+  @pieces.size == 1
+    and every hub_time: Int { @at(hub_time) == @pieces[0].correction.line().at(hub_time) }
+}
+
+// A later hub time never gets an earlier corrected time.
+pub proof fn keeps_order(timeline: Timeline, earlier: Int, later: Int) {
+  require earlier <= later
+  claim timeline.at(earlier) <= timeline.at(later)
+}
+
+// Returns the corrected time, which may be outside the range of a Time.
+pub fn Timeline.apply(self, hub_time: Time) -> i128 {
+  claim result == @at(hub_time)
+
+  at = max(@pieces.partition_point(piece => piece.start <= hub_time) - 1, 0)
+  piece = @pieces[at]
+  if hub_time > piece.bridge_start and @pieces.get(at + 1) is some(next) {
+    (from, to) = bridge_ends(piece, next)
+    run = i128(next.start - piece.bridge_start)
+    return from + (2 * (to - from) * (hub_time - piece.bridge_start) + run).floor_div(2 * run)
+  }
+
+  piece.correction.apply(hub_time)
+}
+
+fn bridge_ends(earlier: Piece, later: Piece) -> (i128, i128) {
+  (earlier.correction.apply(earlier.bridge_start), later.correction.apply(later.start))
+}
+
+pub spec fn Timeline.drifts_within(self, limit: MaxDrift?) -> Bool {
+  every piece in @pieces { piece.correction.line().drifts_within(limit) }
+}
+
+// A little jitter makes a short bridge steep, so only the segments' lines are held to the limit.
+pub fn Timeline.check_drift(self, limit: MaxDrift) {
+  claim if @drifts_within(limit) {
+    succeeds
+  } else {
+    fails Failure { reason: :drift_too_large, .. }
+  }
+
+  for piece in @pieces { piece.correction.check_drift(limit) }
+}
+
+// The line whose drift is furthest from zero, or the earliest of those.
+pub fn Timeline.most_drifting(self) -> Correction {
+  var most = @pieces[0].correction
+  for piece in @pieces {
+    if piece.correction.drifts_more_than(most) { most = piece.correction }
+  }
+
+  most
+}
+
+// How far the furthest of these pulses is left from its reference time.
+pub fn Timeline.worst_error(self, pulses: [Pulse]) -> i128 {
+  claim every pulse in pulses {
+    -result <= @at(pulse.hub_time) - pulse.reference_time <= result
+  }
+
+  claim result == 0
+    or any pulse in pulses { result == (@at(pulse.hub_time) - pulse.reference_time).abs() }
+
+  var worst = i128(0)
+  for pulse in pulses {
+    worst = max(worst, (@apply(pulse.hub_time) - pulse.reference_time).abs())
+  }
+
+  worst
+}
+
+// With no `length`, all the pulses make one segment.
+pub fn fit(pulses: [Pulse], tolerance: Time, length: Interval?) -> Timeline {
+  proved require are_in_order(pulses)
+  claim if succeeds {
+    every pulse in pulses {
+      -tolerance <= result.at(pulse.hub_time) - pulse.reference_time <= tolerance
+    }
+  }
+
+  if pulses.size < 2 { fail Failure { reason: :too_few_pulses } }
+  parts = segments.split(pulses, length)
+  if parts.size > max_segments { fail Failure { reason: :too_many_segments } }
+
+  pieces = parts.map(segment => fit_piece(pulses, segment, tolerance))
+  for at, piece in pieces {
+    if not piece.correction.runs_forward() { fail Failure { reason: :clock_reversed } }
+    if at > 0 {
+      (from, to) = bridge_ends(pieces[at - 1], piece)
+      if to <= from { fail Failure { reason: :clock_reversed } }
+    }
+  }
+
+  Timeline { pieces }
+}
+
+fn fit_piece(pulses: [Pulse], segment: Segment, tolerance: Time) -> Piece {
+  proved require are_in_order(pulses)
+
+  Segment { first, last } = segment
+  Piece {
+    segment,
+    correction: drift.fit(pulses[first..=last], tolerance, skipped: first),
+    start: pulses[first].hub_time,
+    bridge_start: pulses[last - 1].hub_time,
+  }
+}
