@@ -25,6 +25,7 @@ data Declaration is Json {
   max_gap_us: Interval?,
   max_drift_ppm: MaxDrift?,
   max_extrapolation_us: Time?,
+  segment_us: Interval?,
 }
 
 data HubView is Json {
@@ -34,6 +35,7 @@ data HubView is Json {
   max_gap_us: Interval?,
   max_drift_ppm: MaxDrift?,
   max_extrapolation_us: Time?,
+  segment_us: Interval?,
 }
 
 fn view(name: Str, hub: Hub) -> HubView {
@@ -44,6 +46,7 @@ fn view(name: Str, hub: Hub) -> HubView {
     max_gap_us: hub.grid.max_gap,
     max_drift_ppm: hub.limits.max_drift,
     max_extrapolation_us: hub.limits.max_extrapolation,
+    segment_us: hub.segment_length,
   }
 }
 
@@ -70,7 +73,13 @@ fn declare(
       max_extrapolation: wanted.max_extrapolation_us,
     }
 
-    declared = Hub { grid, tolerance: wanted.tolerance_us, limits }
+    declared = Hub {
+      grid,
+      tolerance: wanted.tolerance_us,
+      limits,
+      segment_length: wanted.segment_us,
+    }
+
     state.hubs.put((lab, hub), Private(lab, declared))
     http.json_of(200, view(hub, declared))
   })

@@ -25,15 +25,19 @@ test "a hub needs a good name, a period and a tolerance" {
   })
 }
 
-test "a hub's limits are shown, changed and removed, and a bad one changes nothing" {
-  (name, largest) = each(("max_drift_ppm", 1_000_000), ("max_extrapolation_us", (1 << 53) - 1))
+test "a hub's optional settings are shown, changed and removed, and a bad one changes nothing" {
+  (name, least, largest) = each(
+    ("max_drift_ppm", 0, 1_000_000),
+    ("max_extrapolation_us", 0, (1 << 53) - 1),
+    ("segment_us", 1, (1 << 53) - 1),
+  )
   plain = json.object().put("period_us", 10).put("tolerance_us", 2)
   with_server(() => {
     lab = start_lab("ann")
-    for settings in [plain.put(name, 0), plain.put(name, largest), plain] {
+    for settings in [plain.put(name, least), plain.put(name, largest), plain] {
       shown = settings.finish().replace(`{`, `{"name":"h",`)
       expect lab.declare_hub("h", settings.finish()).body == shown
-      for bad in [plain.put(name, -1), plain.put(name, 1.5), plain.put(name, largest + 1)] {
+      for bad in [plain.put(name, least - 1), plain.put(name, 1.5), plain.put(name, largest + 1)] {
         expect lab.declare_hub("h", bad.finish()).status() == 400
       }
 

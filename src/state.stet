@@ -8,7 +8,7 @@ import server/saved_state { Tx }
 import server/store
 import ./alignment { ClockReport, Limits }
 import ./failures { Failure }
-import ./resample { Grid }
+import ./resample { Grid, Interval }
 import ./samples { Sample, Span, Time }
 import ./stored
 
@@ -38,7 +38,12 @@ pub SeatIndexes is store.Indexes<(Text, Text), Role> {
 }
 
 // How a hub's dumps are aligned.
-pub data Hub { grid: Grid, tolerance: Time, limits: Limits = Limits {} }
+pub data Hub {
+  grid: Grid,
+  tolerance: Time,
+  limits: Limits = Limits {},
+  segment_length: Interval? = none,
+}
 
 pub data NewVersion { sensor: Text, version: Int, samples: Int }
 pub NewVersion is Json

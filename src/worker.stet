@@ -100,9 +100,9 @@ fn align(job: jobs.Job<DumpId>) -> Outcome {
     (find(state, viewer, id), Frozen.of(inbox.contents_of(state, viewer, id)))
   })
 
-  Hub { grid, tolerance, limits } = dump.settings
+  Hub { grid, tolerance, limits, segment_length } = dump.settings
   aligned = cores.compute(
-    () => Frozen.of(alignment.align(contents, grid, tolerance, limits))
+    () => Frozen.of(alignment.align(contents, grid, tolerance, limits, segment_length))
   ) catch failure {
     return :failed(failure)
   }
