@@ -6,7 +6,7 @@ import ./raw_dump { RawDump, Reading }
 import ./resample { Grid, Interval }
 import ./samples { Sample, Span, Time, strictly_increase }
 import ./segments
-import ./timeline { Timeline }
+import ./timeline { Piece, Timeline }
 
 // All of a dump's samples are saved in one change, so they have to fit in one.
 const max_samples = 2_000_000
@@ -31,8 +31,18 @@ pub fn Track.new(sensor: Str, span: Span, take samples: List<Sample>) -> Track {
   Track { sensor, span, samples }
 }
 
-// What the sync pulses showed about the hub's clock.
-pub data ClockReport { pulses: Int, drift_ppm: F64, worst_error_us: Int }
+// Pulses are numbered from 1.
+pub data SegmentReport { first_pulse: Int, last_pulse: Int, drift_ppm: F64 }
+pub SegmentReport is Json
+
+// What the sync pulses showed about the hub's clock. It has `segments` if the hub asked for them.
+pub data ClockReport {
+  pulses: Int,
+  drift_ppm: F64,
+  worst_error_us: Int,
+  segments: List<SegmentReport>? = none,
+}
+
 pub ClockReport is Json
 
 pub data Alignment { clock: ClockReport, tracks: List<Track> }
@@ -184,9 +194,18 @@ pub fn align(
     pulses: dump.pulses.size,
     drift_ppm: correction.most_drifting().drift_ppm(),
     worst_error_us: Int(correction.worst_error(dump.pulses)),
+    segments: if segment_length is none { none } else { correction.pieces.map(report_on) },
   }
 
   Alignment { clock, tracks }
+}
+
+fn report_on(piece: Piece) -> SegmentReport {
+  SegmentReport {
+    first_pulse: piece.segment.first + 1,
+    last_pulse: piece.segment.last + 1,
+    drift_ppm: piece.correction.drift_ppm(),
+  }
 }
 
 fn track_of(

@@ -138,3 +138,66 @@ test "a bridge may be steep, and a reading's distance is from the dump's outer p
       and refused.int_at("failure.line") == 11
   })
 }
+
+// ## The report
+
+test "the clock lists each segment, and reads the same after a restart" {
+  clock = `{"pulses":5,"drift_ppm":250000,"worst_error_us":0,"segments":[`
+    + `{"first_pulse":1,"last_pulse":3,"drift_ppm":0},`
+    + `{"first_pulse":3,"last_pulse":5,"drift_ppm":250000}]}`
+  with_server(() => {
+    lab = start_lab_with_segments(2000)
+    aligned = lab.align(speeds_up)
+    expect aligned.json_at("clock") == clock
+
+    kill()
+    start([])
+    expect lab.outcome(aligned.text_at("id")).body == aligned.body
+  })
+}
+
+test "one segment is listed too, but only if the hub has the setting" {
+  with_server(() => {
+    lab = start_lab_with_segments(2000)
+    expect lab.align(dump_with(even_to(1000))).json_at("clock.segments")
+      == `[{"first_pulse":1,"last_pulse":2,"drift_ppm":0}]`
+
+    lab.set([])
+    expect lab.align(dump_with(even_to(6000))).json_at("clock")
+      == `{"pulses":7,"drift_ppm":0,"worst_error_us":0}`
+  })
+}
+
+test "a dump may have 1,000 segments, and no more" {
+  with_server(() => {
+    lab = start_lab_with_segments(1)
+    aligned = lab.align(dump_with(even_to(2_001_000)))
+    expect aligned.int_at("clock.segments.size") == 1000
+    expect aligned.json_at("clock.segments.999")
+      == `{"first_pulse":1999,"last_pulse":2002,"drift_ppm":0}`
+    expect lab.align(dump_with(even_to(2_002_000))).text_at("failure.code") == "too_many_segments"
+  })
+}
+
+test "a day of a clock that keeps speeding up is aligned by the hour, and loses no sample" {
+  today = 1_800_000_000_000_000
+  var day = "", readings = "", sheet = "time_us,value\r\n"
+  for i in 0..=1440 {
+    day.add("sync,{60_000_000 * i + i * i},{today + 60_000_000 * i}\n")
+    readings.add("reading,{60_000_000 * i + i * i},temp,20\n")
+  }
+
+  for second in 1..=86_400 { sheet.add("{today + second * 1_000_000},20\r\n") }
+
+  with_server(() => {
+    lab = start_lab("ann")
+    _ = lab.declare_hub("h", `{"period_us":1000000,"tolerance_us":500,"segment_us":3600000000}`)
+    aligned = lab.align(day + readings)
+    expect aligned.int_at("clock.segments.size") == 24
+      and aligned.int_at("clock.worst_error_us") == 450
+    expect aligned.json_at("clock.segments.0") == `{"first_pulse":1,"last_pulse":61,"drift_ppm":1}`
+    expect aligned.json_at("clock.segments.23")
+      == `{"first_pulse":1381,"last_pulse":1441,"drift_ppm":47}`
+    expect lab.temp_sheet() == sheet
+  })
+}
