@@ -4,7 +4,7 @@ import json { Json }
 import unix
 import web
 import ./built_server {
-  Lab, check, client_with, epoch, largest_dump, max_samples, start, start_lab, upload,
+  Lab, check, client_with, declare_hub, epoch, largest_dump, max_samples, start, start_lab, upload,
   wait_until_aligned,
 }
 
@@ -26,8 +26,12 @@ fn main() {
   key = api.post_json<Key>("/labs/{lab}/keys", `{"label":"attic"}`).key
   collector = client_with(key)
 
-  dumps = [largest_dump(0), largest_dump(1)]
-  ids = dumps.map(dump => upload(collector, lab, dump))
+  dumps = [largest_dump(0), largest_dump(1), largest_dump(2)]
+  var ids = dumps[..2].map(dump => upload(collector, lab, dump))
+
+  // The third has a segment for every ten of its 9,999 gaps between pulses.
+  declare_hub(api, lab, 20_000_000)
+  ids.push(upload(collector, lab, dumps[2]))
 
   too_large = web.Request { method: "POST", body: :bytes("text/plain", dumps[0] + "#") }
   check(
@@ -44,6 +48,9 @@ fn main() {
     check(sheet == expected_sheet(at), "the sheet is wrong")
     check(download(api, "/labs/{lab}/dumps/{id}/raw") == dumps[at], "the raw dump has changed")
   }
+
+  report = download(api, "/labs/{lab}/dumps/{ids[2]}")
+  check(report.count("first_pulse") == 999, "the segments are wrong")
 
   comparison = download(api, "/labs/{lab}/series/h/s/compare?before=1&after=2&limit=100000")
   check(comparison.count("time_us") == 100_000, "the comparison is wrong")
