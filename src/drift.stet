@@ -66,6 +66,17 @@ pub proof fn fitting_is_rounding(line: Line, pulse: Pulse, tolerance: Time) {
     == (-tolerance <= line.at(pulse.hub_time) - pulse.reference_time <= tolerance)
 }
 
+pub proof fn passes_through(line: Line, hub_time: Int, time: Int) {
+  require line.run > 0, line.offset + line.rise * hub_time == line.run * time
+  claim line.at(hub_time) == time
+}
+
+pub proof fn at_from_point(line: Line, start: Int, time: Int, hub_time: Int) {
+  require line.run > 0, line.offset + line.rise * start == line.run * time
+  claim line.at(hub_time)
+    == time + (2 * line.rise * (hub_time - start) + line.run).floor_div(2 * line.run)
+}
+
 pub proof fn keeps_order(line: Line, earlier: Int, later: Int) {
   require line.rise > 0, earlier <= later
   claim line.at(earlier) <= line.at(later)

@@ -20,7 +20,10 @@ pub spec fn cover(segments: [Segment], pulses: [Pulse]) -> Bool {
     and segments[0].first == 0
     and segments[segments.size - 1].last == pulses.size - 1
     and (every segment in segments { segment.last < pulses.size })
-    and every at in 1..segments.size { segments[at - 1].last == segments[at].first }
+    and (every at in 1..segments.size { segments[at - 1].last == segments[at].first })
+    and every i in 0..segments.size {
+      every j in i + 1..segments.size { segments[i].last <= segments[j].first }
+    }
 }
 
 pub fn split(pulses: [Pulse], length: Interval?) -> List<Segment> {

@@ -2,6 +2,8 @@
 //
 // Two segments' lines seldom agree at the pulse that they share. So from the pulse before that one,
 // a bridge leads from the earlier line to the later, and time doesn't jump.
+part proofs/timeline
+
 import ./drift { Correction, Line, MaxDrift }
 import ./failures { Failure }
 import ./raw_dump { Pulse, are_in_order }
@@ -64,6 +66,10 @@ pub spec fn Timeline.is_straight(self) -> Bool {
 pub proof fn keeps_order(timeline: Timeline, earlier: Int, later: Int) {
   require earlier <= later
   claim timeline.at(earlier) <= timeline.at(later)
+
+  i = timeline.pieces.find_last_where(piece => piece.start <= earlier) else 0
+  j = timeline.pieces.find_last_where(piece => piece.start <= later) else 0
+  keeps_order_across(timeline.pieces, i, j, earlier, later)
 }
 
 // Returns the corrected time, which may be outside the range of a Time.
@@ -71,8 +77,10 @@ pub fn Timeline.apply(self, hub_time: Time) -> i128 {
   claim result == @at(hub_time)
 
   at = max(@pieces.partition_point(piece => piece.start <= hub_time) - 1, 0)
+  proof is_moved_by_its_piece(self, at, hub_time)
   piece = @pieces[at]
   if hub_time > piece.bridge_start and @pieces.get(at + 1) is some(next) {
+    proof bridge_from_its_start(piece, next, hub_time)
     (from, to) = bridge_ends(piece, next)
     run = i128(next.start - piece.bridge_start)
     return from + (2 * (to - from) * (hub_time - piece.bridge_start) + run).floor_div(2 * run)
@@ -127,6 +135,20 @@ pub fn Timeline.worst_error(self, pulses: [Pulse]) -> i128 {
   worst
 }
 
+// The piece has the hub times of its segment's pulses, and its line brings them all within the
+// tolerance.
+spec fn Piece.is_fitted_to(self, pulses: [Pulse], tolerance: Time) -> Bool {
+  Segment { first, last } = @segment
+  last < pulses.size
+    and @start == pulses[first].hub_time
+    and @bridge_start == pulses[last - 1].hub_time
+    and every at in first..=last {
+      -tolerance
+        <= @correction.line().at(pulses[at].hub_time) - pulses[at].reference_time
+        <= tolerance
+    }
+}
+
 // With no `length`, all the pulses make one segment.
 pub fn fit(pulses: [Pulse], tolerance: Time, length: Interval?) -> Timeline {
   proved require are_in_order(pulses)
@@ -136,11 +158,44 @@ pub fn fit(pulses: [Pulse], tolerance: Time, length: Interval?) -> Timeline {
     }
   }
 
+  claim if succeeds {
+    result.pieces.map(piece => piece.segment) == segments.split(pulses, length)
+      and every piece in result.pieces { piece.is_fitted_to(pulses, tolerance) }
+  }
+
+  claim if pulses.size >= 2 {
+    (fails Failure { reason: :too_many_segments, .. })
+      == (segments.split(pulses, length).size > 1000)
+  }
+
+  claim if fails Failure { reason: :pulse_misses, .. } {
+    fails Failure(failure) and drift.shows_conflict(failure, pulses, tolerance, 0)
+  }
+
+  // One segment is corrected by just the line that's fitted to all the pulses.
+  claim if succeeds and result.pieces.size == 1 {
+    result.is_straight() and result.pieces[0].correction == drift.fit(pulses, tolerance)
+  }
+
+  claim every line: Line {
+    if pulses.size >= 2
+        and segments.split(pulses, length).size == 1
+        and drift.advance(pulses)
+        and line.fits_all(pulses, tolerance) {
+      succeeds
+    }
+  }
+
   if pulses.size < 2 { fail Failure { reason: :too_few_pulses } }
   parts = segments.split(pulses, length)
   if parts.size > max_segments { fail Failure { reason: :too_many_segments } }
 
   pieces = parts.map(segment => fit_piece(pulses, segment, tolerance))
+  prove every i in 0..pieces.size {
+    pieces[i].segment == parts[i] and pieces[i].is_fitted_to(pulses, tolerance)
+  }
+
+  prove are_laid_out(pieces)
   for at, piece in pieces {
     if not piece.correction.runs_forward() { fail Failure { reason: :clock_reversed } }
     if at > 0 {
@@ -153,7 +208,15 @@ pub fn fit(pulses: [Pulse], tolerance: Time, length: Interval?) -> Timeline {
 }
 
 fn fit_piece(pulses: [Pulse], segment: Segment, tolerance: Time) -> Piece {
-  proved require are_in_order(pulses)
+  proved require are_in_order(pulses) and segment.last < pulses.size
+  claim if succeeds {
+    result.segment == segment and result.is_fitted_to(pulses, tolerance)
+  }
+
+  claim succeeds or fails Failure { reason: :pulse_misses, .. }
+  claim if fails {
+    fails Failure(failure) and drift.shows_conflict(failure, pulses, tolerance, 0)
+  }
 
   Segment { first, last } = segment
   Piece {
