@@ -149,6 +149,12 @@ spec fn Piece.is_fitted_to(self, pulses: [Pulse], tolerance: Time) -> Bool {
     }
 }
 
+spec fn has_line(segment: Segment, pulses: [Pulse], tolerance: Time) -> Bool {
+  any piece: Piece {
+    piece.segment == segment and piece.is_fitted_to(pulses, tolerance)
+  }
+}
+
 // With no `length`, all the pulses make one segment.
 pub fn fit(pulses: [Pulse], tolerance: Time, length: Interval?) -> Timeline {
   proved require are_in_order(pulses)
@@ -172,9 +178,29 @@ pub fn fit(pulses: [Pulse], tolerance: Time, length: Interval?) -> Timeline {
     fails Failure(failure) and drift.shows_conflict(failure, pulses, tolerance, 0)
   }
 
+  // Those three pulses are all in one segment, and a line fits each segment before that one.
+  claim if fails Failure { reason: :pulse_misses, .. } {
+    fails Failure(failure) and any missed in segments.split(pulses, length) {
+      drift.shows_conflict(failure, pulses[missed.first..=missed.last], tolerance, missed.first)
+        and every segment in segments.split(pulses, length) {
+          segment.first >= missed.first or has_line(segment, pulses, tolerance)
+        }
+    }
+  }
+
+  // Once every segment has its line, only a line or a bridge that doesn't run forward is refused.
+  claim if pulses.size >= 2 and segments.split(pulses, length).size <= 1000 {
+    if fit_pieces(pulses, segments.split(pulses, length), tolerance) returns fitted {
+      if run_forward(fitted) { succeeds } else { fails Failure { reason: :clock_reversed, .. } }
+    } else {
+      fails Failure { reason: :pulse_misses, .. }
+    }
+  }
+
   // One segment is corrected by just the line that's fitted to all the pulses.
   claim if succeeds and result.pieces.size == 1 {
-    result.is_straight() and result.pieces[0].correction == drift.fit(pulses, tolerance)
+    result.is_straight()
+      and if drift.fit(pulses, tolerance) returns only { result.pieces[0].correction == only }
   }
 
   claim every line: Line {
@@ -190,7 +216,7 @@ pub fn fit(pulses: [Pulse], tolerance: Time, length: Interval?) -> Timeline {
   parts = segments.split(pulses, length)
   if parts.size > max_segments { fail Failure { reason: :too_many_segments } }
 
-  pieces = parts.map(segment => fit_piece(pulses, segment, tolerance))
+  pieces = fit_pieces(pulses, parts, tolerance)
   prove every i in 0..pieces.size {
     pieces[i].segment == parts[i] and pieces[i].is_fitted_to(pulses, tolerance)
   }
@@ -204,7 +230,22 @@ pub fn fit(pulses: [Pulse], tolerance: Time, length: Interval?) -> Timeline {
     }
   }
 
-  Timeline { pieces }
+  timeline = Timeline { pieces }
+  proof keeps_pulses_close(timeline, parts, pulses, tolerance)
+  timeline
+}
+
+fn fit_pieces(pulses: [Pulse], parts: [Segment], tolerance: Time) -> List<Piece> {
+  proved require are_in_order(pulses) and segments.cover(parts, pulses)
+  claim if succeeds {
+    result.size == parts.size and every at, piece in result {
+      piece.segment == parts[at] and piece.is_fitted_to(pulses, tolerance)
+    }
+  }
+
+  claim succeeds or fails Failure { reason: :pulse_misses, .. }
+
+  parts.map(segment => fit_piece(pulses, segment, tolerance))
 }
 
 fn fit_piece(pulses: [Pulse], segment: Segment, tolerance: Time) -> Piece {
@@ -215,7 +256,14 @@ fn fit_piece(pulses: [Pulse], segment: Segment, tolerance: Time) -> Piece {
 
   claim succeeds or fails Failure { reason: :pulse_misses, .. }
   claim if fails {
-    fails Failure(failure) and drift.shows_conflict(failure, pulses, tolerance, 0)
+    fails Failure(failure)
+      and drift.shows_conflict(failure, pulses, tolerance, 0)
+      and drift.shows_conflict(
+        failure,
+        pulses[segment.first..=segment.last],
+        tolerance,
+        segment.first,
+      )
   }
 
   Segment { first, last } = segment

@@ -97,6 +97,19 @@ test "the clock's drift is the furthest from zero, and the earliest of a tie" {
   expect timeline_counting([2000, 1990, 2010]).most_drifting().drift_ppm() == -5000.0
 }
 
+test "drifts are compared exactly, where their floats tie" {
+  // The first gains n in every 2n + 1, and the second loses n + 1 in every 2n + 3.
+  n = 1_000_000_000
+  var times: List<(Int, Int)> = [(0, 0)]
+  for i in 1..=2 { times.push((i * (3 * n + 1), i * (2 * n + 1))) }
+  for i in 1..=2 {
+    times.push((times[2].0 + i * (n + 2), times[2].1 + i * (2 * n + 3)))
+  }
+
+  fitted = fit(pulses_at(times), 0, 1)
+  expect fitted.most_drifting().drift_ppm() == -fitted.pieces[0].correction.drift_ppm()
+}
+
 test "the earliest drift that's past the limit is given, and not the largest" {
   expect timeline_counting([2002, 1996, 2010]).check_drift(1000) fails Failure {
     drift_ppm: some(ppm),

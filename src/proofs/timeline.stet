@@ -1,4 +1,4 @@
-// Why a timeline never goes back: each of its lines runs forward, and meets the next.
+// Why a timeline never goes back, and leaves no pulse outside the tolerance.
 part of timeline
 
 spec fn falls_in(pieces: [Piece], at: Int, hub_time: Int) -> Bool {
@@ -59,6 +59,7 @@ proof fn keeps_order_in_piece(pieces: [Piece], at: Int, earlier: Int, later: Int
   }
 }
 
+// Each line runs forward, and meets the next.
 proof fn keeps_order_across(pieces: [Piece], i: Int, j: Int, earlier: Int, later: Int) {
   require are_laid_out(pieces), run_forward(pieces), earlier <= later
   require falls_in(pieces, i, earlier), falls_in(pieces, j, later)
@@ -74,5 +75,33 @@ proof fn keeps_order_across(pieces: [Piece], i: Int, j: Int, earlier: Int, later
   } else {
     prove i == j
     keeps_order_in_piece(pieces, i, earlier, later)
+  }
+}
+
+// No pulse is inside a bridge, so each is moved by the line of a segment that it's in.
+proof fn keeps_pulses_close(
+  timeline: Timeline,
+  parts: [Segment],
+  pulses: [Pulse],
+  tolerance: Time,
+) {
+  spec pieces = timeline.pieces
+
+  require are_in_order(pulses), segments.cover(parts, pulses), pieces.size == parts.size
+  require every at, piece in pieces {
+    piece.segment == parts[at] and piece.is_fitted_to(pulses, tolerance)
+  }
+
+  claim every pulse in pulses {
+    -tolerance <= timeline.at(pulse.hub_time) - pulse.reference_time <= tolerance
+  }
+
+  prove every i in 0..pulses.size {
+    -tolerance <= timeline.at(pulses[i].hub_time) - pulses[i].reference_time <= tolerance
+  } by {
+    at = parts.find_last_where(segment => segment.first <= i) else 0
+    prove parts[at].first <= i <= parts[at].last and (at == parts.size - 1 or i < parts[at].last)
+    is_moved_by_its_piece(timeline, at, pulses[i].hub_time)
+    prove line_in(pieces, at, pulses[i].hub_time) == pieces[at].correction.line()
   }
 }
