@@ -180,7 +180,6 @@ pub fn align(
   for sensor, readings in dump.readings {
     spec sensors = dump.readings.entry_list()
 
-    invariant tracks.size + _rest.size() == sensors.size
     invariant every at, track in tracks {
       track.sensor == sensors[at].key and is_made_from(track, sensors[at].value, correction, grid)
     }

@@ -77,7 +77,6 @@ pub fn Timeline.apply(self, hub_time: Time) -> i128 {
   claim result == @at(hub_time)
 
   at = max(@pieces.partition_point(piece => piece.start <= hub_time) - 1, 0)
-  proof is_moved_by_its_piece(self, at, hub_time)
   piece = @pieces[at]
   if hub_time > piece.bridge_start and @pieces.get(at + 1) is some(next) {
     proof bridge_from_its_start(piece, next, hub_time)

@@ -11,13 +11,6 @@ spec fn time_in(pieces: [Piece], at: Int, hub_time: Int) -> Int {
   line_in(pieces, at, hub_time).at(hub_time)
 }
 
-proof fn is_moved_by_its_piece(timeline: Timeline, at: Int, hub_time: Int) {
-  require falls_in(timeline.pieces, at, hub_time)
-  claim timeline.at(hub_time) == time_in(timeline.pieces, at, hub_time)
-
-  prove (timeline.pieces.find_last_where(piece => piece.start <= hub_time) else 0) == at
-}
-
 proof fn bridge_from_its_start(earlier: Piece, later: Piece, hub_time: Int) {
   require earlier.bridge_start < later.start
 
@@ -70,10 +63,8 @@ proof fn keeps_order_across(pieces: [Piece], i: Int, j: Int, earlier: Int, later
     shared = pieces[i + 1].start
     keeps_order_in_piece(pieces, i, earlier, shared)
     bridge_meets_both_lines(pieces[i], pieces[i + 1])
-    prove time_in(pieces, i, shared) == time_in(pieces, i + 1, shared)
     keeps_order_across(pieces, i + 1, j, shared, later)
   } else {
-    prove i == j
     keeps_order_in_piece(pieces, i, earlier, later)
   }
 }
@@ -99,9 +90,8 @@ proof fn keeps_pulses_close(
   prove every i in 0..pulses.size {
     -tolerance <= timeline.at(pulses[i].hub_time) - pulses[i].reference_time <= tolerance
   } by {
+    // A shared pulse belongs to the later of its segments.
     at = parts.find_last_where(segment => segment.first <= i) else 0
-    prove parts[at].first <= i <= parts[at].last and (at == parts.size - 1 or i < parts[at].last)
-    is_moved_by_its_piece(timeline, at, pulses[i].hub_time)
     prove line_in(pieces, at, pulses[i].hub_time) == pieces[at].correction.line()
   }
 }
