@@ -148,6 +148,13 @@ pub fn align(
     }
   }
 
+  // A dump whose pulses are refused fails in just that way.
+  claim if raw_dump.parse(contents) returns parsed {
+    if timeline.fit(parsed.pulses, tolerance, segment_length) fails Failure(refusal) {
+      fails Failure(failure) and identical(failure, refusal)
+    }
+  }
+
   // If a pulse is said to miss, then it or one of the two that are given with it is really wrong.
   claim if raw_dump.parse(contents) returns parsed {
     if fails Failure { reason: :pulse_misses, .. } {
