@@ -71,9 +71,9 @@ A hub's dumps are accepted one at a time, in the order that they arrive, and a l
 if the server has no memory to hold it, and should then be sent again. It counts as a new upload, so
 it replaces any repair that was sent meanwhile.
 
-The drift is the straight line whose worst error is smallest. Samples are at the multiples of the
-hub's `period_us`, and are interpolated linearly, except between readings that are more than its
-optional `max_gap_us` apart.
+The drift is the straight line whose worst error is smallest, or one such line for each segment if the
+hub has `segment_us`. Samples are at the multiples of the hub's `period_us`, and are interpolated
+linearly, except between readings that are more than its optional `max_gap_us` apart.
 
 One wrong digit in a pulse or a reading can stretch a dump over good samples. To stop that, a hub may
 declare two limits. Without one, there's no such limit.
@@ -95,6 +95,42 @@ its number, times and `line`. No straight line brings all three within the toler
 of the three is wrong, and it may not be the one that's named. A failure that an earlier release
 stored has no `conflicts_with`.
 
+### A clock whose drift changes
+
+A crystal speeds up and slows down with its room, so one line may not fit a long dump. A hub that
+declares `segment_us`, from 1 to 2^53 - 1, has its dumps' pulses divided into segments.
+
+A segment ends at the first pulse that gives it three pulses or more, and a length of `segment_us` or
+more on the hub's clock. The next starts at that same pulse. Pulses that are left over join the last
+complete segment, so **the last may be about twice as long**. If none is complete, there's just one.
+
+Each segment's line moves the readings in it, and the first and last lines also move those outside the
+pulses. A shared pulse is corrected by the later line. From the pulse before it, readings follow a
+*bridge*, which is the straight line between those two pulses' corrected times, so time doesn't jump.
+Samples run straight across segments, and the dump still makes one version for each sensor.
+
+**To choose `segment_us`,** go by how fast the drift changes. If it changes steadily by D ppm over a
+segment of S seconds, the line misses by about D × S / 16 microseconds, plus the pulses' jitter. So
+twice the length misses by four times as much, and the tolerance has to allow for that in the last
+segment. A clock that swings 1 ppm either way over a day misses by up to 60 in an hour, and 240 in
+two, so at a tolerance of 500, use an hour: 3600000000.
+- Don't make it shorter than you need. A segment with few pulses follows their jitter, so it reports a
+  larger drift, may pass `max_drift_ppm`, and is less likely to catch a wrong pulse.
+- Keep it over a thousandth of your longest dump, which may have 1,000 segments.
+- **A long gap between pulses can still fail its segment,** which has to stretch across the gap.
+
+After `too_few_pulses`, the checks come in this order:
+1. `too_many_segments`, if there are more than 1,000.
+2. `pulse_misses`, for the earliest segment that no line fits. All three pulses are from that segment,
+   and are numbered from the start of the dump.
+3. `clock_reversed`, if a segment's line or a bridge doesn't run forward. Jitter can reverse a bridge
+   whose pulses are within twice the tolerance of each other, even if their reference times advance.
+4. `drift_too_large`, for the earliest segment that's past `max_drift_ppm`. Bridges aren't held to it.
+5. `reading_too_far`, from the dump's first and last pulses, and then the rest.
+
+The `clock` then has `segments`, a list of `{first_pulse, last_pulse, drift_ppm}` with pulses numbered
+from 1. Its own `drift_ppm` is that of the segment that's furthest from zero, or the earliest of those.
+
 ## Routes
 
 `POST /join` and `POST /login` take `{name, password}` and return a bearer token, which `POST /logout`
@@ -108,7 +144,7 @@ are under `/labs/LAB`. A lab's members are managers and analysts, and its collec
 | `DELETE /members/ID` | managers, or that member | Removes a member |
 | `POST /keys {label, password}` | managers | Makes a key, which is shown once. The password is needed from ten minutes after logging in |
 | `GET /keys`, `DELETE /keys/ID` | managers | Lists or revokes keys |
-| `PUT /hubs/HUB {period_us, tolerance_us, max_gap_us, max_drift_ppm, max_extrapolation_us}` | managers | Declares a hub. An optional setting that's left out is removed |
+| `PUT /hubs/HUB {period_us, tolerance_us, max_gap_us, max_drift_ppm, max_extrapolation_us, segment_us}` | managers | Declares a hub. An optional setting that's left out is removed |
 | `POST /hubs/HUB/dumps` | managers, keys | Accepts a dump, with 202. Send an `Idempotency-Key` to retry safely |
 | `GET /dumps/ID` | members, keys | Shows what became of a dump |
 | `GET /dumps`, `GET /dumps/ID/raw` | members | Lists dumps, or downloads one that was aligned |
@@ -125,8 +161,8 @@ take a `limit`, and a `cursor`, which is the last page's `next`.
 
 The numbers are those of the rules in NOTES.md. The proofs take the store's library on trust. They
 start from an empty store, and don't rule out a panic, which would fail a request or a dump. Those of
-rules 4 and 8 start from the parsed dump, and from the settings and limits that the worker passes in.
-That those are the ones that the dump arrived with is only tested.
+rules 4, 8, 10 and 11 start from the parsed dump, and from the settings and limits that the worker
+passes in. That those are the ones that the dump arrived with is only tested.
 
 Proved:
 - (1) A new version has the samples that it's given inside their span, and exactly those of the
@@ -138,20 +174,29 @@ Proved:
 - (3) No route or job leaves a series with a gap in its version numbers, a latest number that isn't
   its highest, or a version whose stored samples are out of order. None removes a hub or changes its
   period.
-- (4) If a dump is aligned, one straight line brings every pulse within the tolerance, and that same
-  line moves every sensor's readings. A sensor gets a sample at just those grid times that have a
-  reading, or are between two that are within `max_gap_us`. Its value is that reading's, or is between
-  those two. That it's the linear interpolation is only tested.
-- (4) If any straight line fits a dump's two or more pulses, and their reference times strictly
-  increase, aligning it can only fail with `drift_too_large`, `reading_too_far`, `out_of_range` or
-  `too_many_samples`.
+- (4) If a dump is aligned, one correction brings every pulse within the tolerance, and that same
+  correction moves every sensor's readings. It's a straight line for each segment, which fits all of
+  that segment's pulses, with bridges between them. A sensor gets a sample at just those grid times
+  that have a reading, or are between two that are within `max_gap_us`. Its value is that reading's,
+  or is between those two. That it's the linear interpolation is only tested.
+- (10) That correction never gives a later hub time an earlier corrected time.
+- Segments start and end as described above, and the pulses are refused with `too_many_segments` just
+  when they make more than 1,000. Once each segment has its line, they're refused just when a line or
+  a bridge doesn't run forward, with `clock_reversed`.
+- (11) Without `segment_us` there's one segment, and one segment is corrected by just the line that's
+  fitted to all the pulses. That such a dump's samples or failure are the same with and without the
+  setting is only tested.
+- (4) If any straight line fits a dump's two or more pulses, which make one segment, and their
+  reference times strictly increase, aligning it can only fail with `drift_too_large`,
+  `reading_too_far`, `out_of_range` or `too_many_samples`.
 - (4) A `pulse_misses` failure gives three different pulses, each with its own number, times and line,
-  and no straight line brings all three within the tolerance. Which of them is named is only tested.
-- (8) An aligned dump's line is within `max_drift_ppm`, and its readings are within
-  `max_extrapolation_us` of its pulses. Once its pulses are fitted, a dump fails with `drift_too_large`
-  just when the fitted line is past the first limit, and otherwise with `reading_too_far`, at the first
-  such line, just when a reading is past the second. The limits don't change the line that's used.
-  The `drift_ppm` that's reported is only tested.
+  and no straight line brings all three within the tolerance. They're all in one segment, and a line
+  fits each segment before it. Which of them is named is only tested.
+- (8) Each of an aligned dump's segments has a line within `max_drift_ppm`, and its readings are
+  within `max_extrapolation_us` of its pulses. Once its pulses are fitted, a dump fails with
+  `drift_too_large` just when a segment's line is past the first limit, and otherwise with
+  `reading_too_far`, at the first such line, just when a reading is past the second. The limits don't
+  change the correction. The `drift_ppm` that's reported, and which segment's it is, are only tested.
 - (5) No route or job removes a dump, changes the hub or settings that it arrived with, or changes
   its bytes while it's waiting.
 - (7) The check that gives access to a lab lets in its managers, its analysts only to read, its own
@@ -172,6 +217,8 @@ Checked at run time, on every change:
 
 Only tested:
 - Reading dumps, the limits on their size, and comparing versions.
+- The `segments` that a `clock` lists, and that each of several gets the line that its pulses alone
+  would. Drawn dumps are compared with a plain version of the rules.
 - (9) That a dump which was cut inside a record is refused. Drawn dumps are cut at every byte.
 - (5) That a hub's uploads are accepted in the order that they arrived, and that each accepted dump
   does get aligned, through crashes, power losses and full disks.
