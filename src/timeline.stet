@@ -154,6 +154,22 @@ spec fn has_line(segment: Segment, pulses: [Pulse], tolerance: Time) -> Bool {
   }
 }
 
+// The failure's three pulses are all in one segment, and a line fits each segment before that one.
+spec fn is_first_miss(
+  failure: Failure,
+  parts: [Segment],
+  pulses: [Pulse],
+  tolerance: Time,
+) -> Bool {
+  any missed in parts {
+    missed.last < pulses.size
+      and drift.shows_conflict(failure, pulses[missed.first..=missed.last], tolerance, missed.first)
+      and every segment in parts {
+        segment.first >= missed.first or has_line(segment, pulses, tolerance)
+      }
+  }
+}
+
 // With no `length`, all the pulses make one segment.
 pub fn fit(pulses: [Pulse], tolerance: Time, length: Interval?) -> Timeline {
   proved require are_in_order(pulses)
@@ -177,14 +193,9 @@ pub fn fit(pulses: [Pulse], tolerance: Time, length: Interval?) -> Timeline {
     fails Failure(failure) and drift.shows_conflict(failure, pulses, tolerance, 0)
   }
 
-  // Those three pulses are all in one segment, and a line fits each segment before that one.
   claim if fails Failure { reason: :pulse_misses, .. } {
-    fails Failure(failure) and any missed in segments.split(pulses, length) {
-      drift.shows_conflict(failure, pulses[missed.first..=missed.last], tolerance, missed.first)
-        and every segment in segments.split(pulses, length) {
-          segment.first >= missed.first or has_line(segment, pulses, tolerance)
-        }
-    }
+    fails Failure(failure)
+      and is_first_miss(failure, segments.split(pulses, length), pulses, tolerance)
   }
 
   // Once every segment has its line, only a line or a bridge that doesn't run forward is refused.
@@ -243,7 +254,23 @@ fn fit_pieces(pulses: [Pulse], parts: [Segment], tolerance: Time) -> List<Piece>
   }
 
   claim succeeds or fails Failure { reason: :pulse_misses, .. }
+  claim if fails {
+    fails Failure(failure)
+      and drift.shows_conflict(failure, pulses, tolerance, 0)
+      and is_first_miss(failure, parts, pulses, tolerance)
+  }
 
+  claim if parts.size == 1 {
+    if drift.fit(pulses, tolerance) returns only { succeeds and result[0].correction == only }
+  }
+
+  claim every line: Line {
+    if parts.size == 1 and drift.advance(pulses) and line.fits_all(pulses, tolerance) {
+      succeeds and result[0].correction.line().rise > 0
+    }
+  }
+
+  prove if parts.size == 1 { pulses[parts[0].first..=parts[0].last] == pulses }
   parts.map(segment => fit_piece(pulses, segment, tolerance))
 }
 
@@ -263,6 +290,10 @@ fn fit_piece(pulses: [Pulse], segment: Segment, tolerance: Time) -> Piece {
         tolerance,
         segment.first,
       )
+  }
+
+  claim if drift.fit(pulses[segment.first..=segment.last], tolerance, segment.first) returns line {
+    succeeds and result.correction == line
   }
 
   Segment { first, last } = segment
