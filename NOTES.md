@@ -1,10 +1,14 @@
 # Notes
 
 ## Open questions
-None.
+- Should a re-upload's seam replace samples that are already there? A repair of the middle of a dump
+  has a seam that reaches back to the dump before, over good samples. Filling all of it would break
+  rule 1, so only its holes are filled, and only they count as its samples. The price is that a seam's
+  sample stays as it was when a reading at either end is repaired, until a dump's own span covers it.
 
 ## Rules that must always hold
-1. A re-upload changes none of my samples outside the span that it covers.
+1. A re-upload changes none of my samples outside the span that it covers. Its seam only adds samples
+   at times that had none.
 2. A version that I could read once always reads the same, and its raw dump is kept.
 3. Times in a series strictly increase, so none appears twice.
 4. Either every sync pulse ends up within my tolerance, under the very correction that moves the
@@ -20,13 +24,23 @@ None.
 10. Segments never put my readings out of order: within a dump, a later hub time never gets an
     earlier corrected time.
 11. A dump with one segment gives the same samples or failure as from a hub without `segment_us`.
+12. No sample is made across a seam that's longer than I allow.
+13. A seam's sample is always between the values of two readings that I sent for that sensor.
+14. A hub that has never had `max_seam_us` gives the same versions as before there were seams.
 
 ## Other rules
 - A series is one sensor of one hub. Two hubs' sensors of the same name are separate series.
 - A dump's span is worked out for each sensor, from its first reading to its last. Everything in that
   span is replaced, so a gap in a re-upload removes the earlier samples there.
 - Every sensor in an aligned dump gets a new version, even if no sample changed.
-- No sample is made between the last reading of one dump and the first of the next.
+- No sample is made between the last reading of one dump and the first of the next, unless that seam
+  is filled. It is if both dumps arrived with `max_seam_us`, and it's no longer than the later
+  upload's `max_seam_us` or `max_gap_us`.
+- A seam starts at the closest last reading that's strictly before its end, or of a tie, the one sent
+  last. If that dump arrived without `max_seam_us`, no reading further back is tried.
+- A gap in an earlier dump is a hole like any other, if a later dump's seam crosses it.
+- A seam's samples count in its version's `samples`, the dump's 2,000,000 and the lab's quota, but
+  don't move the version's `from_us`.
 - Readings before the first pulse or after the last are corrected by the first or the last
   segment's line, as far out as the hub's `max_extrapolation_us` allows.
 - Of a sensor's readings that land on the same microsecond, the last is used.
