@@ -26,6 +26,7 @@ data Declaration is Json {
   max_drift_ppm: MaxDrift?,
   max_extrapolation_us: Time?,
   segment_us: Interval?,
+  max_seam_us: Interval?,
 }
 
 data HubView is Json {
@@ -36,6 +37,7 @@ data HubView is Json {
   max_drift_ppm: MaxDrift?,
   max_extrapolation_us: Time?,
   segment_us: Interval?,
+  max_seam_us: Interval?,
 }
 
 fn view(name: Str, hub: Hub) -> HubView {
@@ -47,6 +49,7 @@ fn view(name: Str, hub: Hub) -> HubView {
     max_drift_ppm: hub.limits.max_drift,
     max_extrapolation_us: hub.limits.max_extrapolation,
     segment_us: hub.segment_length,
+    max_seam_us: hub.max_seam,
   }
 }
 
@@ -78,6 +81,7 @@ fn declare(
       tolerance: wanted.tolerance_us,
       limits,
       segment_length: wanted.segment_us,
+      max_seam: wanted.max_seam_us,
     }
 
     state.hubs.put((lab, hub), Private(lab, declared))

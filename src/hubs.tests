@@ -30,6 +30,7 @@ test "a hub's optional settings are shown, changed and removed, and a bad one ch
     ("max_drift_ppm", 0, 1_000_000),
     ("max_extrapolation_us", 0, (1 << 53) - 1),
     ("segment_us", 1, (1 << 53) - 1),
+    ("max_seam_us", 1, (1 << 53) - 1),
   )
   plain = json.object().put("period_us", 10).put("tolerance_us", 2)
   with_server(() => {

@@ -43,6 +43,7 @@ pub data Hub {
   tolerance: Time,
   limits: Limits = Limits {},
   segment_length: Interval? = none,
+  max_seam: Interval? = none,
 }
 
 pub data NewVersion { sensor: Text, version: Int, samples: Int }

@@ -100,7 +100,7 @@ fn align(job: jobs.Job<DumpId>) -> Outcome {
     (find(state, viewer, id), Frozen.of(inbox.contents_of(state, viewer, id)))
   })
 
-  Hub { grid, tolerance, limits, segment_length } = dump.settings
+  Hub { grid, tolerance, limits, segment_length, .. } = dump.settings
   aligned = cores.compute(
     () => Frozen.of(alignment.align(contents, grid, tolerance, limits, segment_length))
   ) catch failure {
