@@ -4,7 +4,7 @@ import ./drift { Line, MaxDrift }
 import ./failures { Failure }
 import ./raw_dump { RawDump, Reading }
 import ./resample { Grid, Interval }
-import ./samples { Sample, Span, Time, strictly_increase }
+import ./samples { Holes, Sample, Span, Time, is_in_any, strictly_increase }
 import ./segments
 import ./timeline { Piece, Timeline }
 
@@ -14,14 +14,16 @@ const max_samples = 2_000_000
 // What a hub's sound dumps stay within. One that goes further is taken to be damaged.
 pub data Limits { max_drift: MaxDrift? = none, max_extrapolation: Time? = none }
 
-// `span` runs from the sensor's first reading to its last, and is what the samples replace.
+// `span` runs from the sensor's first reading to its last, and is what the samples replace. They
+// also fill `holes`, once the track has been given its seam.
 pub type Track {
   pub readonly sensor: Text,
   pub readonly span: Span,
   pub readonly samples: List<Sample>,
+  pub readonly holes: Holes = [],
 }
   claim strictly_increase(@samples)
-  claim every sample in @samples { @span.has(sample.time) }
+  claim every sample in @samples { @span.has(sample.time) or is_in_any(@holes, sample.time) }
 
 pub Track is Equal
 
@@ -29,6 +31,17 @@ pub fn Track.new(sensor: Str, span: Span, take samples: List<Sample>) -> Track {
   proved require strictly_increase(samples) and every sample in samples { span.has(sample.time) }
 
   Track { sensor, span, samples }
+}
+
+// Returns the track with these samples before its own.
+pub fn Track.with_seam(self, take holes: Holes, take seam: List<Sample>) -> Track {
+  proved require @holes.is_empty() and strictly_increase(seam)
+  proved require every sample in seam {
+    is_in_any(holes, sample.time) and sample.time < @span.first
+  }
+
+  seam.extend(@samples)
+  Track { sensor: @sensor, span: @span, samples: seam, holes }
 }
 
 // Pulses are numbered from 1.

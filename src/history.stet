@@ -5,9 +5,9 @@ import ./access { Viewer }
 import ./alignment { Track }
 import ./blocks { has_or_is_full, is_in_piece }
 import ./layout { Layout, Piece, latest_at, takes_from }
-import ./samples { Sample, Span, includes, strictly_increase }
+import ./samples { Cover, Sample, Span, includes, is_in_any, strictly_increase }
 import ./state { SeriesId, State, Version }
-import ./stored { Versions, has_sample, is_at, is_before, source_of, span_of }
+import ./stored { Versions, cover_of, has_sample, is_at, is_before, source_of }
 
 // Adds the next version of a series, and returns its number.
 pub fn add_version(
@@ -24,11 +24,12 @@ pub fn add_version(
     stored.is_sound(state) and result == stored.latest_of(old state, series_id) + 1
   }
 
-  // The new version has the track's samples in its span, and those of the version before elsewhere.
+  // The new version has the track's samples in its span and its holes, and those of the version
+  // before elsewhere.
   claim if stored.is_sound(old state) {
     every sample: Sample {
       has_sample(state, series_id, result, sample)
-        == if track.span.has(sample.time) {
+        == if track.span.has(sample.time) or is_in_any(track.holes, sample.time) {
           includes(track.samples, sample)
         } else {
           has_sample(old state, series_id, result - 1, sample)
@@ -40,12 +41,19 @@ pub fn add_version(
   key = (lab, hub, track.sensor[..])
   series = SeriesId { lab, hub, sensor: track.sensor }
   number = if state.latest.get(key) is some(latest) { viewer.open(latest) + 1 } else { 1 }
-  version = Version { dump, span: track.span, sample_count: track.samples.size, created_at: now }
+  version = Version {
+    dump,
+    span: track.span,
+    sample_count: track.samples.size,
+    created_at: now,
+    holes: track.holes,
+  }
+
   state.versions.insert((series, number), Private(lab, version))
   blocks.add(edit state.blocks, series, number, track.samples)
   state.latest.put(key, Private(lab, number))
   prove stored.only_adds_versions(old state, state)
-  prove span_of(state.versions, series, number) == track.span
+  prove cover_of(state.versions, series, number) == Cover { span: track.span, holes: track.holes }
   prove every other: SeriesId {
     stored.latest_of(state, other)
       == if other == series { number } else { stored.latest_of(old state, other) }
@@ -69,19 +77,25 @@ pub fn layout_of(state: State, viewer: Viewer, series: SeriesId, number: Int) ->
 
   if not state.versions.has((series, number)) { fail error.not_found() }
 
-  spans = spans_through(state.versions, viewer, series, number)
+  covers = covers_through(state.versions, viewer, series, number)
   prove if stored.are_numbered(state.versions, series) {
     every time: Int {
-      latest_at(spans, 0, number, time) == source_of(state.versions, series, number, time)
+      latest_at(covers, 0, number, time) == source_of(state.versions, series, number, time)
     }
   }
 
-  Layout.of(spans)
+  Layout.of(covers)
 }
 
-fn spans_through(versions: Versions, viewer: Viewer, series: SeriesId, number: Int) -> List<Span> {
+fn covers_through(
+  versions: Versions,
+  viewer: Viewer,
+  series: SeriesId,
+  number: Int,
+) -> List<Cover> {
   claim if stored.are_numbered(versions, series) and versions.row((series, number)) is not none {
-    result.size == number and every at, span in result { span_of(versions, series, at + 1) == span }
+    result.size == number
+      and every at, cover in result { cover_of(versions, series, at + 1) == cover }
   }
 
   spec is_sound =
@@ -97,28 +111,30 @@ fn spans_through(versions: Versions, viewer: Viewer, series: SeriesId, number: I
     orders_by_number(series, number, key.1)
   }
 
-  var spans = List<Span>()
+  var covers = List<Cover>()
   for row in rows {
-    invariant if is_sound { spans.size <= number }
+    invariant if is_sound { covers.size <= number }
     invariant if is_sound {
-      every at, span in spans { span_of(versions, series, at + 1) == span }
+      every at, cover in covers { cover_of(versions, series, at + 1) == cover }
     }
 
     invariant if is_sound {
       every key: (SeriesId, Int) {
         (_rest.rows_left().get(key) is not none)
-          == (key.0 == series and spans.size < key.1 <= number)
+          == (key.0 == series and covers.size < key.1 <= number)
       }
     }
 
     prove if is_sound {
-      versions.row((series, spans.size + 1)) is not none and row.key().1 == spans.size + 1
+      versions.row((series, covers.size + 1)) is not none and row.key().1 == covers.size + 1
     }
 
-    spans.push(viewer.open(row.value()).span)
+    saved = row.value()
+    version = viewer.open(saved)
+    covers.push(Cover { span: version.span, holes: version.holes })
   }
 
-  spans
+  covers
 }
 
 proof fn is_under(series: SeriesId, key: (SeriesId, Int)) {

@@ -52,6 +52,24 @@ fn saved(viewer: Viewer, uploads: [Upload]) -> (State, List<List<F64?>>) {
   (state, copies)
 }
 
+fn samples_at(times: [Int], value: F64) -> List<Sample> {
+  times.map(time => Sample { time, value })
+}
+
+test "a version has its seam's samples in its holes, and the earlier samples between them" {
+  (viewer, now) = (access.viewer_for_worker("lab"), Moment.epoch())
+  var state = State()
+  earlier = Track("a", Span { first: 2, last: 9 }, samples_at([2, 4, 9], 1.0))
+  later = Track("a", Span { first: 5, last: 5 }, samples_at([5], 2.0))
+    .with_seam([Span { first: 0, last: 1 }, Span { first: 3, last: 3 }], samples_at([0, 1, 3], 2.0))
+  for track in [earlier, later] { _ = add_version(edit state, viewer, "h", track, "dump", now) }
+
+  layout = layout_of(state, viewer, series, 2)
+  found = first_batch(state, viewer, series, layout, Span { first: 0, last: 9 }, 10).samples
+  expect found.map(sample => sample.time) == [0, 1, 2, 3, 4, 5, 9]
+  expect found.map(sample => sample.value) == [2.0, 2.0, 1.0, 2.0, 1.0, 2.0, 1.0]
+}
+
 test "every version reads back in batches, through any window" (
   uploads: [Upload; 4],
   from: Length,

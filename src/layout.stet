@@ -1,6 +1,6 @@
 // Says where a version's samples are. Each version stores only the samples of the dump that made
 // it, and takes the rest from earlier versions, so a re-upload never rewrites anything.
-import ./samples { Span, max_time }
+import ./samples { Cover, Span, max_time }
 
 // In this span, the samples are those that were stored with this version.
 pub data Piece { span: Span, version: Int }
@@ -27,54 +27,51 @@ spec fn covers(pieces: [Piece], time: Int) -> Bool {
 }
 
 // Of the versions after `start` and up to `end`, the latest whose dump covers this time, or else 0.
-pub spec fn latest_at(spans: [Span], start: Int, end: Int, time: Int) -> Int {
+pub spec fn latest_at(dumps: [Cover], start: Int, end: Int, time: Int) -> Int {
   claim result == 0 or start < result <= end
   decreases end - start
 
-  if end <= start or end < 1 or end > spans.size { return 0 }
-  span = spans[end - 1]
-  if span.first <= time <= span.last { end } else { latest_at(spans, start, end - 1, time) }
+  if end <= start or end < 1 or end > dumps.size { return 0 }
+  if dumps[end - 1].has(time) { end } else { latest_at(dumps, start, end - 1, time) }
 }
 
-// Returns the layout of a series' version, given the spans of its dumps from version 1 up to it.
-pub fn Layout.of(spans: [Span]) -> Layout {
+// Returns the layout of a series' version, given what its dumps cover from version 1 up to it.
+pub fn Layout.of(dumps: [Cover]) -> Layout {
   claim every time: Int, version: Int {
     takes_from(result.pieces, time, version)
-      == (version > 0 and version == latest_at(spans, 0, spans.size, time))
+      == (version > 0 and version == latest_at(dumps, 0, dumps.size, time))
   }
 
-  if spans.is_empty() { Layout {} } else { layout_between(spans, 0, spans.size) }
+  if dumps.is_empty() { Layout {} } else { layout_between(dumps, 0, dumps.size) }
 }
 
-// Outside the span of the latest dump, its version has the same samples as the one before.
-pub proof fn reupload_changes_only_its_span(spans: [Span], time: Int, version: Int) {
-  require spans.last() is some(reupload) and not reupload.has(time)
-  claim takes_from(Layout.of(spans).pieces, time, version)
-    == takes_from(Layout.of(spans[..spans.size - 1]).pieces, time, version)
+// Outside what the latest dump covers, its version has the same samples as the one before.
+pub proof fn reupload_changes_only_its_span(dumps: [Cover], time: Int, version: Int) {
+  require dumps.last() is some(reupload) and not reupload.has(time)
+  claim takes_from(Layout.of(dumps).pieces, time, version)
+    == takes_from(Layout.of(dumps[..dumps.size - 1]).pieces, time, version)
 }
 
 // This works by halves, since adding one dump at a time takes quadratic time on a long history.
-fn layout_between(spans: [Span], start: Int, end: Int) -> Layout {
-  require 0 <= start < end <= spans.size
+fn layout_between(dumps: [Cover], start: Int, end: Int) -> Layout {
+  require 0 <= start < end <= dumps.size
   claim terminates
   decreases end - start
   claim every time: Int, version: Int {
     takes_from(result.pieces, time, version)
-      == (version > 0 and version == latest_at(spans, start, end, time))
+      == (version > 0 and version == latest_at(dumps, start, end, time))
   }
 
-  if end - start == 1 {
-    return Layout { pieces: [Piece { span: spans[start], version: end }] }
-  }
+  if end - start == 1 { return layout_of_one(dumps[start], end) }
 
   middle = start + (end - start) / 2
-  (earlier, later) = (layout_between(spans, start, middle), layout_between(spans, middle, end))
+  (earlier, later) = (layout_between(dumps, start, middle), layout_between(dumps, middle, end))
   prove every time: Int {
-    latest_at(spans, start, end, time)
-      == if latest_at(spans, middle, end, time) > 0 {
-        latest_at(spans, middle, end, time)
+    latest_at(dumps, start, end, time)
+      == if latest_at(dumps, middle, end, time) > 0 {
+        latest_at(dumps, middle, end, time)
       } else {
-        latest_at(spans, start, middle, time)
+        latest_at(dumps, start, middle, time)
       }
   }
 
@@ -88,10 +85,20 @@ fn layout_between(spans: [Span], start: Int, end: Int) -> Layout {
 
   prove every time: Int {
     covers(later.pieces, time)
-      == takes_from(later.pieces, time, latest_at(spans, middle, end, time))
+      == takes_from(later.pieces, time, latest_at(dumps, middle, end, time))
   }
 
   earlier.overlaid_by(later)
+}
+
+fn layout_of_one(dump: Cover, version: Int) -> Layout {
+  claim every time: Int, source: Int {
+    takes_from(result.pieces, time, source) == (source == version and dump.has(time))
+  }
+
+  own = Layout { pieces: [Piece { span: dump.span, version }] }
+  if dump.holes.is_empty() { return own }
+  Layout { pieces: dump.holes.map(span => Piece { span, version }) }.overlaid_by(own)
 }
 
 spec fn shows(under: [Piece], over: [Piece], time: Int, version: Int) -> Bool {

@@ -11,6 +11,18 @@ pub data Span { first: Time, last: Time } where first <= last
 
 pub fn Span.has(self, time: Int) -> Bool { @first <= time <= @last }
 
+// The parts of a seam that had no samples, in order.
+pub type Holes = List<Span> where every i in 1..it.size { it[i - 1].last < it[i].first }
+
+// The times that a dump decides: its own span, and the holes that it fills in the seam before that.
+pub data Cover { span: Span, holes: Holes = [] }
+
+pub spec fn Cover.has(self, time: Int) -> Bool { @span.has(time) or is_in_any(@holes, time) }
+
+pub spec fn is_in_any(spans: [Span], time: Int) -> Bool {
+  any span in spans { span.first <= time <= span.last }
+}
+
 // The limit keeps the difference of two values finite.
 pub type Value = F64 where -1e300 <= it <= 1e300
 

@@ -50,7 +50,7 @@ data VersionView is Json {
 }
 
 fn version_view(number: Int, version: Version) -> VersionView {
-  Version { dump, span, sample_count, created_at } = version
+  Version { dump, span, sample_count, created_at, .. } = version
   VersionView {
     version: number,
     dump,

@@ -9,7 +9,7 @@ import server/store
 import ./alignment { ClockReport, Limits }
 import ./failures { Failure }
 import ./resample { Grid, Interval }
-import ./samples { Sample, Span, Time }
+import ./samples { Holes, Sample, Span, Time }
 import ./stored
 
 pub type LabName = Text where not it.is_blank() and it.char_count() <= 80
@@ -73,8 +73,15 @@ pub DumpIndexes is store.Indexes<(Text, Text), Private<Dump>> {
 pub data SeriesId { lab: Text, hub: Text, sensor: Text }
 pub SeriesId is Ordered
 
-// A version is the one before it, with the samples in `span` replaced by those that `dump` made.
-pub data Version { dump: Text, span: Span, sample_count: Int, created_at: Moment }
+// A version is the one before it, with the samples that `dump` made. They replace those in `span`,
+// and fill `holes`.
+pub data Version {
+  dump: Text,
+  span: Span,
+  sample_count: Int,
+  created_at: Moment,
+  holes: Holes = [],
+}
 
 // What counts toward a lab's quotas. `raw_bytes` leaves out dumps that have failed.
 pub data Usage { raw_bytes: Int = 0, samples: Int = 0 }
@@ -186,7 +193,7 @@ pub State is saved_state.Stored {
     })
 
     tx.guard_rule(
-      "a version's samples are in order, on its hub's grid and in its span",
+      "a version's samples are in order, on its hub's grid and in its span or holes",
       samples_fit,
     )
 

@@ -151,8 +151,8 @@ fn after_saving(sample_count: Int, blocks: [(Int, List<Int>)]) -> Text? {
   })
 }
 
-test "a version's samples are in order, on its hub's grid and in its span" {
-  rule = "a version's samples are in order, on its hub's grid and in its span"
+test "a version's samples are in order, on its hub's grid and in its span or holes" {
+  rule = "a version's samples are in order, on its hub's grid and in its span or holes"
   expect after_saving(0, []) is none
   expect after_saving(4, [(10, [10, 20]), (40, [40, 50])]) is none
   expect after_saving(3, [(10, [10, 30, 20])]) == rule
@@ -165,6 +165,30 @@ test "a version's samples are in order, on its hub's grid and in its span" {
   expect after_saving(1, [(20, [10])]) == rule  // under the wrong key
   expect after_saving(0, [(10, [])]) == rule
   expect after_saving(2, [(10, [10])]) == rule  // One was lost.
+}
+
+test "a sample that's before its version's span has to be in one of its holes" {
+  time = each(0..=7) * 10
+  broken = after_version_1(state => {
+    put_version(edit state, "second", aligned, 2, 1)
+    holes = [Span { first: 10, last: 20 }, Span { first: 40, last: 45 }]
+    version = Version {
+      dump: "second",
+      span: Span { first: 60, last: 60 },
+      sample_count: 1,
+      created_at: Moment.epoch(),
+      holes,
+    }
+
+    state.versions.put((series, 2), Private("lab", version))
+    put_block(edit state, 2, time, [time])
+  })
+
+  if time is 10 | 20 | 40 | 60 {
+    expect broken is none
+  } else {
+    expect broken == "a version's samples are in order, on its hub's grid and in its span or holes"
+  }
 }
 
 test "a version's dump is kept as it is" {

@@ -36,13 +36,17 @@ fn State.is_latest_highest(self, series: SeriesId) -> Bool {
 // Readers find a block by its key, so that has to be the time of its first sample.
 fn State.has_sound_samples(self, series: SeriesId, number: Int, version: Version) -> Bool {
   period = period_of(@hubs.get((series.lab, series.hub))) else return false
-  var earliest = Int(version.span.first), count = 0
+  spans = version.holes + [version.span]
+  var earliest = 0, count = 0, at = 0
   for row in @blocks.all().under((series, number)) {
     saved = row.value()
     block = opened(saved)
     if block.first()?.time != row.key().2 { return false }
     for sample in block {
-      if not (earliest <= sample.time <= version.span.last and sample.time % period == 0) {
+      while at < spans.size - 1 and spans[at].last < sample.time { at += 1 }
+      if not (earliest <= sample.time
+          and spans[at].has(sample.time)
+          and sample.time % period == 0) {
         return false
       }
 

@@ -2,14 +2,14 @@
 // they share no code with what reads or writes the rows.
 import server/private_rows { Private }
 import server/store
-import ./samples { Sample, Span, includes, strictly_increase }
+import ./samples { Cover, Sample, includes, strictly_increase }
 import ./state { SeriesId, State, Version }
 
 pub type Versions = store.Table<(SeriesId, Int), Private<Version>, store.OnDisk>
 pub type Blocks = store.Table<(SeriesId, Int, Int), Private<List<Sample>>, store.OnDisk>
 
-// Whether a version has this sample. It has those that its own dump made, and outside that dump's
-// span, those of the version before.
+// Whether a version has this sample. It has those that its own dump made, and outside what that
+// dump covers, those of the version before.
 pub spec fn has_sample(state: State, series: SeriesId, number: Int, sample: Sample) -> Bool {
   source = source_of(state.versions, series, number, sample.time)
   source > 0 and is_stored(state.blocks, series, source, sample)
@@ -21,17 +21,16 @@ pub spec fn source_of(versions: Versions, series: SeriesId, number: Int, time: I
   decreases number
 
   if number < 1 { return 0 }
-  if span_of(versions, series, number) is some(span) and span.first <= time <= span.last {
-    return number
-  }
+  if cover_of(versions, series, number) is some(cover) and cover.has(time) { return number }
 
   source_of(versions, series, number - 1, time)
 }
 
-// The span of the dump that made a version, or none if there's no such version.
-pub spec fn span_of(versions: Versions, series: SeriesId, number: Int) -> Span? {
+// What the dump that made a version covers, or none if there's no such version.
+pub spec fn cover_of(versions: Versions, series: SeriesId, number: Int) -> Cover? {
   row = try versions.row((series, number))
-  row.read(private_rows.read_as(row.owner))?.span
+  version = try row.read(private_rows.read_as(row.owner))
+  Cover { span: version.span, holes: version.holes }
 }
 
 // The samples in a block, which are none if there's no such block.
