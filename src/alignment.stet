@@ -4,21 +4,23 @@ import ./drift { Line, MaxDrift }
 import ./failures { Failure }
 import ./raw_dump { RawDump, Reading }
 import ./resample { Grid, Interval }
-import ./samples { Holes, Sample, Span, Time, is_in_any, strictly_increase }
+import ./samples { Holes, Sample, Span, Time, Value, is_in_any, strictly_increase }
 import ./segments
 import ./timeline { Piece, Timeline }
 
 // All of a dump's samples are saved in one change, so they have to fit in one.
-const max_samples = 2_000_000
+pub const max_samples = 2_000_000
 
 // What a hub's sound dumps stay within. One that goes further is taken to be damaged.
 pub data Limits { max_drift: MaxDrift? = none, max_extrapolation: Time? = none }
 
 // `span` runs from the sensor's first reading to its last, and is what the samples replace. They
-// also fill `holes`, once the track has been given its seam.
+// also fill `holes`, once the track has been given its seam. The two values are those readings'.
 pub type Track {
   pub readonly sensor: Text,
   pub readonly span: Span,
+  pub readonly first_value: Value,
+  pub readonly last_value: Value,
   pub readonly samples: List<Sample>,
   pub readonly holes: Holes = [],
 }
@@ -27,10 +29,15 @@ pub type Track {
 
 pub Track is Equal
 
-pub fn Track.new(sensor: Str, span: Span, take samples: List<Sample>) -> Track {
+pub fn Track.new(
+  sensor: Str,
+  span: Span,
+  take samples: List<Sample>,
+  values: (Value, Value),
+) -> Track {
   proved require strictly_increase(samples) and every sample in samples { span.has(sample.time) }
 
-  Track { sensor, span, samples }
+  Track { sensor, span, first_value: values.0, last_value: values.1, samples }
 }
 
 // Returns the track with these samples before its own.
@@ -41,7 +48,7 @@ pub fn Track.with_seam(self, take holes: Holes, take seam: List<Sample>) -> Trac
   }
 
   seam.extend(@samples)
-  Track { sensor: @sensor, span: @span, samples: seam, holes }
+  Track { ..self, samples: seam, holes }
 }
 
 // Pulses are numbered from 1.
@@ -246,8 +253,9 @@ fn track_of(
   claim succeeds or fails Failure { reason: :out_of_range | :too_many_samples, .. }
 
   corrected = correct(readings, correction)
-  span = Span { first: corrected[0].time, last: corrected[corrected.size - 1].time }
-  Track { sensor, span, samples: resample.resample(corrected, grid, room) }
+  (first, last) = (corrected[0], corrected[corrected.size - 1])
+  span = Span { first: first.time, last: last.time }
+  Track(sensor, span, resample.resample(corrected, grid, room), (first.value, last.value))
 }
 
 // Moves readings to reference time. Of those that land on the same microsecond, the last is kept.

@@ -10,11 +10,15 @@ test "each sensor is corrected and resampled over its own span" {
       Track {
         sensor: "a",
         span: Span { first: 1005, last: 1025 },
+        first_value: 1.0,
+        last_value: 5.0,
         samples: [Sample { time: 1010, value: 2.0 }, Sample { time: 1020, value: 4.0 }],
       },
       Track {
         sensor: "b",
         span: Span { first: 1020, last: 1020 },
+        first_value: 8.0,
+        last_value: 8.0,
         samples: [Sample { time: 1020, value: 8.0 }],
       },
     ],

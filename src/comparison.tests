@@ -23,7 +23,7 @@ fn saved(viewer: Viewer, uploads: [Upload]) -> (State, List<List<F64?>>) {
     }
 
     span = Span { first: upload.first, last: upload.first + levels.size - 1 }
-    track = Track("a", span, made)
+    track = Track("a", span, made, (0.0, 0.0))
     _ = history.add_version(edit state, viewer, "h", track, "dump", Moment.epoch())
     copies.push(values)
   }

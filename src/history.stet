@@ -17,6 +17,7 @@ pub fn add_version(
   track: Track,
   dump: Str,
   now: Moment,
+  may_start_seam: Bool = false,
 ) -> Int {
   spec series_id = SeriesId { lab: viewer.lab(), hub, sensor: track.sensor }
   claim stored.only_adds_versions(old state, state)
@@ -47,6 +48,7 @@ pub fn add_version(
     sample_count: track.samples.size,
     created_at: now,
     holes: track.holes,
+    last_value: if may_start_seam { track.last_value } else { none },
   }
 
   state.versions.insert((series, number), Private(lab, version))

@@ -44,7 +44,7 @@ fn saved(viewer: Viewer, uploads: [Upload]) -> (State, List<List<F64?>>) {
   var state = State(), copies = List<List<F64?>>(), values = List<F64?>()
   for at, upload in uploads {
     (first, last) = upload.paint(edit values, samples_per_block, step => F64(step * 10 + at))
-    track = Track("a", Span { first, last }, samples_between(values, first, last))
+    track = Track("a", Span { first, last }, samples_between(values, first, last), (0.0, 0.0))
     _ = add_version(edit state, viewer, "h", track, "dump", Moment.epoch())
     copies.push(values)
   }
@@ -59,8 +59,8 @@ fn samples_at(times: [Int], value: F64) -> List<Sample> {
 test "a version has its seam's samples in its holes, and the earlier samples between them" {
   (viewer, now) = (access.viewer_for_worker("lab"), Moment.epoch())
   var state = State()
-  earlier = Track("a", Span { first: 2, last: 9 }, samples_at([2, 4, 9], 1.0))
-  later = Track("a", Span { first: 5, last: 5 }, samples_at([5], 2.0))
+  earlier = Track("a", Span { first: 2, last: 9 }, samples_at([2, 4, 9], 1.0), (1.0, 1.0))
+  later = Track("a", Span { first: 5, last: 5 }, samples_at([5], 2.0), (2.0, 2.0))
     .with_seam([Span { first: 0, last: 1 }, Span { first: 3, last: 3 }], samples_at([0, 1, 3], 2.0))
   for track in [earlier, later] { _ = add_version(edit state, viewer, "h", track, "dump", now) }
 

@@ -7,8 +7,12 @@ const series = SeriesId { lab: "lab", hub: "h", sensor: "a" }
 fn holes_among(times: [Int], last: Int, room: Size) -> List<(Int, Int)> {
   viewer = access.viewer_for_worker("lab")
   var state = State()
-  track =
-    Track("a", Span { first: 0, last: 1_000_000 }, times.map(time => Sample { time, value: 1.0 }))
+  track = Track(
+    "a",
+    Span { first: 0, last: 1_000_000 },
+    times.map(time => Sample { time, value: 1.0 }),
+    (1.0, 1.0),
+  )
   _ = history.add_version(edit state, viewer, "h", track, "dump", Moment.epoch())
   find(state, viewer, series, 1, Span { first: 5, last }, 10, room)
     .map(hole => (hole.first, hole.last))

@@ -102,11 +102,11 @@ pub fn resample(readings: [Sample], grid: Grid, room: Size) -> List<Sample> {
   resampled
 }
 
-fn Grid.bridges(self, earlier: Sample, later: Sample) -> Bool {
+pub fn Grid.bridges(self, earlier: Sample, later: Sample) -> Bool {
   @max_gap is none or (@max_gap is some(max_gap) and later.time - earlier.time <= max_gap)
 }
 
-fn interpolate(earlier: Sample, later: Sample, time: Time) -> F64 {
+pub fn interpolate(earlier: Sample, later: Sample, time: Time) -> F64 {
   claim result.is_nan()
     or earlier.value <= result <= later.value
     or later.value <= result <= earlier.value

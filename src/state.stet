@@ -9,7 +9,7 @@ import server/store
 import ./alignment { ClockReport, Limits }
 import ./failures { Failure }
 import ./resample { Grid, Interval }
-import ./samples { Holes, Sample, Span, Time }
+import ./samples { Holes, Sample, Span, Time, Value }
 import ./stored
 
 pub type LabName = Text where not it.is_blank() and it.char_count() <= 80
@@ -74,13 +74,23 @@ pub data SeriesId { lab: Text, hub: Text, sensor: Text }
 pub SeriesId is Ordered
 
 // A version is the one before it, with the samples that `dump` made. They replace those in `span`,
-// and fill `holes`.
+// and fill `holes`. `last_value` is that of the reading at the span's end. It's only kept if the
+// dump arrived with a `max_seam`, so that a later dump's seam may be filled from it.
 pub data Version {
   dump: Text,
   span: Span,
   sample_count: Int,
   created_at: Moment,
   holes: Holes = [],
+  last_value: Value? = none,
+}
+
+pub data VersionIndexes { end: store.Index<(SeriesId, Int)> }
+
+pub VersionIndexes is store.Indexes<(SeriesId, Int), Private<Version>> {
+  fn add_keys(edit self, key: (SeriesId, Int), version: Private<Version>) {
+    @end.add((key.0, version.read_for_index(@end).span.last))
+  }
 }
 
 // What counts toward a lab's quotas. `raw_bytes` leaves out dumps that have failed.
@@ -100,7 +110,8 @@ pub type State {
   // the number of each series' latest version, by lab, hub and sensor
   pub latest: store.Table<(Text, Text, Text), Private<Int>, store.OnDisk> = store.Table(),
   // by series and number, from 1
-  pub versions: store.Table<(SeriesId, Int), Private<Version>, store.OnDisk> = store.Table(),
+  pub versions: store.Table<(SeriesId, Int), Private<Version>, store.OnDisk, VersionIndexes> =
+    store.Table(),
   // the samples that each version's own dump made, by series, version and the block's first time
   pub blocks: store.Table<(SeriesId, Int, Int), Private<List<Sample>>, store.OnDisk> =
     store.Table(),

@@ -3,9 +3,9 @@
 import server/private_rows { Private }
 import server/store
 import ./samples { Cover, Sample, includes, strictly_increase }
-import ./state { SeriesId, State, Version }
+import ./state { SeriesId, State, Version, VersionIndexes }
 
-pub type Versions = store.Table<(SeriesId, Int), Private<Version>, store.OnDisk>
+pub type Versions = store.Table<(SeriesId, Int), Private<Version>, store.OnDisk, VersionIndexes>
 pub type Blocks = store.Table<(SeriesId, Int, Int), Private<List<Sample>>, store.OnDisk>
 
 // Whether a version has this sample. It has those that its own dump made, and outside what that

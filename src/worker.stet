@@ -19,6 +19,7 @@ import ./alignment { Alignment }
 import ./failures { Failure }
 import ./history
 import ./inbox
+import ./seams
 import ./state { Aligned, Dump, Hub, NewVersion, State, Status, Usage, database }
 import ./stored
 
@@ -100,14 +101,23 @@ fn align(job: jobs.Job<DumpId>) -> Outcome {
     (find(state, viewer, id), Frozen.of(inbox.contents_of(state, viewer, id)))
   })
 
-  Hub { grid, tolerance, limits, segment_length, .. } = dump.settings
+  Hub { grid, tolerance, limits, segment_length, max_seam } = dump.settings
   aligned = cores.compute(
     () => Frozen.of(alignment.align(contents, grid, tolerance, limits, segment_length))
   ) catch failure {
     return :failed(failure)
   }
 
-  result = aligned else fail error.unavailable("the alignment was cut short")
+  var result = aligned else fail error.unavailable("the alignment was cut short")
+  if max_seam is some(limit) {
+    // Only this job adds to the lab's series, so they'll be the same when its result is saved.
+    result = store.read_state(database.state(), state => {
+      Frozen.of(seams.fill(state, viewer, dump.hub, result, grid, limit))
+    }) catch Failure(failure) {
+      return :failed(failure)
+    }
+  }
+
   if dump.file is none { keep_file(viewer, id, contents) }
   :aligned(result)
 }
@@ -138,7 +148,7 @@ fn save(edit state: State, edit tx: Tx, job: DumpId, outcome: Outcome) {
   viewer = access.viewer_for_worker(job.lab)
   dump = find(state, viewer, job.id)
   status: Status = match outcome {
-    :aligned(result) => add_versions(edit state, viewer, dump.hub, job.id, result, tx.now)
+    :aligned(result) => add_versions(edit state, viewer, job.id, dump, result, tx.now)
     :failed(failure) => :failed(failure)
   }
 
@@ -160,8 +170,8 @@ fn save(edit state: State, edit tx: Tx, job: DumpId, outcome: Outcome) {
 fn add_versions(
   edit state: State,
   viewer: Viewer,
-  hub: Str,
-  dump: Str,
+  id: Str,
+  dump: Dump,
   result: Alignment,
   now: Moment,
 ) -> Status {
@@ -170,12 +180,13 @@ fn add_versions(
   if usage.samples > max_samples_per_lab { return :failed(Failure { reason: :over_quota }) }
   state.usage.put(viewer.lab(), usage)
 
+  may_start_seam = dump.settings.max_seam is not none
   var versions = List<NewVersion>()
   for track in result.tracks {
     invariant stored.only_adds_versions(old state, state)
     invariant if stored.is_sound(old state) { stored.is_sound(state) }
 
-    version = history.add_version(edit state, viewer, hub, track, dump, now)
+    version = history.add_version(edit state, viewer, dump.hub, track, id, now, may_start_seam)
     versions.push(NewVersion { sensor: track.sensor, version, samples: track.samples.size })
   }
 

@@ -48,8 +48,10 @@ test "a lab can't go past its quota of samples" {
   contents = "sync,0,0\nsync,1,1\nreading,0,a,1\n"
   result = alignment.align(contents, resample.Grid { period: 1 }, 0, alignment.Limits {})
   (viewer, now) = (access.viewer_for_worker("lab"), Moment.epoch())
-  expect add_versions(edit state, viewer, "h", "1", result, now) is :aligned(_)
-  expect add_versions(edit state, viewer, "h", "2", result, now)
+  settings = Hub { grid: resample.Grid { period: 1 }, tolerance: 0 }
+  dump = Dump { hub: "h", settings, received_at: now, size: contents.size }
+  expect add_versions(edit state, viewer, "1", dump, result, now) is :aligned(_)
+  expect add_versions(edit state, viewer, "2", dump, result, now)
     == :failed(Failure { reason: :over_quota })
 }
 
