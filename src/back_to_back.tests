@@ -1,6 +1,7 @@
 // A hub that declares `max_seam_us` has the seams between its dumps filled.
 import json
-import server/scenarios { Reply, kill, start }
+import tasks
+import server/scenarios { Reply, kill, set_disk_fault, start, wait }
 import ./samples { max_time }
 import ./scenes { TestLab, start_lab, with_server }
 
@@ -183,5 +184,60 @@ test "a repair's seam fills a hole beside samples that it leaves alone" {
     lab = start_lab_with_seams()
     repair = lab.send([b, a, dump_with([(480, 68), (500, 0)])])
     lab.expect_made(repair, 2, a_samples + [(300, 32), (400, 85), (500, 0)])
+  })
+}
+
+test "a seam never starts at another hub's reading, or another lab's" {
+  with_server(() => {
+    (lab, other) = (start_lab_with_seams(), start_lab("bo"))
+    other.set([("max_seam_us", 250)])
+    _ = other.align(a)
+    for hub in ["g", "i"] {
+      _ = lab.declare_hub(hub, `{"period_us":100,"tolerance_us":5,"max_seam_us":250}`)
+      _ = lab.outcome(lab.manager.post("{lab.path}/hubs/{hub}/dumps", a, :text).text_at("id"))
+    }
+
+    lab.expect_made(lab.align(b), 2, b_samples[1..])
+  })
+}
+
+test "dumps that wait together have their seam filled as the hub was when they arrived" {
+  had_setting = each(false, true)
+  with_server(() => {
+    lab = start_lab_with_seams()
+    set_disk_fault(:slow(100ms))
+    _ = tasks.map_index(20, _ => lab.upload("nonsense\n"))
+    if not had_setting { lab.set([]) }
+    (first, second) = (lab.upload(a), lab.upload(b))
+    if had_setting { lab.set([]) } else { lab.set([("max_seam_us", 250)]) }
+    expect lab.manager.get("{lab.path}/dumps/{first}").text_at("status") == "waiting"
+
+    count = if had_setting { 3 } else { 2 }
+    lab.expect_made(lab.outcome(second), count, a_samples + b_samples.last_items(count))
+  })
+}
+
+// Sending it again is a retry.
+fn TestLab.send_once(self, name: Str, dump: Str) -> Reply {
+  @manager.with_header("idempotency-key", name).post("{@path}/hubs/h/dumps", dump, :text)
+}
+
+test "whatever fails, two dumps that are sent at once fill just the seams that their order gives" {
+  set_time_limit(5m)
+  dumps = [b, dump_with([(700, 55)])]
+  with_server(() => {
+    lab = start_lab_with_seams()
+    _ = lab.align(a)
+    simulate(() => {
+      _ = tasks.map_index(2, i => lab.send_once("key-{i}", dumps[i]))
+      wait(1s)
+    })
+
+    ids = [0, 1].map(i => lab.send_once("key-{i}", dumps[i]).text_at("id"))
+    if ids[0] < ids[1] {
+      lab.expect_made(lab.outcome(ids[1]), 2, a_samples + b_samples + [(600, 75), (700, 55)])
+    } else {
+      lab.expect_made(lab.outcome(ids[0]), 3, a_samples + b_samples + [(700, 55)])
+    }
   })
 }

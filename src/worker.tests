@@ -55,6 +55,29 @@ test "a lab can't go past its quota of samples" {
     == :failed(Failure { reason: :over_quota })
 }
 
+test "a seam's samples count toward the lab's quota" {
+  var state = State()
+  state.usage.put("lab", Usage { samples: max_samples_per_lab - 4 })
+  (viewer, now, grid) =
+    (access.viewer_for_worker("lab"), Moment.epoch(), resample.Grid { period: 1 })
+  settings = Hub { grid, tolerance: 0, max_seam: 9 }
+  dump = Dump { hub: "h", settings, received_at: now, size: 0 }
+  statuses = [0, 4, 3].map(time => {
+    own = alignment.align("sync,0,0\nsync,1,1\nreading,{time},a,1\n", grid, 0, alignment.Limits {})
+    add_versions(
+      edit state,
+      viewer,
+      "{time}",
+      dump,
+      seams.fill(state, viewer, "h", own, grid, 9),
+      now,
+    )
+  })
+
+  expect statuses[1] == :failed(Failure { reason: :over_quota })
+  expect statuses[2] is :aligned(_) and state.usage_of("lab").samples == max_samples_per_lab
+}
+
 test "a waiting dump counts toward the quota of bytes, and a failed one is let go" {
   var state = State(), tx = saved_state.fake_tx("", Moment.epoch())
   state.usage.put("lab", Usage { raw_bytes: max_raw_bytes_per_lab - 100_000 })

@@ -1,0 +1,137 @@
+// Drawn uploads, against a plain version of the rules that keeps a whole copy of each series.
+import ./history
+
+type Tick = Int where 0 <= it < 24
+type Length = Int where 1 <= it <= 24
+
+data Reading { time: Tick, value: i8 }
+
+// The hub's clock is perfect. It had these settings when the dump arrived.
+data Upload {
+  sensor: Bool,
+  first: Reading,
+  more: List<Reading>,
+  max_seam: Length?,
+  max_gap: Length?,
+}
+
+// Of those at one time, the last is kept.
+fn Upload.readings(self) -> List<Sample> {
+  var by_time = Map<Int, F64>()
+  for reading in [@first] + @more.first_items(2) { by_time[reading.time] = F64(reading.value) }
+  by_time.map((time, value) => Sample { time, value }).sorted_by(sample => sample.time)
+}
+
+fn Upload.last(self) -> Sample { @readings().last() else panic("it has a first reading") }
+
+fn Upload.text(self) -> Text {
+  "sync,0,0\nsync,99,99\n"
+    + @readings().map(it => "reading,{it.time},{@sensor},{it.value}\n").join("")
+}
+
+fn on_line(from: Sample, to: Sample, time: Int) -> F64 {
+  (from.value * F64(to.time - time) + to.value * F64(time - from.time)) / F64(to.time - from.time)
+}
+
+// Applies the upload to a copy of its series, and returns how many samples it made.
+fn Upload.paint(self, edit values: List<F64?>, earlier: [Upload], period: Int) -> Int {
+  readings = @readings()
+  var count = 0
+  for time in readings[0].time..=@last().time {
+    before = readings.last_where(it => it.time <= time) else continue
+    after = readings.first_where(it => it.time >= time) else continue
+    values[time] = none
+    if time % period != 0 or after.time - before.time > (@max_gap else 24) { continue }
+    values[time] = if before.time == time { before.value } else { on_line(before, after, time) }
+    count += 1
+  }
+
+  candidates = earlier.filter(it => it.sensor == @sensor and it.last().time < readings[0].time)
+  by_end = candidates.sorted_by(it => it.last().time)
+  closest = by_end.last() else return count
+  length = readings[0].time - closest.last().time
+  if closest.max_seam is none or length > (@max_seam else 0) or length > (@max_gap else 24) {
+    return count
+  }
+
+  for time in closest.last().time + 1..readings[0].time {
+    if time % period == 0 and values[time] is none {
+      values[time] = on_line(closest.last(), readings[0], time)
+      count += 1
+    }
+  }
+
+  count
+}
+
+// Aligns and saves the upload as the worker does. Returns its track and its version's number.
+fn Upload.save(self, edit state: State, viewer: Viewer, period: Interval) -> (Track, Int) {
+  grid = Grid { period, max_gap: @max_gap.map(gap => gap) }
+  var dump = alignment.align(@text(), grid, 0, alignment.Limits {})
+  if @max_seam is some(limit) { dump = fill(state, viewer, "h", dump, grid, limit) }
+  (track, has_setting) = (dump.tracks[0], @max_seam is not none)
+  (track, history.add_version(edit state, viewer, "h", track, "dump", Moment.epoch(), has_setting))
+}
+
+fn read_back(state: State, viewer: Viewer, sensor: Str, number: Int) -> List<Sample> {
+  series = SeriesId { lab: "lab", hub: "h", sensor }
+  layout = history.layout_of(state, viewer, series, number)
+  history.first_batch(state, viewer, series, layout, Span { first: 0, last: 99 }, 99).samples
+}
+
+test "it matches a plain version of the rules" (uploads: [Upload; 12]) {
+  (viewer, period) = (access.viewer_for_worker("lab"), each(1, 3))
+  var state = State(), copies = Map<Bool, List<F64?>>()
+  for at, upload in uploads {
+    edit values = copies.get_or_insert(upload.sensor, List<F64?>.filled(24, none))
+    (track, number) = upload.save(edit state, viewer, period)
+    expect track.samples.size == upload.paint(edit values, uploads[..at], period)
+
+    found = read_back(state, viewer, track.sensor, number)
+    expect found.size == values.count(value => value is not none)
+    for sample in found {
+      expect values[sample.time] is some(value) and (sample.value - value).abs() < 1e-12
+    }
+  }
+}
+
+test "outside its span, a dump keeps every sample and only adds close, modest ones" (
+  uploads: [Upload; 12],
+) {
+  viewer = access.viewer_for_worker("lab")
+  var state = State()
+  for at, upload in uploads {
+    (track, number) = upload.save(edit state, viewer, 1)
+    after = read_back(state, viewer, track.sensor, number).filter(it => not track.span.has(it.time))
+    before = if number > 1 { read_back(state, viewer, track.sensor, number - 1) } else { [] }
+    expect before.all(sample => track.span.has(sample.time) or after.has(sample))
+
+    sent = uploads[..at + 1].filter(it => it.sensor == upload.sensor).flat_map(it => it.readings())
+    for added in after.filter(sample => not before.has(sample)) {
+      expect 0 < track.span.first - added.time < (upload.max_seam else 0)
+      expect sent.any(it => it.value <= added.value) and sent.any(it => it.value >= added.value)
+    }
+  }
+}
+
+test "all of a dump's seams and its own samples share one limit" {
+  (viewer, grid) = (access.viewer_for_worker("lab"), Grid { period: 1 })
+  var state = State()
+  ends = "sync,0,0\nsync,1,1\nreading,0,a,1\nreading,0,b,1\n"
+  for track in alignment.align(ends, grid, 0, alignment.Limits {}).tracks {
+    _ = history.add_version(edit state, viewer, "h", track, "dump", Moment.epoch(), true)
+  }
+
+  last = each(1_000_000, 1_000_001)
+  contents = "sync,0,0\nsync,1,1\nreading,1000000,a,1\nreading,500000,b,1\nreading,{last},b,1\n"
+  dump = alignment.align(contents, grid, 0, alignment.Limits {})
+  if last == 1_000_000 {
+    filled = fill(state, viewer, "h", dump, grid, 1_000_000)
+    expect filled.tracks.sum(track => track.samples.size) == 2_000_000
+  } else {
+    expect fill(state, viewer, "h", dump, grid, 1_000_000) fails Failure {
+      reason: :too_many_samples,
+      ..,
+    }
+  }
+}
