@@ -57,17 +57,17 @@ pub fn start_lab(name: Str) -> Lab {
     web.Client { site: web.site(address()) }.post_json<Joined>("/join", login).token
   )
   id = api.post_json<Created>("/labs", `{"name":"Optics"}`).id
-  declare_hub(api, id, none)
+  declare_hub(api, id, [])
   Lab { api, id }
 }
 
-pub fn declare_hub(api: web.Client, lab: Str, segment_us: Int?) {
+pub fn declare_hub(api: web.Client, lab: Str, more: [(Str, Int)]) {
   var hub = json.object()
     .put("period_us", 10_000)
     .put("tolerance_us", 0)
     .put("max_drift_ppm", 100)
     .put("max_extrapolation_us", 2_000_000)
-  if segment_us is some(length) { hub = hub.put("segment_us", length) }
+  for (name, value) in more { hub = hub.put(name, value) }
   _ = api.request("/labs/{lab}/hubs/h", web.Request { method: "PUT", body: :json(hub.finish()) })
 }
 

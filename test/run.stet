@@ -20,6 +20,30 @@ fn download(api: web.Client, path: Url) -> Text {
   copy api.request(path, web.Request { max_body: 100 << 20, timeout: 1m }).text()
 }
 
+// A dump of one reading, this many periods after the epoch.
+fn reading_at(step: Int) -> Text {
+  "sync,0,{epoch + step * 10_000}\nsync,1,{epoch + step * 10_000 + 1}\nreading,0,s,{step}\n"
+}
+
+// The second dump's seam has as many samples as it may, and the repair's seam crosses them all.
+fn check_longest_seam() {
+  Lab { api, id: lab } = start_lab("bo")
+  declare_hub(api, lab, [("max_seam_us", max_samples * 10_000)])
+  for step in [0, max_samples, max_samples - 1] {
+    wait_until_aligned(api, lab, upload(api, lab, reading_at(step)))
+  }
+
+  versions = download(api, "/labs/{lab}/series/h/s/versions")
+  check(versions.count("\"samples\":{max_samples}") == 1, "the seam wasn't filled just once")
+  rows = download(api, "/labs/{lab}/series/h/s/versions/3/sheet").lines().map(row => copy row)
+  check(rows.size == max_samples + 2, "the seam's sheet has the wrong length")
+  for step, row in rows[1..] {
+    (time, value) = row.cut(',')
+    is_close = value?.to_float() is some(found) and (found - F64(step)).abs() < 1e-9
+    check(time.to_int() == epoch + step * 10_000 and is_close, "the seam's sheet is wrong")
+  }
+}
+
 fn main() {
   var server = start()
   Lab { api, id: lab } = start_lab("ann")
@@ -30,7 +54,7 @@ fn main() {
   var ids = dumps[..2].map(dump => upload(collector, lab, dump))
 
   // The third has a segment for every ten of its 9,999 gaps between pulses.
-  declare_hub(api, lab, 20_000_000)
+  declare_hub(api, lab, [("segment_us", 20_000_000)])
   ids.push(upload(collector, lab, dumps[2]))
 
   too_large = web.Request { method: "POST", body: :bytes("text/plain", dumps[0] + "#") }
@@ -54,6 +78,8 @@ fn main() {
 
   comparison = download(api, "/labs/{lab}/series/h/s/compare?before=1&after=2&limit=100000")
   check(comparison.count("time_us") == 100_000, "the comparison is wrong")
+
+  check_longest_seam()
 
   // On Windows, :term is a kill.
   stopped = exec.stop(server, :term, 10s)
