@@ -1,39 +1,54 @@
 // Finds the times on a hub's grid at which a series has no sample.
 import ./access { Viewer }
+import ./blocks
 import ./failures { Failure }
-import ./history
+import ./layout { Layout, Piece }
 import ./resample { Interval }
-import ./samples { Holes, Span }
+import ./samples { Cover, Holes, Span, max_time }
 import ./state { SeriesId, State }
 
-const samples_per_batch = 10_000
-
-// Returns the holes that a version has in the window. Each begins on the grid, so it takes a sample
-// to fill it, and this fails if there are more than `room`.
+// Returns the holes in the window, given the versions that reach into it, in order. Each hole
+// begins on the grid and takes a sample to fill, so this gives up once it has more than `room`.
 pub fn find(
   state: State,
   viewer: Viewer,
   series: SeriesId,
-  number: Int,
+  numbers: [Int],
   window: Span,
   period: Interval,
   room: Size,
 ) -> Holes {
-  layout = history.layout_of(state, viewer, series, number)
-  var holes = List<Span>(), next = Int(window.first), unread: Span? = window
-  while unread is some(rest) {
-    batch = history.first_batch(state, viewer, series, layout, rest, samples_per_batch)
-    for sample in batch.samples {
+  var holes = List<Span>(), next = Int(window.first)
+  for piece in pieces_in(state, viewer, series, numbers, window) {
+    for sample in blocks.first_in_piece(state.blocks, viewer, series, piece, max_time + 1) {
       if on_grid(next, sample.time - 1, period) is some(hole) { holes.push(hole) }
       next = sample.time + 1
     }
 
     if holes.size > room { fail Failure { reason: :too_many_samples } }
-    unread = batch.rest
   }
 
   if on_grid(next, window.last, period) is some(hole) { holes.push(hole) }
   holes
+}
+
+// Lays out the window from just these versions.
+fn pieces_in(
+  state: State,
+  viewer: Viewer,
+  series: SeriesId,
+  numbers: [Int],
+  window: Span,
+) -> List<Piece> {
+  covers = numbers.map(number => {
+    row = state.versions.get((series, number)) else panic("a version is never removed")
+    version = viewer.open(row)
+    Cover { span: version.span, holes: version.holes }
+  })
+
+  Layout.of(covers)
+    .within(window)
+    .map(piece => Piece { ..piece, version: numbers[piece.version - 1] })
 }
 
 // Returns the times from `first` to `last`, beginning at the first that's on the grid, if any is.

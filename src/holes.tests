@@ -1,4 +1,5 @@
 import ./alignment { Track }
+import ./history
 import ./samples { Sample }
 
 const series = SeriesId { lab: "lab", hub: "h", sensor: "a" }
@@ -14,7 +15,7 @@ fn holes_among(times: [Int], last: Int, room: Size) -> List<(Int, Int)> {
     (1.0, 1.0),
   )
   _ = history.add_version(edit state, viewer, "h", track, "dump", Moment.epoch())
-  find(state, viewer, series, 1, Span { first: 5, last }, 10, room)
+  find(state, viewer, series, [1], Span { first: 5, last }, 10, room)
     .map(hole => (hole.first, hole.last))
 }
 
@@ -25,9 +26,9 @@ test "a hole is a run of the grid's times that have no sample" {
   expect holes_among([30, 40, 60, 90], 75, 9) == [(10, 29), (50, 59), (70, 75)]
 }
 
-test "a hole is found wherever it falls in a batch" {
-  missing = (samples_per_batch + each(0..=2)) * 10
-  times = List.filled_by(2 * samples_per_batch, i => i * 10).filter(time => time != missing)
+test "a hole is found wherever it falls in a block" {
+  missing = (blocks.samples_per_block + each(0..=2)) * 10
+  times = List.filled_by(2 * blocks.samples_per_block, i => i * 10).filter(time => time != missing)
   expect holes_among(times, times[times.size - 1], 1) == [(missing, missing + 9)]
 }
 

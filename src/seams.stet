@@ -5,7 +5,7 @@ import ./failures { Failure }
 import ./holes
 import ./resample { Grid, Interval }
 import ./samples { Holes, Sample, Span, Time }
-import ./state { SeriesId, State }
+import ./state { SeriesId, State, scales }
 
 // Returns the dump with its seams' samples, for the next version of each of its series.
 pub fn fill(
@@ -41,16 +41,9 @@ fn fill_one(
   if end.time - start.time > max_seam or not grid.bridges(start, end) { return track }
   inside = holes.on_grid(start.time + 1, end.time - 1, grid.period) else return track
 
-  // A re-upload's seam may cross samples, which aren't its to change. No dump ends inside a seam,
-  // so only one that ends later can have made them. Without one, the history needn't be read.
-  unfilled: Holes = if has_end_from(state, series, end.time) {
-    latest = state.latest.get((series.lab, series.hub, series.sensor))
-      else panic("a series that has a version has a latest one")
-    holes.find(state, viewer, series, viewer.open(latest), inside, grid.period, room)
-  } else {
-    [inside]
-  }
-
+  // A re-upload's seam may cross samples, which aren't its to change.
+  crossed = versions_across(state, series, end.time)
+  unfilled = holes.find(state, viewer, series, crossed, inside, grid.period, room)
   track.with_seam(unfilled, samples_in(unfilled, start, end, grid.period, room))
 }
 
@@ -63,9 +56,16 @@ fn start_of_seam(state: State, viewer: Viewer, series: SeriesId, time: Time) -> 
   Sample { time: version.span.last, value: try version.last_value }
 }
 
-fn has_end_from(state: State, series: SeriesId, time: Time) -> Bool {
-  later = state.versions.all_by(it => it.end).under(series).from((series, time))
-  not later.limit(1).keys().is_empty()
+// Returns the numbers of the versions that may reach into a seam that ends at this time, in order.
+// None ends inside the seam, so each ends later, and by no more than its scale. Reading all of the
+// series' versions instead would make resending a long history take quadratic time.
+fn versions_across(state: State, series: SeriesId, time: Time) -> List<Int> {
+  numbers = scales.flat_map(scale => {
+    rows = state.versions.all_by(it => it.scaled_end)
+    rows.from((series, scale, time)).through((series, scale, time + scale)).keys().map(key => key.1)
+  })
+
+  numbers.sorted()
 }
 
 // Interpolates across the holes. Fails if that would take more than `room` samples.

@@ -114,6 +114,35 @@ test "outside its span, a dump keeps every sample and only adds close, modest on
   }
 }
 
+test "a version that reaches into a seam is found, however long it is" {
+  (viewer, series) =
+    (access.viewer_for_worker("lab"), SeriesId { lab: "lab", hub: "h", sensor: "a" })
+  last = min((1 << each(2..=53)) + each(-1..=2), samples.max_time)
+  var track = Track("a", Span { first: 0, last }, [], (0.0, 0.0))
+  if each(false, true) {
+    // Only its own seam reaches back that far.
+    track = Track("a", Span { first: last, last }, [], (0.0, 0.0))
+      .with_seam([Span { first: 0, last: 0 }], [Sample { time: 0, value: 0.0 }])
+  }
+
+  var state = State()
+  _ = history.add_version(edit state, viewer, "h", track, "dump", Moment.epoch())
+  for time in [1, last / 2, last] { expect versions_across(state, series, time) == [1] }
+}
+
+test "a seam in a long history reads only the versions that are near it" {
+  (viewer, series) =
+    (access.viewer_for_worker("lab"), SeriesId { lab: "lab", hub: "h", sensor: "a" })
+  var state = State()
+  hourly = List.filled_by(1000, i => Span { first: i * 3600, last: i * 3600 + 3599 })
+  for span in hourly + [Span { first: 0, last: samples.max_time }] {
+    track = Track("a", span, [], (0.0, 0.0))
+    _ = history.add_version(edit state, viewer, "h", track, "dump", Moment.epoch())
+  }
+
+  expect versions_across(state, series, 3600) == [2, 1001]
+}
+
 test "all of a dump's seams and its own samples share one limit" {
   (viewer, grid) = (access.viewer_for_worker("lab"), Grid { period: 1 })
   var state = State()
