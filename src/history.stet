@@ -64,6 +64,11 @@ pub fn add_version(
   number
 }
 
+// Returns a version that's known to exist.
+pub fn version_of(state: State, viewer: Viewer, series: SeriesId, number: Int) -> Version {
+  viewer.open(state.versions.get((series, number)) else panic("a version is never removed"))
+}
+
 // Whether the layout takes each time from the same version as this one does.
 pub spec fn lays_out(layout: Layout, versions: Versions, series: SeriesId, number: Int) -> Bool {
   every time: Int, version: Int {

@@ -2,6 +2,7 @@
 import ./access { Viewer }
 import ./blocks
 import ./failures { Failure }
+import ./history
 import ./layout { Layout, Piece }
 import ./resample { Interval }
 import ./samples { Cover, Holes, Span, max_time }
@@ -41,8 +42,7 @@ fn pieces_in(
   window: Span,
 ) -> List<Piece> {
   covers = numbers.map(number => {
-    row = state.versions.get((series, number)) else panic("a version is never removed")
-    version = viewer.open(row)
+    version = history.version_of(state, viewer, series, number)
     Cover { span: version.span, holes: version.holes }
   })
 

@@ -1,5 +1,4 @@
 import ./alignment { Track }
-import ./history
 import ./samples { Sample }
 
 const series = SeriesId { lab: "lab", hub: "h", sensor: "a" }

@@ -2,6 +2,7 @@
 import ./access { Viewer }
 import ./alignment { Alignment, Track, max_samples }
 import ./failures { Failure }
+import ./history
 import ./holes
 import ./resample { Grid, Interval }
 import ./samples { Holes, Sample, Span, Time }
@@ -50,9 +51,15 @@ fn fill_one(
 // Returns the closest last reading before this time, and of a tie, the latest version's. It's none
 // if that dump arrived without `max_seam_us`.
 fn start_of_seam(state: State, viewer: Viewer, series: SeriesId, time: Time) -> Sample? {
-  earlier = state.versions.all_by(it => it.end).under(series).before((series, time))
-  rows = earlier.reversed().limit(1).values()
-  version = viewer.open(try rows.first())
+  closest = scales.flat_map(scale => {
+    rows = state.versions.all_by(it => it.end).under((series, scale)).before((series, scale, time))
+    rows.reversed()
+      .limit(1)
+      .keys()
+      .map(key => (history.version_of(state, viewer, series, key.1), key.1))
+  })
+
+  (version, _) = try closest.max_by(((found, number)) => (found.span.last, number))
   Sample { time: version.span.last, value: try version.last_value }
 }
 
@@ -61,7 +68,7 @@ fn start_of_seam(state: State, viewer: Viewer, series: SeriesId, time: Time) -> 
 // series' versions instead would make resending a long history take quadratic time.
 fn versions_across(state: State, series: SeriesId, time: Time) -> List<Int> {
   numbers = scales.flat_map(scale => {
-    rows = state.versions.all_by(it => it.scaled_end)
+    rows = state.versions.all_by(it => it.end)
     rows.from((series, scale, time)).through((series, scale, time + scale)).keys().map(key => key.1)
   })
 

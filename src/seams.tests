@@ -1,5 +1,4 @@
 // Drawn uploads, against a plain version of the rules that keeps a whole copy of each series.
-import ./history
 
 type Tick = Int where 0 <= it < 24
 type Length = Int where 1 <= it <= 24

@@ -88,18 +88,14 @@ pub data Version {
 // Powers of 16. A version's scale is the first that's as long as all that it covers.
 pub const scales = List.filled_by(14, i => 16 << (4 * i))
 
-// Both find a series' versions by their last readings' times, and the second by their scales first.
-pub data VersionIndexes {
-  end: store.Index<(SeriesId, Int)>,
-  scaled_end: store.Index<(SeriesId, Int, Int)>,
-}
+// by series, scale and the time of the last reading
+pub data VersionIndexes { end: store.Index<(SeriesId, Int, Int)> }
 
 pub VersionIndexes is store.Indexes<(SeriesId, Int), Private<Version>> {
   fn add_keys(edit self, key: (SeriesId, Int), version: Private<Version>) {
     Version { span, holes, .. } = version.read_for_index(@end)
     length = span.last - (holes.first() else span).first
-    @end.add((key.0, span.last))
-    @scaled_end.add((key.0, scales[scales.partition_point(scale => scale < length)], span.last))
+    @end.add((key.0, scales[scales.partition_point(scale => scale < length)], span.last))
   }
 }
 
