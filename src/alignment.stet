@@ -42,7 +42,8 @@ pub fn Track.new(
 
 // Returns the track with these samples before its own.
 pub fn Track.with_seam(self, take holes: Holes, take seam: List<Sample>) -> Track {
-  proved require @holes.is_empty() and strictly_increase(seam)
+  require @holes.is_empty()
+  proved require strictly_increase(seam)
   proved require every sample in seam {
     is_in_any(holes, sample.time) and sample.time < @span.first
   }
@@ -95,8 +96,12 @@ spec fn is_made_from(track: Track, readings: [Reading], correction: Timeline, gr
   readings.size > 0
     and track.span.first == correction.at(readings[0].time)
     and track.span.last == correction.at(readings[readings.size - 1].time)
+    and track.holes.is_empty()
     and any moved: List<Sample> {
-      are_moved(moved, readings, correction) and resample.are_resampled(track.samples, moved, grid)
+      are_moved(moved, readings, correction)
+        and resample.are_resampled(track.samples, moved, grid)
+        and moved.first()?.value == track.first_value
+        and moved.last()?.value == track.last_value
     }
 }
 

@@ -38,6 +38,14 @@ pub fn add_version(
     }
   }
 
+  // A later seam can start at the track's last reading, or else not at this version at all.
+  claim if may_start_seam {
+    stored.end_of(state.versions, series_id, result)
+      == Sample { time: track.span.last, value: track.last_value }
+  } else {
+    stored.end_of(state.versions, series_id, result) is none
+  }
+
   lab = viewer.lab()
   key = (lab, hub, track.sensor[..])
   series = SeriesId { lab, hub, sensor: track.sensor }
@@ -66,6 +74,13 @@ pub fn add_version(
 
 // Returns a version that's known to exist.
 pub fn version_of(state: State, viewer: Viewer, series: SeriesId, number: Int) -> Version {
+  claim identical(
+    cover_of(state.versions, series, number),
+    some(Cover { span: result.span, holes: result.holes }),
+  )
+  claim stored.end_of(state.versions, series, number)
+    == result.last_value.map(value => Sample { time: result.span.last, value })
+
   viewer.open(state.versions.get((series, number)) else panic("a version is never removed"))
 }
 

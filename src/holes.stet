@@ -1,12 +1,38 @@
 // Finds the times on a hub's grid at which a series has no sample.
+part proofs/holes
+
 import ./access { Viewer }
-import ./blocks
+import ./blocks { is_in_piece }
 import ./failures { Failure }
 import ./history
-import ./layout { Layout, Piece }
+import ./layout { Layout, Piece, latest_at, takes_from }
 import ./resample { Interval }
-import ./samples { Cover, Holes, Span, max_time }
+import ./samples { Cover, Holes, Sample, Span, is_in_any, max_time, strictly_increase }
 import ./state { SeriesId, State }
+import ./stored { Versions, cover_of, has_sample, source_of }
+
+// Whether these are in order, and include each version that this one takes part of the window from.
+spec fn are_sources(
+  numbers: [Int],
+  versions: Versions,
+  series: SeriesId,
+  number: Int,
+  window: Span,
+) -> Bool {
+  (every i in 0..numbers.size {
+    1 <= numbers[i] <= number and every j in i..numbers.size { numbers[i] <= numbers[j] }
+  })
+    and every time: Int {
+      source = source_of(versions, series, number, time)
+      if window.has(time) and source > 0 { numbers.has(source) }
+    }
+}
+
+spec fn are_within(holes: [Span], first: Int, last: Int, period: Interval) -> Bool {
+  every hole in holes {
+    first <= hole.first and hole.last <= last and hole.first % period == 0
+  }
+}
 
 // Returns the holes in the window, given the versions that reach into it, in order. Each hole
 // begins on the grid and takes a sample to fill, so this gives up once it has more than `room`.
@@ -19,18 +45,92 @@ pub fn find(
   period: Interval,
   room: Size,
 ) -> Holes {
+  claim if succeeds and stored.is_sound(state) {
+    are_within(result, window.first, window.last, period)
+  }
+
+  // Filling the holes replaces no sample.
+  claim every number: Int, sample: Sample {
+    if succeeds
+        and stored.is_sound(state)
+        and are_sources(numbers, state.versions, series, number, window)
+        and has_sample(state, series, number, sample) {
+      not is_in_any(result, sample.time)
+    }
+  }
+
+  claim succeeds or fails Failure { reason: :too_many_samples, .. }
+
+  pieces = pieces_in(state, viewer, series, numbers, window)
+  spec is_sound = stored.blocks_are_in_order(state.blocks)
   var holes = List<Span>(), next = Int(window.first)
-  for piece in pieces_in(state, viewer, series, numbers, window) {
-    for sample in blocks.first_in_piece(state.blocks, viewer, series, piece, max_time + 1) {
-      if on_grid(next, sample.time - 1, period) is some(hole) { holes.push(hole) }
-      next = sample.time + 1
+  for at, piece in pieces {
+    invariant if is_sound {
+      window.first <= next <= window.last + 1
+        and are_within(holes, window.first, next - 1, period)
+        and every i in at..pieces.size { next <= pieces[i].span.first }
     }
 
+    invariant if is_sound {
+      every i in 0..at {
+        every sample: Sample {
+          if is_in_piece(state.blocks, series, pieces[i], sample) {
+            sample.time < next and not is_in_any(holes, sample.time)
+          }
+        }
+      }
+    }
+
+    found = blocks.first_in_piece(state.blocks, viewer, series, piece, max_time + 1)
+    next = add_between(edit holes, next, found, period)
     if holes.size > room { fail Failure { reason: :too_many_samples } }
   }
 
   if on_grid(next, window.last, period) is some(hole) { holes.push(hole) }
   holes
+}
+
+// Adds the holes from `first` up to the last of these samples, and returns the time after that.
+fn add_between(edit holes: List<Span>, first: Int, samples: [Sample], period: Interval) -> Int {
+  claim result == if samples.last() is some(last) { last.time + 1 } else { first }
+  spec is_in_order = strictly_increase(samples) and every sample in samples { first <= sample.time }
+  claim if is_in_order {
+    only_adds_holes(old holes, holes, first, result, samples, period)
+  }
+
+  var next = first
+  for at, sample in samples {
+    invariant next == if at > 0 { samples[at - 1].time + 1 } else { first }
+    invariant if is_in_order {
+      only_adds_holes(old holes, holes, first, next, samples, period)
+    }
+
+    if on_grid(next, sample.time - 1, period) is some(hole) { holes.push(hole) }
+    next = sample.time + 1
+  }
+
+  next
+}
+
+// Each new hole begins on the grid, is between `first` and `end`, and has none of the samples.
+spec fn only_adds_holes(
+  before: [Span],
+  after: [Span],
+  first: Int,
+  end: Int,
+  samples: [Sample],
+  period: Interval,
+) -> Bool {
+  every at, hole in after {
+    if at < before.size {
+      hole == before[at]
+    } else {
+      first <= hole.first
+        and hole.last < end
+        and hole.first % period == 0
+        and every sample in samples { not hole.has(sample.time) }
+    }
+  }
 }
 
 // Lays out the window from just these versions.
@@ -41,14 +141,42 @@ fn pieces_in(
   numbers: [Int],
   window: Span,
 ) -> List<Piece> {
+  claim layout.are_in_order(result)
+  claim every piece in result { window.has(piece.span.first) and window.has(piece.span.last) }
+  claim every number: Int, time: Int {
+    source = source_of(state.versions, series, number, time)
+    if are_sources(numbers, state.versions, series, number, window)
+        and window.has(time)
+        and source > 0 {
+      takes_from(result, time, source)
+    }
+  }
+
   covers = numbers.map(number => {
     version = history.version_of(state, viewer, series, number)
     Cover { span: version.span, holes: version.holes }
   })
 
-  Layout.of(covers)
-    .within(window)
-    .map(piece => Piece { ..piece, version: numbers[piece.version - 1] })
+  by_position = Layout.of(covers).within(window)
+  pieces = by_position.map(piece => Piece { ..piece, version: numbers[piece.version - 1] })
+  prove every number: Int, time: Int {
+    source = source_of(state.versions, series, number, time)
+    if are_sources(numbers, state.versions, series, number, window)
+        and window.has(time)
+        and source > 0 {
+      takes_from(pieces, time, source)
+    }
+  } by {
+    source = source_of(state.versions, series, number, time)
+    if are_sources(numbers, state.versions, series, number, window)
+        and window.has(time)
+        and source > 0 {
+      has_same_source(numbers, covers, state.versions, series, number, time)
+      prove takes_from(by_position, time, latest_at(covers, 0, covers.size, time))
+    }
+  }
+
+  pieces
 }
 
 // Returns the times from `first` to `last`, beginning at the first that's on the grid, if any is.

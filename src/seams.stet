@@ -5,8 +5,40 @@ import ./failures { Failure }
 import ./history
 import ./holes
 import ./resample { Grid, Interval }
-import ./samples { Holes, Sample, Span, Time }
+import ./samples { Holes, Sample, Span, Time, includes, is_in_any, strictly_increase }
 import ./state { SeriesId, State, scales }
+import ./stored { end_of }
+
+// Whether a sample is on the grid, strictly between two readings, and between their values.
+spec fn is_between(sample: Sample, start: Sample, end: Sample, period: Interval) -> Bool {
+  sample.time % period == 0
+    and start.time < sample.time < end.time
+    and (start.value <= sample.value <= end.value or end.value <= sample.value <= start.value)
+}
+
+// `filled` has the track's samples. Any other is in a seam that's short enough, from the last
+// reading of one of the series' versions to the track's first.
+spec fn is_filled_from(
+  filled: Track,
+  track: Track,
+  state: State,
+  series: SeriesId,
+  grid: Grid,
+  max_seam: Interval,
+) -> Bool {
+  end = Sample { time: track.span.first, value: track.first_value }
+  filled.sensor == track.sensor
+    and filled.span == track.span
+    and filled.last_value == track.last_value
+    and (every sample in track.samples { includes(filled.samples, sample) })
+    and every sample in filled.samples {
+      includes(track.samples, sample) or any number: Int {
+        end_of(state.versions, series, number) is some(start)
+          and is_between(sample, start, end, grid.period)
+          and end.time - start.time <= min(max_seam, grid.max_gap else max_seam)
+      }
+    }
+}
 
 // Returns the dump with its seams' samples, for the next version of each of its series.
 pub fn fill(
@@ -17,6 +49,15 @@ pub fn fill(
   grid: Grid,
   max_seam: Interval,
 ) -> Alignment {
+  claim if succeeds {
+    result.tracks.size == dump.tracks.size and every at, track in dump.tracks {
+      series = SeriesId { lab: viewer.lab(), hub, sensor: track.sensor }
+      is_filled_from(result.tracks[at], track, state, series, grid, max_seam)
+    }
+  }
+
+  claim succeeds or fails Failure { reason: :too_many_samples, .. }
+
   var tracks = List<Track>(), room = max_samples - dump.tracks.sum(track => track.samples.size)
   for track in dump.tracks {
     series = SeriesId { lab: viewer.lab(), hub, sensor: track.sensor }
@@ -37,6 +78,9 @@ fn fill_one(
   max_seam: Interval,
   room: Size,
 ) -> Track {
+  claim if succeeds { is_filled_from(result, track, state, series, grid, max_seam) }
+  claim succeeds or fails Failure { reason: :too_many_samples, .. }
+
   end = Sample { time: track.span.first, value: track.first_value }
   start = start_of_seam(state, viewer, series, end.time) else return track
   if end.time - start.time > max_seam or not grid.bridges(start, end) { return track }
@@ -51,6 +95,10 @@ fn fill_one(
 // Returns the closest last reading before this time, and of a tie, the latest version's. It's none
 // if that dump arrived without `max_seam_us`.
 fn start_of_seam(state: State, viewer: Viewer, series: SeriesId, time: Time) -> Sample? {
+  claim if result is some(start) {
+    any number: Int { end_of(state.versions, series, number) == start }
+  }
+
   closest = scales.flat_map(scale => {
     rows = state.versions.all_by(it => it.end).under((series, scale)).before((series, scale, time))
     rows.reversed()
@@ -83,6 +131,19 @@ fn samples_in(
   period: Interval,
   room: Size,
 ) -> List<Sample> {
+  require every hole in unfilled {
+    start.time < hole.first and hole.last < end.time and hole.first % period == 0
+  }
+
+  claim if succeeds { strictly_increase(result) }
+  claim if succeeds {
+    every sample in result {
+      is_in_any(unfilled, sample.time) and is_between(sample, start, end, period)
+    }
+  }
+
+  claim succeeds or fails Failure { reason: :too_many_samples, .. }
+
   var made = List<Sample>()
   for hole in unfilled {
     for time in hole.first..=hole.last by period {

@@ -33,6 +33,13 @@ pub spec fn cover_of(versions: Versions, series: SeriesId, number: Int) -> Cover
   Cover { span: version.span, holes: version.holes }
 }
 
+// The last reading of the dump that made a version, if a seam may start there.
+pub spec fn end_of(versions: Versions, series: SeriesId, number: Int) -> Sample? {
+  row = try versions.row((series, number))
+  version = try row.read(private_rows.read_as(row.owner))
+  Sample { time: version.span.last, value: try version.last_value }
+}
+
 // The samples in a block, which are none if there's no such block.
 pub spec fn block_at(blocks: Blocks, series: SeriesId, number: Int, start: Int) -> [Sample] {
   row = blocks.row((series, number, start)) else return []
