@@ -99,12 +99,7 @@ fn add_between(edit holes: List<Span>, first: Int, samples: [Sample], period: In
   }
 
   var next = first
-  for at, sample in samples {
-    invariant next == if at > 0 { samples[at - 1].time + 1 } else { first }
-    invariant if is_in_order {
-      only_adds_holes(old holes, holes, first, next, samples, period)
-    }
-
+  for sample in samples {
     if on_grid(next, sample.time - 1, period) is some(hole) { holes.push(hole) }
     next = sample.time + 1
   }

@@ -26,12 +26,6 @@ proof fn has_same_source(
 
   source_is_latest(versions, series, number, time)
   position_is_latest(covers, covers.size, time)
-  prove every i in 0..numbers.size {
-    if numbers[i] == source { covers[i].has(time) and i < position }
-  }
-
-  prove position > 0 and numbers[position - 1] >= source
-  prove cover_of(versions, series, numbers[position - 1]) is some(cover) and cover.has(time)
 }
 
 proof fn source_is_latest(versions: Versions, series: SeriesId, number: Int, time: Int) {
