@@ -131,6 +131,25 @@ After `too_few_pulses`, the checks come in this order:
 The `clock` then has `segments`, a list of `{first_pulse, last_pulse, drift_ppm}` with pulses numbered
 from 1. Its own `drift_ppm` is that of the segment that's furthest from zero, or the earliest of those.
 
+### Back-to-back dumps
+
+A sensor's *seam* is the time between its first reading in a dump and the closest last reading before
+that, in any of the hub's earlier aligned dumps. Of two at the same corrected time, it's the one that
+was sent last. A hub that declares `max_seam_us`, from 1 to 2^53 - 1, has its seams filled.
+
+Both dumps have to arrive while the hub has the setting, and the seam can't be longer than the later
+upload's `max_seam_us` or `max_gap_us`. The multiples of `period_us` inside it then get samples, which
+are interpolated between the two readings. They're in the later upload's version, and count in its
+`samples`, the dump's 2,000,000 and the lab's quota. Its `from_us` and `to_us` are still the times of
+its own readings. A dump fills nothing after its last reading, so send dumps in order.
+
+**A seam never replaces a sample.** It only fills the times that have none, so a repair still changes
+nothing outside its own span. To correct a seam's sample, send a dump whose readings span it.
+
+Keep `max_seam_us` near the time between readings. A long seam can fill the gaps that a smaller
+`max_gap_us` once left in an earlier dump, and each of those is read separately. A version that filled
+two million of them took two minutes to download, and was too slow to compare without a window.
+
 ## Routes
 
 `POST /join` and `POST /login` take `{name, password}` and return a bearer token, which `POST /logout`
@@ -144,7 +163,7 @@ are under `/labs/LAB`. A lab's members are managers and analysts, and its collec
 | `DELETE /members/ID` | managers, or that member | Removes a member |
 | `POST /keys {label, password}` | managers | Makes a key, which is shown once. The password is needed from ten minutes after logging in |
 | `GET /keys`, `DELETE /keys/ID` | managers | Lists or revokes keys |
-| `PUT /hubs/HUB {period_us, tolerance_us, max_gap_us, max_drift_ppm, max_extrapolation_us, segment_us}` | managers | Declares a hub. An optional setting that's left out is removed |
+| `PUT /hubs/HUB {period_us, tolerance_us, max_gap_us, max_drift_ppm, max_extrapolation_us, segment_us, max_seam_us}` | managers | Declares a hub. An optional setting that's left out is removed |
 | `POST /hubs/HUB/dumps` | managers, keys | Accepts a dump, with 202. Send an `Idempotency-Key` to retry safely |
 | `GET /dumps/ID` | members, keys | Shows what became of a dump |
 | `GET /dumps`, `GET /dumps/ID/raw` | members | Lists dumps, or downloads one that was aligned |
@@ -161,12 +180,20 @@ take a `limit`, and a `cursor`, which is the last page's `next`.
 
 The numbers are those of the rules in NOTES.md. The proofs take the store's library on trust. They
 start from an empty store, and don't rule out a panic, which would fail a request or a dump. Those of
-rules 4, 8, 10 and 11 start from the parsed dump, and from the settings and limits that the worker
+rules 4, 8 and 10 to 13 start from the parsed dump, and from the settings and limits that the worker
 passes in. That those are the ones that the dump arrived with is only tested.
 
 Proved:
-- (1) A new version has the samples that it's given inside their span, and exactly those of the
-  version before outside it. That the worker gives it the right dump's samples is only tested.
+- (1) A new version has the samples that it's given inside their span and their seam's holes, and
+  exactly those of the version before elsewhere. That the worker gives it the right dump's samples
+  and holes is only tested.
+- (1) The holes that are found in a seam have no sample in them, so long as the search is given each
+  version that reaches into the seam. Finding those versions, and missing no hole, are only tested.
+- (12, 13) Filling a dump's seams keeps its spans and its own samples. Any sample that it adds is on
+  the grid, between the sensor's first reading and a last reading that's stored with one of the same
+  series' versions, and between their values. Those two are within `max_seam_us` and `max_gap_us` of
+  each other. That it's the closest such reading, that its dump arrived with the setting, and that
+  the sample is the linear interpolation are only tested.
 - (2) No route or job removes a version, or changes which samples it has.
 - (1, 3) Each batch of a sheet has all of the version's samples in its part of the window, and no
   others, in strictly increasing time. What's left of the window begins after it. Going on from
@@ -207,8 +234,8 @@ Proved:
   lab's manager.
 
 Checked at run time, on every change:
-- (3) A new version's samples are on its hub's grid and inside its span, and none is missing from
-  its count.
+- (3) A new version's samples are on its hub's grid and inside its span or its seam's holes, and
+  none is missing from its count.
 - (2, 4, 8) A version is saved only along with its dump's success, and an aligned dump has each version
   that it lists. A finished dump never changes, and an aligned one keeps its file.
 - (5) A new dump has all of its bytes, and comes last in its lab's line. The dump that's finished is
@@ -219,6 +246,9 @@ Only tested:
 - Reading dumps, the limits on their size, and comparing versions.
 - The `segments` that a `clock` lists, and that each of several gets the line that its pulses alone
   would. Drawn dumps are compared with a plain version of the rules.
+- That a seam which should be filled is, and that its samples are counted. Drawn uploads are compared
+  with a plain version of the rules.
+- (14) That no seam is filled for a hub without `max_seam_us`.
 - (9) That a dump which was cut inside a record is refused. Drawn dumps are cut at every byte.
 - (5) That a hub's uploads are accepted in the order that they arrived, and that each accepted dump
   does get aligned, through crashes, power losses and full disks.
