@@ -148,7 +148,7 @@ nothing outside its own span. To correct a seam's sample, send a dump whose read
 
 Keep `max_seam_us` near the time between readings. A long seam can fill the gaps that a smaller
 `max_gap_us` once left in an earlier dump, and each of those is read separately. A version that filled
-two million of them took two minutes to download, and was too slow to compare without a window.
+two million of them took nearly three minutes to download, and could only be compared in windows.
 
 ## Routes
 
@@ -203,9 +203,9 @@ Proved:
   period.
 - (4) If a dump is aligned, one correction brings every pulse within the tolerance, and that same
   correction moves every sensor's readings. It's a straight line for each segment, which fits all of
-  that segment's pulses, with bridges between them. A sensor gets a sample at just those grid times
-  that have a reading, or are between two that are within `max_gap_us`. Its value is that reading's,
-  or is between those two. That it's the linear interpolation is only tested.
+  that segment's pulses, with bridges between them. Apart from its seam, a sensor gets a sample
+  at just those grid times that have a reading, or are between two that are within `max_gap_us`. Its
+  value is that reading's, or is between those two. That it's the linear interpolation is only tested.
 - (10) That correction never gives a later hub time an earlier corrected time.
 - Segments start and end as described above, and the pulses are refused with `too_many_segments` just
   when they make more than 1,000. Once each segment has its line, they're refused just when a line or
