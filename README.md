@@ -178,72 +178,81 @@ take a `limit`, and a `cursor`, which is the last page's `next`.
 
 ## What's proved, and what's only tested
 
-The numbers are those of the rules in NOTES.md. The proofs take the store's library on trust. They
-start from an empty store, and don't rule out a panic, which would fail a request or a dump. Those of
-rules 4, 8 and 10 to 13 start from the parsed dump, and from the settings and limits that the worker
-passes in. That those are the ones that the dump arrived with is only tested.
+The numbers are those of the rules in NOTES.md. All the proofs have these limits:
+- They don't show that a request or a dump gets finished. It may still panic, or run out of time or
+  memory. REVIEWS.md has a series that can't be downloaded, and a sound dump that can't be aligned.
+- Reading a dump's text, aligning it, filling its seams, saving it and reading it back are separate
+  steps. That each is handed the right dump, settings, holes, version and window is only tested.
+- They start from an empty store, and take the store's library on trust.
 
-Proved:
-- (1) A new version has the samples that it's given inside their span and their seam's holes, and
-  exactly those of the version before elsewhere. That the worker gives it the right dump's samples
-  and holes is only tested.
-- (1) The holes that are found in a seam have no sample in them, so long as the search is given each
-  version that reaches into the seam. Finding those versions, and missing no hole, are only tested.
-- (12, 13) Filling a dump's seams keeps its spans and its own samples. Any sample that it adds is on
-  the grid, between the sensor's first reading and a last reading that's stored with one of the same
-  series' versions, and between their values. Those two are within `max_seam_us` and `max_gap_us` of
-  each other. That it's the closest such reading, that its dump arrived with the setting, and that
-  the sample is the linear interpolation are only tested.
+Proved about versions:
+- (1) A new version has its dump's samples inside that dump's span and the holes that its seam fills.
+  Everywhere else, it has exactly the samples of the version before.
 - (2) No route or job removes a version, or changes which samples it has.
-- (1, 3) Each batch of a sheet has all of the version's samples in its part of the window, and no
-  others, in strictly increasing time. What's left of the window begins after it. Going on from
-  batch to batch, and writing the CSV, are only tested.
-- (3) No route or job leaves a series with a gap in its version numbers, a latest number that isn't
-  its highest, or a version whose stored samples are out of order. None removes a hub or changes its
-  period.
+- (3) A series' versions are numbered with no gaps, its latest is the highest, and each one's samples
+  are stored in order. No route or job removes a hub or changes its period.
+- (1, 3) A sheet is read in batches. Each has exactly the version's samples for its stretch of time,
+  in strictly increasing order. Joining the batches and writing the CSV are only tested.
+- (5) No route or job removes a dump, changes the hub or settings that it arrived with, or changes
+  its bytes while it's waiting.
+
+Proved about aligning a dump:
 - (4) If a dump is aligned, one correction brings every pulse within the tolerance, and that same
-  correction moves every sensor's readings. It's a straight line for each segment, which fits all of
-  that segment's pulses, with bridges between them. Apart from its seam, a sensor gets a sample
-  at just those grid times that have a reading, or are between two that are within `max_gap_us`. Its
-  value is that reading's, or is between those two. That it's the linear interpolation is only tested.
+  correction moves every sensor's readings. It has a straight line for each segment, which fits all of
+  that segment's pulses, with bridges between them.
 - (10) That correction never gives a later hub time an earlier corrected time.
-- Segments start and end as described above, and the pulses are refused with `too_many_segments` just
-  when they make more than 1,000. Once each segment has its line, they're refused just when a line or
-  a bridge doesn't run forward, with `clock_reversed`.
+- (4) Apart from its seam, a sensor gets a sample at just those multiples of `period_us` that have a
+  reading, or are between two that are within `max_gap_us`. Its value is that reading's, or is between
+  those two.
+- Segments start and end as described above. A dump fails with `too_many_segments` just when it has
+  more than 1,000. If each has a line that fits, it fails with `clock_reversed` just when a line or a
+  bridge doesn't run forward.
 - (11) Without `segment_us` there's one segment, and one segment is corrected by just the line that's
   fitted to all the pulses. That such a dump's samples or failure are the same with and without the
   setting is only tested.
-- (4) If any straight line fits a dump's two or more pulses, which make one segment, and their
-  reference times strictly increase, aligning it can only fail with `drift_too_large`,
-  `reading_too_far`, `out_of_range` or `too_many_samples`.
+- (4) The pulses of a dump with one segment are accepted if there are at least two, their reference
+  times strictly increase, and any straight line fits them. The dump may still fail for another
+  reason.
 - (4) A `pulse_misses` failure gives three different pulses, each with its own number, times and line,
   and no straight line brings all three within the tolerance. They're all in one segment, and a line
   fits each segment before it. Which of them is named is only tested.
-- (8) Each of an aligned dump's segments has a line within `max_drift_ppm`, and its readings are
-  within `max_extrapolation_us` of its pulses. Once its pulses are fitted, a dump fails with
-  `drift_too_large` just when a segment's line is past the first limit, and otherwise with
-  `reading_too_far`, at the first such line, just when a reading is past the second. The limits don't
-  change the correction. The `drift_ppm` that's reported, and which segment's it is, are only tested.
-- (5) No route or job removes a dump, changes the hub or settings that it arrived with, or changes
-  its bytes while it's waiting.
+- (8) Once its pulses are accepted, a dump fails with `drift_too_large` just when a segment's line is
+  past `max_drift_ppm`. Otherwise it fails with `reading_too_far` just when a reading is past
+  `max_extrapolation_us`, and names the first. These limits don't change the correction. The
+  `drift_ppm` that's reported, and which segment's it is, are only tested.
+
+Proved about seams:
+- (12, 13) Filling a dump's seams keeps its spans and its own samples. Each sample that's added is
+  at a multiple of `period_us`, and lies between two readings of that sensor, in both time and
+  value. One is the dump's first, and the other is an earlier upload's last, which may since have
+  been repaired. They're no further apart than `max_seam_us` or `max_gap_us`. That the earlier one
+  is the closest, and that its dump arrived with the setting, are only tested.
+- (1) The holes that are found in a seam have no sample in the versions that were searched. That the
+  right versions are searched is only tested, so the rule that a seam replaces no sample is only
+  partly proved.
+
+Proved about access:
 - (7) The check that gives access to a lab lets in its managers, its analysts only to read, its own
-  keys where a route takes keys, and nobody else. Apart from it, only the worker and the rules can get
-  a reader for a lab's hubs, dumps and series. That each route asks for the right lab and action is
-  only tested.
+  keys where a route takes keys, and nobody else.
+- (7) No route can look inside a lab's stored hubs, dumps or series without passing that check. This
+  doesn't cover the names of its hubs and sensors, or its list of members. That each route makes the
+  check, for the right lab and action, is only tested.
 - (7) No route makes, lists or revokes a lab's keys until that check has let its caller in as the
   lab's manager.
 
 Checked at run time, on every change:
 - (3) A new version's samples are on its hub's grid and inside its span or its seam's holes, and
   none is missing from its count.
-- (2, 4, 8) A version is saved only along with its dump's success, and an aligned dump has each version
-  that it lists. A finished dump never changes, and an aligned one keeps its file.
+- (2, 4, 8) A version is saved only along with its dump's success, and an aligned dump has each
+  version that it lists. A finished dump never changes, and an aligned one keeps its file.
 - (5) A new dump has all of its bytes, and comes last in its lab's line. The dump that's finished is
   its lab's oldest waiting one.
 - (7) Only a manager changes a lab's hubs or its other members.
 
 Only tested:
-- Reading dumps, the limits on their size, and comparing versions.
+- Reading dumps, and comparing versions.
+- That a dump is refused for its size, its samples or a quota just when it's past that limit.
+- That a sample between two readings, in a dump or a seam, is their linear interpolation.
 - The `segments` that a `clock` lists, and that each of several gets the line that its pulses alone
   would. Drawn dumps are compared with a plain version of the rules.
 - That a seam which should be filled is, and that its samples are counted. Drawn uploads are compared
