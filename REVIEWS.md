@@ -70,3 +70,73 @@ no warning. They use the ticket's hub, and its dumps A and B, which give 48 at 3
   `max_seam_us` and 18 s without. The time for one grew from 0.07 s to 0.93 s.
 - **A stranger can leave someone in a lab that they can't quit,** by making them a manager and then
   leaving. They get 409 until they make someone else its manager.
+
+## 2027-01-07, of 0f988c5
+
+This looked where the review above didn't. The code is the same, so its bugs are still open.
+
+Tried on the built server, on four cores, with nothing wrong found:
+- Data from three earlier releases, each killed with dumps waiting, upgraded both directly and one
+  release at a time. Every sheet matched a new server's, before and after seams were turned on.
+- Writes and syncs that fail as on a full disk, for 20 s during a backlog. The largest dumps with
+  `STET_MEMORY` from 2G down to 256M, where each was either refused or aligned.
+- Stored files that were cut, changed, swapped or removed, a data folder reached by a link, and two
+  servers on one folder. Nothing wrong was served. A journal that's cut in half after a kill loses its
+  later versions, and the log says that it was cut.
+- 1,000 hubs uploading at once, a large upload among a stream of small ones, an upload that takes over
+  five minutes, uploads that stop early, odd headers, paths and JSON numbers, and another lab's cursors.
+- A sheet of 100,000,000 samples, nine downloads at once, and downloads that are cut by a stop, a kill
+  or the member's removal, each of which curl reported as an error.
+
+### Bugs
+
+**1. A repair can be overwritten by a large chunked upload that was sent just before it.** It takes a
+repair that's sent within about 20 ms.
+- Input: on a hub with `period_us` 100 and `tolerance_us` 5, send the lines `sync,0,0`,
+  `sync,10000,10000` and `reading,0,t,9999`, padded with a comment to just under 32 MiB. Use
+  `Transfer-Encoding: chunked`, in chunks of 64 KiB. Wait until the server has read every byte, which
+  is when both ends' queues in /proc/net/tcp are empty. Then, on another connection, send the same
+  three lines with 20 for 9999, and no padding.
+- Right: the latest version has (0, 20). By NOTES.md, an upload counts as sent once the server has
+  read its last byte, and rule 5 has dumps processed in the order that they were sent.
+- Seen: both got 202, but the repair was accepted first, so the latest version had (0, 9999), with no
+  warning. That happened in 16 of 20 tries, in 8 of 20 with a further pause of 10 ms, and in 3 of 20
+  with 20 ms. It never did with a `Content-Length`, or with chunked dumps of 2 or 8 MiB.
+
+**2. The latest versions of a very long series can't be compared.** It takes a lab that's near its
+quota of dumps, and has sent nearly all of them for one hub.
+- Input: on a hub with `period_us` 10000000, `tolerance_us` 5 and `max_seam_us` 20000000, send
+  1,000,000 back-to-back dumps of a minute each, which is under two years' worth. Each has a perfect
+  pulse at either end, and readings of one sensor 5 s and 55 s in. Ask for
+  `compare?before=999999&after=1000000`.
+- Right: the last dump's six samples, as added. SPEC.md lets analysts compare versions, and NOTES.md
+  lets a lab have 1,000,000 dumps.
+- Seen: 507 `over_memory`, "ask for less at a time". It's the same after a restart, with `limit=1` and
+  a window of one microsecond. Comparing a version with the one before worked at every 50,000th from
+  550,000 to 950,000, but failed at 948,641. Version 1,000,000's sheet is still sent, in 27 s.
+
+### For the owner to decide
+
+- **A retry with the same `Idempotency-Key` can undo a repair.** Upload a faulty dump with the header,
+  then its repair, and then retry the first. If the collector has been given a new key, or 25 hours
+  have passed (tried in a simulation), the retry is a new dump, and the faulty values are back.
+  README.md says that the header makes a retry safe, and gives neither limit.
+- **A collector that sends that header gets 100,000 uploads a day.** The next got 429, with a
+  `Retry-After` of nearly a day. Neither README.md nor NOTES.md has this limit, which a lab would meet
+  in resending ten weeks of one-minute dumps.
+- **A slightly slow clock can empty a span.** With `period_us` and `max_gap_us` both 1000000, send a
+  reading at each second of hub time from 0 to 10, with `sync,0,500000` and `sync,10000000,10500000`.
+  That makes ten samples. Resend it with 10500010, a drift of 1 ppm, and it's aligned with none, which
+  removes all ten. README.md doesn't say that `max_gap_us` goes by corrected times.
+- **Samples that were put at the wrong time outlast their repair.** Send readings from 0 to 200 with
+  both reference times 700 too late, and then the same dump with the right ones. The latest version
+  has the readings at both places, and no route withdraws a dump.
+- **A manager who's removed can still change series,** with a key that they made. NOTES.md says so, but
+  the removal's reply doesn't mention their keys.
+- **A stranger can put a look-alike in someone's list of labs.** Eve starts a lab with the same name as
+  Ann's, and makes Ann a manager. Ann's `GET /labs` then has two that differ only in their ids, and Eve
+  can read whatever Ann sends to the wrong one.
+- **A sound dump can fail with a reason that's untrue.** With `segment_us` 1000 and `tolerance_us` 5,
+  the pulses (0, 0), (998, 1000), (1000, 1001), (2000, 1994) and (3000, 3001) get `clock_reversed`, as
+  README.md warns. But the message is "the pulses' reference times don't advance", though they do, and
+  it names no pulse or line.
