@@ -187,6 +187,66 @@ test "a repair's seam fills a hole beside samples that it leaves alone" {
   })
 }
 
+// It's `a`, with a faulty last reading.
+const faulty_readings: List<(Int, Int)> = [(0, 0), (140, 14), (280, 9999)]
+const faulty = dump_with(faulty_readings)
+
+test "a repaired reading doesn't come back in a seam, though the repair ends before it" {
+  (damaged, repair) = each(
+    (dump_with(faulty_readings, "sync,0,1\nsync,10000,10001\n"), copy a),
+    (copy faulty, dump_with([(0, 0), (140, 14), (270, 27)])),
+  )
+
+  with_server(() => {
+    lab = start_lab_with_seams()
+    lab.expect_made(lab.send([damaged, repair, b]), 2, a_samples + b_samples[1..])
+  })
+}
+
+test "a repaired reading doesn't come back in a seam across the repair's own gap" {
+  with_server(() => {
+    lab = start_lab("ann")
+    lab.set([("max_seam_us", 250), ("max_gap_us", 300)])
+    _ = lab.send([dump_with([(0, 0), (280, 9999)]), dump_with([(0, 0), (50, 5), (1000, 100)])])
+    lab.expect_made(lab.align(dump_with([(450, 45), (460, 46)])), 0, [(0, 0), (1000, 100)])
+  })
+}
+
+test "a seam starts at a repair that ends no earlier than the faulty dump" {
+  last = each((280, 28), (290, 38))
+  with_server(() => {
+    lab = start_lab_with_seams()
+    _ = lab.send([faulty, dump_with([(0, 0), (140, 14), last]), b])
+    expect lab.temp("versions/3/sheet?from_us=300&to_us=300").body == csv_of([(300, 48)])
+  })
+}
+
+test "only an aligned dump that overlaps the same sensor's span stops a seam" {
+  (between, is_filled) = each(
+    (dump_with([(5000, 1)]), true),
+    (dump_with([]) + "reading,100,hum,1\n", true),
+    (dump_with([(100, 1)]) + "nonsense\n", true),
+    (dump_with([(100, 1), (200, 2)]), false),
+    (dump_with([(0, 5)]), false),
+  )
+
+  with_server(() => {
+    lab = start_lab_with_seams()
+    version = lab.send([a, between, b]).int_at("versions.0.version")
+    expect lab.temp("versions/{version}/sheet?from_us=300&to_us=300").body
+      == if is_filled { csv_of([(300, 48)]) } else { csv_of([]) }
+  })
+}
+
+test "a seam's sample stays when the dump that it started in is overlapped" {
+  with_server(() => {
+    lab = start_lab_with_seams()
+    repaired: List<(Int, Int)> = [(0, 0), (100, 1), (200, 2)]
+    lab.expect_made(lab.send([a, b, dump_with(repaired[1..])]), 2, repaired + b_samples)
+    lab.expect_made(lab.align(b), 2, repaired + b_samples)
+  })
+}
+
 test "a seam never starts at another hub's reading, or another lab's" {
   with_server(() => {
     (lab, other) = (start_lab_with_seams(), start_lab("bo"))
