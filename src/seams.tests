@@ -23,6 +23,13 @@ fn Upload.readings(self) -> List<Sample> {
 
 fn Upload.last(self) -> Sample { @readings().last() else panic("it has a first reading") }
 
+fn Upload.spans(self, time: Int) -> Bool { @readings()[0].time <= time <= @last().time }
+
+fn Upload.overlaps(self, other: Upload) -> Bool {
+  @sensor == other.sensor
+    and List.filled_by(24, time => @spans(time) and other.spans(time)).has(true)
+}
+
 fn Upload.text(self) -> Text {
   "sync,0,0\nsync,99,99\n"
     + @readings().map(it => "reading,{it.time},{@sensor},{it.value}\n").join("")
@@ -45,9 +52,13 @@ fn Upload.paint(self, edit values: List<F64?>, earlier: [Upload], period: Int) -
     count += 1
   }
 
-  candidates = earlier.filter(it => it.sensor == @sensor and it.last().time < readings[0].time)
-  by_end = candidates.sorted_by(it => it.last().time)
-  closest = by_end.last() else return count
+  candidates = List
+    .filled_by(earlier.size, at => at)
+    .filter(at => earlier[at].sensor == @sensor and earlier[at].last().time < readings[0].time)
+  chosen = candidates.max_by(at => (earlier[at].last().time, at)) else return count
+  closest = earlier[chosen]
+  if earlier[chosen + 1..].any(later => later.overlaps(closest)) { return count }
+
   length = readings[0].time - closest.last().time
   if closest.max_seam is none or length > (@max_seam else 0) or length > (@max_gap else 24) {
     return count
@@ -110,6 +121,30 @@ test "outside its span, a dump keeps every sample and only adds close, modest on
       expect 0 < track.span.first - added.time < (upload.max_seam else 0)
       expect sent.any(it => it.value <= added.value) and sent.any(it => it.value >= added.value)
     }
+  }
+}
+
+test "once a dump has been overlapped, its values make no difference to any new sample" (
+  before: [Upload; 3],
+  faulty: Upload,
+  after: [Upload; 8],
+) {
+  viewer = access.viewer_for_worker("lab")
+  other_values = Upload {
+    ..faulty,
+    first: Reading { ..faulty.first, value: ~faulty.first.value },
+    more: faulty.more.map(it => Reading { ..it, value: ~it.value }),
+  }
+
+  made = [faulty, other_values].map(sent => {
+    var state = State()
+    for upload in before { _ = upload.save(edit state, viewer, 1) }
+    _ = sent.save(edit state, viewer, 1)
+    after.map(upload => upload.save(edit state, viewer, 1).0.samples)
+  })
+
+  if after.find_where(it => it.overlaps(faulty)) is some(repair) {
+    expect made[0][repair..] == made[1][repair..]
   }
 }
 
