@@ -1,10 +1,7 @@
 # Notes
 
 ## Open questions
-- Should a re-upload's seam replace samples that are already there? A repair of the middle of a dump
-  has a seam that reaches back to the dump before, over good samples. Filling all of it would break
-  rule 1, so only its holes are filled, and only they count as its samples. The price is that a seam's
-  sample stays as it was when a reading at either end is repaired, until a dump's own span covers it.
+None.
 
 ## Rules that must always hold
 1. A re-upload changes none of my samples outside the span that it covers. Its seam only adds samples
@@ -27,6 +24,7 @@
 12. No sample is made across a seam that's longer than I allow.
 13. A seam's sample is always between the values of two readings that I sent for that sensor.
 14. A hub that has never had `max_seam_us` gives the same versions as before there were seams.
+15. No new seam starts in a dump that a later upload has overlapped for that sensor.
 
 ## Other rules
 - A series is one sensor of one hub. Two hubs' sensors of the same name are separate series.
@@ -37,7 +35,10 @@
   is filled. It is if both dumps arrived with `max_seam_us`, and it's no longer than the later
   upload's `max_seam_us` or `max_gap_us`.
 - A seam starts at the closest last reading that's strictly before its end, or of a tie, the one sent
-  last. If that dump arrived without `max_seam_us`, no reading further back is tried.
+  last. If that dump arrived without `max_seam_us`, or has since been overlapped, the seam isn't
+  filled, and no reading further back is tried.
+- A seam's sample stays as it is when a reading at either end is repaired, until a dump's own span
+  covers it.
 - A gap in an earlier dump is a hole like any other, if a later dump's seam crosses it.
 - A seam's samples count in its version's `samples`, the dump's 2,000,000 and the lab's quota, but
   don't move the version's `from_us`.

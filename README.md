@@ -143,6 +143,12 @@ are interpolated between the two readings. They're in the later upload's version
 `samples`, the dump's 2,000,000 and the lab's quota. Its `from_us` and `to_us` are still the times of
 its own readings. A dump fills nothing after its last reading, so send dumps in order.
 
+A seam isn't filled if the dump that it starts in has since been *overlapped*: that is, if a later
+aligned dump's span for that sensor shares any time with its span. Spans include their ends, and leave
+out seams. No reading further back is tried, and the new dump is still aligned. So **a partial repair
+can leave a hole** before the next dump. To avoid that, have the repair end no earlier than the dump
+that it repairs.
+
 **A seam never replaces a sample.** It only fills the times that have none, so a repair still changes
 nothing outside its own span. To correct a seam's sample, send a dump whose readings span it.
 
@@ -257,6 +263,8 @@ Only tested:
   would. Drawn dumps are compared with a plain version of the rules.
 - That a seam which should be filled is, and that its samples are counted. Drawn uploads are compared
   with a plain version of the rules.
+- (15) That no seam starts in a dump that has been overlapped. Drawn histories are run twice, with
+  different values in that dump, and have to make the same samples from then on.
 - (14) That no seam is filled for a hub without `max_seam_us`.
 - (9) That a dump which was cut inside a record is refused. Drawn dumps are cut at every byte.
 - (5) That a hub's uploads are accepted in the order that they arrived, and that each accepted dump

@@ -11,6 +11,8 @@ pub data Span { first: Time, last: Time } where first <= last
 
 pub fn Span.has(self, time: Int) -> Bool { @first <= time <= @last }
 
+pub fn Span.overlaps(self, other: Span) -> Bool { @first <= other.last and other.first <= @last }
+
 // The parts of a seam that had no samples, in order.
 pub type Holes = List<Span> where every i in 1..it.size { it[i - 1].last < it[i].first }
 

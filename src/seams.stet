@@ -86,14 +86,16 @@ fn fill_one(
   if end.time - start.time > max_seam or not grid.bridges(start, end) { return track }
   inside = holes.on_grid(start.time + 1, end.time - 1, grid.period) else return track
 
-  // A re-upload's seam may cross samples, which aren't its to change.
-  crossed = versions_across(state, series, end.time)
+  // A re-upload's seam may cross samples, which aren't its to change. No version ends inside the
+  // seam, so any that reaches into it reaches its end.
+  crossed = versions_near(state, series, Span { first: end.time, last: end.time })
   unfilled = holes.find(state, viewer, series, crossed, inside, grid.period, room)
   track.with_seam(unfilled, samples_in(unfilled, start, end, grid.period, room))
 }
 
 // Returns the closest last reading before this time, and of a tie, the latest version's. It's none
-// if that dump arrived without `max_seam_us`.
+// if that dump arrived without `max_seam_us`, or if a later one overlaps it and so may be its
+// repair.
 fn start_of_seam(state: State, viewer: Viewer, series: SeriesId, time: Time) -> Sample? {
   claim if result is some(start) {
     any number: Int { end_of(state.versions, series, number) == start }
@@ -107,17 +109,26 @@ fn start_of_seam(state: State, viewer: Viewer, series: SeriesId, time: Time) -> 
       .map(key => (history.version_of(state, viewer, series, key.1), key.1))
   })
 
-  (version, _) = try closest.max_by(((found, number)) => (found.span.last, number))
-  Sample { time: version.span.last, value: try version.last_value }
+  (version, number) = try closest.max_by(found => (found.0.span.last, found.1))
+  value = try version.last_value
+  if is_overlapped(state, viewer, series, number, version.span) { return none }
+  Sample { time: version.span.last, value }
 }
 
-// Returns the numbers of the versions that may reach into a seam that ends at this time, in order.
-// None ends inside the seam, so each ends later, and by no more than its scale. Reading all of the
-// series' versions instead would make resending a long history take quadratic time.
-fn versions_across(state: State, series: SeriesId, time: Time) -> List<Int> {
+// Whether a later version's span shares any time with this one's.
+fn is_overlapped(state: State, viewer: Viewer, series: SeriesId, number: Int, span: Span) -> Bool {
+  state.versions.has((series, number + 1)) and versions_near(state, series, span).any(other => {
+    other > number and history.version_of(state, viewer, series, other).span.overlaps(span)
+  })
+}
+
+// Returns the numbers of the versions that may reach into this span, in order. Each ends in it, or
+// after it by no more than its scale. Reading all of the series' versions instead would make
+// resending a long history take quadratic time.
+fn versions_near(state: State, series: SeriesId, span: Span) -> List<Int> {
   numbers = scales.flat_map(scale => {
-    rows = state.versions.all_by(it => it.end)
-    rows.from((series, scale, time)).through((series, scale, time + scale)).keys().map(key => key.1)
+    rows = state.versions.all_by(it => it.end).from((series, scale, span.first))
+    rows.through((series, scale, span.last + scale)).keys().map(key => key.1)
   })
 
   numbers.sorted()

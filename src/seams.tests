@@ -161,7 +161,9 @@ test "a version that reaches into a seam is found, however long it is" {
 
   var state = State()
   _ = history.add_version(edit state, viewer, "h", track, "dump", Moment.epoch())
-  for time in [1, last / 2, last] { expect versions_across(state, series, time) == [1] }
+  for time in [1, last / 2, last] {
+    expect versions_near(state, series, Span { first: time, last: time }) == [1]
+  }
 }
 
 test "a seam in a long history reads only the versions that are near it" {
@@ -174,7 +176,7 @@ test "a seam in a long history reads only the versions that are near it" {
     _ = history.add_version(edit state, viewer, "h", track, "dump", Moment.epoch())
   }
 
-  expect versions_across(state, series, 3600) == [2, 1001]
+  expect versions_near(state, series, Span { first: 3600, last: 3600 }) == [2, 1001]
 }
 
 test "all of a dump's seams and its own samples share one limit" {
