@@ -49,16 +49,21 @@ pub fn client_with(token: Str) -> web.Client {
 // `api` is its manager's client.
 pub data Lab { api: web.Client, id: Text }
 
-// Signs someone up, and has them start a lab with a hub called "h". The largest dump is only
-// just within its limits.
-pub fn start_lab(name: Str) -> Lab {
+// Signs someone up, and has them start a lab.
+pub fn start_empty_lab(name: Str) -> Lab {
   login = json.object().put("name", name).put("password", "a long password").finish()
   api = client_with(
     web.Client { site: web.site(address()) }.post_json<Joined>("/join", login).token
   )
   id = api.post_json<Created>("/labs", `{"name":"Optics"}`).id
-  declare_hub(api, id, [])
   Lab { api, id }
+}
+
+// The same, with a hub called "h". The largest dump is only just within its limits.
+pub fn start_lab(name: Str) -> Lab {
+  lab = start_empty_lab(name)
+  declare_hub(lab.api, lab.id, [])
+  lab
 }
 
 pub fn declare_hub(api: web.Client, lab: Str, more: [(Str, Int)]) {
@@ -85,4 +90,8 @@ pub fn wait_until_aligned(api: web.Client, lab: Str, id: Str) {
   }
 
   panic("the dump is still waiting")
+}
+
+pub fn download(api: web.Client, path: Url) -> Text {
+  copy api.request(path, web.Request { max_body: 200 << 20, timeout: 1m }).text()
 }

@@ -4,8 +4,8 @@ import json { Json }
 import unix
 import web
 import ./built_server {
-  Lab, check, client_with, declare_hub, epoch, largest_dump, max_samples, start, start_lab, upload,
-  wait_until_aligned,
+  Lab, check, client_with, declare_hub, download, epoch, largest_dump, max_samples, start,
+  start_lab, upload, wait_until_aligned,
 }
 
 data Key is Json { key: Text }
@@ -14,10 +14,6 @@ fn expected_sheet(first_value: Int) -> Text {
   var sheet = "time_us,value\r\n"
   for i in 0..max_samples { sheet.add("{epoch + i * 10_000},{first_value + i}\r\n") }
   sheet
-}
-
-fn download(api: web.Client, path: Url) -> Text {
-  copy api.request(path, web.Request { max_body: 100 << 20, timeout: 1m }).text()
 }
 
 // A dump of one reading, this many periods after the epoch.
