@@ -1,0 +1,90 @@
+// What it costs to read a series or add to it, whatever its history. Time is counted in steps,
+// which are the same on every machine.
+import runtime
+import ./access
+import ./alignment { Limits, Track }
+import ./comparison { PageLimits }
+import ./history
+import ./resample { Grid }
+import ./samples { Sample, Span, max_time }
+import ./seams
+import ./state { SeriesId, State }
+
+const series = SeriesId { lab: "lab", hub: "h", sensor: "a" }
+const all_time = Span { first: 0, last: max_time }
+
+fn steps_of(work: fn()) -> Int {
+  before = runtime.read(:test_steps) else panic("a test counts its steps")
+  work()
+  (runtime.read(:test_steps) else panic("a test counts its steps")) - before
+}
+
+// Aligns and saves a dump with readings at these times, as the worker does.
+fn save(edit state: State, times: [Int], grid: Grid) {
+  viewer = access.viewer_for_worker("lab")
+  text = "sync,0,0\nsync,1,1\n" + times.map(time => "reading,{time},a,1\n").join("")
+  dump = seams.fill(state, viewer, "h", alignment.align(text, grid, 0, Limits {}), grid, max_time)
+  _ = history.add_version(edit state, viewer, "h", dump.tracks[0], "dump", Moment.epoch(), true)
+}
+
+// Reads a version as its sheet does.
+fn count_samples(state: State, number: Int, window: Span) -> Int {
+  viewer = access.viewer_for_worker("lab")
+  layout = history.layout_of(state, viewer, series, number)
+  var count = 0, unread: Span? = window
+  while unread is some(rest) {
+    batch = history.first_batch(state, viewer, series, layout, rest, 10_000)
+    count += batch.samples.size
+    unread = batch.rest
+  }
+
+  count
+}
+
+fn count_differences(state: State, before: Int, after: Int, window: Span) -> Int {
+  (viewer, limits) = (access.viewer_for_worker("lab"), PageLimits { differences: 10_000 })
+  var count = 0, next: Int? = window.first
+  while next is some(first) {
+    page =
+      comparison.compare(state, viewer, series, before, after, Span { ..window, first }, limits)
+    count += page.differences.size
+    next = page.next_from_us
+  }
+
+  count
+}
+
+type Run = Int where 1 <= it <= 8
+
+// Runs of readings and gaps of these lengths repeat all the way through the seam.
+test "a seam that filled many gaps costs about what as many ordinary samples do" (
+  pattern: [(Run, Run); 3],
+) {
+  (size, grid) = (20_000, Grid { period: 1 })
+  var times = List<Int>(), next = 1
+  while next < size {
+    for (readings, gap) in pattern {
+      for time in next + gap..min(next + gap + readings, size) { times.push(time) }
+      next += gap + readings
+    }
+  }
+
+  var filled = State(), ordinary = State()
+  for dump in [[0], times + [size]] { save(edit filled, dump, Grid { ..grid, max_gap: 1 }) }
+  save(edit filled, [size], grid)
+  for _ in 0..3 { save(edit ordinary, [0, size], grid) }
+
+  window = each(all_time, Span { first: 500, last: 502 })
+  sheets = [copy filled, copy ordinary].map(state => steps_of(() => {
+    expect count_samples(state, 3, window) == min(window.last, size) - window.first + 1
+  }))
+
+  comparisons = [copy filled, copy ordinary].map(state => steps_of(() => {
+    _ = count_differences(state, 2, 3, window)
+  }))
+
+  expect sheets[0] < 10 * sheets[1]
+  expect comparisons[0] < 10 * comparisons[1]
+  expect steps_of(() => save(edit filled, [size], grid))
+    < 10 * steps_of(() => save(edit ordinary, [0, size], grid))
+}
