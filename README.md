@@ -153,8 +153,7 @@ that it repairs.
 nothing outside its own span. To correct a seam's sample, send a dump whose readings span it.
 
 Keep `max_seam_us` near the time between readings. A long seam can fill the gaps that a smaller
-`max_gap_us` once left in an earlier dump, and each of those is read separately. A version that filled
-two million of them took nearly three minutes to download, and could only be compared in windows.
+`max_gap_us` once left in an earlier dump.
 
 ## Routes
 
@@ -186,7 +185,7 @@ take a `limit`, and a `cursor`, which is the last page's `next`.
 
 The numbers are those of the rules in NOTES.md. All the proofs have these limits:
 - They don't show that a request or a dump gets finished. It may still panic, or run out of time or
-  memory. REVIEWS.md has a series that can't be downloaded, and a sound dump that can't be aligned.
+  memory.
 - Reading a dump's text, aligning it, filling its seams, saving it and reading it back are separate
   steps. That each is handed the right dump, settings, holes, version and window is only tested.
 - They start from an empty store, and take the store's library on trust.

@@ -4,7 +4,7 @@ import ./drift { Line, MaxDrift }
 import ./failures { Failure }
 import ./raw_dump { RawDump, Reading }
 import ./resample { Grid, Interval }
-import ./samples { Holes, Sample, Span, Time, Value, is_in_any, strictly_increase }
+import ./samples { Sample, Span, Time, Value, is_in, strictly_increase }
 import ./segments
 import ./timeline { Piece, Timeline }
 
@@ -14,18 +14,18 @@ pub const max_samples = 2_000_000
 // What a hub's sound dumps stay within. One that goes further is taken to be damaged.
 pub data Limits { max_drift: MaxDrift? = none, max_extrapolation: Time? = none }
 
-// `span` runs from the sensor's first reading to its last, and is what the samples replace. They
-// also fill `holes`, once the track has been given its seam. The two values are those readings'.
+// `span` runs from the sensor's first reading to its last, and is what the samples replace. The two
+// values are those readings'. `seam` runs from the first sample before the span to the last.
 pub type Track {
   pub readonly sensor: Text,
   pub readonly span: Span,
   pub readonly first_value: Value,
   pub readonly last_value: Value,
   pub readonly samples: List<Sample>,
-  pub readonly holes: Holes = [],
+  pub readonly seam: Span? = none,
 }
   claim strictly_increase(@samples)
-  claim every sample in @samples { @span.has(sample.time) or is_in_any(@holes, sample.time) }
+  claim every sample in @samples { @span.has(sample.time) or is_in(@seam, sample.time) }
 
 pub Track is Equal
 
@@ -41,15 +41,15 @@ pub fn Track.new(
 }
 
 // Returns the track with these samples before its own.
-pub fn Track.with_seam(self, take holes: Holes, take seam: List<Sample>) -> Track {
-  require @holes.is_empty()
-  proved require strictly_increase(seam)
-  proved require every sample in seam {
-    is_in_any(holes, sample.time) and sample.time < @span.first
-  }
+pub fn Track.with_seam(self, take added: List<Sample>) -> Track {
+  require @seam is none
+  proved require strictly_increase(added)
+  proved require every sample in added { sample.time < @span.first }
 
-  seam.extend(@samples)
-  Track { ..self, samples: seam, holes }
+  if added.is_empty() { return self }
+  seam = Span { first: added[0].time, last: added[added.size - 1].time }
+  added.extend(@samples)
+  Track { ..self, samples: added, seam }
 }
 
 // Pulses are numbered from 1.
@@ -96,7 +96,7 @@ spec fn is_made_from(track: Track, readings: [Reading], correction: Timeline, gr
   readings.size > 0
     and track.span.first == correction.at(readings[0].time)
     and track.span.last == correction.at(readings[readings.size - 1].time)
-    and track.holes.is_empty()
+    and track.seam is none
     and any moved: List<Sample> {
       are_moved(moved, readings, correction)
         and resample.are_resampled(track.samples, moved, grid)

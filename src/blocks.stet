@@ -2,7 +2,6 @@
 import server/private_rows { Private }
 import server/store
 import ./access { Viewer }
-import ./layout { Piece }
 import ./samples { Sample, Span, includes, strictly_increase }
 import ./state { SeriesId }
 import ./stored { Blocks, block_at, is_at, is_before, is_stored }
@@ -65,8 +64,14 @@ pub spec fn has_none(blocks: Blocks, series: SeriesId, version: Int) -> Bool {
   every start: Int { blocks.row((series, version, start)) is none }
 }
 
-pub spec fn is_in_piece(blocks: Blocks, series: SeriesId, piece: Piece, sample: Sample) -> Bool {
-  piece.span.has(sample.time) and is_stored(blocks, series, piece.version, sample)
+spec fn is_in_span(
+  blocks: Blocks,
+  series: SeriesId,
+  version: Int,
+  span: Span,
+  sample: Sample,
+) -> Bool {
+  span.has(sample.time) and stored.is_from(blocks, series, version, sample)
 }
 
 // Whether `found` has this sample, or was full before it came to it.
@@ -75,24 +80,28 @@ pub spec fn has_or_is_full(found: [Sample], limit: Int, sample: Sample) -> Bool 
     or (found.size == limit and every other in found { other.time < sample.time })
 }
 
-// Returns a piece's samples in order, up to `limit` of them.
-pub fn first_in_piece(
+// Returns the samples in a span that are stored with a version, in order, up to `limit` of them.
+pub fn first_in_span(
   blocks: Blocks,
   viewer: Viewer,
   series: SeriesId,
-  piece: Piece,
+  version: Int,
+  span: Span,
   limit: Size,
 ) -> List<Sample> {
   claim result.size <= limit
-  claim if stored.are_in_order(blocks, series, piece.version) {
+  claim if stored.are_in_order(blocks, series, version) {
     strictly_increase(result)
-      and (every sample in result { is_in_piece(blocks, series, piece, sample) })
+      and (every sample in result { is_in_span(blocks, series, version, span, sample) })
       and every sample: Sample {
-        if is_in_piece(blocks, series, piece, sample) { has_or_is_full(result, limit, sample) }
+        if is_in_span(blocks, series, version, span, sample) {
+          has_or_is_full(result, limit, sample)
+        }
       }
   }
 
-  Piece { span, version } = piece
+  if version < 1 { return [] }
+
   spec is_sound = stored.are_in_order(blocks, series, version)
   start = start_of_block_with(blocks, series, version, span.first)
   var found = List<Sample>()
@@ -100,7 +109,7 @@ pub fn first_in_piece(
     invariant found.size <= limit
     invariant if is_sound { strictly_increase(found) }
     invariant if is_sound {
-      every sample in found { is_in_piece(blocks, series, piece, sample) }
+      every sample in found { is_in_span(blocks, series, version, span, sample) }
     }
 
     invariant every key: Key {

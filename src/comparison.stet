@@ -27,11 +27,11 @@ pub fn compare(
   limits: PageLimits,
 ) -> Comparison {
   (earlier, later) = (min(before, after), max(before, after))
-  earlier_layout = history.layout_of(state, viewer, series, earlier)
-  later_layout = history.layout_of(state, viewer, series, later)
+  earlier_layout = history.layout_of(state, viewer, series, earlier, window)
+  later_layout = history.layout_of(state, viewer, series, later, window)
 
   // Everywhere else, both versions have the very same stored samples.
-  replaced = later_layout.within(window).filter(piece => piece.version > earlier)
+  replaced = later_layout.pieces.filter(piece => piece.newest() > earlier)
   underneath = replaced.flat_map(piece => earlier_layout.within(piece.span))
 
   earlier_samples = history.first_samples(state, viewer, series, underneath, limits.samples + 1)

@@ -30,7 +30,7 @@ fn save(edit state: State, times: [Int], grid: Grid) {
 // Reads a version as its sheet does.
 fn count_samples(state: State, number: Int, window: Span) -> Int {
   viewer = access.viewer_for_worker("lab")
-  layout = history.layout_of(state, viewer, series, number)
+  layout = history.layout_of(state, viewer, series, number, window)
   var count = 0, unread: Span? = window
   while unread is some(rest) {
     batch = history.first_batch(state, viewer, series, layout, rest, 10_000)

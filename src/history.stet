@@ -3,9 +3,10 @@ import error
 import server/private_rows { Private }
 import ./access { Viewer }
 import ./alignment { Track }
-import ./blocks { has_or_is_full, is_in_piece }
-import ./layout { Layout, Piece, latest_at, takes_from }
-import ./samples { Cover, Sample, Span, includes, is_in_any, strictly_increase }
+import ./blocks { has_or_is_full }
+import ./layers { is_in_piece, source_among }
+import ./layout { Layout, Piece }
+import ./samples { Cover, Sample, Span, includes, is_in, strictly_increase }
 import ./state { SeriesId, State, Version }
 import ./stored { Versions, cover_of, has_sample, is_at, is_before, source_of }
 
@@ -25,12 +26,14 @@ pub fn add_version(
     stored.is_sound(state) and result == stored.latest_of(old state, series_id) + 1
   }
 
-  // The new version has the track's samples in its span and its holes, and those of the version
-  // before elsewhere.
+  // The new version has the track's samples in its span, and at the times in its seam that had
+  // none. Elsewhere it has those of the version before.
   claim if stored.is_sound(old state) {
     every sample: Sample {
+      is_hole = is_in(track.seam, sample.time)
+        and not stored.has_sample_at(old state, series_id, result - 1, sample.time)
       has_sample(state, series_id, result, sample)
-        == if track.span.has(sample.time) or is_in_any(track.holes, sample.time) {
+        == if track.span.has(sample.time) or is_hole {
           includes(track.samples, sample)
         } else {
           has_sample(old state, series_id, result - 1, sample)
@@ -55,7 +58,7 @@ pub fn add_version(
     span: track.span,
     sample_count: track.samples.size,
     created_at: now,
-    holes: track.holes,
+    seam: track.seam,
     last_value: if may_start_seam { track.last_value } else { none },
   }
 
@@ -63,7 +66,11 @@ pub fn add_version(
   blocks.add(edit state.blocks, series, number, track.samples)
   state.latest.put(key, Private(lab, number))
   prove stored.only_adds_versions(old state, state)
-  prove cover_of(state.versions, series, number) == Cover { span: track.span, holes: track.holes }
+  prove if number > 0 {
+    cover_of(state.versions, series, number)
+      == Cover { version: number, span: track.span, seam: track.seam }
+  }
+
   prove every other: SeriesId {
     stored.latest_of(state, other)
       == if other == series { number } else { stored.latest_of(old state, other) }
@@ -74,39 +81,78 @@ pub fn add_version(
 
 // Returns a version that's known to exist.
 pub fn version_of(state: State, viewer: Viewer, series: SeriesId, number: Int) -> Version {
-  claim identical(
-    cover_of(state.versions, series, number),
-    some(Cover { span: result.span, holes: result.holes }),
-  )
+  claim if number > 0 {
+    identical(
+      cover_of(state.versions, series, number),
+      some(Cover { version: number, span: result.span, seam: result.seam }),
+    )
+  }
+
   claim stored.end_of(state.versions, series, number)
     == result.last_value.map(value => Sample { time: result.span.last, value })
 
   viewer.open(state.versions.get((series, number)) else panic("a version is never removed"))
 }
 
-// Whether the layout takes each time from the same version as this one does.
-pub spec fn lays_out(layout: Layout, versions: Versions, series: SeriesId, number: Int) -> Bool {
-  every time: Int, version: Int {
-    takes_from(layout.pieces, time, version)
-      == (version > 0 and version == source_of(versions, series, number, time))
+// Whether these are the covers of some versions up to this one, in order, including all that reach
+// into the window.
+pub spec fn are_sources(
+  covers: [Cover],
+  versions: Versions,
+  series: SeriesId,
+  number: Int,
+  window: Span,
+) -> Bool {
+  (every i, cover in covers {
+    cover.version <= number
+      and identical(cover_of(versions, series, cover.version), some(cover))
+      and every j in i + 1..covers.size { cover.version < covers[j].version }
+  })
+    and every version: Int, time: Int {
+      if version <= number
+          and window.has(time)
+          and cover_of(versions, series, version) is some(cover)
+          and cover.has(time) {
+        any other in covers { other.version == version }
+      }
+    }
+}
+
+// Whether the pieces take each time in the window from the same dump as this version does, and have
+// no other times.
+pub spec fn lay_out(
+  pieces: [Piece],
+  state: State,
+  series: SeriesId,
+  number: Int,
+  window: Span,
+) -> Bool {
+  layout.fill(pieces, window) and every piece in pieces {
+    every time: Int {
+      if piece.span.has(time) {
+        source_among(state.blocks, series, piece.version, piece.seams, time)
+          == source_of(state, series, number, time)
+      }
+    }
   }
 }
 
 // Fails with 404 if the series has no such version.
-pub fn layout_of(state: State, viewer: Viewer, series: SeriesId, number: Int) -> Layout {
+pub fn layout_of(
+  state: State,
+  viewer: Viewer,
+  series: SeriesId,
+  number: Int,
+  window: Span,
+) -> Layout {
   claim fails == (state.versions.row((series, number)) is none)
-  claim if succeeds and stored.is_sound(state) { lays_out(result, state.versions, series, number) }
+  claim if succeeds and stored.is_sound(state) {
+    lay_out(result.pieces, state, series, number, window)
+  }
 
   if not state.versions.has((series, number)) { fail error.not_found() }
 
-  covers = covers_through(state.versions, viewer, series, number)
-  prove if stored.are_numbered(state.versions, series) {
-    every time: Int {
-      latest_at(covers, 0, number, time) == source_of(state.versions, series, number, time)
-    }
-  }
-
-  Layout.of(covers)
+  Layout.of(covers_through(state.versions, viewer, series, number), window)
 }
 
 fn covers_through(
@@ -153,7 +199,7 @@ fn covers_through(
 
     saved = row.value()
     version = viewer.open(saved)
-    covers.push(Cover { span: version.span, holes: version.holes })
+    covers.push(Cover { version: covers.size + 1, span: version.span, seam: version.seam })
   }
 
   covers
@@ -184,8 +230,11 @@ pub fn first_batch(
 
   // The samples are in order. They're all that the version has in the window up to `rest`, and no
   // others.
-  claim every number: Int {
-    if stored.is_sound(state) and lays_out(layout, state.versions, series, number) {
+  claim every number: Int, whole: Span {
+    if stored.is_sound(state)
+        and lay_out(layout.pieces, state, series, number, whole)
+        and whole.has(window.first)
+        and whole.has(window.last) {
       strictly_increase(result.samples) and every sample: Sample {
         is_left = result.rest is some(rest) and rest.has(sample.time)
         includes(result.samples, sample)
@@ -201,22 +250,6 @@ pub fn first_batch(
 
   pieces = layout.within(window)
   var samples = first_samples(state, viewer, series, pieces, size + 1)
-  prove every number: Int, sample: Sample {
-    if lays_out(layout, state.versions, series, number) {
-      is_in_pieces(state, series, pieces, sample)
-        == (window.has(sample.time) and has_sample(state, series, number, sample))
-    }
-  } by {
-    source = source_of(state.versions, series, number, sample.time)
-    prove every piece in pieces {
-      if piece.span.has(sample.time) { takes_from(pieces, sample.time, piece.version) }
-    }
-
-    prove if lays_out(layout, state.versions, series, number) {
-      takes_from(pieces, sample.time, source) == (window.has(sample.time) and source > 0)
-    }
-  }
-
   prove if stored.is_sound(state) and samples.size > size {
     window.first <= samples[0].time < samples[size].time
   }
@@ -259,7 +292,7 @@ pub fn first_samples(
     }
 
     if found.size == limit { break }
-    found.append(blocks.first_in_piece(state.blocks, viewer, series, piece, limit - found.size))
+    found.append(layers.first_in_piece(state.blocks, viewer, series, piece, limit - found.size))
   }
 
   found

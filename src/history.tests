@@ -61,13 +61,37 @@ test "a version has its seam's samples in its holes, and the earlier samples bet
   var state = State()
   earlier = Track("a", Span { first: 2, last: 9 }, samples_at([2, 4, 9], 1.0), (1.0, 1.0))
   later = Track("a", Span { first: 5, last: 5 }, samples_at([5], 2.0), (2.0, 2.0))
-    .with_seam([Span { first: 0, last: 1 }, Span { first: 3, last: 3 }], samples_at([0, 1, 3], 2.0))
+    .with_seam(samples_at([0, 1, 3], 2.0))
   for track in [earlier, later] { _ = add_version(edit state, viewer, "h", track, "dump", now) }
 
-  layout = layout_of(state, viewer, series, 2)
+  layout = layout_of(state, viewer, series, 2, Span { first: 0, last: 9 })
   found = first_batch(state, viewer, series, layout, Span { first: 0, last: 9 }, 10).samples
   expect found.map(sample => sample.time) == [0, 1, 2, 3, 4, 5, 9]
   expect found.map(sample => sample.value) == [2.0, 2.0, 1.0, 2.0, 1.0, 2.0, 1.0]
+}
+
+type Tick = Int where 0 <= it < 12
+
+// It has samples at any times up to the end of its span, whether or not they were holes.
+data Careless { ends: (Tick, Tick), times: List<Tick> }
+
+test "a seam replaces no sample, whatever was stored for it" (dumps: [Careless; 6], size: Tick) {
+  (viewer, window) = (access.viewer_for_worker("lab"), Span { first: 0, last: 11 })
+  var state = State(), values = List<F64?>.filled(12, none)
+  for at, dump in dumps {
+    span = Span { first: min(dump.ends.0, dump.ends.1), last: max(dump.ends.0, dump.ends.1) }
+    made = samples_at(Set.of(dump.times).keys().sorted(), F64(at))
+    track = Track("a", span, made.filter(it => span.has(it.time)), (0.0, 0.0))
+      .with_seam(made.filter(it => it.time < span.first))
+    _ = add_version(edit state, viewer, "h", track, "dump", Moment.epoch())
+
+    for time in span.first..=span.last { values[time] = none }
+    for sample in track.samples { values[sample.time] = values[sample.time] else sample.value }
+
+    layout = layout_of(state, viewer, series, at + 1, window)
+    expect first_batch(state, viewer, series, layout, window, size + 1).samples
+      == samples_between(values, 0, 11).first_items(size + 1)
+  }
 }
 
 test "every version reads back in batches, through any window" (
@@ -82,7 +106,7 @@ test "every version reads back in batches, through any window" (
   window = Span { first, last: first + 2 * length.of(samples_per_block) }
   size = samples_per_block / 2 + batch_size.of(samples_per_block / 2)
   for at, values in copies {
-    layout = layout_of(state, viewer, series, at + 1)
+    layout = layout_of(state, viewer, series, at + 1, window)
     var found = List<Sample>(), unread: Span? = window
     while unread is some(rest) {
       batch = first_batch(state, viewer, series, layout, rest, size)

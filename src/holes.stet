@@ -1,32 +1,13 @@
 // Finds the times on a hub's grid at which a series has no sample.
-part proofs/holes
-
 import ./access { Viewer }
-import ./blocks { is_in_piece }
 import ./failures { Failure }
 import ./history
-import ./layout { Layout, Piece, latest_at, takes_from }
+import ./layers { is_in_piece }
+import ./layout { Layout }
 import ./resample { Interval }
 import ./samples { Cover, Holes, Sample, Span, is_in_any, max_time, strictly_increase }
 import ./state { SeriesId, State }
-import ./stored { Versions, cover_of, has_sample, source_of }
-
-// Whether these are in order, and include each version that this one takes part of the window from.
-spec fn are_sources(
-  numbers: [Int],
-  versions: Versions,
-  series: SeriesId,
-  number: Int,
-  window: Span,
-) -> Bool {
-  (every i in 0..numbers.size {
-    1 <= numbers[i] <= number and every j in i..numbers.size { numbers[i] <= numbers[j] }
-  })
-    and every time: Int {
-      source = source_of(versions, series, number, time)
-      if window.has(time) and source > 0 { numbers.has(source) }
-    }
-}
+import ./stored { has_sample }
 
 spec fn are_within(holes: [Span], first: Int, last: Int, period: Interval) -> Bool {
   every hole in holes {
@@ -40,7 +21,7 @@ pub fn find(
   state: State,
   viewer: Viewer,
   series: SeriesId,
-  numbers: [Int],
+  covers: [Cover],
   window: Span,
   period: Interval,
   room: Size,
@@ -53,7 +34,7 @@ pub fn find(
   claim every number: Int, sample: Sample {
     if succeeds
         and stored.is_sound(state)
-        and are_sources(numbers, state.versions, series, number, window)
+        and history.are_sources(covers, state.versions, series, number, window)
         and has_sample(state, series, number, sample) {
       not is_in_any(result, sample.time)
     }
@@ -61,7 +42,8 @@ pub fn find(
 
   claim succeeds or fails Failure { reason: :too_many_samples, .. }
 
-  pieces = pieces_in(state, viewer, series, numbers, window)
+  layout = Layout.of(covers, window)
+  pieces = layout.pieces
   spec is_sound = stored.blocks_are_in_order(state.blocks)
   var holes = List<Span>(), next = Int(window.first)
   for at, piece in pieces {
@@ -81,7 +63,7 @@ pub fn find(
       }
     }
 
-    found = blocks.first_in_piece(state.blocks, viewer, series, piece, max_time + 1)
+    found = layers.first_in_piece(state.blocks, viewer, series, piece, max_time + 1)
     next = add_between(edit holes, next, found, period)
     if holes.size > room { fail Failure { reason: :too_many_samples } }
   }
@@ -126,52 +108,6 @@ spec fn only_adds_holes(
         and every sample in samples { not hole.has(sample.time) }
     }
   }
-}
-
-// Lays out the window from just these versions.
-fn pieces_in(
-  state: State,
-  viewer: Viewer,
-  series: SeriesId,
-  numbers: [Int],
-  window: Span,
-) -> List<Piece> {
-  claim layout.are_in_order(result)
-  claim every piece in result { window.has(piece.span.first) and window.has(piece.span.last) }
-  claim every number: Int, time: Int {
-    source = source_of(state.versions, series, number, time)
-    if are_sources(numbers, state.versions, series, number, window)
-        and window.has(time)
-        and source > 0 {
-      takes_from(result, time, source)
-    }
-  }
-
-  covers = numbers.map(number => {
-    version = history.version_of(state, viewer, series, number)
-    Cover { span: version.span, holes: version.holes }
-  })
-
-  by_position = Layout.of(covers).within(window)
-  pieces = by_position.map(piece => Piece { ..piece, version: numbers[piece.version - 1] })
-  prove every number: Int, time: Int {
-    source = source_of(state.versions, series, number, time)
-    if are_sources(numbers, state.versions, series, number, window)
-        and window.has(time)
-        and source > 0 {
-      takes_from(pieces, time, source)
-    }
-  } by {
-    source = source_of(state.versions, series, number, time)
-    if are_sources(numbers, state.versions, series, number, window)
-        and window.has(time)
-        and source > 0 {
-      has_same_source(numbers, covers, state.versions, series, number, time)
-      prove takes_from(by_position, time, latest_at(covers, 0, covers.size, time))
-    }
-  }
-
-  pieces
 }
 
 // Returns the times from `first` to `last`, beginning at the first that's on the grid, if any is.

@@ -1,4 +1,5 @@
 import ./alignment { Track }
+import ./blocks
 import ./samples { Sample }
 
 const series = SeriesId { lab: "lab", hub: "h", sensor: "a" }
@@ -14,8 +15,15 @@ fn holes_among(times: [Int], last: Int, room: Size) -> List<(Int, Int)> {
     (1.0, 1.0),
   )
   _ = history.add_version(edit state, viewer, "h", track, "dump", Moment.epoch())
-  find(state, viewer, series, [1], Span { first: 5, last }, 10, room)
-    .map(hole => (hole.first, hole.last))
+  find(
+    state,
+    viewer,
+    series,
+    [Cover { version: 1, span: track.span }],
+    Span { first: 5, last },
+    10,
+    room,
+  ).map(hole => (hole.first, hole.last))
 }
 
 test "a hole is a run of the grid's times that have no sample" {

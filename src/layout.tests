@@ -4,10 +4,14 @@ fn piece(first: Int, last: Int, version: Int) -> Piece {
   Piece { span: Span { first, last }, version }
 }
 
-fn cover(first: Int, last: Int) -> Cover { Cover { span: Span { first, last } } }
+const all_time = Span { first: 0, last: max_time }
+
+fn cover(first: Int, last: Int, version: Int) -> Cover {
+  Cover { version, span: Span { first, last } }
+}
 
 test "a dump inside an earlier one splits it" {
-  layout = Layout.of([cover(0, max_time), cover(10, 20)])
+  layout = Layout.of([cover(0, max_time, 1), cover(10, 20, 2)], all_time)
   expect layout.pieces == [piece(0, 9, 1), piece(10, 20, 2), piece(21, max_time, 1)]
   expect layout.within(Span { first: 5, last: 10 }) == [piece(5, 9, 1), piece(10, 10, 2)]
 }
@@ -18,40 +22,35 @@ fn span_of(ends: (Tick, Tick)) -> Span {
   Span { first: min(ends.0, ends.1), last: max(ends.0, ends.1) }
 }
 
-// Has a hole at each of these times that's before the span.
-fn cover_of(ends: (Tick, Tick), holes: [Tick]) -> Cover {
-  span = span_of(ends)
-  times = Set.of(holes.filter(time => time < span.first)).keys().sorted()
-  Cover { span, holes: times.map(time => Span { first: time, last: time }) }
-}
-
 test "it matches painting each dump over the earlier ones" (
-  drawn: List<((Tick, Tick), List<Tick>)>,
+  drawn: List<((Tick, Tick), (Tick, Tick)?)>,
   ends: (Tick, Tick),
 ) {
-  (dumps, window) = (drawn.map(dump => cover_of(dump.0, dump.1)), span_of(ends))
-  var painted = List.filled(16, 0)
-  for at, dump in dumps {
-    for span in dump.holes + [dump.span] {
-      for time in span.first..=span.last { painted[time] = at + 1 }
+  var dumps = List<Cover>(), painted = List.filled_by(16, time => piece(time, time, 0))
+  for at, (span_ends, seam_ends) in drawn {
+    dump = Cover { version: at + 1, span: span_of(span_ends), seam: seam_ends.map(span_of) }
+    if dump.seam is some(seam) {
+      for time in seam.first..=seam.last { painted[time].seams.push(at + 1) }
+    }
+
+    for time in dump.span.first..=dump.span.last { painted[time] = piece(time, time, at + 1) }
+    dumps.push(dump)
+  }
+
+  window = span_of(ends)
+  var found = List<Piece>()
+  for part in Layout.of(dumps, each(window, all_time)).within(window) {
+    for time in part.span.first..=part.span.last {
+      found.push(Piece { ..part, span: Span { first: time, last: time } })
     }
   }
 
-  var expected = List<(Int, Int)>(), found = List<(Int, Int)>()
-  for time in window.first..=window.last {
-    if painted[time] > 0 { expected.push((time, painted[time])) }
-  }
-
-  for part in Layout.of(dumps).within(window) {
-    for time in part.span.first..=part.span.last { found.push((time, part.version)) }
-  }
-
-  expect found == expected
+  expect found == painted[window.first..=window.last]
 }
 
 test "a long history that's sent twice is laid out quickly" {
   count = 100_000
-  dumps = List.filled_by(2 * count, i => cover(i % count * 10, i % count * 10 + 11))
-  pieces = Layout.of(dumps).pieces
+  dumps = List.filled_by(2 * count, i => cover(i % count * 10, i % count * 10 + 11, i + 1))
+  pieces = Layout.of(dumps, Span { first: 0, last: count * 10 + 1 }).pieces
   expect pieces.size == count and pieces[0] == piece(0, 9, count + 1)
 }

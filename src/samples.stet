@@ -13,13 +13,22 @@ pub fn Span.has(self, time: Int) -> Bool { @first <= time <= @last }
 
 pub fn Span.overlaps(self, other: Span) -> Bool { @first <= other.last and other.first <= @last }
 
+pub fn Span.within(self, window: Span) -> Span {
+  require @overlaps(window)
+
+  Span { first: max(@first, window.first), last: min(@last, window.last) }
+}
+
 // The parts of a seam that had no samples, in order.
 pub type Holes = List<Span> where every i in 1..it.size { it[i - 1].last < it[i].first }
 
-// The times that a dump decides: its own span, and the holes that it fills in the seam before that.
-pub data Cover { span: Span, holes: Holes = [] }
+pub spec fn is_in(span: Span?, time: Int) -> Bool { span is some(times) and times.has(time) }
 
-pub spec fn Cover.has(self, time: Int) -> Bool { @span.has(time) or is_in_any(@holes, time) }
+// The times that a version's dump decides. It replaces every sample in its span. In its seam, it
+// only fills the times that have none.
+pub data Cover { version: Int, span: Span, seam: Span? = none } where version > 0
+
+pub spec fn Cover.has(self, time: Int) -> Bool { @span.has(time) or is_in(@seam, time) }
 
 pub spec fn is_in_any(spans: [Span], time: Int) -> Bool {
   any span in spans { span.first <= time <= span.last }

@@ -5,7 +5,7 @@ import ./failures { Failure }
 import ./history
 import ./holes
 import ./resample { Grid, Interval }
-import ./samples { Holes, Sample, Span, Time, includes, is_in_any, strictly_increase }
+import ./samples { Cover, Holes, Sample, Span, Time, includes, is_in_any, strictly_increase }
 import ./state { SeriesId, State, scales }
 import ./stored { end_of }
 
@@ -88,9 +88,13 @@ fn fill_one(
 
   // A re-upload's seam may cross samples, which aren't its to change. No version ends inside the
   // seam, so any that reaches into it reaches its end.
-  crossed = versions_near(state, series, Span { first: end.time, last: end.time })
+  crossed = versions_near(state, series, Span { first: end.time, last: end.time }).map(number => {
+    version = history.version_of(state, viewer, series, number)
+    Cover { version: number, span: version.span, seam: version.seam }
+  })
+
   unfilled = holes.find(state, viewer, series, crossed, inside, grid.period, room)
-  track.with_seam(unfilled, samples_in(unfilled, start, end, grid.period, room))
+  track.with_seam(samples_in(unfilled, start, end, grid.period, room))
 }
 
 // Returns the closest last reading before this time, and of a tie, the latest version's. It's none

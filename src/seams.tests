@@ -85,7 +85,7 @@ fn Upload.save(self, edit state: State, viewer: Viewer, period: Interval) -> (Tr
 
 fn read_back(state: State, viewer: Viewer, sensor: Str, number: Int) -> List<Sample> {
   series = SeriesId { lab: "lab", hub: "h", sensor }
-  layout = history.layout_of(state, viewer, series, number)
+  layout = history.layout_of(state, viewer, series, number, Span { first: 0, last: 99 })
   history.first_batch(state, viewer, series, layout, Span { first: 0, last: 99 }, 99).samples
 }
 
@@ -156,7 +156,7 @@ test "a version that reaches into a seam is found, however long it is" {
   if each(false, true) {
     // Only its own seam reaches back that far.
     track = Track("a", Span { first: last, last }, [], (0.0, 0.0))
-      .with_seam([Span { first: 0, last: 0 }], [Sample { time: 0, value: 0.0 }])
+      .with_seam([Sample { time: 0, value: 0.0 }])
   }
 
   var state = State()

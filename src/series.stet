@@ -105,7 +105,7 @@ fn send_sheet(
 ) {
   (series, span) = (SeriesId { lab, hub, sensor }, window.span())
   layout = database.read(request, state => {
-    history.layout_of(state, access.viewer_for(state, caller, lab, :read), series, version)
+    history.layout_of(state, access.viewer_for(state, caller, lab, :read), series, version, span)
   })
 
   // `sheets.send` would write the whole sheet to a file first, and a year of dumps is too much for

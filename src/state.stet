@@ -74,9 +74,30 @@ pub data SeriesId { lab: Text, hub: Text, sensor: Text }
 pub SeriesId is Ordered
 
 // A version is the one before it, with the samples that `dump` made. They replace those in `span`,
-// and fill `holes`. `last_value` is that of the reading at the span's end. It's only kept if the
-// dump arrived with a `max_seam`, so that a later dump's seam may be filled from it.
+// and in `seam` they fill the times that had none. `last_value` is that of the reading at the
+// span's end. It's only kept if the dump arrived with a `max_seam`, so that a later dump's seam may
+// be filled from it.
 pub data Version {
+  dump: Text,
+  span: Span,
+  sample_count: Int,
+  created_at: Moment,
+  seam: Span? = none,
+  last_value: Value? = none,
+}
+
+pub Version is store.Row {
+  version = 2
+
+  fn upgrade(take old: VersionV1) -> Version {
+    VersionV1 { dump, span, sample_count, created_at, holes, last_value } = take old
+    seam = holes.last().map(hole => Span { first: holes[0].first, last: hole.last })
+    Version { dump, span, sample_count, created_at, seam, last_value }
+  }
+}
+
+// Earlier releases listed each hole that a seam filled.
+data VersionV1 {
   dump: Text,
   span: Span,
   sample_count: Int,
@@ -84,6 +105,8 @@ pub data Version {
   holes: Holes = [],
   last_value: Value? = none,
 }
+
+pub VersionV1 is store.Row
 
 // Powers of 16. A version's scale is the first that's as long as all that it covers.
 pub const scales = List.filled_by(14, i => 16 << (4 * i))
@@ -93,8 +116,8 @@ pub data VersionIndexes { end: store.Index<(SeriesId, Int, Int)> }
 
 pub VersionIndexes is store.Indexes<(SeriesId, Int), Private<Version>> {
   fn add_keys(edit self, key: (SeriesId, Int), version: Private<Version>) {
-    Version { span, holes, .. } = version.read_for_index(@end)
-    length = span.last - (holes.first() else span).first
+    Version { span, seam, .. } = version.read_for_index(@end)
+    length = span.last - (seam else span).first
     @end.add((key.0, scales[scales.partition_point(scale => scale < length)], span.last))
   }
 }
@@ -210,7 +233,7 @@ pub State is saved_state.Stored {
     })
 
     tx.guard_rule(
-      "a version's samples are in order, on its hub's grid and in its span or holes",
+      "a version's samples are in order, on its hub's grid and in its span or seam",
       samples_fit,
     )
 

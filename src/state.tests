@@ -151,8 +151,8 @@ fn after_saving(sample_count: Int, blocks: [(Int, List<Int>)]) -> Text? {
   })
 }
 
-test "a version's samples are in order, on its hub's grid and in its span or holes" {
-  rule = "a version's samples are in order, on its hub's grid and in its span or holes"
+test "a version's samples are in order, on its hub's grid and in its span or seam" {
+  rule = "a version's samples are in order, on its hub's grid and in its span or seam"
   expect after_saving(0, []) is none
   expect after_saving(4, [(10, [10, 20]), (40, [40, 50])]) is none
   expect after_saving(3, [(10, [10, 30, 20])]) == rule
@@ -167,28 +167,41 @@ test "a version's samples are in order, on its hub's grid and in its span or hol
   expect after_saving(2, [(10, [10])]) == rule  // One was lost.
 }
 
-test "a sample that's before its version's span has to be in one of its holes" {
+test "a sample that's before its version's span has to be in its seam" {
   time = each(0..=7) * 10
   broken = after_version_1(state => {
     put_version(edit state, "second", aligned, 2, 1)
-    holes = [Span { first: 10, last: 20 }, Span { first: 40, last: 45 }]
+    seam = Span { first: 10, last: 45 }
     version = Version {
       dump: "second",
       span: Span { first: 60, last: 60 },
       sample_count: 1,
       created_at: Moment.epoch(),
-      holes,
+      seam,
     }
 
     state.versions.put((series, 2), Private("lab", version))
     put_block(edit state, 2, time, [time])
   })
 
-  if time is 10 | 20 | 40 | 60 {
+  if time is 10..=40 | 60 {
     expect broken is none
   } else {
-    expect broken == "a version's samples are in order, on its hub's grid and in its span or holes"
+    expect broken == "a version's samples are in order, on its hub's grid and in its span or seam"
   }
+}
+
+test "a version that an earlier release stored has a seam across all of its holes" {
+  (span, created_at) = (Span { first: 60, last: 70 }, Moment.from_ms(5))
+  (holes, seam): (Holes, Span?) = each(
+    ([], none),
+    ([Span { first: 10, last: 20 }], Span { first: 10, last: 20 }),
+    ([Span { first: 10, last: 20 }, Span { first: 40, last: 45 }], Span { first: 10, last: 45 }),
+  )
+
+  saved = VersionV1 { dump: "first", span, sample_count: 3, created_at, holes, last_value: 2.0 }
+  expect Version.upgrade(saved)
+    == Version { dump: "first", span, sample_count: 3, created_at, seam, last_value: 2.0 }
 }
 
 test "a version's dump is kept as it is" {

@@ -36,19 +36,14 @@ fn State.is_latest_highest(self, series: SeriesId) -> Bool {
 // Readers find a block by its key, so that has to be the time of its first sample.
 fn State.has_sound_samples(self, series: SeriesId, number: Int, version: Version) -> Bool {
   period = period_of(@hubs.get((series.lab, series.hub))) else return false
-  spans = version.holes + [version.span]
-  var earliest = 0, count = 0, at = 0
+  var earliest = 0, count = 0
   for row in @blocks.all().under((series, number)) {
     saved = row.value()
     block = opened(saved)
     if block.first()?.time != row.key().2 { return false }
     for sample in block {
-      while at < spans.size - 1 and spans[at].last < sample.time { at += 1 }
-      if not (earliest <= sample.time
-          and spans[at].has(sample.time)
-          and sample.time % period == 0) {
-        return false
-      }
+      is_covered = version.span.has(sample.time) or version.seam?.has(sample.time) == true
+      if not (earliest <= sample.time and is_covered and sample.time % period == 0) { return false }
 
       earliest = sample.time + 1
     }

@@ -2,35 +2,69 @@
 // they share no code with what reads or writes the rows.
 import server/private_rows { Private }
 import server/store
-import ./samples { Cover, Sample, includes, strictly_increase }
+import ./samples { Cover, Sample, includes, is_in, strictly_increase }
 import ./state { SeriesId, State, Version, VersionIndexes }
 
 pub type Versions = store.Table<(SeriesId, Int), Private<Version>, store.OnDisk, VersionIndexes>
 pub type Blocks = store.Table<(SeriesId, Int, Int), Private<List<Sample>>, store.OnDisk>
 
-// Whether a version has this sample. It has those that its own dump made, and outside what that
-// dump covers, those of the version before.
+// Whether a version has this sample.
 pub spec fn has_sample(state: State, series: SeriesId, number: Int, sample: Sample) -> Bool {
-  source = source_of(state.versions, series, number, sample.time)
-  source > 0 and is_stored(state.blocks, series, source, sample)
+  is_from(state.blocks, series, source_of(state, series, number, sample.time), sample)
 }
 
-// The latest version up to this one whose dump covers the time, or else 0.
-pub spec fn source_of(versions: Versions, series: SeriesId, number: Int, time: Int) -> Int {
+pub spec fn has_sample_at(state: State, series: SeriesId, number: Int, time: Int) -> Bool {
+  has_one_at(state.blocks, series, source_of(state, series, number, time), time)
+}
+
+// The version whose dump decides what this one has at a time, or else 0. That's its own dump in
+// that dump's span, and in its seam wherever the version before has no sample.
+pub spec fn source_of(state: State, series: SeriesId, number: Int, time: Int) -> Int {
   claim result == 0 or 1 <= result <= number
   decreases number
 
   if number < 1 { return 0 }
-  if cover_of(versions, series, number) is some(cover) and cover.has(time) { return number }
+  earlier = source_of(state, series, number - 1, time)
+  cover = cover_of(state.versions, series, number) else return earlier
+  is_hole = is_in(cover.seam, time) and not has_one_at(state.blocks, series, earlier, time)
+  if cover.span.has(time) or is_hole { number } else { earlier }
+}
 
-  source_of(versions, series, number - 1, time)
+pub spec fn is_from(blocks: Blocks, series: SeriesId, source: Int, sample: Sample) -> Bool {
+  source > 0 and is_stored(blocks, series, source, sample)
+}
+
+pub spec fn has_one_at(blocks: Blocks, series: SeriesId, source: Int, time: Int) -> Bool {
+  any sample: Sample {
+    sample.time == time and is_from(blocks, series, source, sample)
+  }
+}
+
+// Outside a version's span, a time that had a sample has just that sample, whatever was stored.
+pub proof fn reupload_changes_only_its_span(
+  state: State,
+  series: SeriesId,
+  number: Int,
+  sample: Sample,
+) {
+  require number > 1
+  claim if cover_of(state.versions, series, number) is some(cover)
+      and not cover.span.has(sample.time) {
+    had_it = has_sample(state, series, number - 1, sample)
+    is_hole = is_in(cover.seam, sample.time) and every other: Sample {
+      other.time != sample.time or not has_sample(state, series, number - 1, other)
+    }
+
+    is_hole or has_sample(state, series, number, sample) == had_it
+  }
 }
 
 // What the dump that made a version covers, or none if there's no such version.
 pub spec fn cover_of(versions: Versions, series: SeriesId, number: Int) -> Cover? {
+  if number < 1 { return none }
   row = try versions.row((series, number))
   version = try row.read(private_rows.read_as(row.owner))
-  Cover { span: version.span, holes: version.holes }
+  Cover { version: number, span: version.span, seam: version.seam }
 }
 
 // The last reading of the dump that made a version, if a seam may start there.
@@ -119,8 +153,7 @@ pub spec fn reads_the_same(before: State, after: State) -> Bool {
     if before.versions.row((series, number)) is not none {
       after.versions.row((series, number)) is not none
         and (every time: Int {
-          source_of(after.versions, series, number, time)
-            == source_of(before.versions, series, number, time)
+          source_of(after, series, number, time) == source_of(before, series, number, time)
         })
         and every sample: Sample {
           has_sample(after, series, number, sample) == has_sample(before, series, number, sample)
@@ -135,8 +168,7 @@ pub proof fn adding_versions_changes_none(before: State, after: State) {
   if is_sound(before) and only_adds_versions(before, after) {
     prove every series: SeriesId, number: Int, time: Int {
       if before.versions.row((series, number)) is not none {
-        source_of(after.versions, series, number, time)
-          == source_of(before.versions, series, number, time)
+        source_of(after, series, number, time) == source_of(before, series, number, time)
       }
     }
   }

@@ -52,6 +52,7 @@ fn check_latest(lab: Lab, version: Int, samples: Int) {
 
 fn check_resending(labs: [Lab], other: Lab) {
   for lab in labs { check_latest(lab, 3, 1_700_001) }
+  set_max_gap(other, none)
 
   began = Clock.monotonic()
   _ = tasks.all(
