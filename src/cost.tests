@@ -1,6 +1,7 @@
 // What it costs to read a series or add to it, whatever its history. Time is counted in steps,
 // which are the same on every machine.
 import runtime
+import tasks
 import ./access
 import ./alignment { Limits, Track }
 import ./comparison { PageLimits }
@@ -87,4 +88,23 @@ test "a seam that filled many gaps costs about what as many ordinary samples do"
   expect comparisons[0] < 10 * comparisons[1]
   expect steps_of(() => save(edit filled, [size], grid))
     < 10 * steps_of(() => save(edit ordinary, [0, size], grid))
+}
+
+// These have a tenth of the versions that a lab may, and a tenth of a request's memory.
+// slow/long_series.stet has them all.
+const long_series = 100_000
+const request_limits = tasks.Limits { memory: (256 << 20) / 10 }
+
+test "the latest versions of a long series can be compared" {
+  set_time_limit(5m)
+  var state = State()
+  for minute in 0..long_series {
+    save(edit state, [minute * 60 + 5, minute * 60 + 55], Grid { period: 10 })
+  }
+
+  count = tasks.isolated(limits: request_limits, () => {
+    count_differences(state, long_series - 1, long_series, all_time)
+  })
+
+  expect count == 6
 }

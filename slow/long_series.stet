@@ -1,0 +1,40 @@
+// Sends as many one-minute dumps as a lab may have, and reads their versions. That takes about
+// half an hour, so the gate leaves it out. README.md says how to run it.
+import exec
+import json { Json }
+import web
+import ../test/built_server {
+  Lab, check, download, start, start_empty_lab, upload, wait_until_aligned,
+}
+
+const dumps = 1_000_000
+const minute = 60_000_000
+const period = 10_000_000
+
+data Difference is Json { time_us: Int, before: F64?, after: F64 }
+data Comparison is Json { differences: List<Difference>, next_from_us: Int? }
+
+fn main() {
+  server = start()
+  Lab { api, id: lab } = start_empty_lab("ann")
+  hub = json.object().put("period_us", period).put("tolerance_us", 5).put("max_seam_us", 2 * period)
+  _ = api.request("/labs/{lab}/hubs/h", web.Request { method: "PUT", body: :json(hub.finish()) })
+  for n in 0..dumps {
+    pulses = "sync,0,{n * minute}\nsync,{minute},{(n + 1) * minute}\n"
+    id = upload(api, lab, pulses + "reading,5000000,t,1\nreading,55000000,t,2\n")
+    if (n + 1) % 1000 == 0 { wait_until_aligned(api, lab, id) }
+  }
+
+  latest =
+    api.get_json<Comparison>("/labs/{lab}/series/h/t/compare?before={dumps - 1}&after={dumps}")
+  check(latest.differences.size == 6 and latest.next_from_us is none, "the comparison is wrong")
+  for at, value in [1.5, 1.1, 1.3, 1.5, 1.7, 1.9] {
+    Difference { time_us, before, after } = latest.differences[at]
+    check(time_us == 59_999_940_000_000 + at * period, "a difference has the wrong time")
+    check(before is none and (after - value).abs() < 1e-12, "a difference has the wrong values")
+  }
+
+  sheet = download(api, "/labs/{lab}/series/h/t/versions/{dumps}/sheet")
+  check(sheet.count("\n") == 6 * dumps, "the sheet has the wrong length")
+  _ = exec.stop(server, :term, 10s)
+}
