@@ -43,7 +43,7 @@ fn count_samples(state: State, number: Int, window: Span) -> Int {
 }
 
 fn count_differences(state: State, before: Int, after: Int, window: Span) -> Int {
-  (viewer, limits) = (access.viewer_for_worker("lab"), PageLimits { differences: 10_000 })
+  (viewer, limits) = (access.viewer_for_worker("lab"), PageLimits { differences: 100_000 })
   var count = 0, next: Int? = window.first
   while next is some(first) {
     page =
@@ -107,4 +107,39 @@ test "the latest versions of a long series can be compared" {
   })
 
   expect count == 6
+}
+
+type Stride = Int where -8 <= it <= 8
+
+// Each dump's ends are this much later than those of the one before, so dumps may be apart, overlap
+// or nest, in either order.
+data Shape { strides: (Stride, Stride), has_samples: Bool, has_seams: Bool }
+
+fn Shape.track(self, at: Int) -> Track {
+  ends = [@strides.0, @strides.1].map(stride => 10 * long_series + stride * at).sorted()
+  (span, value) = (Span { first: ends[0], last: ends[1] }, F64(at))
+  own: List<Sample> = if @has_samples { [Sample { time: span.last, value }] } else { [] }
+  seam: List<Sample> = if @has_seams { [Sample { time: span.first - 2, value }] } else { [] }
+  Track("a", span, own, (value, value)).with_seam(seam)
+}
+
+test "a long series of any shape is read and compared within a request's memory" (shape: Shape) {
+  set_time_limit(5m)
+  viewer = access.viewer_for_worker("lab")
+  var state = State()
+  for at in 0..long_series {
+    track = if at == 0 { Track("a", all_time, [], (0.0, 0.0)) } else { shape.track(at) }
+    _ = history.add_version(edit state, viewer, "h", track, "dump", Moment.epoch())
+  }
+
+  (in_sheet, since_first) = tasks.isolated(limits: request_limits, () => {
+    _ = count_differences(state, long_series - 1, long_series, all_time)
+    (
+      count_samples(state, long_series, all_time),
+      count_differences(state, 1, long_series, all_time),
+    )
+  })
+
+  // The first version has no samples.
+  expect in_sheet == since_first
 }
