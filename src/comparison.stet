@@ -1,7 +1,9 @@
 // Finds where two versions of a series differ.
+import error
 import json { Json }
 import ./access { Viewer }
 import ./history
+import ./layout { Layout, ends_per_stretch, stretches_of }
 import ./samples { Sample, Span, Time }
 import ./state { SeriesId, State }
 
@@ -13,9 +15,14 @@ pub Difference is Json { writes_null = true }
 pub data Comparison { differences: List<Difference>, next_from_us: Int? }
 pub Comparison is Json
 
-// A page ends at `differences` of them, or once it has read `samples` of either version. So it can
-// be empty and still not be the last.
-pub data PageLimits { differences: Int, samples: Int = 100_000 }
+// A page ends at `differences` of them, once it has read `samples` of either version, or after the
+// stretch in which it has looked in `pieces`. So it can be empty and still not be the last.
+pub data PageLimits {
+  differences: Int,
+  samples: Int = 100_000,
+  pieces: Int = 200_000,
+  stretch: Size = ends_per_stretch,
+}
 
 pub fn compare(
   state: State,
@@ -27,20 +34,30 @@ pub fn compare(
   limits: PageLimits,
 ) -> Comparison {
   (earlier, later) = (min(before, after), max(before, after))
-  earlier_layout = history.layout_of(state, viewer, series, earlier, window)
-  later_layout = history.layout_of(state, viewer, series, later, window)
+  if not state.versions.has((series, earlier)) { fail error.not_found() }
+  covers = history.covers_of(state, viewer, series, later)
 
-  // Everywhere else, both versions have the very same stored samples.
-  replaced = later_layout.pieces.filter(piece => piece.newest() > earlier)
-  underneath = replaced.flat_map(piece => earlier_layout.within(piece.span))
+  var was = List<Sample>(), now = List<Sample>(), pieces = 0, unread_from: Int? = none
+  for stretch in stretches_of(covers, window, limits.stretch) {
+    if not covers[earlier..].any(cover => cover.reaches(stretch)) { continue }
+    if max(was.size, now.size) > limits.samples or pieces >= limits.pieces {
+      unread_from = stretch.first
+      break
+    }
 
-  earlier_samples = history.first_samples(state, viewer, series, underneath, limits.samples + 1)
-  later_samples = history.first_samples(state, viewer, series, replaced, limits.samples + 1)
-  if before <= after {
-    page_of(earlier_samples, later_samples, limits)
-  } else {
-    page_of(later_samples, earlier_samples, limits)
+    // Everywhere else, both versions have the very same stored samples.
+    replaced = Layout.of(covers, stretch).pieces.filter(piece => piece.newest() > earlier)
+    earlier_layout = Layout.of(covers[..earlier], stretch)
+    underneath = replaced.flat_map(piece => earlier_layout.within(piece.span))
+
+    room = limits.samples + 1
+    was.append(history.first_samples(state, viewer, series, underneath, room - was.size))
+    now.append(history.first_samples(state, viewer, series, replaced, room - now.size))
+    pieces += underneath.size + replaced.size
   }
+
+  page = if before <= after { page_of(was, now, limits) } else { page_of(now, was, limits) }
+  Comparison { ..page, next_from_us: page.next_from_us else unread_from }
 }
 
 // Each list is either complete, or has one sample more than the page may read.

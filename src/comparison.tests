@@ -7,7 +7,8 @@ type Level = Int where 0 <= it < 2
 type Few = Int where 1 <= it <= 4
 
 // A dump that covers `first` and one time for each level. It has a gap where a level is none.
-data Upload { first: Tick, levels: List<Level?> }
+// It also fills the holes from `seam_start`.
+data Upload { first: Tick, levels: List<Level?>, seam_start: Tick? }
 
 // Saves the uploads as versions. Also returns a plain model, which is a whole copy of each version.
 fn saved(viewer: Viewer, uploads: [Upload]) -> (State, List<List<F64?>>) {
@@ -22,8 +23,15 @@ fn saved(viewer: Viewer, uploads: [Upload]) -> (State, List<List<F64?>>) {
       if level is some(n) { made.push(Sample { time: upload.first + at, value: F64(n) }) }
     }
 
+    var seam = List<Sample>()
+    for time in (upload.seam_start else upload.first)..upload.first {
+      if values[time] is not none { continue }
+      values[time] = 2.0
+      seam.push(Sample { time, value: 2.0 })
+    }
+
     span = Span { first: upload.first, last: upload.first + levels.size - 1 }
-    track = Track("a", span, made, (0.0, 0.0))
+    track = Track("a", span, made, (0.0, 0.0)).with_seam(seam)
     _ = history.add_version(edit state, viewer, "h", track, "dump", Moment.epoch())
     copies.push(values)
   }
@@ -35,12 +43,15 @@ test "the pages of a comparison have every difference once, whatever their limit
   uploads: List<Upload>,
   differences: Few,
   samples_read: Few,
+  pieces: Few,
+  stretch: Few,
   from: Tick,
   length: Tick,
 ) {
   viewer = access.viewer_for_worker("lab")
   (state, copies) = saved(viewer, uploads.first_items(5))
-  limits = PageLimits { differences, samples: samples_read }
+  usual = PageLimits { differences, samples: samples_read }
+  limits = each(usual, PageLimits { ..usual, pieces, stretch })
   for i, before in copies {
     for j, after in copies {
       var expected = List<Difference>(), found = List<Difference>(), next: Int? = from

@@ -6,6 +6,7 @@ import ./access
 import ./alignment { Limits, Track }
 import ./comparison { PageLimits }
 import ./history
+import ./layout { Layout, stretches_of }
 import ./resample { Grid }
 import ./samples { Sample, Span, max_time }
 import ./seams
@@ -31,12 +32,16 @@ fn save(edit state: State, times: [Int], grid: Grid) {
 // Reads a version as its sheet does.
 fn count_samples(state: State, number: Int, window: Span) -> Int {
   viewer = access.viewer_for_worker("lab")
-  layout = history.layout_of(state, viewer, series, number, window)
-  var count = 0, unread: Span? = window
-  while unread is some(rest) {
-    batch = history.first_batch(state, viewer, series, layout, rest, 10_000)
-    count += batch.samples.size
-    unread = batch.rest
+  covers = history.covers_of(state, viewer, series, number)
+  var count = 0
+  for stretch in stretches_of(covers, window) {
+    layout = Layout.of(covers, stretch)
+    var unread: Span? = stretch
+    while unread is some(rest) {
+      batch = history.first_batch(state, viewer, series, layout, rest, 10_000)
+      count += batch.samples.size
+      unread = batch.rest
+    }
   }
 
   count

@@ -137,22 +137,17 @@ pub spec fn lay_out(
   }
 }
 
-// Fails with 404 if the series has no such version.
-pub fn layout_of(
-  state: State,
-  viewer: Viewer,
-  series: SeriesId,
-  number: Int,
-  window: Span,
-) -> Layout {
+// Returns what a version's dumps cover, from version 1. Fails with 404 if there's no such version.
+pub fn covers_of(state: State, viewer: Viewer, series: SeriesId, number: Int) -> List<Cover> {
   claim fails == (state.versions.row((series, number)) is none)
   claim if succeeds and stored.is_sound(state) {
-    lay_out(result.pieces, state, series, number, window)
+    every window: Span {
+      lay_out(Layout.of(result, window).pieces, state, series, number, window)
+    }
   }
 
   if not state.versions.has((series, number)) { fail error.not_found() }
-
-  Layout.of(covers_through(state.versions, viewer, series, number), window)
+  covers_through(state.versions, viewer, series, number)
 }
 
 fn covers_through(

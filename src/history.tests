@@ -64,7 +64,7 @@ test "a version has its seam's samples in its holes, and the earlier samples bet
     .with_seam(samples_at([0, 1, 3], 2.0))
   for track in [earlier, later] { _ = add_version(edit state, viewer, "h", track, "dump", now) }
 
-  layout = layout_of(state, viewer, series, 2, Span { first: 0, last: 9 })
+  layout = Layout.of(covers_of(state, viewer, series, 2), Span { first: 0, last: 9 })
   found = first_batch(state, viewer, series, layout, Span { first: 0, last: 9 }, 10).samples
   expect found.map(sample => sample.time) == [0, 1, 2, 3, 4, 5, 9]
   expect found.map(sample => sample.value) == [2.0, 2.0, 1.0, 2.0, 1.0, 2.0, 1.0]
@@ -88,7 +88,7 @@ test "a seam replaces no sample, whatever was stored for it" (dumps: [Careless; 
     for time in span.first..=span.last { values[time] = none }
     for sample in track.samples { values[sample.time] = values[sample.time] else sample.value }
 
-    layout = layout_of(state, viewer, series, at + 1, window)
+    layout = Layout.of(covers_of(state, viewer, series, at + 1), window)
     expect first_batch(state, viewer, series, layout, window, size + 1).samples
       == samples_between(values, 0, 11).first_items(size + 1)
   }
@@ -106,7 +106,7 @@ test "every version reads back in batches, through any window" (
   window = Span { first, last: first + 2 * length.of(samples_per_block) }
   size = samples_per_block / 2 + batch_size.of(samples_per_block / 2)
   for at, values in copies {
-    layout = layout_of(state, viewer, series, at + 1, window)
+    layout = Layout.of(covers_of(state, viewer, series, at + 1), window)
     var found = List<Sample>(), unread: Span? = window
     while unread is some(rest) {
       batch = first_batch(state, viewer, series, layout, rest, size)

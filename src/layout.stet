@@ -1,6 +1,6 @@
 // Says where a version's samples are. Each version stores only the samples of the dump that made
 // it, and takes the rest from earlier versions, so a re-upload never rewrites anything.
-import ./samples { Cover, Span, is_in }
+import ./samples { Cover, Span, Time, is_in }
 
 // In this span, the samples are those that were stored with `version`, which is 0 if no dump's span
 // is here. A time that has none is filled by the first of the versions in `seams` that has one.
@@ -64,6 +64,32 @@ pub spec fn follows(piece: Piece, dumps: [Cover], start: Int, end: Int) -> Bool 
   }
 }
 
+pub const ends_per_stretch = 10_000
+
+// Divides a window into stretches, in order, since a long series is too much to lay out at once.
+// Each has at most `size` of the times at which a dump's span begins or ends.
+pub fn stretches_of(dumps: [Cover], window: Span, size: Size = ends_per_stretch) -> List<Span> {
+  require size > 0
+
+  var ends = List<Time>()
+  for dump in dumps {
+    for time in [dump.span.first, dump.span.last] {
+      if window.has(time) { ends.push(time) }
+    }
+  }
+
+  ends.sort_by_int(time => time)
+  ends.dedup()
+
+  var stretches = List<Span>(), first = window.first
+  for at in size..ends.size by size {
+    stretches.push(Span { first, last: ends[at] - 1 })
+    first = ends[at]
+  }
+
+  stretches + [Span { ..window, first }]
+}
+
 // Lays out a window of a series' version, given what its dumps cover, from the earliest.
 pub fn Layout.of(dumps: [Cover], window: Span) -> Layout {
   claim fill(result.pieces, window)
@@ -80,11 +106,15 @@ fn layout_between(dumps: [Cover], start: Int, end: Int, window: Span) -> Layout 
   claim fill(result.pieces, window)
   claim every piece in result.pieces { follows(piece, dumps, start, end) }
 
-  if end == start { return Layout { pieces: [Piece { span: window }] } }
+  if not dumps[start..end].any(dump => dump.reaches(window)) {
+    return Layout { pieces: [Piece { span: window }] }
+  }
+
   if end - start == 1 { return layout_of_one(dumps[start], window) }
 
   middle = start + (end - start) / 2
   later = layout_between(dumps, middle, end, window)
+  if later.pieces.all(piece => piece.version > 0) { return later }
   layout_between(dumps, start, middle, window).overlaid_by(later)
 }
 

@@ -48,6 +48,25 @@ test "it matches painting each dump over the earlier ones" (
   expect found == painted[window.first..=window.last]
 }
 
+test "a window's stretches have each of its times once, and few of its dumps' ends" (
+  drawn: List<(Tick, Tick)>,
+  ends: (Tick, Tick),
+) {
+  (window, size) = (span_of(ends), each(1..=3))
+  var next = Int(window.first)
+  for stretch in stretches_of(
+    drawn.map(it => Cover { version: 1, span: span_of(it) }),
+    window,
+    size,
+  ) {
+    expect stretch.first == next
+    expect Set.of(drawn.flat_map(it => [it.0, it.1])).count(time => stretch.has(time)) <= size
+    next = stretch.last + 1
+  }
+
+  expect next == window.last + 1
+}
+
 test "a long history that's sent twice is laid out quickly" {
   count = 100_000
   dumps = List.filled_by(2 * count, i => cover(i % count * 10, i % count * 10 + 11, i + 1))

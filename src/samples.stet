@@ -30,6 +30,10 @@ pub data Cover { version: Int, span: Span, seam: Span? = none } where version > 
 
 pub spec fn Cover.has(self, time: Int) -> Bool { @span.has(time) or is_in(@seam, time) }
 
+pub fn Cover.reaches(self, window: Span) -> Bool {
+  @span.overlaps(window) or (@seam is some(seam) and seam.overlaps(window))
+}
+
 pub spec fn is_in_any(spans: [Span], time: Int) -> Bool {
   any span in spans { span.first <= time <= span.last }
 }

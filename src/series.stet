@@ -9,6 +9,7 @@ import server/verbs { Verbs }
 import ./access
 import ./comparison { Comparison, PageLimits }
 import ./history
+import ./layout { Layout, stretches_of }
 import ./paging { Listing, Paging }
 import ./samples { Name, Span, Time, max_time }
 import ./state { SeriesId, Version, database }
@@ -104,26 +105,30 @@ fn send_sheet(
   window: Window,
 ) {
   (series, span) = (SeriesId { lab, hub, sensor }, window.span())
-  layout = database.read(request, state => {
-    history.layout_of(state, access.viewer_for(state, caller, lab, :read), series, version, span)
+  covers = database.read(request, state => {
+    history.covers_of(state, access.viewer_for(state, caller, lab, :read), series, version)
   })
 
   // `sheets.send` would write the whole sheet to a file first, and a year of dumps is too much for
   // that. A version never changes, so it can be read a batch at a time with no snapshot.
   head = sheets.download("{hub}-{sensor}-v{version}.csv", csv.Writer.for_programs(','))
   sent = slots.try_run(downloads, caller.id, () => out.send_with(head, to => {
-    var sheet = csv.Writer.for_programs(','), unsent: Span? = span
+    var sheet = csv.Writer.for_programs(',')
     sheet.write_row(["time_us", "value"])
-    while unsent is some(rest) {
-      batch = database.read(request, state => {
-        viewer = access.viewer_for(state, caller, lab, :read)
-        history.first_batch(state, viewer, series, layout, rest, samples_per_batch)
-      })
+    for stretch in request.compute(() => stretches_of(covers, span)) {
+      layout = request.compute(() => Layout.of(covers, stretch))
+      var unsent: Span? = stretch
+      while unsent is some(rest) {
+        batch = database.read(request, state => {
+          viewer = access.viewer_for(state, caller, lab, :read)
+          history.first_batch(state, viewer, series, layout, rest, samples_per_batch)
+        })
 
-      for sample in batch.samples { sheet.write_row(["{sample.time}", "{sample.value}"]) }
+        for sample in batch.samples { sheet.write_row(["{sample.time}", "{sample.value}"]) }
 
-      to.add(sheet.take_text())
-      unsent = batch.rest
+        to.add(sheet.take_text())
+        unsent = batch.rest
+      }
     }
   }))
 
