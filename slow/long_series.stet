@@ -11,6 +11,9 @@ const dumps = 1_000_000
 const minute = 60_000_000
 const period = 10_000_000
 
+// The sensor u is never read on the grid, or often enough for a seam, so it has no samples.
+const readings = "reading,5000000,t,1\nreading,55000000,t,2\nreading,5000000,u,1\n"
+
 data Difference is Json { time_us: Int, before: F64?, after: F64 }
 data Comparison is Json { differences: List<Difference>, next_from_us: Int? }
 
@@ -21,7 +24,7 @@ fn main() {
   _ = api.request("/labs/{lab}/hubs/h", web.Request { method: "PUT", body: :json(hub.finish()) })
   for n in 0..dumps {
     pulses = "sync,0,{n * minute}\nsync,{minute},{(n + 1) * minute}\n"
-    id = upload(api, lab, pulses + "reading,5000000,t,1\nreading,55000000,t,2\n")
+    id = upload(api, lab, pulses + readings)
     if (n + 1) % 1000 == 0 { wait_until_aligned(api, lab, id) }
   }
 
@@ -36,5 +39,7 @@ fn main() {
 
   sheet = download(api, "/labs/{lab}/series/h/t/versions/{dumps}/sheet")
   check(sheet.count("\n") == 6 * dumps, "the sheet has the wrong length")
+  empty = download(api, "/labs/{lab}/series/h/u/versions/{dumps}/sheet")
+  check(empty == "time_us,value\r\n", "the sheet with no samples is wrong")
   _ = exec.stop(server, :term, 10s)
 }
