@@ -21,7 +21,10 @@ pub fn add_routes(edit router: http.Router<Text>) {
   router.read("GET /labs/:lab/series", list)
   router.read("GET /labs/:lab/series/:hub/:sensor/versions", list_versions)
   router.read("GET /labs/:lab/series/:hub/:sensor/compare", compare)
-  router.with(http.Options { time_limit: 6h, cpu: 5s }, group => {
+
+  // A stream's CPU time only starts again when it sends something, and a sheet may have to look
+  // through a million versions for its next sample.
+  router.with(http.Options { time_limit: 6h, cpu: 1m }, group => {
     group.stream("GET /labs/:lab/series/:hub/:sensor/versions/:version/sheet", send_sheet)
   })
 }
