@@ -4,8 +4,8 @@
 None.
 
 ## Rules that must always hold
-1. A re-upload changes none of my samples outside the span that it covers. Its seam only adds samples
-   at times that had none.
+1. An upload never changes or removes a sample outside its own span. Its seam only adds samples at
+   times that had none.
 2. A version that I could read once always reads the same, and its raw dump is kept.
 3. Times in a series strictly increase, so none appears twice.
 4. Either every sync pulse ends up within my tolerance, under the very correction that moves the

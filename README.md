@@ -187,17 +187,19 @@ The numbers are those of the rules in NOTES.md. All the proofs have these limits
 - They don't show that a request or a dump gets finished. It may still panic, or run out of time or
   memory.
 - Reading a dump's text, aligning it, filling its seams, saving it and reading it back are separate
-  steps. That each is handed the right dump, settings, holes, version and window is only tested.
+  steps. That each is handed the right dump, settings, version and window is only tested.
 - They start from an empty store, and take the store's library on trust.
 
 Proved about versions:
-- (1) A new version has its dump's samples inside that dump's span and the holes that its seam fills.
-  Everywhere else, it has exactly the samples of the version before.
+- (1) An upload never changes or removes a sample outside its own span. A new version has its dump's
+  samples inside that span, and its seam's at just the times that had no sample. Everywhere else, it
+  has exactly the samples of the version before. None of that rests on the search for a seam's holes.
 - (2) No route or job removes a version, or changes which samples it has.
 - (3) A series' versions are numbered with no gaps, its latest is the highest, and each one's samples
   are stored in order. No route or job removes a hub or changes its period.
 - (1, 3) A sheet is read in batches. Each has exactly the version's samples for its stretch of time,
-  in strictly increasing order. Joining the batches and writing the CSV are only tested.
+  in strictly increasing order. Dividing a window among the batches, joining them and writing the CSV
+  are only tested.
 - (5) No route or job removes a dump, changes the hub or settings that it arrived with, or changes
   its bytes while it's waiting.
 
@@ -232,9 +234,8 @@ Proved about seams:
   value. One is the dump's first, and the other is an earlier upload's last, which may since have
   been repaired. They're no further apart than `max_seam_us` or `max_gap_us`. That the earlier one
   is the closest, and that its dump arrived with the setting, are only tested.
-- (1) The holes that are found in a seam have no sample in the versions that were searched. That the
-  right versions are searched is only tested, so the rule that a seam replaces no sample is only
-  partly proved.
+- The holes that are found in a seam have no sample, if the right versions were searched. That they
+  are is only tested. A slip there could make `samples` too high, but couldn't replace a sample.
 
 Proved about access:
 - (7) The check that gives access to a lab lets in its managers, its analysts only to read, its own

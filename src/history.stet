@@ -1,11 +1,13 @@
 // A series' versions, which are only ever added to.
+part proofs/history
+
 import error
 import server/private_rows { Private }
 import ./access { Viewer }
 import ./alignment { Track }
 import ./blocks { has_or_is_full }
 import ./layers { is_in_piece, source_among }
-import ./layout { Layout, Piece }
+import ./layout { Layout, Piece, latest_at, seams_at }
 import ./samples { Cover, Sample, Span, includes, is_in, strictly_increase }
 import ./state { SeriesId, State, Version }
 import ./stored { Versions, cover_of, has_sample, is_at, is_before, source_of }
@@ -137,13 +139,34 @@ pub spec fn lay_out(
   }
 }
 
+// Those are enough to lay out the window.
+pub proof fn sources_lay_out(
+  covers: [Cover],
+  state: State,
+  series: SeriesId,
+  number: Int,
+  window: Span,
+) {
+  claim if are_sources(covers, state.versions, series, number, window) {
+    lay_out(Layout.of(covers, window).pieces, state, series, number, window)
+  }
+
+  if are_sources(covers, state.versions, series, number, window) {
+    prove every time: Int {
+      if window.has(time) { has_source(covers, covers.size, state, series, number, time) }
+    } by {
+      if window.has(time) {
+        has_same_source(covers, covers.size, state, series, number, number, window, time)
+      }
+    }
+  }
+}
+
 // Returns what a version's dumps cover, from version 1. Fails with 404 if there's no such version.
 pub fn covers_of(state: State, viewer: Viewer, series: SeriesId, number: Int) -> List<Cover> {
   claim fails == (state.versions.row((series, number)) is none)
   claim if succeeds and stored.is_sound(state) {
-    every window: Span {
-      lay_out(Layout.of(result, window).pieces, state, series, number, window)
-    }
+    every window: Span { are_sources(result, state.versions, series, number, window) }
   }
 
   if not state.versions.has((series, number)) { fail error.not_found() }
@@ -245,6 +268,23 @@ pub fn first_batch(
 
   pieces = layout.within(window)
   var samples = first_samples(state, viewer, series, pieces, size + 1)
+  prove every number: Int, whole: Span {
+    if lay_out(layout.pieces, state, series, number, whole)
+        and whole.has(window.first)
+        and whole.has(window.last) {
+      lay_out(pieces, state, series, number, window)
+    }
+  }
+
+  prove every number: Int, sample: Sample {
+    if lay_out(pieces, state, series, number, window) {
+      is_in_pieces(state, series, pieces, sample)
+        == (window.has(sample.time) and has_sample(state, series, number, sample))
+    }
+  } by {
+    pieces_have_its_samples(pieces, state, series, number, window, sample)
+  }
+
   prove if stored.is_sound(state) and samples.size > size {
     window.first <= samples[0].time < samples[size].time
   }
@@ -254,8 +294,26 @@ pub fn first_batch(
   Batch { samples, rest }
 }
 
-spec fn is_in_pieces(state: State, series: SeriesId, pieces: [Piece], sample: Sample) -> Bool {
+pub spec fn is_in_pieces(state: State, series: SeriesId, pieces: [Piece], sample: Sample) -> Bool {
   any piece in pieces { is_in_piece(state.blocks, series, piece, sample) }
+}
+
+pub proof fn pieces_have_its_samples(
+  pieces: [Piece],
+  state: State,
+  series: SeriesId,
+  number: Int,
+  window: Span,
+  sample: Sample,
+) {
+  claim if lay_out(pieces, state, series, number, window) {
+    is_in_pieces(state, series, pieces, sample)
+      == (window.has(sample.time) and has_sample(state, series, number, sample))
+  }
+
+  prove if layout.fill(pieces, window) {
+    layout.covers(pieces, sample.time) == window.has(sample.time)
+  }
 }
 
 // Returns the pieces' samples in order, up to `limit` of them.

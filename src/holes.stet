@@ -44,6 +44,17 @@ pub fn find(
 
   layout = Layout.of(covers, window)
   pieces = layout.pieces
+  prove every number: Int, sample: Sample {
+    if history.are_sources(covers, state.versions, series, number, window)
+        and window.has(sample.time)
+        and has_sample(state, series, number, sample) {
+      history.is_in_pieces(state, series, pieces, sample)
+    }
+  } by {
+    history.sources_lay_out(covers, state, series, number, window)
+    history.pieces_have_its_samples(pieces, state, series, number, window, sample)
+  }
+
   spec is_sound = stored.blocks_are_in_order(state.blocks)
   var holes = List<Span>(), next = Int(window.first)
   for at, piece in pieces {

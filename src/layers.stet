@@ -25,6 +25,38 @@ pub spec fn is_in_piece(blocks: Blocks, series: SeriesId, piece: Piece, sample: 
   piece.span.has(sample.time) and is_from(blocks, series, source, sample)
 }
 
+// Whether these are the first samples in a span, of those from a version and then these seams.
+spec fn are_first(
+  found: [Sample],
+  limit: Int,
+  blocks: Blocks,
+  series: SeriesId,
+  piece: Piece,
+  seams: [Int],
+) -> Bool {
+  strictly_increase(found)
+    and (every sample in found {
+      piece.span.has(sample.time)
+        and is_from(
+          blocks,
+          series,
+          source_among(blocks, series, piece.version, seams, sample.time),
+          sample,
+        )
+    })
+    and every sample: Sample {
+      if piece.span.has(sample.time)
+          and is_from(
+            blocks,
+            series,
+            source_among(blocks, series, piece.version, seams, sample.time),
+            sample,
+          ) {
+        has_or_is_full(found, limit, sample)
+      }
+    }
+}
+
 // Returns a piece's samples in order, up to `limit` of them.
 pub fn first_in_piece(
   blocks: Blocks,
@@ -43,19 +75,87 @@ pub fn first_in_piece(
   }
 
   var found = first_in_span(blocks, viewer, series, piece.version, piece.span, limit)
-  for seam in piece.seams {
-    found =
-      filled_from(found, first_in_span(blocks, viewer, series, seam, piece.span, limit), limit)
+  for at, seam in piece.seams {
+    invariant found.size <= limit
+    invariant if stored.blocks_are_in_order(blocks) {
+      are_first(found, limit, blocks, series, piece, piece.seams[..at])
+    }
+
+    prove every time: Int {
+      earlier = source_among(blocks, series, piece.version, piece.seams[..at], time)
+      source_among(blocks, series, piece.version, piece.seams[..at + 1], time)
+        == if has_one_at(blocks, series, earlier, time) { earlier } else { seam }
+    }
+
+    beneath = first_in_span(blocks, viewer, series, seam, piece.span, limit)
+    found = filled_from(found, beneath, limit)
   }
 
   found
 }
 
+spec fn has_time(samples: [Sample], time: Int) -> Bool {
+  any sample in samples { sample.time == time }
+}
+
+spec fn ends_by(merged: [Sample], other: [Sample], limit: Int) -> Bool {
+  other.size != limit
+    or (merged.size == limit and every sample in merged { sample.time <= other[limit - 1].time })
+}
+
 // Returns the `kept` samples, and those of `seam` that are at other times, in order and up to
 // `limit`.
 fn filled_from(kept: [Sample], seam: [Sample], limit: Size) -> List<Sample> {
+  spec is_in_order = strictly_increase(kept) and strictly_increase(seam)
+  claim result.size <= limit
+  claim if is_in_order { strictly_increase(result) }
+  claim if is_in_order {
+    every sample in result {
+      includes(kept, sample) or (includes(seam, sample) and not has_time(kept, sample.time))
+    }
+  }
+
+  claim if is_in_order {
+    every sample in kept { has_or_is_full(result, limit, sample) }
+  }
+
+  claim if is_in_order {
+    every sample in seam {
+      has_time(kept, sample.time) or has_or_is_full(result, limit, sample)
+    }
+  }
+
+  // It goes no further than a list that was cut short.
+  claim if is_in_order {
+    ends_by(result, kept, limit) and ends_by(result, seam, limit)
+  }
+
   var merged = List<Sample>(), i = 0, j = 0
   while merged.size < limit and (i < kept.size or j < seam.size) {
+    invariant 0 <= i <= kept.size and 0 <= j <= seam.size and max(i, j) <= merged.size <= limit
+    invariant if is_in_order { strictly_increase(merged) }
+    invariant if is_in_order {
+      every sample in merged {
+        (i == kept.size or sample.time < kept[i].time)
+          and (j == seam.size or sample.time < seam[j].time)
+      }
+    }
+
+    invariant if is_in_order {
+      every sample in merged {
+        includes(kept, sample) or (includes(seam, sample) and not has_time(kept, sample.time))
+      }
+    }
+
+    invariant every k in 0..i { includes(merged, kept[k]) }
+    invariant every k in 0..j { has_time(kept, seam[k].time) or includes(merged, seam[k]) }
+    invariant if is_in_order {
+      every sample in merged {
+        (kept.size != limit or sample.time <= kept[limit - 1].time)
+          and (seam.size != limit or sample.time <= seam[limit - 1].time)
+      }
+    }
+
     if i < kept.size and (j == seam.size or kept[i].time <= seam[j].time) {
       if j < seam.size and seam[j].time == kept[i].time { j += 1 }
       merged.push(kept[i])

@@ -1,5 +1,7 @@
 // Says where a version's samples are. Each version stores only the samples of the dump that made
 // it, and takes the rest from earlier versions, so a re-upload never rewrites anything.
+part proofs/layout
+
 import ./samples { Cover, Span, Time, is_in }
 
 // In this span, the samples are those that were stored with `version`, which is 0 if no dump's span
@@ -7,6 +9,14 @@ import ./samples { Cover, Span, Time, is_in }
 pub data Piece { span: Span, version: Int = 0, seams: List<Int> = [] }
 
 pub fn Piece.newest(self) -> Int { @seams.last() else @version }
+
+pub spec fn Piece.names(self, version: Int, seams: [Int]) -> Bool {
+  @version == version and identical(@seams[..], seams)
+}
+
+spec fn Piece.is_inside(self, other: Piece) -> Bool {
+  other.span.first <= @span.first and @span.last <= other.span.last
+}
 
 pub type Layout { pub readonly pieces: List<Piece> = [] }
   claim are_in_order(@pieces)
@@ -58,8 +68,7 @@ pub spec fn seams_at(dumps: [Cover], start: Int, end: Int, time: Int) -> [Int] {
 pub spec fn follows(piece: Piece, dumps: [Cover], start: Int, end: Int) -> Bool {
   every time: Int {
     if piece.span.has(time) {
-      piece.version == latest_at(dumps, start, end, time)
-        and identical(piece.seams[..], seams_at(dumps, start, end, time))
+      piece.names(latest_at(dumps, start, end, time), seams_at(dumps, start, end, time))
     }
   }
 }
@@ -107,26 +116,60 @@ fn layout_between(dumps: [Cover], start: Int, end: Int, window: Span) -> Layout 
   claim every piece in result.pieces { follows(piece, dumps, start, end) }
 
   if not dumps[start..end].any(dump => dump.reaches(window)) {
+    prove every time: Int {
+      if window.has(time) {
+        latest_at(dumps, start, end, time) == 0 and seams_at(dumps, start, end, time).is_empty()
+      }
+    } by {
+      none_reach(dumps, start, end, time)
+    }
+
     return Layout { pieces: [Piece { span: window }] }
   }
 
   if end - start == 1 { return layout_of_one(dumps[start], window) }
 
   middle = start + (end - start) / 2
+  prove every time: Int { is_joined(dumps, start, middle, end, time) } by {
+    joins_halves(dumps, start, middle, end, time)
+  }
+
   later = layout_between(dumps, middle, end, window)
   if later.pieces.all(piece => piece.version > 0) { return later }
   layout_between(dumps, start, middle, window).overlaid_by(later)
 }
 
 fn layout_of_one(dump: Cover, window: Span) -> Layout {
+  claim fill(result.pieces, window)
+  claim every piece in result.pieces {
+    every time: Int {
+      if piece.span.has(time) {
+        if dump.span.has(time) {
+          piece.names(dump.version, [])
+        } else if is_in(dump.seam, time) {
+          piece.names(0, [dump.version])
+        } else {
+          piece.names(0, [])
+        }
+      }
+    }
+  }
+
   own = alone_in(window, Piece { span: dump.span, version: dump.version })
   seam = dump.seam else return own
   alone_in(window, Piece { span: seam, seams: [dump.version] }).overlaid_by(own)
 }
 
 // Lays out a window that has no samples but this piece's.
-fn alone_in(window: Span, take piece: Piece) -> Layout {
+fn alone_in(window: Span, piece: Piece) -> Layout {
   claim fill(result.pieces, window)
+  claim every part in result.pieces {
+    if part.span.overlaps(piece.span) {
+      part.is_inside(piece) and part.names(piece.version, piece.seams)
+    } else {
+      part.names(0, [])
+    }
+  }
 
   if not piece.span.overlaps(window) { return Layout { pieces: [Piece { span: window }] } }
 
@@ -144,11 +187,42 @@ fn alone_in(window: Span, take piece: Piece) -> Layout {
   Layout { pieces }
 }
 
+spec fn shows(piece: Piece, earlier: [Piece], later: [Piece]) -> Bool {
+  any over in later {
+    piece.is_inside(over)
+      and if over.version > 0 {
+        piece.names(over.version, over.seams)
+      } else {
+        is_taken_from(piece, earlier, over.seams)
+      }
+  }
+}
+
+spec fn is_taken_from(piece: Piece, pieces: [Piece], later_seams: [Int]) -> Bool {
+  any whole in pieces {
+    piece.is_inside(whole) and piece.names(whole.version, whole.seams + later_seams)
+  }
+}
+
 // Returns `later`, with this layout wherever none of its dumps' spans is. Its seams come after this
 // layout's samples there.
 fn Layout.overlaid_by(self, later: Layout) -> Layout {
+  claim every piece in result.pieces { shows(piece, @pieces, later.pieces) }
+  claim every time: Int {
+    if covers(@pieces, time) and covers(later.pieces, time) { covers(result.pieces, time) }
+  }
+
   var pieces = List<Piece>()
-  for over in later.pieces {
+  for at, over in later.pieces {
+    invariant are_in_order(pieces)
+    invariant every piece in pieces { at > 0 and piece.span.last <= later.pieces[at - 1].span.last }
+    invariant every piece in pieces { shows(piece, @pieces, later.pieces) }
+    invariant every i in 0..at {
+      every time: Int {
+        if later.pieces[i].span.has(time) and covers(@pieces, time) { covers(pieces, time) }
+      }
+    }
+
     if over.version > 0 { pieces.push(over) } else { pieces.append(@within(over.span, over.seams)) }
   }
 
@@ -161,6 +235,11 @@ pub fn Layout.within(self, window: Span, later_seams: [Int] = []) -> List<Piece>
   claim are_in_order(result)
   claim every piece in result {
     window.first <= piece.span.first and piece.span.last <= window.last
+  }
+
+  claim every piece in result { is_taken_from(piece, @pieces, later_seams) }
+  claim every time: Int {
+    if window.has(time) and covers(@pieces, time) { covers(result, time) }
   }
 
   start = @pieces.partition_point(piece => piece.span.last < window.first)

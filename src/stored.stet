@@ -31,7 +31,7 @@ pub spec fn source_of(state: State, series: SeriesId, number: Int, time: Int) ->
 }
 
 pub spec fn is_from(blocks: Blocks, series: SeriesId, source: Int, sample: Sample) -> Bool {
-  source > 0 and is_stored(blocks, series, source, sample)
+  0 < source <= Int.max_value() and is_stored(blocks, series, source, sample)
 }
 
 pub spec fn has_one_at(blocks: Blocks, series: SeriesId, source: Int, time: Int) -> Bool {
