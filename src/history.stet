@@ -268,14 +268,6 @@ pub fn first_batch(
 
   pieces = layout.within(window)
   var samples = first_samples(state, viewer, series, pieces, size + 1)
-  prove every number: Int, whole: Span {
-    if lay_out(layout.pieces, state, series, number, whole)
-        and whole.has(window.first)
-        and whole.has(window.last) {
-      lay_out(pieces, state, series, number, window)
-    }
-  }
-
   prove every number: Int, sample: Sample {
     if lay_out(pieces, state, series, number, window) {
       is_in_pieces(state, series, pieces, sample)

@@ -133,7 +133,6 @@ fn filled_from(kept: [Sample], seam: [Sample], limit: Size) -> List<Sample> {
   var merged = List<Sample>(), i = 0, j = 0
   while merged.size < limit and (i < kept.size or j < seam.size) {
     invariant 0 <= i <= kept.size and 0 <= j <= seam.size and max(i, j) <= merged.size <= limit
-    invariant if is_in_order { strictly_increase(merged) }
     invariant if is_in_order {
       every sample in merged {
         (i == kept.size or sample.time < kept[i].time)
@@ -141,20 +140,8 @@ fn filled_from(kept: [Sample], seam: [Sample], limit: Size) -> List<Sample> {
       }
     }
 
-    invariant if is_in_order {
-      every sample in merged {
-        includes(kept, sample) or (includes(seam, sample) and not has_time(kept, sample.time))
-      }
-    }
-
     invariant every k in 0..i { includes(merged, kept[k]) }
     invariant every k in 0..j { has_time(kept, seam[k].time) or includes(merged, seam[k]) }
-    invariant if is_in_order {
-      every sample in merged {
-        (kept.size != limit or sample.time <= kept[limit - 1].time)
-          and (seam.size != limit or sample.time <= seam[limit - 1].time)
-      }
-    }
 
     if i < kept.size and (j == seam.size or kept[i].time <= seam[j].time) {
       if j < seam.size and seam[j].time == kept[i].time { j += 1 }

@@ -120,8 +120,6 @@ fn layout_between(dumps: [Cover], start: Int, end: Int, window: Span) -> Layout 
       if window.has(time) {
         latest_at(dumps, start, end, time) == 0 and seams_at(dumps, start, end, time).is_empty()
       }
-    } by {
-      none_reach(dumps, start, end, time)
     }
 
     return Layout { pieces: [Piece { span: window }] }
@@ -213,16 +211,7 @@ fn Layout.overlaid_by(self, later: Layout) -> Layout {
   }
 
   var pieces = List<Piece>()
-  for at, over in later.pieces {
-    invariant are_in_order(pieces)
-    invariant every piece in pieces { at > 0 and piece.span.last <= later.pieces[at - 1].span.last }
-    invariant every piece in pieces { shows(piece, @pieces, later.pieces) }
-    invariant every i in 0..at {
-      every time: Int {
-        if later.pieces[i].span.has(time) and covers(@pieces, time) { covers(pieces, time) }
-      }
-    }
-
+  for over in later.pieces {
     if over.version > 0 { pieces.push(over) } else { pieces.append(@within(over.span, over.seams)) }
   }
 

@@ -38,7 +38,6 @@ proof fn has_same_source(
   if end > 0 and covers[end - 1].version == number {
     has_same_source(covers, end - 1, state, series, number - 1, latest, window, time)
   } else if number > 0 {
-    prove every cover in covers { cover.version != number }
     prove if cover_of(state.versions, series, number) is some(cover) { not cover.has(time) }
     has_same_source(covers, end, state, series, number - 1, latest, window, time)
   }

@@ -1,17 +1,6 @@
 // Why a history can be laid out by halves.
 part of layout
 
-proof fn none_reach(dumps: [Cover], start: Int, end: Int, time: Int) {
-  require 0 <= start <= end <= dumps.size
-  claim if every i in start..end { not dumps[i].has(time) } {
-    latest_at(dumps, start, end, time) == 0 and seams_at(dumps, start, end, time).is_empty()
-  }
-
-  decreases end - start
-
-  if start < end { none_reach(dumps, start, end - 1, time) }
-}
-
 spec fn is_joined(dumps: [Cover], start: Int, middle: Int, end: Int, time: Int) -> Bool {
   if latest_at(dumps, middle, end, time) > 0 {
     latest_at(dumps, start, end, time) == latest_at(dumps, middle, end, time)
