@@ -97,6 +97,22 @@ test "a bridge that doesn't run forward fails the dump" {
   })
 }
 
+test "clock_reversed says what's wrong, whether or not the reference times advance" {
+  (length, pulses): (Int, List<(Int, Int)>) = each(
+    (1000, [(0, 0), (998, 1000), (1000, 1001), (2000, 1994), (3000, 3001)]),
+    (1000, [(0, 100), (100, 0)]),
+    (2000, [(0, 0), (1996, 1996), (2000, 2000), (3000, 2992), (4000, 4000)]),
+  )
+
+  with_server(() => {
+    lab = start_lab_with_segments(length)
+    refused = lab.align(dump_with(pulses))
+    expect refused.text_at("failure.code") == "clock_reversed"
+    expect refused.text_at("failure.message") == "the corrected time doesn't run forward"
+    expect lab.manager.get("{lab.path}/series").int_at("items.size") == 0
+  })
+}
+
 test "the earliest segment that no line fits names a pulse, and gives two others of its own" {
   (wrong, named, first, last): (List<Int>, Int, Int, Int) =
     each(([7], 7, 5, 9), ([2, 7], 2, 1, 5), ([5], 5, 1, 4))
