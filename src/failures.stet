@@ -14,7 +14,7 @@ pub table Reason    | message: Str {
   too_few_pulses    | "it takes at least two sync pulses to fit the drift"
   too_many_segments | "the hub's segment_us divides the pulses into more than 1,000 segments"
   pulse_misses      | "this sync pulse can't be brought within the tolerance of its reference time"
-  clock_reversed    | "the pulses' reference times don't advance"
+  clock_reversed    | "the corrected time doesn't run forward"
   drift_too_large   | "the fitted drift is further from zero than the hub's max_drift_ppm"
   reading_too_far   | "the reading is further outside the pulses than the hub's max_extrapolation_us"
   out_of_range      | "a reading's corrected time isn't from 0 to 2^53 - 1"
