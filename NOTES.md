@@ -11,7 +11,8 @@ None.
 4. Either every sync pulse ends up within my tolerance, under the very correction that moves the
    readings, or I'm told the first that misses and no version is written. No straight line fits the
    three pulses that the failure gives me.
-5. A dump that was accepted is processed exactly once, in the order I sent it, even after a crash.
+5. A dump that was accepted is processed exactly once, even after a crash, and before any that I send
+   once it has its 202.
 6. My dump never waits for another lab's backlog to clear, though the shared store may add seconds.
 7. Nobody outside my lab can see or change its data.
 8. An aligned dump is within every limit that its hub had when it arrived, and a refused one makes
@@ -57,8 +58,8 @@ None.
   it's the first that can't be fitted together with those before it in the segment.
 - A dump is aligned with the settings and limits that its hub had when it arrived. For an upload that
   had to wait, that's when it was accepted, which is its `received_at`. A hub's period never changes.
-- An upload counts as sent once the server has read its last byte. Different hubs' uploads that are
-  under way together may be accepted in either order, which changes no series.
+- An upload joins its hub's line a little after the server has read its last byte, and keeps its place
+  from then on. That can take tens of milliseconds for a large chunked one.
 - A lab's dumps are aligned one at a time, in the order that they were accepted. Labs take turns
   for the workers.
 - While a lab has a dump waiting, its uploads of over 1 MiB are slowed to about 64 MiB a second.

@@ -66,10 +66,15 @@ name of a sensor or a hub is a letter or digit, and then up to 63 of those or of
 at least two pulses. Their hub times must increase, and a sensor's hub times mustn't go back. It may
 have 32 MiB and 1,000 sensors, and make 2,000,000 samples.
 
-A hub's dumps are accepted one at a time, in the order that they arrive, and a lab's dumps of over
-1 MiB take turns too. So during a backlog an upload may wait. It gets 429 after four minutes, or 503
-if the server has no memory to hold it, and should then be sent again. It counts as a new upload, so
-it replaces any repair that was sent meanwhile.
+**An upload is sure to be earlier than another only once it has its 202,** so wait for that before you
+send its repair. Two that are under way together may be accepted in either order, even if every byte
+of one had been sent before the other began. The one that's accepted later replaces the other's
+samples.
+
+A hub's dumps are accepted one at a time, and a lab's dumps of over 1 MiB take turns too. So during a
+backlog an upload may wait. It gets 429 after four minutes, or 503 if the server has no memory to hold
+it, and should then be sent again. It counts as a new upload, so it replaces any repair that was sent
+meanwhile.
 
 The drift is the straight line whose worst error is smallest, or one such line for each segment if the
 hub has `segment_us`. Samples are at the multiples of the hub's `period_us`, and are interpolated
@@ -267,8 +272,8 @@ Only tested:
   different values in that dump, and have to make the same samples from then on.
 - (14) That no seam is filled for a hub without `max_seam_us`.
 - (9) That a dump which was cut inside a record is refused. Drawn dumps are cut at every byte.
-- (5) That a hub's uploads are accepted in the order that they arrived, and that each accepted dump
-  does get aligned, through crashes, power losses and full disks.
+- (5) That a hub's uploads keep their order while they wait to be accepted, and that each accepted
+  dump does get aligned, through crashes, power losses and full disks.
 - (6) That a lab's dump doesn't wait for another's backlog. test/backlog.stet sends 16 of the largest
   dumps at once, and counts how many get ahead of another lab's small one. No test limits how long
   that one takes, or has several labs send the largest dumps together.

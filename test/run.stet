@@ -40,6 +40,28 @@ fn check_longest_seam() {
   }
 }
 
+// The repair is sent as soon as the largest chunked upload has its 202.
+fn check_repair_of_chunked_upload() {
+  Lab { api, id: lab } = start_lab("cy")
+  faulty = "sync,0,0\nsync,10000,10000\nreading,0,s,9999\n"
+  repair = faulty.replace("9999", "20")
+  padded = faulty + "#".repeat((32 << 20) - 100)
+  for round in 1..=5 {
+    request = web.Request { method: "POST", timeout: 5m }
+    reply = api.upload("/labs/{lab}/hubs/h/dumps", request, size: none, (edit at) => {
+      if at == padded.size { return none }
+      chunk = padded.bytes[at..].first_items(64 << 10)
+      at += chunk.size
+      copy chunk
+    })
+
+    check(reply.status() == some(202), "the chunked upload wasn't accepted")
+    wait_until_aligned(api, lab, upload(api, lab, repair))
+    sheet = download(api, "/labs/{lab}/series/h/s/versions/{2 * round}/sheet")
+    check(sheet == "time_us,value\r\n0,20\r\n", "the repair was overwritten")
+  }
+}
+
 fn main() {
   var server = start()
   Lab { api, id: lab } = start_lab("ann")
@@ -76,6 +98,7 @@ fn main() {
   check(comparison.count("time_us") == 100_000, "the comparison is wrong")
 
   check_longest_seam()
+  check_repair_of_chunked_upload()
 
   // On Windows, :term is a kill.
   stopped = exec.stop(server, :term, 10s)
