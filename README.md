@@ -76,6 +76,14 @@ backlog an upload may wait. It gets 429 after four minutes, or 503 if the server
 it, and should then be sent again. It counts as a new upload, so it replaces any repair that was sent
 meanwhile.
 
+An upload that's retried with the same `Idempotency-Key` header gets its first reply, and isn't
+accepted twice. That has limits:
+- The header is remembered for 24 hours, and only for the key or the account that sent it. A later
+  retry, or one with another key or account, is a new upload, **which can undo a repair**.
+- A caller gets 100,000 different ones a day. After that, an upload with a new one gets 429.
+- 409 `already_done` means that the dump was accepted, though its reply can't be shown again. Don't
+  resend it. A member can find its id in `GET /dumps`.
+
 The drift is the straight line whose worst error is smallest, or one such line for each segment if the
 hub has `segment_us`. Samples are at the multiples of the hub's `period_us`, and are interpolated
 linearly, except between readings that are more than its optional `max_gap_us` apart.
@@ -174,7 +182,7 @@ are under `/labs/LAB`. A lab's members are managers and analysts, and its collec
 | `POST /keys {label, password}` | managers | Makes a key, which is shown once. The password is needed from ten minutes after logging in |
 | `GET /keys`, `DELETE /keys/ID` | managers | Lists or revokes keys |
 | `PUT /hubs/HUB {period_us, tolerance_us, max_gap_us, max_drift_ppm, max_extrapolation_us, segment_us, max_seam_us}` | managers | Declares a hub. An optional setting that's left out is removed |
-| `POST /hubs/HUB/dumps` | managers, keys | Accepts a dump, with 202. Send an `Idempotency-Key` to retry safely |
+| `POST /hubs/HUB/dumps` | managers, keys | Accepts a dump, with 202. It takes an `Idempotency-Key`, within the limits above |
 | `GET /dumps/ID` | members, keys | Shows what became of a dump |
 | `GET /dumps`, `GET /dumps/ID/raw` | members | Lists dumps, or downloads one that was aligned |
 | `GET /series`, `GET /series/HUB/SENSOR/versions` | members | Lists series, or versions with the dump and span of each |

@@ -1,4 +1,4 @@
-import server/scenarios { kill, start }
+import server/scenarios { kill, start, wait }
 import ./scenes { sign_up, start_lab_with_hub, with_server }
 
 with scenarios
@@ -19,6 +19,39 @@ test "a dump is saved once for each idempotency key, and kept byte for byte" {
     expect dumps.int_at("items.size") == 1
     id = lab.outcome(dumps.text_at("items.0.id")).text_at("id")
     expect lab.manager.get("{lab.path}/dumps/{id}/raw").body == contents
+  })
+}
+
+test "an idempotency key is remembered for a day, and only for the caller who sent it" {
+  with_server(() => {
+    lab = start_lab_with_hub("ann")
+    path = "{lab.path}/hubs/h/dumps"
+    senders = [lab.add_collector("attic").0, lab.add_collector("cellar").0, lab.manager].map(
+      client => client.with_header("idempotency-key", "k")
+    )
+    ids = senders.map(sender => sender.post(path, contents, :text).text_at("id"))
+    expect Set.of(ids).size == 3
+
+    wait(24h - 1m)
+    expect senders[0].post(path, contents, :text).text_at("id") == ids[0]
+    wait(1h + 1m)
+    expect not ids.has(senders[0].post(path, contents, :text).text_at("id"))
+  })
+}
+
+test "a retry that gets already_done was accepted the first time" {
+  with_server(() => {
+    (lab, other) = (start_lab_with_hub("ann"), start_lab_with_hub("bo"))
+    sender = lab.manager.with_header("idempotency-key", "k")
+    id = sender.post("{lab.path}/hubs/h/dumps", contents, :text).text_at("id")
+    _ = other.manager.delete(
+      "{other.path}/members/{other.set_member("ann", "analyst").text_at("id")}"
+    )
+
+    retry = sender.post("{lab.path}/hubs/h/dumps", contents, :text)
+    expect retry.status() == 409 and retry.text_at("error") == "already_done"
+    dumps = lab.manager.get("{lab.path}/dumps")
+    expect dumps.int_at("items.size") == 1 and dumps.text_at("items.0.id") == id
   })
 }
 
