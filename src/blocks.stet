@@ -81,6 +81,7 @@ pub spec fn has_or_is_full(found: [Sample], limit: Int, sample: Sample) -> Bool 
 }
 
 // Returns the samples in a span that are stored with a version, in order, up to `limit` of them.
+// Version 0 stands for no dump, and has none.
 pub fn first_in_span(
   blocks: Blocks,
   viewer: Viewer,
@@ -130,7 +131,7 @@ pub fn first_in_span(
       }
     }
 
-    // No other block has a sample of the piece that's been missed.
+    // No other block has a sample in the span that's been missed.
     invariant if is_sound {
       every first: Int {
         if _rest.rows_left().get((series, version, first)) is none {

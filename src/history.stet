@@ -139,7 +139,7 @@ pub spec fn lay_out(
   }
 }
 
-// Those are enough to lay out the window.
+// The versions that reach into a window are enough to lay it out.
 pub proof fn sources_lay_out(
   covers: [Cover],
   state: State,

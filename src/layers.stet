@@ -21,40 +21,19 @@ pub spec fn source_among(
 }
 
 pub spec fn is_in_piece(blocks: Blocks, series: SeriesId, piece: Piece, sample: Sample) -> Bool {
-  source = source_among(blocks, series, piece.version, piece.seams, sample.time)
-  piece.span.has(sample.time) and is_from(blocks, series, source, sample)
+  is_in_layers(blocks, series, piece, piece.seams, sample)
 }
 
-// Whether these are the first samples in a span, of those from a version and then these seams.
-spec fn are_first(
-  found: [Sample],
-  limit: Int,
+// The same, with just these of its seams.
+spec fn is_in_layers(
   blocks: Blocks,
   series: SeriesId,
   piece: Piece,
   seams: [Int],
+  sample: Sample,
 ) -> Bool {
-  strictly_increase(found)
-    and (every sample in found {
-      piece.span.has(sample.time)
-        and is_from(
-          blocks,
-          series,
-          source_among(blocks, series, piece.version, seams, sample.time),
-          sample,
-        )
-    })
-    and every sample: Sample {
-      if piece.span.has(sample.time)
-          and is_from(
-            blocks,
-            series,
-            source_among(blocks, series, piece.version, seams, sample.time),
-            sample,
-          ) {
-        has_or_is_full(found, limit, sample)
-      }
-    }
+  source = source_among(blocks, series, piece.version, seams, sample.time)
+  piece.span.has(sample.time) and is_from(blocks, series, source, sample)
 }
 
 // Returns a piece's samples in order, up to `limit` of them.
@@ -78,7 +57,14 @@ pub fn first_in_piece(
   for at, seam in piece.seams {
     invariant found.size <= limit
     invariant if stored.blocks_are_in_order(blocks) {
-      are_first(found, limit, blocks, series, piece, piece.seams[..at])
+      done = piece.seams[..at]
+      strictly_increase(found)
+        and (every sample in found { is_in_layers(blocks, series, piece, done, sample) })
+        and every sample: Sample {
+          if is_in_layers(blocks, series, piece, done, sample) {
+            has_or_is_full(found, limit, sample)
+          }
+        }
     }
 
     prove every time: Int {

@@ -83,6 +83,7 @@ test "two versions are compared sample by sample" {
     expect lab.manager.get("{path}?before=1&after=2&from_us=30").int_at("differences.size") == 1
     expect lab.manager.get("{path}?before=2&after=3").body == `{"differences":[]}`
     expect lab.manager.get("{path}?before=1&after=4").status() == 404
+    expect lab.manager.get("{path}?before=0&after=1").status() == 404
     expect lab.manager.get("{path}?before=1").status() == 400
   })
 }
