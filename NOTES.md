@@ -26,6 +26,7 @@ None.
 13. A seam's sample is always between the values of two readings that I sent for that sensor.
 14. A hub that has never had `max_seam_us` gives the same versions as before there were seams.
 15. No new seam starts in a dump that a later upload has overlapped for that sensor.
+16. Every version that I was told was made can be downloaded and compared.
 
 ## Other rules
 - A series is one sensor of one hub. Two hubs' sensors of the same name are separate series.

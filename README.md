@@ -50,6 +50,10 @@ A dump never waits for another lab's backlog to clear, but labs share one store,
 everyone's writes. On four cores, a small dump that takes 0.02 s alone took up to 2 s beside one lab's
 backlog of the largest dumps, and up to 18 s beside eight labs'.
 
+Data from earlier releases opens as it is, but going back to one needs a backup. The release that first
+had seams stored a list of the gaps that each one filled. Every million of those adds about 0.03 s to
+reading that series, so about a billion would take a comparison past its 30 s.
+
 ## Dumps
 
 A dump is text with one record on each line. Blank lines, and those that begin with `#`, are skipped.
@@ -260,8 +264,8 @@ Proved about access:
   lab's manager.
 
 Checked at run time, on every change:
-- (3) A new version's samples are on its hub's grid and inside its span or its seam's holes, and
-  none is missing from its count.
+- (3) A new version's samples are on its hub's grid and inside its span or its seam, and none is
+  missing from its count.
 - (2, 4, 8) A version is saved only along with its dump's success, and an aligned dump has each
   version that it lists. A finished dump never changes, and an aligned one keeps its file.
 - (5) A new dump has all of its bytes, and comes last in its lab's line. The dump that's finished is
@@ -276,6 +280,11 @@ Only tested:
   would. Drawn dumps are compared with a plain version of the rules.
 - That a seam which should be filled is, and that its samples are counted. Drawn uploads are compared
   with a plain version of the rules.
+- (16) That every version can be downloaded and compared. Drawn seams with many gaps have to cost about
+  what ordinary samples do, and drawn series of 100,000 versions have to fit in a tenth of a request's
+  memory. test/many_gaps.stet has seams of 1,700,000 gaps, and slow/long_series.stet has 1,000,000
+  versions.
+- (2) That a version which an earlier release stored keeps its span and its seam.
 - (15) That no seam starts in a dump that has been overlapped. Drawn histories are run twice, with
   different values in that dump, and have to make the same samples from then on.
 - (14) That no seam is filled for a hub without `max_seam_us`.
@@ -287,3 +296,8 @@ Only tested:
   that one takes, or has several labs send the largest dumps together.
   The times that were measured are under "Running it".
 - (7) That an outsider's replies don't depend on what a lab has, for a fixed list of requests.
+
+slow/long_series.stet takes about half an hour, so `stet test --scripts` leaves it out. To run it:
+
+    stet build && stet build slow/long_series.stet -o tmp/long_series
+    DATA=$(mktemp -d) PROGRAM=$PWD/tmp/main PORT=8080 URL=http://127.0.0.1:8080 tmp/long_series

@@ -1,5 +1,7 @@
 # Reviews
 
+Each describes the commit that it names. README.md and NOTES.md say what holds today.
+
 ## 2027-01-07, of 02ab161
 
 Tried on the built server, on four cores, with nothing wrong found:
