@@ -281,9 +281,9 @@ Only tested:
 - That a seam which should be filled is, and that its samples are counted. Drawn uploads are compared
   with a plain version of the rules.
 - (16) That every version can be downloaded and compared. Drawn seams with many gaps have to cost about
-  what ordinary samples do, and drawn series of 100,000 versions have to fit in a tenth of a request's
-  memory. test/many_gaps.stet has seams of 1,700,000 gaps, and slow/long_series.stet has 1,000,000
-  versions.
+  what ordinary samples do, and drawn series of 10,000 versions have to fit in a hundredth of a
+  request's memory. test/many_gaps.stet has seams of 1,700,000 gaps, and slow/long_series.stet has
+  1,000,000 versions.
 - (2) That a version which an earlier release stored keeps its span and its seam.
 - (15) That no seam starts in a dump that has been overlapped. Drawn histories are run twice, with
   different values in that dump, and have to make the same samples from then on.

@@ -6,7 +6,7 @@ import ./access
 import ./alignment { Limits, Track }
 import ./comparison { PageLimits }
 import ./history
-import ./layout { Layout, stretches_of }
+import ./layout { Layout, ends_per_stretch, stretches_of }
 import ./resample { Grid }
 import ./samples { Sample, Span, max_time }
 import ./seams
@@ -30,11 +30,11 @@ fn save(edit state: State, times: [Int], grid: Grid) {
 }
 
 // Reads a version as its sheet does.
-fn count_samples(state: State, number: Int, window: Span) -> Int {
+fn count_samples(state: State, number: Int, window: Span, ends: Size = ends_per_stretch) -> Int {
   viewer = access.viewer_for_worker("lab")
   covers = history.covers_of(state, viewer, series, number)
   var count = 0
-  for stretch in stretches_of(covers, window) {
+  for stretch in stretches_of(covers, window, ends) {
     layout = Layout.of(covers, stretch)
     var unread: Span? = stretch
     while unread is some(rest) {
@@ -47,8 +47,15 @@ fn count_samples(state: State, number: Int, window: Span) -> Int {
   count
 }
 
-fn count_differences(state: State, before: Int, after: Int, window: Span) -> Int {
-  (viewer, limits) = (access.viewer_for_worker("lab"), PageLimits { differences: 100_000 })
+fn count_differences(
+  state: State,
+  before: Int,
+  after: Int,
+  window: Span,
+  ends: Size = ends_per_stretch,
+) -> Int {
+  (viewer, limits) =
+    (access.viewer_for_worker("lab"), PageLimits { differences: 100_000, stretch: ends })
   var count = 0, next: Int? = window.first
   while next is some(first) {
     page =
@@ -95,20 +102,21 @@ test "a seam that filled many gaps costs about what as many ordinary samples do"
     < 10 * steps_of(() => save(edit ordinary, [0, size], grid))
 }
 
-// These have a tenth of the versions that a lab may, and a tenth of a request's memory.
-// slow/long_series.stet has them all.
-const long_series = 100_000
-const request_limits = tasks.Limits { memory: (256 << 20) / 10 }
+// These tests have a share of the versions that a lab may, and the same share of a request's
+// memory. slow/long_series.stet has them all.
+const max_versions = 1_000_000
+const request_memory = 256 << 20
 
 test "the latest versions of a long series can be compared" {
   set_time_limit(5m)
+  (versions, request_limits) = (max_versions / 10, tasks.Limits { memory: request_memory / 10 })
   var state = State()
-  for minute in 0..long_series {
+  for minute in 0..versions {
     save(edit state, [minute * 60 + 5, minute * 60 + 55], Grid { period: 10 })
   }
 
   count = tasks.isolated(limits: request_limits, () => {
-    count_differences(state, long_series - 1, long_series, all_time)
+    count_differences(state, versions - 1, versions, all_time)
   })
 
   expect count == 6
@@ -121,7 +129,7 @@ type Stride = Int where -8 <= it <= 8
 data Shape { strides: (Stride, Stride), has_samples: Bool, has_seams: Bool }
 
 fn Shape.track(self, at: Int) -> Track {
-  ends = [@strides.0, @strides.1].map(stride => 10 * long_series + stride * at).sorted()
+  ends = [@strides.0, @strides.1].map(stride => max_versions + stride * at).sorted()
   (span, value) = (Span { first: ends[0], last: ends[1] }, F64(at))
   own: List<Sample> = if @has_samples { [Sample { time: span.last, value }] } else { [] }
   seam: List<Sample> = if @has_seams { [Sample { time: span.first - 2, value }] } else { [] }
@@ -129,19 +137,21 @@ fn Shape.track(self, at: Int) -> Track {
 }
 
 test "a long series of any shape is read and compared within a request's memory" (shape: Shape) {
-  set_time_limit(5m)
+  set_time_limit(2m)
+  (versions, ends) = (max_versions / 100, ends_per_stretch / 100)
+  request_limits = tasks.Limits { memory: request_memory / 100 }
   viewer = access.viewer_for_worker("lab")
   var state = State()
-  for at in 0..long_series {
+  for at in 0..versions {
     track = if at == 0 { Track("a", all_time, [], (0.0, 0.0)) } else { shape.track(at) }
     _ = history.add_version(edit state, viewer, "h", track, "dump", Moment.epoch())
   }
 
   (in_sheet, since_first) = tasks.isolated(limits: request_limits, () => {
-    _ = count_differences(state, long_series - 1, long_series, all_time)
+    _ = count_differences(state, versions - 1, versions, all_time, ends)
     (
-      count_samples(state, long_series, all_time),
-      count_differences(state, 1, long_series, all_time),
+      count_samples(state, versions, all_time, ends),
+      count_differences(state, 1, versions, all_time, ends),
     )
   })
 
