@@ -1,59 +1,36 @@
 // A hub that declares `segment_us` has a line fitted to each segment of a dump.
-import json
 import tasks
 import server/scenarios { kill, set_disk_fault, start }
-import ./scenes { TestLab, start_lab, with_server }
+import ./scenes { TestHub, start_lab_with_hub, with_server }
+import ./texts { reading_lines, sheet_with, sync_lines }
 
 with scenarios
 
-// Declares the hub "h", with these settings as well as its period and its tolerance.
-fn TestLab.set(self, settings: [(Str, Int)]) {
-  var hub = json.object().put("period_us", 100).put("tolerance_us", 5)
-  for (name, value) in settings { hub = hub.put(name, value) }
-  expect @declare_hub("h", hub.finish()).status() == 200
-}
-
-fn start_lab_with_segments(length: Int) -> TestLab {
-  lab = start_lab("ann")
-  lab.set([("segment_us", length)])
-  lab
-}
-
-// Each pulse is a hub time and a reference time.
-fn dump_with(pulses: [(Int, Int)], readings: Str = "reading,0,temp,1\n") -> Text {
-  pulses.map(((hub_time, reference_time)) => "sync,{hub_time},{reference_time}\n").join("")
-    + readings
-}
+const with_segments = TestHub { segment_us: 2000 }
+const one_reading = reading_lines([(0, 1)])
 
 fn even_to(end: Int) -> List<(Int, Int)> {
   List.filled_by(end / 1000 + 1, i => (i * 1000, i * 1000))
 }
 
-fn TestLab.temp_sheet(self) -> Text { @manager.get("{@path}/series/h/temp/versions/1/sheet").body }
-
 // The clock runs a quarter faster from the third pulse on.
-const speeds_up = dump_with(
-  [(0, 0), (1000, 1000), (2000, 2000), (3000, 2800), (4000, 3600)],
-  "reading,0,temp,0\nreading,2000,temp,2000\nreading,4000,temp,4000\n",
-)
+const speeds_up = sync_lines([(0, 0), (1000, 1000), (2000, 2000), (3000, 2800), (4000, 3600)])
+  + reading_lines([(0, 0), (2000, 2000), (4000, 4000)])
 
 // The second line is 4 later than the first.
-const lines_disagree = dump_with(
-  [(0, 0), (1000, 1000), (2000, 2000), (3000, 3008), (4000, 4000)],
-  [500, 1000, 1125, 1500, 2000, 4500].map(time => "reading,{time},s{time},1\n").join(""),
-)
+const lines_disagree = sync_lines([(0, 0), (1000, 1000), (2000, 2000), (3000, 3008), (4000, 4000)])
+  + [500, 1000, 1125, 1500, 2000, 4500].map(time => reading_lines([(time, 1)], "s{time}")).join("")
 
 test "a clock that changes its rate is followed, but only if its hub has segments" {
   with_server(() => {
-    lab = start_lab_with_segments(2000)
-    expect lab.align(speeds_up).json_at("versions")
-      == `[{"sensor":"temp","version":1,"samples":37}]`
-    sheet = lab.temp_sheet()
+    lab = start_lab_with_hub("ann", with_segments)
+    expect lab.align(speeds_up).json_at("versions") == `[{"sensor":"a","version":1,"samples":37}]`
+    sheet = lab.sheet(1)
     expect sheet.starts_with("time_us,value\r\n0,0\r\n") and sheet.ends_with("\n3600,4000\r\n")
     expect sheet.contains("\n1900,1900\r\n2000,2000\r\n2100,2125\r\n")
       and sheet.contains("\n2800,3000\r")
 
-    lab.set([])
+    lab.set_hub(TestHub {})
     refused = lab.align(speeds_up)
     expect refused.text_at("failure.code") == "pulse_misses"
     expect refused.int_at("failure.pulse.number") == 4
@@ -62,10 +39,10 @@ test "a clock that changes its rate is followed, but only if its hub has segment
 
 test "a waiting dump keeps the segments that it arrived with, even after a restart" {
   with_server(() => {
-    lab = start_lab_with_segments(2000)
+    lab = start_lab_with_hub("ann", with_segments)
     set_disk_fault(:slow(100ms))
     ids = tasks.map_index(6, _ => lab.upload(speeds_up))
-    lab.set([])
+    lab.set_hub(TestHub {})
     expect lab.manager.get("{lab.path}/dumps").text_at("items.0.status") == "waiting"
 
     kill()
@@ -76,7 +53,7 @@ test "a waiting dump keeps the segments that it arrived with, even after a resta
 
 test "readings on a bridge are moved from one line to the next" {
   with_server(() => {
-    lab = start_lab_with_segments(2000)
+    lab = start_lab_with_hub("ann", with_segments)
     expect lab.align(lines_disagree).int_at("clock.worst_error_us") == 4
     starts = [500, 1000, 1125, 1500, 2000, 4500].map(time => {
       lab.manager.get("{lab.path}/series/h/s{time}/versions").int_at("items.0.from_us")
@@ -88,10 +65,12 @@ test "readings on a bridge are moved from one line to the next" {
 
 test "a bridge that doesn't run forward fails the dump" {
   // It ends at 1996.
-  dumps =
-    [1995, 1996].map(x => dump_with([(0, 0), (x, x), (2000, 2000), (3000, 2992), (4000, 4000)]))
+  dumps = [1995, 1996].map(x => {
+    sync_lines([(0, 0), (x, x), (2000, 2000), (3000, 2992), (4000, 4000)]) + one_reading
+  })
+
   with_server(() => {
-    lab = start_lab_with_segments(2000)
+    lab = start_lab_with_hub("ann", with_segments)
     expect lab.align(dumps[0]).text_at("status") == "aligned"
     expect lab.align(dumps[1]).text_at("failure.code") == "clock_reversed"
   })
@@ -105,8 +84,8 @@ test "clock_reversed says what's wrong, whether or not the reference times advan
   )
 
   with_server(() => {
-    lab = start_lab_with_segments(length)
-    refused = lab.align(dump_with(pulses))
+    lab = start_lab_with_hub("ann", TestHub { segment_us: length })
+    refused = lab.align(sync_lines(pulses) + one_reading)
     expect refused.text_at("failure.code") == "clock_reversed"
     expect refused.text_at("failure.message") == "the corrected time doesn't run forward"
     expect lab.manager.get("{lab.path}/series").int_at("items.size") == 0
@@ -119,8 +98,8 @@ test "the earliest segment that no line fits names a pulse, and gives two others
   var pulses = even_to(8000)
   for number in wrong { pulses[number - 1].1 = pulses[number - 1].0 + 50 }
   with_server(() => {
-    lab = start_lab_with_segments(4000)
-    refused = lab.align(dump_with(pulses))
+    lab = start_lab_with_hub("ann", TestHub { segment_us: 4000 })
+    refused = lab.align(sync_lines(pulses) + one_reading)
     expect refused.text_at("failure.code") == "pulse_misses"
     expect refused.int_at("failure.pulse.number") == named
       and refused.int_at("failure.line") == named
@@ -131,11 +110,10 @@ test "the earliest segment that no line fits names a pulse, and gives two others
 
 test "each segment's line is held to the limit on drift" {
   with_server(() => {
-    lab = start_lab("ann")
-    lab.set([("segment_us", 2000), ("max_drift_ppm", 250_000)])
+    lab = start_lab_with_hub("ann", TestHub { ..with_segments, max_drift_ppm: 250_000 })
     expect lab.align(speeds_up).text_at("status") == "aligned"
 
-    lab.set([("segment_us", 2000), ("max_drift_ppm", 249_999)])
+    lab.set_hub(TestHub { ..with_segments, max_drift_ppm: 249_999 })
     refused = lab.align(speeds_up)
     expect refused.text_at("failure.code") == "drift_too_large"
     expect refused.json_at("failure.drift_ppm") == "250000"
@@ -144,11 +122,11 @@ test "each segment's line is held to the limit on drift" {
 
 test "a bridge may be steep, and a reading's distance is from the dump's outer pulses" {
   with_server(() => {
-    lab = start_lab("ann")
-    lab.set([("segment_us", 2000), ("max_drift_ppm", 0), ("max_extrapolation_us", 500)])
+    hub = TestHub { ..with_segments, max_drift_ppm: 0, max_extrapolation_us: 500 }
+    lab = start_lab_with_hub("ann", hub)
     expect lab.align(lines_disagree).text_at("status") == "aligned"
 
-    lab.set([("segment_us", 2000), ("max_drift_ppm", 0), ("max_extrapolation_us", 499)])
+    lab.set_hub(TestHub { ..hub, max_extrapolation_us: 499 })
     refused = lab.align(lines_disagree)
     expect refused.text_at("failure.code") == "reading_too_far"
       and refused.int_at("failure.line") == 11
@@ -162,7 +140,7 @@ test "the clock lists each segment, and reads the same after a restart" {
     + `{"first_pulse":1,"last_pulse":3,"drift_ppm":0},`
     + `{"first_pulse":3,"last_pulse":5,"drift_ppm":250000}]}`
   with_server(() => {
-    lab = start_lab_with_segments(2000)
+    lab = start_lab_with_hub("ann", with_segments)
     aligned = lab.align(speeds_up)
     expect aligned.json_at("clock") == clock
 
@@ -174,46 +152,42 @@ test "the clock lists each segment, and reads the same after a restart" {
 
 test "one segment is listed too, but only if the hub has the setting" {
   with_server(() => {
-    lab = start_lab_with_segments(2000)
-    expect lab.align(dump_with(even_to(1000))).json_at("clock.segments")
+    lab = start_lab_with_hub("ann", with_segments)
+    expect lab.align(sync_lines(even_to(1000)) + one_reading).json_at("clock.segments")
       == `[{"first_pulse":1,"last_pulse":2,"drift_ppm":0}]`
 
-    lab.set([])
-    expect lab.align(dump_with(even_to(6000))).json_at("clock")
+    lab.set_hub(TestHub {})
+    expect lab.align(sync_lines(even_to(6000)) + one_reading).json_at("clock")
       == `{"pulses":7,"drift_ppm":0,"worst_error_us":0}`
   })
 }
 
 test "a dump may have 1,000 segments, and no more" {
   with_server(() => {
-    lab = start_lab_with_segments(1)
-    aligned = lab.align(dump_with(even_to(2_001_000)))
+    lab = start_lab_with_hub("ann", TestHub { segment_us: 1 })
+    aligned = lab.align(sync_lines(even_to(2_001_000)) + one_reading)
     expect aligned.int_at("clock.segments.size") == 1000
     expect aligned.json_at("clock.segments.999")
       == `{"first_pulse":1999,"last_pulse":2002,"drift_ppm":0}`
-    expect lab.align(dump_with(even_to(2_002_000))).text_at("failure.code") == "too_many_segments"
+    expect lab.align(sync_lines(even_to(2_002_000)) + one_reading).text_at("failure.code")
+      == "too_many_segments"
   })
 }
 
 test "a day of a clock that keeps speeding up is aligned by the hour, and loses no sample" {
   today = 1_800_000_000_000_000
-  var day = "", readings = "", sheet = "time_us,value\r\n"
-  for i in 0..=1440 {
-    day.add("sync,{60_000_000 * i + i * i},{today + 60_000_000 * i}\n")
-    readings.add("reading,{60_000_000 * i + i * i},temp,20\n")
-  }
-
-  for second in 1..=86_400 { sheet.add("{today + second * 1_000_000},20\r\n") }
-
+  pulses = List.filled_by(1441, i => (60_000_000 * i + i * i, today + 60_000_000 * i))
+  day = sync_lines(pulses) + reading_lines(pulses.map(((hub_time, _)) => (hub_time, 20)))
+  sheet = sheet_with(List.filled_by(86_400, i => (today + (i + 1) * 1_000_000, 20)))
+  hub = TestHub { period_us: 1_000_000, tolerance_us: 500, segment_us: 3_600_000_000 }
   with_server(() => {
-    lab = start_lab("ann")
-    _ = lab.declare_hub("h", `{"period_us":1000000,"tolerance_us":500,"segment_us":3600000000}`)
-    aligned = lab.align(day + readings)
+    lab = start_lab_with_hub("ann", hub)
+    aligned = lab.align(day)
     expect aligned.int_at("clock.segments.size") == 24
       and aligned.int_at("clock.worst_error_us") == 450
     expect aligned.json_at("clock.segments.0") == `{"first_pulse":1,"last_pulse":61,"drift_ppm":1}`
     expect aligned.json_at("clock.segments.23")
       == `{"first_pulse":1381,"last_pulse":1441,"drift_ppm":47}`
-    expect lab.temp_sheet() == sheet
+    expect lab.sheet(1) == sheet
   })
 }

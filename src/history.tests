@@ -3,7 +3,8 @@
 import server/scenarios
 import ./blocks { samples_per_block }
 import ./comparison { Difference, PageLimits }
-import ./scenes { start_lab_with_hub, with_server }
+import ./scenes { TestHub, start_lab_with_hub, with_server }
+import ./texts { dump_with, sheet_with }
 
 type Units = Int where 0 <= it <= 2
 type Nudge = Int where -1 <= it <= 1
@@ -141,37 +142,24 @@ test "a comparison of long versions has every difference once" (
   expect found == expected
 }
 
-// A step is 10 µs, which is the hub's period.
-fn dump_text(values: [F64?], first: Int, last: Int) -> Text {
-  var dump = "sync,0,0\nsync,100,100\n"
-  for sample in samples_between(values, first, last) {
-    dump.add("reading,{sample.time * 10},a,{sample.value}\n")
-  }
-
-  dump
-}
-
-fn sheet_text(values: [F64?]) -> Text {
-  var sheet = "time_us,value\r\n"
-  for sample in samples_between(values, 0, values.size) {
-    sheet.add("{sample.time * 10},{sample.value}\r\n")
-  }
-
-  sheet
+// Returns the time and value of each step that has one. A step is 10 µs, which is the hub's period.
+fn timed(values: [F64?], first: Int, last: Int) -> List<(Int, Int)> {
+  samples_between(values, first, last).map(sample => {
+    (sample.time * 10, sample.value.to_int() else panic("the values are whole numbers"))
+  })
 }
 
 test "the sheets that an analyst downloads match a copy of each version" (uploads: [Upload; 3])
     with scenarios {
   set_time_limit(5m)
   with_server(() => {
-    lab = start_lab_with_hub("ann")
-    _ = lab.declare_hub("h", `{"period_us":10,"tolerance_us":0,"max_gap_us":10}`)
+    lab = start_lab_with_hub("ann", TestHub { period_us: 10, tolerance_us: 0, max_gap_us: 10 })
     var sheets = List<Text>(), values = List<F64?>()
     for at, upload in uploads {
       // A sheet's batches have 10,000 samples.
       (first, last) = upload.paint(edit values, 5000, step => F64(step * 10 + at))
-      _ = lab.align(dump_text(values, first, last))
-      sheets.push(sheet_text(values))
+      _ = lab.align(dump_with(timed(values, first, last)))
+      sheets.push(sheet_with(timed(values, 0, values.size)))
     }
 
     for at, sheet in sheets { expect lab.sheet(at + 1) == sheet }

@@ -2,7 +2,8 @@
 import server/access_test { Customer }
 import server/request_search
 import server/scenarios { TestClient, anonymous }
-import ./scenes { TestLab, dump_of, sign_up, start_lab, start_lab_with_hub, with_server }
+import ./scenes { TestLab, sign_up, start_lab, start_lab_with_hub, with_server }
+import ./texts { flat_dump }
 
 with scenarios
 
@@ -55,7 +56,7 @@ fn probe(outsider: TestClient, lab: Str, dump: Str) -> List<(Int, Text)> {
     outsider.get("{lab}/dumps/{dump}"),
     outsider.get("{lab}/dumps/{dump}/raw"),
     outsider.put("{lab}/hubs/h", `{"period_us":7,"tolerance_us":2}`),
-    outsider.post("{lab}/hubs/h/dumps", dump_of(0, 20, 9), :text),
+    outsider.post("{lab}/hubs/h/dumps", flat_dump(0, 20, 9), :text),
     outsider.post("{lab}/members", `{"name":"cy","role":"analyst"}`),
     outsider.post("{lab}/keys", `{"label":"mine"}`),
     outsider.delete("{lab}/members/nobody"),
@@ -78,14 +79,14 @@ test "to an outsider, a lab that's full of data is like one that was never start
   with_server(() => {
     (other, _) = (start_lab_with_hub("bo"), sign_up("cy"))
     (collector, _) = other.add_collector("attic")
-    _ = other.align(dump_of(0, 20, 1))
+    _ = other.align(flat_dump(0, 20, 1))
     before = own_view(other, "nothing")
 
     // It has a hub and a sensor of the same names as the other lab's.
     lab = start_lab_with_hub("ann")
     _ = lab.set_member("cy", "analyst")
     _ = lab.add_collector("cellar")
-    dumps = [dump_of(0, 20, 2), dump_of(10, 40, 3) + "reading,0,hidden,1\n", "nonsense\n"]
+    dumps = [flat_dump(0, 20, 2), flat_dump(10, 40, 3) + "reading,0,hidden,1\n", "nonsense\n"]
     ids = dumps.map(dump => lab.align(dump).text_at("id"))
 
     for id in ids {

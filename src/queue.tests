@@ -5,14 +5,14 @@ import server/scenarios {
   Reply, kill, move_clock, power_loss, write_file, remove_file, set_disk_fault, start, wait,
 }
 import ./main
-import ./scenes { TestLab, dump_of, sheet_of, sign_up, start_lab_with_hub, with_server }
+import ./scenes { TestHub, TestLab, every_ten, sign_up, start_lab_with_hub, with_server }
+import ./texts { flat_dump, flat_sheet }
 
 with scenarios
 
 // Sends a dump whose value is `n`. Sending it again is a retry.
 fn send(lab: TestLab, n: Int) -> Reply {
-  sender = lab.manager.with_header("idempotency-key", "key-{n}")
-  sender.post("{lab.path}/hubs/h/dumps", dump_of(0, 20, n) + "reading,0,b,{n}\n", :text)
+  lab.send_once("key-{n}", flat_dump(0, 20, n) + "reading,0,b,{n}\n")
 }
 
 fn count_waiting(lab: TestLab) -> Int {
@@ -26,8 +26,8 @@ fn expect_aligned_once_in_order(lab: TestLab, replies: [Reply]) {
     (dump, version) = (lab.outcome(id), ids.count(other => other <= id))
     expect dump.int_at("versions.0.version") == version
       and dump.int_at("versions.1.version") == version
-    expect lab.sheet(version) == sheet_of([(0, 20, n)])
-    expect lab.manager.get("{lab.path}/dumps/{id}/raw").body.starts_with(dump_of(0, 20, n))
+    expect lab.sheet(version) == flat_sheet([(0, 20, n)])
+    expect lab.manager.get("{lab.path}/dumps/{id}/raw").body.starts_with(flat_dump(0, 20, n))
   }
 
   expect lab.manager.get("{lab.path}/dumps").int_at("items.size") == ids.size
@@ -77,7 +77,7 @@ test "a lab's single dump doesn't wait for other labs' backlogs, even with one w
     set_disk_fault(:slow(100ms))
     _ = tasks.map_index(80, i => send(busy[i % 2], i))
 
-    id = quiet.upload(dump_of(0, 20, 1))
+    id = quiet.upload(flat_dump(0, 20, 1))
     backlogs = busy.map(count_waiting)
     expect quiet.outcome(id).text_at("status") == "aligned"
     for i, lab in busy {
@@ -89,13 +89,13 @@ test "a lab's single dump doesn't wait for other labs' backlogs, even with one w
 test "a lab's small dump doesn't wait for another's large uploads" {
   with_server(() => {
     (busy, quiet) = (start_lab_with_hub("ann"), start_lab_with_hub("bo"))
-    large = dump_of(0, 20, 1) + "#".repeat(1 << 20)
+    large = flat_dump(0, 20, 1) + "#".repeat(1 << 20)
     set_disk_fault(:slow(100ms))
     (large_ids, small_id) = tasks.all(
       () => tasks.map_index(8, _ => busy.upload(large)),
       () => {
         _ = tasks.sleep(50ms)
-        quiet.upload(dump_of(0, 20, 1))
+        quiet.upload(flat_dump(0, 20, 1))
       },
     )
 
@@ -109,20 +109,20 @@ test "a repair isn't overwritten by a dump that was sent before it" {
   with_server(() => {
     lab = start_lab_with_hub("ann")
     (collector, _) = lab.add_collector("attic")
-    faulty = dump_of(0, 20, 1) + "#".repeat(1 << 20)
+    faulty = flat_dump(0, 20, 1) + "#".repeat(1 << 20)
     set_disk_fault(:slow(100ms))
     (replies, repair) = tasks.all(
       () => tasks.map_index(6, _ => collector.post("{lab.path}/hubs/h/dumps", faulty, :text)),
       () => {
         _ = tasks.sleep(250ms)
-        lab.upload(dump_of(0, 20, 2))
+        lab.upload(flat_dump(0, 20, 2))
       },
     )
 
     for reply in replies { _ = lab.outcome(reply.text_at("id")) }
 
     expect lab.outcome(repair).int_at("versions.0.version") == 7
-    expect lab.sheet(7) == sheet_of([(0, 20, 2)])
+    expect lab.sheet(7) == flat_sheet([(0, 20, 2)])
   })
 }
 
@@ -145,7 +145,7 @@ test "a hub's dumps make versions in the order that they were sent, whoever send
     lab = start_lab_with_hub("ann")
     senders = [lab.manager, lab.add_collector("attic").0, lab.add_collector("cellar").0]
     path = "{lab.path}/hubs/h/dumps"
-    large = dump_of(0, 20, -1) + "#".repeat(DumpSize.large.padding)
+    large = flat_dump(0, 20, -1) + "#".repeat(DumpSize.large.padding)
     set_disk_fault(:slow(100ms))
 
     // A burst keeps the later uploads waiting. Nobody waits for a reply, but each pause is long
@@ -154,14 +154,14 @@ test "a hub's dumps make versions in the order that they were sent, whoever send
       () => tasks.map_index(burst, _ => senders[1].post(path, large, :text)),
       () => tasks.map_index(uploads.size, n => {
         _ = tasks.sleep(250ms * (n + 1))
-        contents = dump_of(0, 20, n) + "#".repeat(uploads[n].size.padding)
+        contents = flat_dump(0, 20, n) + "#".repeat(uploads[n].size.padding)
         senders[Int(uploads[n].sender)].post(path, contents, :text)
       }),
     )
 
     for n, reply in replies {
       expect lab.outcome(reply.text_at("id")).int_at("versions.0.version") == burst + n + 1
-      expect lab.sheet(burst + n + 1) == sheet_of([(0, 20, n)])
+      expect lab.sheet(burst + n + 1) == flat_sheet([(0, 20, n)])
     }
   })
 }
@@ -169,7 +169,7 @@ test "a hub's dumps make versions in the order that they were sent, whoever send
 test "a stranger's upload is refused without joining the lab's line" {
   with_server(() => {
     (lab, stranger) = (start_lab_with_hub("ann"), sign_up("bo"))
-    large = dump_of(0, 20, 1) + "#".repeat(1 << 20)
+    large = flat_dump(0, 20, 1) + "#".repeat(1 << 20)
     set_disk_fault(:slow(1s))
     _ = tasks.all(
       () => tasks.map_index(4, _ => lab.upload(large)),
@@ -186,7 +186,7 @@ test "a stranger's upload is refused without joining the lab's line" {
 test "a large upload that never gets its turn is refused, and isn't saved" {
   with_server(() => {
     lab = start_lab_with_hub("ann")
-    large = dump_of(0, 20, 1) + "#".repeat(1 << 20)
+    large = flat_dump(0, 20, 1) + "#".repeat(1 << 20)
     sender = lab.manager.with_timeout(10m)
     set_disk_fault(:slow(20s))
     statuses =
@@ -221,7 +221,7 @@ test "a dump is aligned as its hub was declared when it arrived" {
     set_disk_fault(:slow(100ms))
     _ = tasks.map_index(20, n => send(lab, n))
     id = lab.upload("sync,0,0\nsync,50,54\nsync,100,100\nreading,10,a,1\n")
-    _ = lab.declare_hub("h", `{"period_us":10,"tolerance_us":0}`)
+    lab.set_hub(TestHub { ..every_ten, tolerance_us: 0 })
     expect count_waiting(lab) > 0
     expect lab.outcome(id).text_at("status") == "aligned"
   })
@@ -234,9 +234,9 @@ test "a dump is held to the limits that its hub had when it arrived" {
     _ = tasks.map_index(20, n => send(lab, n))
     drifting = "sync,0,0\nsync,100,101\nreading,10,a,1\n"
     before = lab.upload(drifting)
-    _ = lab.declare_hub("h", `{"period_us":10,"tolerance_us":2,"max_drift_ppm":0}`)
+    lab.set_hub(TestHub { ..every_ten, max_drift_ppm: 0 })
     during = lab.upload(drifting)
-    _ = lab.declare_hub("h", `{"period_us":10,"tolerance_us":2}`)
+    lab.set_hub(every_ten)
     expect count_waiting(lab) >= 2
 
     expect lab.outcome(before).text_at("status") == "aligned"
@@ -247,10 +247,10 @@ test "a dump is held to the limits that its hub had when it arrived" {
 test "a dump that the server can't file fails in the end, and its lab's later dumps go on" {
   with_server(() => {
     lab = start_lab_with_hub("ann")
-    _ = lab.align(dump_of(0, 20, 1))
+    _ = lab.align(flat_dump(0, 20, 1))
     io.rename("data/blobs", "data/moved")
     write_file("data/blobs", "not a folder")
-    (stuck, later) = (lab.upload(dump_of(0, 20, 2)), lab.upload(dump_of(0, 20, 3)))
+    (stuck, later) = (lab.upload(flat_dump(0, 20, 2)), lab.upload(flat_dump(0, 20, 3)))
     wait(150m)
     expect lab.outcome(stuck).text_at("failure.code") == "server_fault"
 

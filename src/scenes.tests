@@ -1,5 +1,5 @@
 // Helpers for scenes, which run the real server on a simulated network, disk and clock.
-import json
+import json { Json }
 import server/scenarios { Reply, TestClient, anonymous, as_user, becomes_true }
 import ./main
 
@@ -27,10 +27,29 @@ pub fn TestLab.declare_hub(self, name: Str, declaration: Str) -> Reply {
   @manager.put("{@path}/hubs/{name}", declaration)
 }
 
-// The hub is called "h".
-pub fn start_lab_with_hub(name: Str) -> TestLab {
+// A sound declaration. Tests of the route itself write their own JSON.
+pub data TestHub {
+  period_us: Int = 100,
+  tolerance_us: Int = 5,
+  max_gap_us: Int? = none,
+  max_drift_ppm: Int? = none,
+  max_extrapolation_us: Int? = none,
+  segment_us: Int? = none,
+  max_seam_us: Int? = none,
+}
+
+pub TestHub is Json
+
+pub const every_ten: TestHub = TestHub { period_us: 10, tolerance_us: 2 }
+
+// Declares the hub "h", which is the one that the other helpers use.
+pub fn TestLab.set_hub(self, hub: TestHub) {
+  expect @declare_hub("h", json.encode(hub)).status() == 200
+}
+
+pub fn start_lab_with_hub(name: Str, hub: TestHub = every_ten) -> TestLab {
   lab = start_lab(name)
-  expect lab.declare_hub("h", `{"period_us":10,"tolerance_us":2}`).status() == 200
+  lab.set_hub(hub)
   lab
 }
 
@@ -45,6 +64,11 @@ pub fn TestLab.upload(self, contents: Str) -> Text {
   @manager.post("{@path}/hubs/h/dumps", contents, :text).text_at("id")
 }
 
+// Sending it again with the same key is a retry.
+pub fn TestLab.send_once(self, key: Str, contents: Str) -> Reply {
+  @manager.with_header("idempotency-key", key).post("{@path}/hubs/h/dumps", contents, :text)
+}
+
 // Waits until a dump has been aligned or has failed, and returns it.
 pub fn TestLab.outcome(self, id: Str) -> Reply {
   path = "{@path}/dumps/{id}"
@@ -54,22 +78,7 @@ pub fn TestLab.outcome(self, id: Str) -> Reply {
 
 pub fn TestLab.align(self, contents: Str) -> Reply { @outcome(@upload(contents)) }
 
-// A dump with a perfect clock, in which sensor "a" has one value from `first` to `last`.
-pub fn dump_of(first: Int, last: Int, value: Int) -> Text {
-  "sync,0,0\nsync,100,100\nreading,{first},a,{value}\nreading,{last},a,{value}\n"
-}
+// Gets a path under the series of the sensor "a".
+pub fn TestLab.series(self, path: Str) -> Reply { @manager.get("{@path}/series/h/a/{path}") }
 
-// The sheet that has these runs of one value, each from its first time to its last.
-pub fn sheet_of(runs: [(Int, Int, Int)]) -> Text {
-  var sheet = "time_us,value\r\n"
-  for (first, last, value) in runs {
-    for time in first.round_up(10)..=last by 10 { sheet.add("{time},{value}\r\n") }
-  }
-
-  sheet
-}
-
-// Downloads a version of sensor "a".
-pub fn TestLab.sheet(self, version: Int) -> Text {
-  @manager.get("{@path}/series/h/a/versions/{version}/sheet").body
-}
+pub fn TestLab.sheet(self, version: Int) -> Text { @series("versions/{version}/sheet").body }
