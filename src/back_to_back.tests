@@ -272,3 +272,70 @@ test "whatever fails, two dumps that are sent at once fill just the seams that t
     }
   })
 }
+
+// ## A dump that arrives late
+
+// The third dump belongs between the first two, whose seam has been filled by then.
+fn start_lab_with_late_dump() -> TestLab {
+  lab = start_lab_with_hub("ann", with_seams)
+  _ = lab.send([a, dump_with([(530, 0), (600, 0)]), dump_with([(330, 78), (480, 93)])])
+  lab
+}
+
+const seam_repair = dump_with([(280, 28), (330, 78)])
+
+// Expects a version to have these values, to within 1e-9, at the times 0, 100 and so on.
+fn TestLab.expect_values(self, version: Int, values: [F64]) {
+  sheet = @sheet(version)
+  rows = sheet.lines()
+  expect rows.size == 1 + values.size
+  for at, row in rows[1..] {
+    (time, value) = row.cut(',')
+    expect time.to_int() == 100 * at
+    expect value?.to_float() is some(found) and (found - values[at]).abs() <= 1e-9
+  }
+}
+
+test "a seam's samples outlast a dump that arrives late, until a dump's own span covers them" {
+  with_server(() => {
+    lab = start_lab_with_late_dump()
+    expect lab.series("versions").int_at("items.0.samples") == 1
+    lab.expect_values(3, [0.0, 10.0, 20.0, 25.76, 85.0, 3.36, 0.0])
+    _ = lab.align(seam_repair)
+    lab.expect_values(4, [0.0, 10.0, 20.0, 48.0, 85.0, 3.36, 0.0])
+  })
+}
+
+test "versions are listed from the newest, in pages of 1 to 1,000" {
+  with_server(() => {
+    lab = start_lab_with_late_dump()
+    _ = lab.align(seam_repair)
+    first = lab.series("versions?limit=3")
+    expect first.int_at("items.size") == 3
+    expect [0, 1, 2].map(at => first.int_at("items.{at}.version")) == [4, 3, 2]
+
+    last = lab.series("versions?limit=3&cursor={first.text_at("next")}")
+    expect last.int_at("items.size") == 1 and last.int_at("items.0.version") == 1
+    expect not last.body.contains(`"next"`)
+    expect [0, 1000, 1001].map(limit => lab.series("versions?limit={limit}").status())
+      == [400, 200, 400]
+  })
+}
+
+test "a comparison's window includes its ends, and its limit is 1 to 100,000" {
+  path = "compare?before=3&after=4"
+  with_server(() => {
+    lab = start_lab_with_late_dump()
+    _ = lab.align(seam_repair)
+    changed = lab.series("{path}&from_us=300&to_us=300")
+    expect changed.int_at("differences.size") == 1
+    expect changed.int_at("differences.0.time_us") == 300
+    expect changed.int_at("differences.0.after") == 48
+    expect lab.series("{path}&to_us=299").body == `{"differences":[]}`
+
+    backward = lab.series("{path}&from_us=301&to_us=300")
+    expect backward.status() == 400 and backward.text_at("error") == "bad_window"
+    expect [0, 100_000, 100_001].map(limit => lab.series("{path}&limit={limit}").status())
+      == [400, 200, 400]
+  })
+}

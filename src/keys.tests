@@ -1,6 +1,6 @@
 import tasks
 import server/scenarios { set_disk_fault, wait }
-import ./scenes { sign_up, start_lab_with_hub, with_server }
+import ./scenes { TestLab, sign_up, start_lab_with_hub, with_server }
 
 with scenarios
 
@@ -28,6 +28,21 @@ test "a revoked key stops working" {
     expect lab.manager.delete("{lab.path}/keys/{id}").status() == 204
     expect collector.get("{lab.path}/dumps/{dump}").status() == 401
     expect collector.post("{lab.path}/hubs/h/dumps", contents, :text).status() == 401
+  })
+}
+
+test "a removed manager's key works until it's revoked" {
+  with_server(() => {
+    (lab, bo) = (start_lab_with_hub("ann"), sign_up("bo"))
+    member = lab.set_member("bo", "manager").text_at("id")
+    (collector, key) = TestLab { ..lab, manager: bo }.add_collector("attic")
+    expect lab.manager.delete("{lab.path}/members/{member}").status() == 204
+
+    path = "{lab.path}/hubs/h/dumps"
+    expect bo.post(path, contents, :text).status() == 404
+    expect collector.post(path, contents, :text).status() == 202
+    expect lab.manager.delete("{lab.path}/keys/{key}").status() == 204
+    expect collector.post(path, contents, :text).status() == 401
   })
 }
 

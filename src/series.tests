@@ -1,6 +1,6 @@
 import server/scenarios
 import ./scenes { TestHub, every_ten, sign_up, start_lab_with_hub, with_server }
-import ./texts { flat_dump, flat_sheet }
+import ./texts { dump_with, flat_dump, flat_sheet, reading_lines, sheet_with, sync_lines }
 
 with scenarios
 
@@ -43,6 +43,34 @@ test "a gap in a re-upload removes the earlier samples there" {
     lab.set_hub(TestHub { ..every_ten, max_gap_us: 25 })
     _ = lab.align(flat_dump(10, 40, 2))
     expect lab.sheet(2) == flat_sheet([(0, 0, 1), (10, 10, 2), (40, 40, 2), (50, 60, 1)])
+  })
+}
+
+test "max_gap_us goes by corrected times, so a little drift can empty a span" {
+  readings = [(50, 1), (150, 2), (250, 3)]
+  with_server(() => {
+    lab = start_lab_with_hub("ann", TestHub { max_gap_us: 100 })
+    _ = lab.align(dump_with(readings))
+    expect lab.sheet(1) == "time_us,value\r\n100,1.5\r\n200,2.5\r\n"
+
+    drifting = lab.align(sync_lines([(0, 0), (10_000, 10_100)]) + reading_lines(readings))
+    expect drifting.text_at("status") == "aligned" and drifting.int_at("versions.0.samples") == 0
+    versions = lab.series("versions")
+    expect versions.int_at("items.0.from_us") == 51 and versions.int_at("items.0.to_us") == 253
+    expect lab.sheet(2) == sheet_with([])
+    expect lab.series("compare?before=1&after=2").json_at("differences")
+      == `[{"time_us":100,"before":1.5,"after":null},{"time_us":200,"before":2.5,"after":null}]`
+  })
+}
+
+test "samples that were put at the wrong time outlast their repair" {
+  readings = [(0, 0), (200, 20)]
+  with_server(() => {
+    lab = start_lab_with_hub("ann", TestHub {})
+    _ = lab.align(sync_lines([(0, 700), (10_000, 10_700)]) + reading_lines(readings))
+    _ = lab.align(dump_with(readings))
+    expect lab.sheet(2)
+      == sheet_with([(0, 0), (100, 10), (200, 20), (700, 0), (800, 10), (900, 20)])
   })
 }
 
