@@ -6,7 +6,7 @@ import ./raw_dump { RawDump, Reading }
 import ./resample { Grid, Interval }
 import ./samples { Sample, Span, Time, Value, is_in, strictly_increase }
 import ./segments
-import ./timeline { Piece, Timeline }
+import ./timeline { Leg, Timeline }
 
 // All of a dump's samples are saved in one change, so they have to fit in one.
 pub const max_samples = 2_000_000
@@ -225,17 +225,17 @@ pub fn align(
     pulses: dump.pulses.size,
     drift_ppm: correction.most_drifting().drift_ppm(),
     worst_error_us: Int(correction.worst_error(dump.pulses)),
-    segments: if segment_length is none { none } else { correction.pieces.map(report_on) },
+    segments: if segment_length is none { none } else { correction.legs.map(report_on) },
   }
 
   Alignment { clock, tracks }
 }
 
-fn report_on(piece: Piece) -> SegmentReport {
+fn report_on(leg: Leg) -> SegmentReport {
   SegmentReport {
-    first_pulse: piece.segment.first + 1,
-    last_pulse: piece.segment.last + 1,
-    drift_ppm: piece.correction.drift_ppm(),
+    first_pulse: leg.segment.first + 1,
+    last_pulse: leg.segment.last + 1,
+    drift_ppm: leg.correction.drift_ppm(),
   }
 }
 

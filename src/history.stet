@@ -122,14 +122,14 @@ pub spec fn are_sources(
 
 // Whether the pieces take each time in the window from the same dump as this version does, and have
 // no other times.
-pub spec fn lay_out(
+pub spec fn are_layout_of(
   pieces: [Piece],
   state: State,
   series: SeriesId,
   number: Int,
   window: Span,
 ) -> Bool {
-  layout.fill(pieces, window) and every piece in pieces {
+  layout.are_division_of(pieces, window) and every piece in pieces {
     every time: Int {
       if piece.span.has(time) {
         source_among(state.blocks, series, piece.version, piece.seams, time)
@@ -140,7 +140,7 @@ pub spec fn lay_out(
 }
 
 // The versions that reach into a window are enough to lay it out.
-pub proof fn sources_lay_out(
+pub proof fn sources_are_enough(
   covers: [Cover],
   state: State,
   series: SeriesId,
@@ -148,7 +148,7 @@ pub proof fn sources_lay_out(
   window: Span,
 ) {
   claim if are_sources(covers, state.versions, series, number, window) {
-    lay_out(Layout.of(covers, window).pieces, state, series, number, window)
+    are_layout_of(Layout.of(covers, window).pieces, state, series, number, window)
   }
 
   if are_sources(covers, state.versions, series, number, window) {
@@ -250,7 +250,7 @@ pub fn first_batch(
   // others.
   claim every number: Int, whole: Span {
     if stored.is_sound(state)
-        and lay_out(layout.pieces, state, series, number, whole)
+        and are_layout_of(layout.pieces, state, series, number, whole)
         and whole.has(window.first)
         and whole.has(window.last) {
       strictly_increase(result.samples) and every sample: Sample {
@@ -269,7 +269,7 @@ pub fn first_batch(
   pieces = layout.within(window)
   var samples = first_samples(state, viewer, series, pieces, size + 1)
   prove every number: Int, sample: Sample {
-    if lay_out(pieces, state, series, number, window) {
+    if are_layout_of(pieces, state, series, number, window) {
       is_in_pieces(state, series, pieces, sample)
         == (window.has(sample.time) and has_sample(state, series, number, sample))
     }
@@ -298,13 +298,13 @@ pub proof fn pieces_have_its_samples(
   window: Span,
   sample: Sample,
 ) {
-  claim if lay_out(pieces, state, series, number, window) {
+  claim if are_layout_of(pieces, state, series, number, window) {
     is_in_pieces(state, series, pieces, sample)
       == (window.has(sample.time) and has_sample(state, series, number, sample))
   }
 
-  prove if layout.fill(pieces, window) {
-    layout.covers(pieces, sample.time) == window.has(sample.time)
+  prove if layout.are_division_of(pieces, window) {
+    layout.have_time(pieces, sample.time) == window.has(sample.time)
   }
 }
 

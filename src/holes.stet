@@ -51,7 +51,7 @@ pub fn find(
       history.is_in_pieces(state, series, pieces, sample)
     }
   } by {
-    history.sources_lay_out(covers, state, series, number, window)
+    history.sources_are_enough(covers, state, series, number, window)
     history.pieces_have_its_samples(pieces, state, series, number, window, sample)
   }
 

@@ -28,47 +28,47 @@ pub spec fn are_in_order(pieces: [Piece]) -> Bool {
   }
 }
 
-pub spec fn covers(pieces: [Piece], time: Int) -> Bool {
+pub spec fn have_time(pieces: [Piece], time: Int) -> Bool {
   any piece in pieces { piece.span.first <= time <= piece.span.last }
 }
 
 // Whether the pieces have every time in the window, and no other.
-pub spec fn fill(pieces: [Piece], window: Span) -> Bool {
+pub spec fn are_division_of(pieces: [Piece], window: Span) -> Bool {
   (every piece in pieces {
     window.first <= piece.span.first and piece.span.last <= window.last
   })
     and every time: Int {
-      if window.has(time) { covers(pieces, time) }
+      if window.has(time) { have_time(pieces, time) }
     }
 }
 
-// Of the dumps from `start` up to `end`, the version of the latest whose span has this time, or
+// Of the covers from `start` up to `end`, the version of the latest whose span has this time, or
 // else 0.
-pub spec fn latest_at(dumps: [Cover], start: Int, end: Int, time: Int) -> Int {
+pub spec fn latest_at(covers: [Cover], start: Int, end: Int, time: Int) -> Int {
   claim result >= 0
   decreases end - start
 
-  if end <= start or end < 1 or end > dumps.size { return 0 }
-  dump = dumps[end - 1]
-  if dump.span.has(time) { dump.version } else { latest_at(dumps, start, end - 1, time) }
+  if end <= start or end < 1 or end > covers.size { return 0 }
+  cover = covers[end - 1]
+  if cover.span.has(time) { cover.version } else { latest_at(covers, start, end - 1, time) }
 }
 
 // The versions after that one whose seams have this time, in order.
-pub spec fn seams_at(dumps: [Cover], start: Int, end: Int, time: Int) -> [Int] {
+pub spec fn seams_at(covers: [Cover], start: Int, end: Int, time: Int) -> [Int] {
   decreases end - start
 
-  if end <= start or end < 1 or end > dumps.size { return [] }
-  dump = dumps[end - 1]
-  if dump.span.has(time) { return [] }
-  earlier = seams_at(dumps, start, end - 1, time)
-  if is_in(dump.seam, time) { earlier + [dump.version] } else { earlier }
+  if end <= start or end < 1 or end > covers.size { return [] }
+  cover = covers[end - 1]
+  if cover.span.has(time) { return [] }
+  earlier = seams_at(covers, start, end - 1, time)
+  if is_in(cover.seam, time) { earlier + [cover.version] } else { earlier }
 }
 
 // Whether the piece names just those versions, for each of its times.
-pub spec fn follows(piece: Piece, dumps: [Cover], start: Int, end: Int) -> Bool {
+pub spec fn follows(piece: Piece, covers: [Cover], start: Int, end: Int) -> Bool {
   every time: Int {
     if piece.span.has(time) {
-      piece.names(latest_at(dumps, start, end, time), seams_at(dumps, start, end, time))
+      piece.names(latest_at(covers, start, end, time), seams_at(covers, start, end, time))
     }
   }
 }
@@ -77,12 +77,12 @@ pub const ends_per_stretch = 10_000
 
 // Divides a window into stretches, in order, since a long series is too much to lay out at once.
 // Each has at most `size` of the times at which a dump's span begins or ends.
-pub fn stretches_of(dumps: [Cover], window: Span, size: Size = ends_per_stretch) -> List<Span> {
+pub fn stretches_of(covers: [Cover], window: Span, size: Size = ends_per_stretch) -> List<Span> {
   require size > 0
 
   var ends = List<Time>()
-  for dump in dumps {
-    for time in [dump.span.first, dump.span.last] {
+  for cover in covers {
+    for time in [cover.span.first, cover.span.last] {
       if window.has(time) { ends.push(time) }
     }
   }
@@ -100,52 +100,52 @@ pub fn stretches_of(dumps: [Cover], window: Span, size: Size = ends_per_stretch)
 }
 
 // Lays out a window of a series' version, given what its dumps cover, from the earliest.
-pub fn Layout.of(dumps: [Cover], window: Span) -> Layout {
-  claim fill(result.pieces, window)
-  claim every piece in result.pieces { follows(piece, dumps, 0, dumps.size) }
+pub fn Layout.of(covers: [Cover], window: Span) -> Layout {
+  claim are_division_of(result.pieces, window)
+  claim every piece in result.pieces { follows(piece, covers, 0, covers.size) }
 
-  layout_between(dumps, 0, dumps.size, window)
+  layout_between(covers, 0, covers.size, window)
 }
 
 // This works by halves, since adding one dump at a time takes quadratic time on a long history.
-fn layout_between(dumps: [Cover], start: Int, end: Int, window: Span) -> Layout {
-  require 0 <= start <= end <= dumps.size
+fn layout_between(covers: [Cover], start: Int, end: Int, window: Span) -> Layout {
+  require 0 <= start <= end <= covers.size
   claim terminates
   decreases end - start
-  claim fill(result.pieces, window)
-  claim every piece in result.pieces { follows(piece, dumps, start, end) }
+  claim are_division_of(result.pieces, window)
+  claim every piece in result.pieces { follows(piece, covers, start, end) }
 
-  if not dumps[start..end].any(dump => dump.reaches(window)) {
+  if not covers[start..end].any(cover => cover.reaches(window)) {
     prove every time: Int {
       if window.has(time) {
-        latest_at(dumps, start, end, time) == 0 and seams_at(dumps, start, end, time).is_empty()
+        latest_at(covers, start, end, time) == 0 and seams_at(covers, start, end, time).is_empty()
       }
     }
 
     return Layout { pieces: [Piece { span: window }] }
   }
 
-  if end - start == 1 { return layout_of_one(dumps[start], window) }
+  if end - start == 1 { return layout_of_one(covers[start], window) }
 
   middle = start + (end - start) / 2
-  prove every time: Int { is_joined(dumps, start, middle, end, time) } by {
-    joins_halves(dumps, start, middle, end, time)
+  prove every time: Int { is_joined(covers, start, middle, end, time) } by {
+    joins_halves(covers, start, middle, end, time)
   }
 
-  later = layout_between(dumps, middle, end, window)
+  later = layout_between(covers, middle, end, window)
   if later.pieces.all(piece => piece.version > 0) { return later }
-  layout_between(dumps, start, middle, window).overlaid_by(later)
+  layout_between(covers, start, middle, window).overlaid_by(later)
 }
 
-fn layout_of_one(dump: Cover, window: Span) -> Layout {
-  claim fill(result.pieces, window)
+fn layout_of_one(cover: Cover, window: Span) -> Layout {
+  claim are_division_of(result.pieces, window)
   claim every piece in result.pieces {
     every time: Int {
       if piece.span.has(time) {
-        if dump.span.has(time) {
-          piece.names(dump.version, [])
-        } else if is_in(dump.seam, time) {
-          piece.names(0, [dump.version])
+        if cover.span.has(time) {
+          piece.names(cover.version, [])
+        } else if is_in(cover.seam, time) {
+          piece.names(0, [cover.version])
         } else {
           piece.names(0, [])
         }
@@ -153,14 +153,14 @@ fn layout_of_one(dump: Cover, window: Span) -> Layout {
     }
   }
 
-  own = alone_in(window, Piece { span: dump.span, version: dump.version })
-  seam = dump.seam else return own
-  alone_in(window, Piece { span: seam, seams: [dump.version] }).overlaid_by(own)
+  own = alone_in(window, Piece { span: cover.span, version: cover.version })
+  seam = cover.seam else return own
+  alone_in(window, Piece { span: seam, seams: [cover.version] }).overlaid_by(own)
 }
 
 // Lays out a window that has no samples but this piece's.
 fn alone_in(window: Span, piece: Piece) -> Layout {
-  claim fill(result.pieces, window)
+  claim are_division_of(result.pieces, window)
   claim every part in result.pieces {
     if part.span.overlaps(piece.span) {
       part.is_inside(piece) and part.names(piece.version, piece.seams)
@@ -207,7 +207,7 @@ spec fn is_taken_from(piece: Piece, pieces: [Piece], later_seams: [Int]) -> Bool
 fn Layout.overlaid_by(self, later: Layout) -> Layout {
   claim every piece in result.pieces { shows(piece, @pieces, later.pieces) }
   claim every time: Int {
-    if covers(@pieces, time) and covers(later.pieces, time) { covers(result.pieces, time) }
+    if have_time(@pieces, time) and have_time(later.pieces, time) { have_time(result.pieces, time) }
   }
 
   var pieces = List<Piece>()
@@ -228,7 +228,7 @@ pub fn Layout.within(self, window: Span, later_seams: [Int] = []) -> List<Piece>
 
   claim every piece in result { is_taken_from(piece, @pieces, later_seams) }
   claim every time: Int {
-    if window.has(time) and covers(@pieces, time) { covers(result, time) }
+    if window.has(time) and have_time(@pieces, time) { have_time(result, time) }
   }
 
   start = @pieces.partition_point(piece => piece.span.last < window.first)

@@ -80,7 +80,7 @@ fn expect_plain_answer(pulses: [Pulse], tolerance: Time, length: Interval, times
   }
 
   fitted = timeline.fit(pulses, tolerance, length)
-  expect fitted.pieces.map(piece => (Int(piece.segment.first), Int(piece.segment.last)))
+  expect fitted.legs.map(leg => (Int(leg.segment.first), Int(leg.segment.last)))
     == parts.map(part => (part.first, part.last))
 
   corrected = times.map(time => fitted.apply(time))

@@ -8,7 +8,7 @@ pub type Interval = Int where 1 <= it <= max_time
 // has none between two readings that are more than `max_gap` apart.
 pub data Grid { period: Interval, max_gap: Interval? = none }
 
-// Whether a time is that of this reading, or is in a gap before it that's short enough to bridge.
+// Whether a time is that of this reading, or is in a gap before it that the grid allows.
 spec fn reaches(readings: [Sample], at: Int, grid: Grid, time: Int) -> Bool {
   0 <= at < readings.size
     and (time == readings[at].time
@@ -64,7 +64,7 @@ pub fn resample(readings: [Sample], grid: Grid, room: Size) -> List<Sample> {
   var resampled = List<Sample>()
   for at, reading in readings {
     var time = reading.time.round_up(grid.period)
-    if at > 0 and grid.bridges(readings[at - 1], reading) {
+    if at > 0 and grid.allows_gap(readings[at - 1], reading) {
       time = (readings[at - 1].time + 1).round_up(grid.period)
     }
 
@@ -102,7 +102,8 @@ pub fn resample(readings: [Sample], grid: Grid, room: Size) -> List<Sample> {
   resampled
 }
 
-pub fn Grid.bridges(self, earlier: Sample, later: Sample) -> Bool {
+// Whether two readings are close enough to interpolate between.
+pub fn Grid.allows_gap(self, earlier: Sample, later: Sample) -> Bool {
   @max_gap is none or (@max_gap is some(max_gap) and later.time - earlier.time <= max_gap)
 }
 

@@ -83,7 +83,7 @@ fn fill_one(
 
   end = Sample { time: track.span.first, value: track.first_value }
   start = start_of_seam(state, viewer, series, end.time) else return track
-  if end.time - start.time > max_seam or not grid.bridges(start, end) { return track }
+  if end.time - start.time > max_seam or not grid.allows_gap(start, end) { return track }
   inside = holes.on_grid(start.time + 1, end.time - 1, grid.period) else return track
 
   // A re-upload's seam may cross samples, which aren't its to change. No version ends inside the

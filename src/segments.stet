@@ -15,7 +15,7 @@ spec fn are_enough(pulses: [Pulse], first: Int, last: Int, length: Interval?) ->
 }
 
 // The segments run from the first pulse to the last, and each shares a pulse with the next.
-pub spec fn cover(segments: [Segment], pulses: [Pulse]) -> Bool {
+pub spec fn are_division_of(segments: [Segment], pulses: [Pulse]) -> Bool {
   segments.size > 0
     and segments[0].first == 0
     and segments[segments.size - 1].last == pulses.size - 1
@@ -28,7 +28,7 @@ pub spec fn cover(segments: [Segment], pulses: [Pulse]) -> Bool {
 
 pub fn split(pulses: [Pulse], length: Interval?) -> List<Segment> {
   proved require pulses.size >= 2 and are_in_order(pulses)
-  claim cover(result, pulses)
+  claim are_division_of(result, pulses)
 
   // Only a dump's one segment can be incomplete.
   claim result.size == 1

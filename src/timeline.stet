@@ -13,53 +13,54 @@ import ./segments { Segment }
 
 const max_segments = 1000
 
-// A segment and its line. `start` is the hub time of its first pulse, and `bridge_start` that of
-// the one before its last, where a bridge begins if another segment follows.
-pub data Piece { segment: Segment, correction: Correction, start: Time, bridge_start: Time }
+// One leg of a timeline, which is a segment and its line. `start` is the hub time of its first
+// pulse, and `bridge_start` that of the one before its last, where a bridge begins if another leg
+// follows.
+pub data Leg { segment: Segment, correction: Correction, start: Time, bridge_start: Time }
 
-pub type Timeline { pub readonly pieces: List<Piece> }
-  claim are_laid_out(@pieces) and run_forward(@pieces)
+pub type Timeline { pub readonly legs: List<Leg> }
+  claim are_consecutive(@legs) and run_forward(@legs)
 
-spec fn are_laid_out(pieces: [Piece]) -> Bool {
-  pieces.size > 0 and every i in 0..pieces.size {
-    pieces[i].start <= pieces[i].bridge_start
-      and every j in i + 1..pieces.size { pieces[i].bridge_start < pieces[j].start }
+spec fn are_consecutive(legs: [Leg]) -> Bool {
+  legs.size > 0 and every i in 0..legs.size {
+    legs[i].start <= legs[i].bridge_start
+      and every j in i + 1..legs.size { legs[i].bridge_start < legs[j].start }
   }
 }
 
-spec fn run_forward(pieces: [Piece]) -> Bool {
-  (every piece in pieces { piece.correction.line().rise > 0 })
-    and every at in 1..pieces.size { bridge(pieces[at - 1], pieces[at]).rise > 0 }
+spec fn run_forward(legs: [Leg]) -> Bool {
+  (every leg in legs { leg.correction.line().rise > 0 })
+    and every at in 1..legs.size { bridge(legs[at - 1], legs[at]).rise > 0 }
 }
 
 // The straight line through the corrected times of a shared pulse and the one before it.
-spec fn bridge(earlier: Piece, later: Piece) -> Line {
+spec fn bridge(earlier: Leg, later: Leg) -> Line {
   from = earlier.correction.line().at(earlier.bridge_start)
   (rise, run) = (later.correction.line().at(later.start) - from, later.start - earlier.bridge_start)
   Line { offset: run * from - rise * earlier.bridge_start, rise, run }
 }
 
-// The line that moves a hub time which falls in the piece at `at`.
-spec fn line_in(pieces: [Piece], at: Int, hub_time: Int) -> Line {
-  piece = pieces.get(at) else return Line { offset: 0, rise: 0, run: 0 }
-  if pieces.get(at + 1) is some(next) and hub_time > piece.bridge_start {
-    bridge(piece, next)
+// The line that moves a hub time which falls in the leg at `at`.
+spec fn line_in(legs: [Leg], at: Int, hub_time: Int) -> Line {
+  leg = legs.get(at) else return Line { offset: 0, rise: 0, run: 0 }
+  if legs.get(at + 1) is some(next) and hub_time > leg.bridge_start {
+    bridge(leg, next)
   } else {
-    piece.correction.line()
+    leg.correction.line()
   }
 }
 
 // The corrected time, to the nearest microsecond.
 pub spec fn Timeline.at(self, hub_time: Int) -> Int {
   opaque
-  at = @pieces.find_last_where(piece => piece.start <= hub_time) else 0
-  line_in(@pieces, at, hub_time).at(hub_time)
+  at = @legs.find_last_where(leg => leg.start <= hub_time) else 0
+  line_in(@legs, at, hub_time).at(hub_time)
 }
 
 // It's one straight line throughout.
 pub spec fn Timeline.is_straight(self) -> Bool {
-  @pieces.size == 1
-    and every hub_time: Int { @at(hub_time) == @pieces[0].correction.line().at(hub_time) }
+  @legs.size == 1
+    and every hub_time: Int { @at(hub_time) == @legs[0].correction.line().at(hub_time) }
 }
 
 // A later hub time never gets an earlier corrected time.
@@ -67,33 +68,33 @@ pub proof fn keeps_order(timeline: Timeline, earlier: Int, later: Int) {
   require earlier <= later
   claim timeline.at(earlier) <= timeline.at(later)
 
-  i = timeline.pieces.find_last_where(piece => piece.start <= earlier) else 0
-  j = timeline.pieces.find_last_where(piece => piece.start <= later) else 0
-  keeps_order_across(timeline.pieces, i, j, earlier, later)
+  i = timeline.legs.find_last_where(leg => leg.start <= earlier) else 0
+  j = timeline.legs.find_last_where(leg => leg.start <= later) else 0
+  keeps_order_across(timeline.legs, i, j, earlier, later)
 }
 
 // Returns the corrected time, which may be outside the range of a Time.
 pub fn Timeline.apply(self, hub_time: Time) -> i128 {
   claim result == @at(hub_time)
 
-  at = max(@pieces.partition_point(piece => piece.start <= hub_time) - 1, 0)
-  piece = @pieces[at]
-  if hub_time > piece.bridge_start and @pieces.get(at + 1) is some(next) {
-    proof bridge_from_its_start(piece, next, hub_time)
-    (from, to) = bridge_ends(piece, next)
-    run = i128(next.start - piece.bridge_start)
-    return from + (2 * (to - from) * (hub_time - piece.bridge_start) + run).floor_div(2 * run)
+  at = max(@legs.partition_point(leg => leg.start <= hub_time) - 1, 0)
+  leg = @legs[at]
+  if hub_time > leg.bridge_start and @legs.get(at + 1) is some(next) {
+    proof bridge_from_its_start(leg, next, hub_time)
+    (from, to) = bridge_ends(leg, next)
+    run = i128(next.start - leg.bridge_start)
+    return from + (2 * (to - from) * (hub_time - leg.bridge_start) + run).floor_div(2 * run)
   }
 
-  piece.correction.apply(hub_time)
+  leg.correction.apply(hub_time)
 }
 
-fn bridge_ends(earlier: Piece, later: Piece) -> (i128, i128) {
+fn bridge_ends(earlier: Leg, later: Leg) -> (i128, i128) {
   (earlier.correction.apply(earlier.bridge_start), later.correction.apply(later.start))
 }
 
 pub spec fn Timeline.drifts_within(self, limit: MaxDrift?) -> Bool {
-  every piece in @pieces { piece.correction.line().drifts_within(limit) }
+  every leg in @legs { leg.correction.line().drifts_within(limit) }
 }
 
 // A little jitter makes a short bridge steep, so only the segments' lines are held to the limit.
@@ -104,14 +105,14 @@ pub fn Timeline.check_drift(self, limit: MaxDrift) {
     fails Failure { reason: :drift_too_large, .. }
   }
 
-  for piece in @pieces { piece.correction.check_drift(limit) }
+  for leg in @legs { leg.correction.check_drift(limit) }
 }
 
 // The line whose drift is furthest from zero, or the earliest of those.
 pub fn Timeline.most_drifting(self) -> Correction {
-  var most = @pieces[0].correction
-  for piece in @pieces {
-    if piece.correction.drifts_more_than(most) { most = piece.correction }
+  var most = @legs[0].correction
+  for leg in @legs {
+    if leg.correction.drifts_more_than(most) { most = leg.correction }
   }
 
   most
@@ -134,9 +135,9 @@ pub fn Timeline.worst_error(self, pulses: [Pulse]) -> i128 {
   worst
 }
 
-// The piece has the hub times of its segment's pulses, and its line brings them all within the
+// The leg has the hub times of its segment's pulses, and its line brings them all within the
 // tolerance.
-spec fn Piece.is_fitted_to(self, pulses: [Pulse], tolerance: Time) -> Bool {
+spec fn Leg.is_fitted_to(self, pulses: [Pulse], tolerance: Time) -> Bool {
   Segment { first, last } = @segment
   last < pulses.size
     and @start == pulses[first].hub_time
@@ -149,8 +150,8 @@ spec fn Piece.is_fitted_to(self, pulses: [Pulse], tolerance: Time) -> Bool {
 }
 
 spec fn has_line(segment: Segment, pulses: [Pulse], tolerance: Time) -> Bool {
-  any piece: Piece {
-    piece.segment == segment and piece.is_fitted_to(pulses, tolerance)
+  any leg: Leg {
+    leg.segment == segment and leg.is_fitted_to(pulses, tolerance)
   }
 }
 
@@ -180,8 +181,8 @@ pub fn fit(pulses: [Pulse], tolerance: Time, length: Interval?) -> Timeline {
   }
 
   claim if succeeds {
-    result.pieces.map(piece => piece.segment) == segments.split(pulses, length)
-      and every piece in result.pieces { piece.is_fitted_to(pulses, tolerance) }
+    result.legs.map(leg => leg.segment) == segments.split(pulses, length)
+      and every leg in result.legs { leg.is_fitted_to(pulses, tolerance) }
   }
 
   claim if pulses.size >= 2 {
@@ -200,7 +201,7 @@ pub fn fit(pulses: [Pulse], tolerance: Time, length: Interval?) -> Timeline {
 
   // Once every segment has its line, only a line or a bridge that doesn't run forward is refused.
   claim if pulses.size >= 2 and segments.split(pulses, length).size <= 1000 {
-    if fit_pieces(pulses, segments.split(pulses, length), tolerance) returns fitted {
+    if fit_legs(pulses, segments.split(pulses, length), tolerance) returns fitted {
       if run_forward(fitted) { succeeds } else { fails Failure { reason: :clock_reversed, .. } }
     } else {
       fails Failure { reason: :pulse_misses, .. }
@@ -208,9 +209,9 @@ pub fn fit(pulses: [Pulse], tolerance: Time, length: Interval?) -> Timeline {
   }
 
   // One segment is corrected by just the line that's fitted to all the pulses.
-  claim if succeeds and result.pieces.size == 1 {
+  claim if succeeds and result.legs.size == 1 {
     result.is_straight()
-      and if drift.fit(pulses, tolerance) returns only { result.pieces[0].correction == only }
+      and if drift.fit(pulses, tolerance) returns only { result.legs[0].correction == only }
   }
 
   claim every line: Line {
@@ -226,30 +227,30 @@ pub fn fit(pulses: [Pulse], tolerance: Time, length: Interval?) -> Timeline {
   parts = segments.split(pulses, length)
   if parts.size > max_segments { fail Failure { reason: :too_many_segments } }
 
-  pieces = fit_pieces(pulses, parts, tolerance)
-  prove every i in 0..pieces.size {
-    pieces[i].segment == parts[i] and pieces[i].is_fitted_to(pulses, tolerance)
+  legs = fit_legs(pulses, parts, tolerance)
+  prove every i in 0..legs.size {
+    legs[i].segment == parts[i] and legs[i].is_fitted_to(pulses, tolerance)
   }
 
-  prove are_laid_out(pieces)
-  for at, piece in pieces {
-    if not piece.correction.runs_forward() { fail Failure { reason: :clock_reversed } }
+  prove are_consecutive(legs)
+  for at, leg in legs {
+    if not leg.correction.runs_forward() { fail Failure { reason: :clock_reversed } }
     if at > 0 {
-      (from, to) = bridge_ends(pieces[at - 1], piece)
+      (from, to) = bridge_ends(legs[at - 1], leg)
       if to <= from { fail Failure { reason: :clock_reversed } }
     }
   }
 
-  timeline = Timeline { pieces }
+  timeline = Timeline { legs }
   proof keeps_pulses_close(timeline, parts, pulses, tolerance)
   timeline
 }
 
-fn fit_pieces(pulses: [Pulse], parts: [Segment], tolerance: Time) -> List<Piece> {
-  proved require are_in_order(pulses) and segments.cover(parts, pulses)
+fn fit_legs(pulses: [Pulse], parts: [Segment], tolerance: Time) -> List<Leg> {
+  proved require are_in_order(pulses) and segments.are_division_of(parts, pulses)
   claim if succeeds {
-    result.size == parts.size and every at, piece in result {
-      piece.segment == parts[at] and piece.is_fitted_to(pulses, tolerance)
+    result.size == parts.size and every at, leg in result {
+      leg.segment == parts[at] and leg.is_fitted_to(pulses, tolerance)
     }
   }
 
@@ -271,10 +272,10 @@ fn fit_pieces(pulses: [Pulse], parts: [Segment], tolerance: Time) -> List<Piece>
   }
 
   prove if parts.size == 1 { pulses[parts[0].first..=parts[0].last] == pulses }
-  parts.map(segment => fit_piece(pulses, segment, tolerance))
+  parts.map(segment => fit_leg(pulses, segment, tolerance))
 }
 
-fn fit_piece(pulses: [Pulse], segment: Segment, tolerance: Time) -> Piece {
+fn fit_leg(pulses: [Pulse], segment: Segment, tolerance: Time) -> Leg {
   proved require are_in_order(pulses) and segment.last < pulses.size
   claim if succeeds {
     result.segment == segment and result.is_fitted_to(pulses, tolerance)
@@ -297,7 +298,7 @@ fn fit_piece(pulses: [Pulse], segment: Segment, tolerance: Time) -> Piece {
   }
 
   Segment { first, last } = segment
-  Piece {
+  Leg {
     segment,
     correction: drift.fit(pulses[first..=last], tolerance, skipped: first),
     start: pulses[first].hub_time,

@@ -61,7 +61,7 @@ test "a pulse that misses in a later segment is found before a line that doesn't
 }
 
 test "a dump may have 1,000 segments, which is checked before any is fitted" {
-  expect fit(even_to(2_001_000), 5, 1).pieces.size == 1000
+  expect fit(even_to(2_001_000), 5, 1).legs.size == 1000
 
   var pulses = even_to(2_002_000)
   pulses[1].reference_time += each(0, 500)
@@ -107,7 +107,7 @@ test "drifts are compared exactly, where their floats tie" {
   }
 
   fitted = fit(pulses_at(times), 0, 1)
-  expect fitted.most_drifting().drift_ppm() == -fitted.pieces[0].correction.drift_ppm()
+  expect fitted.most_drifting().drift_ppm() == -fitted.legs[0].correction.drift_ppm()
 }
 
 test "the earliest drift that's past the limit is given, and not the largest" {

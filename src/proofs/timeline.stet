@@ -1,17 +1,17 @@
 // Why a timeline never goes back, and leaves no pulse outside the tolerance.
 part of timeline
 
-spec fn falls_in(pieces: [Piece], at: Int, hub_time: Int) -> Bool {
-  0 <= at < pieces.size
-    and (at == 0 or pieces[at].start <= hub_time)
-    and (at == pieces.size - 1 or hub_time < pieces[at + 1].start)
+spec fn falls_in(legs: [Leg], at: Int, hub_time: Int) -> Bool {
+  0 <= at < legs.size
+    and (at == 0 or legs[at].start <= hub_time)
+    and (at == legs.size - 1 or hub_time < legs[at + 1].start)
 }
 
-spec fn time_in(pieces: [Piece], at: Int, hub_time: Int) -> Int {
-  line_in(pieces, at, hub_time).at(hub_time)
+spec fn time_in(legs: [Leg], at: Int, hub_time: Int) -> Int {
+  line_in(legs, at, hub_time).at(hub_time)
 }
 
-proof fn bridge_from_its_start(earlier: Piece, later: Piece, hub_time: Int) {
+proof fn bridge_from_its_start(earlier: Leg, later: Leg, hub_time: Int) {
   require earlier.bridge_start < later.start
 
   spec line = bridge(earlier, later)
@@ -23,7 +23,7 @@ proof fn bridge_from_its_start(earlier: Piece, later: Piece, hub_time: Int) {
   drift.at_from_point(line, earlier.bridge_start, from, hub_time)
 }
 
-proof fn bridge_meets_both_lines(earlier: Piece, later: Piece) {
+proof fn bridge_meets_both_lines(earlier: Leg, later: Leg) {
   require earlier.bridge_start < later.start
 
   spec line = bridge(earlier, later)
@@ -39,33 +39,33 @@ proof fn bridge_meets_both_lines(earlier: Piece, later: Piece) {
   drift.passes_through(line, later.start, later.correction.line().at(later.start))
 }
 
-proof fn keeps_order_in_piece(pieces: [Piece], at: Int, earlier: Int, later: Int) {
-  require are_laid_out(pieces), run_forward(pieces), 0 <= at < pieces.size, earlier <= later
-  claim time_in(pieces, at, earlier) <= time_in(pieces, at, later)
+proof fn keeps_order_in_leg(legs: [Leg], at: Int, earlier: Int, later: Int) {
+  require are_consecutive(legs), run_forward(legs), 0 <= at < legs.size, earlier <= later
+  claim time_in(legs, at, earlier) <= time_in(legs, at, later)
 
-  piece = pieces[at]
-  drift.keeps_order(piece.correction.line(), earlier, later)
-  if pieces.get(at + 1) is some(next) and later > piece.bridge_start {
-    bridge_meets_both_lines(piece, next)
-    drift.keeps_order(bridge(piece, next), max(earlier, piece.bridge_start), later)
-    drift.keeps_order(piece.correction.line(), min(earlier, piece.bridge_start), piece.bridge_start)
+  leg = legs[at]
+  drift.keeps_order(leg.correction.line(), earlier, later)
+  if legs.get(at + 1) is some(next) and later > leg.bridge_start {
+    bridge_meets_both_lines(leg, next)
+    drift.keeps_order(bridge(leg, next), max(earlier, leg.bridge_start), later)
+    drift.keeps_order(leg.correction.line(), min(earlier, leg.bridge_start), leg.bridge_start)
   }
 }
 
 // Each line runs forward, and meets the next.
-proof fn keeps_order_across(pieces: [Piece], i: Int, j: Int, earlier: Int, later: Int) {
-  require are_laid_out(pieces), run_forward(pieces), earlier <= later
-  require falls_in(pieces, i, earlier), falls_in(pieces, j, later)
-  claim time_in(pieces, i, earlier) <= time_in(pieces, j, later)
-  decreases pieces.size - i
+proof fn keeps_order_across(legs: [Leg], i: Int, j: Int, earlier: Int, later: Int) {
+  require are_consecutive(legs), run_forward(legs), earlier <= later
+  require falls_in(legs, i, earlier), falls_in(legs, j, later)
+  claim time_in(legs, i, earlier) <= time_in(legs, j, later)
+  decreases legs.size - i
 
   if i < j {
-    shared = pieces[i + 1].start
-    keeps_order_in_piece(pieces, i, earlier, shared)
-    bridge_meets_both_lines(pieces[i], pieces[i + 1])
-    keeps_order_across(pieces, i + 1, j, shared, later)
+    shared = legs[i + 1].start
+    keeps_order_in_leg(legs, i, earlier, shared)
+    bridge_meets_both_lines(legs[i], legs[i + 1])
+    keeps_order_across(legs, i + 1, j, shared, later)
   } else {
-    keeps_order_in_piece(pieces, i, earlier, later)
+    keeps_order_in_leg(legs, i, earlier, later)
   }
 }
 
@@ -76,11 +76,11 @@ proof fn keeps_pulses_close(
   pulses: [Pulse],
   tolerance: Time,
 ) {
-  spec pieces = timeline.pieces
+  spec legs = timeline.legs
 
-  require are_in_order(pulses), segments.cover(parts, pulses), pieces.size == parts.size
-  require every at, piece in pieces {
-    piece.segment == parts[at] and piece.is_fitted_to(pulses, tolerance)
+  require are_in_order(pulses), segments.are_division_of(parts, pulses), legs.size == parts.size
+  require every at, leg in legs {
+    leg.segment == parts[at] and leg.is_fitted_to(pulses, tolerance)
   }
 
   claim every pulse in pulses {
@@ -92,6 +92,6 @@ proof fn keeps_pulses_close(
   } by {
     // A shared pulse belongs to the later of its segments.
     at = parts.find_last_where(segment => segment.first <= i) else 0
-    prove line_in(pieces, at, pulses[i].hub_time) == pieces[at].correction.line()
+    prove line_in(legs, at, pulses[i].hub_time) == legs[at].correction.line()
   }
 }
