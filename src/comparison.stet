@@ -2,10 +2,10 @@
 import error
 import json { Json }
 import ./access { Viewer }
-import ./history
 import ./layout { Layout, ends_per_stretch, stretches_of }
 import ./samples { Sample, Span, Time }
 import ./state { SeriesId, State }
+import ./version_reader
 
 // A value is none if that version has no sample at this time.
 pub data Difference { time_us: Int, before: F64?, after: F64? }
@@ -35,7 +35,7 @@ pub fn compare(
 ) -> Comparison {
   (earlier, later) = (min(before, after), max(before, after))
   if not state.versions.has((series, earlier)) { fail error.not_found() }
-  covers = history.covers_of(state, viewer, series, later)
+  covers = version_reader.covers_of(state, viewer, series, later)
 
   var was = List<Sample>(), now = List<Sample>(), pieces = 0, unread_from: Int? = none
   for stretch in stretches_of(covers, window, limits.stretch) {
@@ -51,8 +51,8 @@ pub fn compare(
     underneath = replaced.flat_map(piece => earlier_layout.within(piece.span))
 
     room = limits.samples + 1
-    was.append(history.first_samples(state, viewer, series, underneath, room - was.size))
-    now.append(history.first_samples(state, viewer, series, replaced, room - now.size))
+    was.append(version_reader.first_samples(state, viewer, series, underneath, room - was.size))
+    now.append(version_reader.first_samples(state, viewer, series, replaced, room - now.size))
     pieces += underneath.size + replaced.size
   }
 

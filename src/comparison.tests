@@ -1,4 +1,5 @@
 import ./alignment { Track }
+import ./history
 
 const series = SeriesId { lab: "lab", hub: "h", sensor: "a" }
 

@@ -11,6 +11,7 @@ import ./resample { Grid }
 import ./samples { Sample, Span, max_time }
 import ./seams
 import ./state { SeriesId, State }
+import ./version_reader
 
 const series = SeriesId { lab: "lab", hub: "h", sensor: "a" }
 const all_time = Span { first: 0, last: max_time }
@@ -32,13 +33,13 @@ fn save(edit state: State, times: [Int], grid: Grid) {
 // Reads a version as its sheet does.
 fn count_samples(state: State, number: Int, window: Span, ends: Size = ends_per_stretch) -> Int {
   viewer = access.viewer_for_worker("lab")
-  covers = history.covers_of(state, viewer, series, number)
+  covers = version_reader.covers_of(state, viewer, series, number)
   var count = 0
   for stretch in stretches_of(covers, window, ends) {
     layout = Layout.of(covers, stretch)
     var unread: Span? = stretch
     while unread is some(rest) {
-      batch = history.first_batch(state, viewer, series, layout, rest, 10_000)
+      batch = version_reader.first_batch(state, viewer, series, layout, rest, 10_000)
       count += batch.samples.size
       unread = batch.rest
     }

@@ -1,13 +1,13 @@
 // Finds the times on a hub's grid at which a series has no sample.
 import ./access { Viewer }
 import ./failures { Failure }
-import ./history
 import ./layers { is_in_piece }
 import ./layout { Layout }
 import ./resample { Interval }
 import ./samples { Cover, Holes, Sample, Span, is_in_any, max_time, strictly_increase }
 import ./state { SeriesId, State }
 import ./stored { has_sample }
+import ./version_reader
 
 spec fn are_within(holes: [Span], first: Int, last: Int, period: Interval) -> Bool {
   every hole in holes {
@@ -34,7 +34,7 @@ pub fn find(
   claim every number: Int, sample: Sample {
     if succeeds
         and stored.is_sound(state)
-        and history.are_sources(covers, state.versions, series, number, window)
+        and version_reader.are_sources(covers, state.versions, series, number, window)
         and has_sample(state, series, number, sample) {
       not is_in_any(result, sample.time)
     }
@@ -45,14 +45,14 @@ pub fn find(
   layout = Layout.of(covers, window)
   pieces = layout.pieces
   prove every number: Int, sample: Sample {
-    if history.are_sources(covers, state.versions, series, number, window)
+    if version_reader.are_sources(covers, state.versions, series, number, window)
         and window.has(sample.time)
         and has_sample(state, series, number, sample) {
-      history.is_in_pieces(state, series, pieces, sample)
+      version_reader.is_in_pieces(state, series, pieces, sample)
     }
   } by {
-    history.sources_are_enough(covers, state, series, number, window)
-    history.pieces_have_its_samples(pieces, state, series, number, window, sample)
+    version_reader.sources_are_enough(covers, state, series, number, window)
+    version_reader.pieces_have_its_samples(pieces, state, series, number, window, sample)
   }
 
   spec is_sound = stored.blocks_are_in_order(state.blocks)

@@ -1,4 +1,5 @@
 import ./alignment { Track }
+import ./history
 import ./blocks
 import ./samples { Sample }
 

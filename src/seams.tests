@@ -1,5 +1,6 @@
 // Drawn uploads, against a plain version of the rules that keeps a whole copy of each series.
 import ./layout { Layout }
+import ./version_reader
 
 type Tick = Int where 0 <= it < 24
 type Length = Int where 1 <= it <= 24
@@ -86,8 +87,9 @@ fn Upload.save(self, edit state: State, viewer: Viewer, period: Interval) -> (Tr
 
 fn read_back(state: State, viewer: Viewer, sensor: Str, number: Int) -> List<Sample> {
   series = SeriesId { lab: "lab", hub: "h", sensor }
-  layout = Layout.of(history.covers_of(state, viewer, series, number), Span { first: 0, last: 99 })
-  history.first_batch(state, viewer, series, layout, Span { first: 0, last: 99 }, 99).samples
+  layout =
+    Layout.of(version_reader.covers_of(state, viewer, series, number), Span { first: 0, last: 99 })
+  version_reader.first_batch(state, viewer, series, layout, Span { first: 0, last: 99 }, 99).samples
 }
 
 test "it matches a plain version of the rules" (uploads: [Upload; 12]) {

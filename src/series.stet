@@ -8,11 +8,11 @@ import server/slots
 import server/verbs { Verbs }
 import ./access
 import ./comparison { Comparison, PageLimits }
-import ./history
 import ./layout { Layout, stretches_of }
 import ./paging { Listing, Paging }
 import ./samples { Name, Span, Time, max_time }
 import ./state { SeriesId, Version, database }
+import ./version_reader
 
 const samples_per_batch = 10_000
 const downloads = slots.Limit { name: "sheets", max_per_key: 8 }
@@ -109,7 +109,7 @@ fn send_sheet(
 ) {
   (series, span) = (SeriesId { lab, hub, sensor }, window.span())
   covers = database.read(request, state => {
-    history.covers_of(state, access.viewer_for(state, caller, lab, :read), series, version)
+    version_reader.covers_of(state, access.viewer_for(state, caller, lab, :read), series, version)
   })
 
   // `sheets.send` would write the whole sheet to a file first, and a year of dumps is too much for
@@ -124,7 +124,7 @@ fn send_sheet(
       while unsent is some(rest) {
         batch = database.read(request, state => {
           viewer = access.viewer_for(state, caller, lab, :read)
-          history.first_batch(state, viewer, series, layout, rest, samples_per_batch)
+          version_reader.first_batch(state, viewer, series, layout, rest, samples_per_batch)
         })
 
         for sample in batch.samples { sheet.write_row(["{sample.time}", "{sample.value}"]) }

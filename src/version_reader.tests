@@ -1,8 +1,10 @@
 // Drawn histories that are long enough to fill blocks and batches, against whole copies of each
 // version. Their edges fall on and beside the ends of blocks and batches.
 import server/scenarios
+import ./alignment { Track }
 import ./blocks { samples_per_block }
 import ./comparison { Difference, PageLimits }
+import ./history { add_version }
 import ./scenes { TestHub, start_lab_with_hub, with_server }
 import ./texts { dump_with, sheet_with }
 
