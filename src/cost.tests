@@ -6,15 +6,13 @@ import ./access
 import ./alignment { Limits, Track }
 import ./comparison { PageLimits }
 import ./history
-import ./layout { Layout, ends_per_stretch, stretches_of }
+import ./layout { ends_per_stretch }
+import ./one_series { all_time, each_batch, lab_viewer, series }
 import ./resample { Grid }
 import ./samples { Sample, Span, max_time }
 import ./seams
-import ./state { SeriesId, State }
-import ./version_reader
-
-const series = SeriesId { lab: "lab", hub: "h", sensor: "a" }
-const all_time = Span { first: 0, last: max_time }
+import ./state { State }
+import ./version_reader { Sizes, Walk }
 
 fn steps_of(work: fn()) -> Int {
   before = runtime.read(:test_steps) else panic("a test counts its steps")
@@ -30,21 +28,11 @@ fn save(edit state: State, times: [Int], grid: Grid) {
   _ = history.add_version(edit state, viewer, "h", dump.tracks[0], "dump", Moment.epoch(), true)
 }
 
-// Reads a version as its sheet does.
+// These keep nothing that they read, so they take just the memory that a request does.
 fn count_samples(state: State, number: Int, window: Span, ends: Size = ends_per_stretch) -> Int {
-  viewer = access.viewer_for_worker("lab")
-  covers = version_reader.covers_of(state, viewer, series, number)
+  walk = Walk(state, lab_viewer(), series, number, window, Sizes { stretch: ends })
   var count = 0
-  for stretch in stretches_of(covers, window, ends) {
-    layout = Layout.of(covers, stretch)
-    var unread: Span? = stretch
-    while unread is some(rest) {
-      batch = version_reader.first_batch(state, viewer, series, layout, rest, 10_000)
-      count += batch.samples.size
-      unread = batch.rest
-    }
-  }
-
+  each_batch(state, walk, batch => count += batch.size)
   count
 }
 

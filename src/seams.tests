@@ -1,6 +1,5 @@
 // Drawn uploads, against a plain version of the rules that keeps a whole copy of each series.
-import ./layout { Layout }
-import ./version_reader
+import ./one_series { read_version }
 
 type Tick = Int where 0 <= it < 24
 type Length = Int where 1 <= it <= 24
@@ -85,13 +84,6 @@ fn Upload.save(self, edit state: State, viewer: Viewer, period: Interval) -> (Tr
   (track, history.add_version(edit state, viewer, "h", track, "dump", Moment.epoch(), has_setting))
 }
 
-fn read_back(state: State, viewer: Viewer, sensor: Str, number: Int) -> List<Sample> {
-  series = SeriesId { lab: "lab", hub: "h", sensor }
-  layout =
-    Layout.of(version_reader.covers_of(state, viewer, series, number), Span { first: 0, last: 99 })
-  version_reader.first_batch(state, viewer, series, layout, Span { first: 0, last: 99 }, 99).samples
-}
-
 test "it matches a plain version of the rules" (uploads: [Upload; 12]) {
   (viewer, period) = (access.viewer_for_worker("lab"), each(1, 3))
   var state = State(), copies = Map<Bool, List<F64?>>()
@@ -100,7 +92,7 @@ test "it matches a plain version of the rules" (uploads: [Upload; 12]) {
     (track, number) = upload.save(edit state, viewer, period)
     expect track.samples.size == upload.paint(edit values, uploads[..at], period)
 
-    found = read_back(state, viewer, track.sensor, number)
+    found = read_version(state, number, sensor: track.sensor)
     expect found.size == values.count(value => value is not none)
     for sample in found {
       expect values[sample.time] is some(value) and (sample.value - value).abs() < 1e-12
@@ -115,8 +107,9 @@ test "outside its span, a dump keeps every sample and only adds close, modest on
   var state = State()
   for at, upload in uploads {
     (track, number) = upload.save(edit state, viewer, 1)
-    after = read_back(state, viewer, track.sensor, number).filter(it => not track.span.has(it.time))
-    before = if number > 1 { read_back(state, viewer, track.sensor, number - 1) } else { [] }
+    after =
+      read_version(state, number, sensor: track.sensor).filter(it => not track.span.has(it.time))
+    before = if number > 1 { read_version(state, number - 1, sensor: track.sensor) } else { [] }
     expect before.all(sample => track.span.has(sample.time) or after.has(sample))
 
     sent = uploads[..at + 1].filter(it => it.sensor == upload.sensor).flat_map(it => it.readings())

@@ -8,13 +8,11 @@ import server/slots
 import server/verbs { Verbs }
 import ./access
 import ./comparison { Comparison, PageLimits }
-import ./layout { Layout, stretches_of }
 import ./paging { Listing, Paging }
-import ./samples { Name, Span, Time, max_time }
+import ./samples { Name, Sample, Span, Time, max_time }
 import ./state { SeriesId, Version, database }
-import ./version_reader
+import ./version_reader { Walk }
 
-const samples_per_batch = 10_000
 const downloads = slots.Limit { name: "sheets", max_per_key: 8 }
 
 pub fn add_routes(edit router: http.Router<Text>) {
@@ -108,36 +106,42 @@ fn send_sheet(
   window: Window,
 ) {
   (series, span) = (SeriesId { lab, hub, sensor }, window.span())
-  covers = database.read(request, state => {
-    version_reader.covers_of(state, access.viewer_for(state, caller, lab, :read), series, version)
+  walk = database.read(request, state => {
+    Walk(state, access.viewer_for(state, caller, lab, :read), series, version, span)
   })
 
-  // `sheets.send` would write the whole sheet to a file first, and a year of dumps is too much for
-  // that. A version never changes, so it can be read a batch at a time with no snapshot.
+  // `sheets.send` would write the whole sheet to a file first, which is too much for a year of
+  // dumps.
   head = sheets.download("{hub}-{sensor}-v{version}.csv", csv.Writer.for_programs(','))
   sent = slots.try_run(downloads, caller.id, () => out.send_with(head, to => {
     var sheet = csv.Writer.for_programs(',')
     sheet.write_row(["time_us", "value"])
-    for stretch in request.compute(() => stretches_of(covers, span)) {
-      layout = request.compute(() => Layout.of(covers, stretch))
-      var unsent: Span? = stretch
-      while unsent is some(rest) {
-        batch = database.read(request, state => {
-          viewer = access.viewer_for(state, caller, lab, :read)
-          version_reader.first_batch(state, viewer, series, layout, rest, samples_per_batch)
-        })
-
-        for sample in batch.samples { sheet.write_row(["{sample.time}", "{sample.value}"]) }
-
-        to.add(sheet.take_text())
-        unsent = batch.rest
-      }
-    }
+    read_in_batches(caller, request, lab, walk, batch => {
+      for sample in batch { sheet.write_row(["{sample.time}", "{sample.value}"]) }
+      to.add(sheet.take_text())
+    })
   }))
 
   if sent is none {
     fail error.new(429, "you have too many downloads under way", code: "too_many")
   }
+}
+
+// Other requests go on during each step, and the caller's access is checked again for each batch.
+fn read_in_batches(
+  caller: SignedIn<Text>,
+  request: Request,
+  lab: Str,
+  walk: Walk,
+  visit: fn([Sample]) fails error.Error,
+) {
+  walk.each_batch(
+    stretch => request.compute(() => walk.lay_out(stretch)),
+    (layout, rest) => database.read(request, state => {
+      walk.read_batch(state, access.viewer_for(state, caller, lab, :read), layout, rest)
+    }),
+    visit,
+  )
 }
 
 type DifferenceLimit = Int where 1 <= it <= 100_000

@@ -1,14 +1,65 @@
 // Reads a version's samples, which are stored with it and with the versions before it.
+//
+// The versions' covers say which times each of them decides. From those, a `Walk` lays out one
+// stretch of a window at a time, and reads that layout in batches.
 part proofs/version_reader
 
 import error
 import ./access { Viewer }
 import ./blocks { has_or_is_full }
 import ./layers { is_in_piece, source_among }
-import ./layout { Layout, Piece, latest_at, seams_at }
+import ./layout { Layout, Piece, ends_per_stretch, latest_at, seams_at, stretches_of }
 import ./samples { Cover, Sample, Span, includes, strictly_increase }
 import ./state { SeriesId, State }
 import ./stored { Versions, cover_of, has_sample, is_at, is_before, source_of }
+
+// How much a walk holds at once: the samples in a batch, and the ends of spans in a stretch.
+pub data Sizes { batch: Size = 10_000, stretch: Size = ends_per_stretch }
+
+// A window of one version. A version never changes, so each batch can be read from a later state
+// than the last, with no snapshot.
+pub type Walk { series: SeriesId, covers: List<Cover>, stretches: List<Span>, batch_size: Size }
+
+// Fails with 404 if there's no such version.
+pub fn Walk.new(
+  state: State,
+  viewer: Viewer,
+  series: SeriesId,
+  number: Int,
+  window: Span,
+  sizes: Sizes = Sizes {},
+) -> Walk {
+  covers = covers_of(state, viewer, series, number)
+  stretches = stretches_of(covers, window, sizes.stretch)
+  Walk { series, covers, stretches, batch_size: sizes.batch }
+}
+
+// Passes `visit` the samples in order, in one or more batches, any of which may be empty. The other
+// two functions call the methods of the same names, so that a request can choose where those run.
+pub fn Walk.each_batch<E>(
+  self,
+  lay_out: fn(Span) -> Layout fails E,
+  read_batch: fn(Layout, Span) -> Batch fails E,
+  visit: fn([Sample]) fails E,
+) fails E {
+  for stretch in @stretches {
+    layout = lay_out(stretch)
+    var unread: Span? = stretch
+    while unread is some(rest) {
+      batch = read_batch(layout, rest)
+      visit(batch.samples)
+      unread = batch.rest
+    }
+  }
+}
+
+pub fn Walk.lay_out(self, stretch: Span) -> Layout { Layout.of(@covers, stretch) }
+
+pub fn Walk.read_batch(self, state: State, viewer: Viewer, layout: Layout, rest: Span) -> Batch {
+  first_batch(state, viewer, @series, layout, rest, @batch_size)
+}
+
+// ## Covers
 
 // Whether these are the covers of some versions up to this one, in order, including all that reach
 // into the window.
@@ -114,11 +165,13 @@ fn covers_through(
   covers
 }
 
-// Part of a sheet. `rest` is what's left of the window, and is none if it has no more samples.
+// ## Samples
+
+// `rest` is what's left of the window, and is none if it has no more samples.
 pub data Batch { samples: List<Sample>, rest: Span? }
 
 // Returns a version's first `size` samples in the window, given its layout.
-pub fn first_batch(
+fn first_batch(
   state: State,
   viewer: Viewer,
   series: SeriesId,

@@ -5,6 +5,7 @@ import ./alignment { Track }
 import ./blocks { samples_per_block }
 import ./comparison { Difference, PageLimits }
 import ./history { add_version }
+import ./one_series { each_batch, read_version, series }
 import ./scenes { TestHub, start_lab_with_hub, with_server }
 import ./texts { dump_with, sheet_with }
 
@@ -40,8 +41,6 @@ fn samples_between(values: [F64?], first: Int, last: Int) -> List<Sample> {
   found
 }
 
-const series = SeriesId { lab: "lab", hub: "h", sensor: "a" }
-
 // Saves the uploads as versions, in which no two samples have the same value.
 fn saved(viewer: Viewer, uploads: [Upload]) -> (State, List<List<F64?>>) {
   var state = State(), copies = List<List<F64?>>(), values = List<F64?>()
@@ -67,8 +66,7 @@ test "a version has its seam's samples in its holes, and the earlier samples bet
     .with_seam(samples_at([0, 1, 3], 2.0))
   for track in [earlier, later] { _ = add_version(edit state, viewer, "h", track, "dump", now) }
 
-  layout = Layout.of(covers_of(state, viewer, series, 2), Span { first: 0, last: 9 })
-  found = first_batch(state, viewer, series, layout, Span { first: 0, last: 9 }, 10).samples
+  found = read_version(state, 2)
   expect found.map(sample => sample.time) == [0, 1, 2, 3, 4, 5, 9]
   expect found.map(sample => sample.value) == [2.0, 2.0, 1.0, 2.0, 1.0, 2.0, 1.0]
 }
@@ -91,9 +89,14 @@ test "a seam replaces no sample, whatever was stored for it" (dumps: [Careless; 
     for time in span.first..=span.last { values[time] = none }
     for sample in track.samples { values[sample.time] = values[sample.time] else sample.value }
 
-    layout = Layout.of(covers_of(state, viewer, series, at + 1), window)
-    expect first_batch(state, viewer, series, layout, window, size + 1).samples
-      == samples_between(values, 0, 11).first_items(size + 1)
+    walk = Walk(state, viewer, series, at + 1, window, Sizes { batch: size + 1 })
+    var unread = samples_between(values, 0, 11)
+    each_batch(state, walk, batch => {
+      expect batch == unread.first_items(size + 1)
+      unread.remove_range(0, batch.size)
+    })
+
+    expect unread.is_empty()
   }
 }
 
@@ -108,15 +111,9 @@ test "every version reads back in batches, through any window" (
   first = from.of(samples_per_block)
   window = Span { first, last: first + 2 * length.of(samples_per_block) }
   size = samples_per_block / 2 + batch_size.of(samples_per_block / 2)
+  sizes = Sizes { batch: size, stretch: each(1, ends_per_stretch) }
   for at, values in copies {
-    layout = Layout.of(covers_of(state, viewer, series, at + 1), window)
-    var found = List<Sample>(), unread: Span? = window
-    while unread is some(rest) {
-      batch = first_batch(state, viewer, series, layout, rest, size)
-      found.extend(batch.samples)
-      unread = batch.rest
-    }
-
+    found = read_version(state, at + 1, window, sizes)
     expect found == samples_between(values, window.first, window.last)
   }
 }
