@@ -1,7 +1,4 @@
-import ./alignment { Track }
-import ./history
-
-const series = SeriesId { lab: "lab", hub: "h", sensor: "a" }
+import ./one_series { add_samples, each_page }
 
 type Tick = Int where 0 <= it < 12
 type Level = Int where 0 <= it < 2
@@ -12,7 +9,7 @@ type Few = Int where 1 <= it <= 4
 data Upload { first: Tick, levels: List<Level?>, seam_start: Tick? }
 
 // Saves the uploads as versions. Also returns a plain model, which is a whole copy of each version.
-fn saved(viewer: Viewer, uploads: [Upload]) -> (State, List<List<F64?>>) {
+fn saved(uploads: [Upload]) -> (State, List<List<F64?>>) {
   var state = State(), copies = List<List<F64?>>(), values = List<F64?>.filled(24, none)
   for upload in uploads {
     levels = upload.levels.first_items(12)
@@ -32,8 +29,7 @@ fn saved(viewer: Viewer, uploads: [Upload]) -> (State, List<List<F64?>>) {
     }
 
     span = Span { first: upload.first, last: upload.first + levels.size - 1 }
-    track = Track("a", span, made, (0.0, 0.0)).with_seam(seam)
-    _ = history.add_version(edit state, viewer, "h", track, "dump", Moment.epoch())
+    add_samples(edit state, span, made, seam)
     copies.push(values)
   }
 
@@ -49,26 +45,19 @@ test "the pages of a comparison have every difference once, whatever their limit
   from: Tick,
   length: Tick,
 ) {
-  viewer = access.viewer_for_worker("lab")
-  (state, copies) = saved(viewer, uploads.first_items(5))
+  (state, copies) = saved(uploads.first_items(5))
   usual = PageLimits { differences, samples: samples_read }
   limits = each(usual, PageLimits { ..usual, pieces, stretch })
   for i, before in copies {
     for j, after in copies {
-      var expected = List<Difference>(), found = List<Difference>(), next: Int? = from
+      var expected = List<Difference>(), found = List<Difference>()
       for time_us in from..=from + length {
         if before[time_us] == after[time_us] { continue }
         expected.push(Difference { time_us, before: before[time_us], after: after[time_us] })
       }
 
-      while next is some(first) {
-        page =
-          compare(state, viewer, series, i + 1, j + 1, Span { first, last: from + length }, limits)
-        expect page.differences.size <= differences and page.next_from_us != first
-        found.extend(page.differences)
-        next = page.next_from_us
-      }
-
+      window = Span { first: from, last: from + length }
+      each_page(state, i + 1, j + 1, window, limits, page => found.extend(page))
       expect found == expected
     }
   }

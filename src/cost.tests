@@ -2,12 +2,11 @@
 // which are the same on every machine.
 import runtime
 import tasks
-import ./access
-import ./alignment { Limits, Track }
+import ./alignment { Limits }
 import ./comparison { PageLimits }
 import ./history
 import ./layout { ends_per_stretch }
-import ./one_series { all_time, each_batch, lab_viewer, series }
+import ./one_series { add_samples, all_time, each_batch, each_page, lab_viewer, series }
 import ./resample { Grid }
 import ./samples { Sample, Span, max_time }
 import ./seams
@@ -22,7 +21,7 @@ fn steps_of(work: fn()) -> Int {
 
 // Aligns and saves a dump with readings at these times, as the worker does.
 fn save(edit state: State, times: [Int], grid: Grid) {
-  viewer = access.viewer_for_worker("lab")
+  viewer = lab_viewer()
   text = "sync,0,0\nsync,1,1\n" + times.map(time => "reading,{time},a,1\n").join("")
   dump = seams.fill(state, viewer, "h", alignment.align(text, grid, 0, Limits {}), grid, max_time)
   _ = history.add_version(edit state, viewer, "h", dump.tracks[0], "dump", Moment.epoch(), true)
@@ -43,16 +42,9 @@ fn count_differences(
   window: Span,
   ends: Size = ends_per_stretch,
 ) -> Int {
-  (viewer, limits) =
-    (access.viewer_for_worker("lab"), PageLimits { differences: 100_000, stretch: ends })
-  var count = 0, next: Int? = window.first
-  while next is some(first) {
-    page =
-      comparison.compare(state, viewer, series, before, after, Span { ..window, first }, limits)
-    count += page.differences.size
-    next = page.next_from_us
-  }
-
+  limits = PageLimits { differences: 100_000, stretch: ends }
+  var count = 0
+  each_page(state, before, after, window, limits, page => count += page.size)
   count
 }
 
@@ -117,24 +109,21 @@ type Stride = Int where -8 <= it <= 8
 // or nest, in either order.
 data Shape { strides: (Stride, Stride), has_samples: Bool, has_seams: Bool }
 
-fn Shape.track(self, at: Int) -> Track {
+fn Shape.add_to(self, edit state: State, at: Int) {
   ends = [@strides.0, @strides.1].map(stride => max_versions + stride * at).sorted()
   (span, value) = (Span { first: ends[0], last: ends[1] }, F64(at))
   own: List<Sample> = if @has_samples { [Sample { time: span.last, value }] } else { [] }
   seam: List<Sample> = if @has_seams { [Sample { time: span.first - 2, value }] } else { [] }
-  Track("a", span, own, (value, value)).with_seam(seam)
+  add_samples(edit state, span, own, seam)
 }
 
 test "a long series of any shape is read and compared within a request's memory" (shape: Shape) {
   set_time_limit(2m)
   (versions, ends) = (max_versions / 100, ends_per_stretch / 100)
   request_limits = tasks.Limits { memory: request_memory / 100 }
-  viewer = access.viewer_for_worker("lab")
   var state = State()
-  for at in 0..versions {
-    track = if at == 0 { Track("a", all_time, [], (0.0, 0.0)) } else { shape.track(at) }
-    _ = history.add_version(edit state, viewer, "h", track, "dump", Moment.epoch())
-  }
+  add_samples(edit state, all_time, [])
+  for at in 1..versions { shape.add_to(edit state, at) }
 
   (in_sheet, since_first) = tasks.isolated(limits: request_limits, () => {
     _ = count_differences(state, versions - 1, versions, all_time, ends)

@@ -1,30 +1,13 @@
-import ./alignment { Track }
-import ./history
 import ./blocks
-import ./samples { Sample }
-
-const series = SeriesId { lab: "lab", hub: "h", sensor: "a" }
+import ./one_series { add_samples, lab_viewer, samples_at, series }
 
 // Returns the holes from 5 to `last`, in a version that has samples at these times.
 fn holes_among(times: [Int], last: Int, room: Size) -> List<(Int, Int)> {
-  viewer = access.viewer_for_worker("lab")
+  span = Span { first: 0, last: 1_000_000 }
   var state = State()
-  track = Track(
-    "a",
-    Span { first: 0, last: 1_000_000 },
-    times.map(time => Sample { time, value: 1.0 }),
-    (1.0, 1.0),
-  )
-  _ = history.add_version(edit state, viewer, "h", track, "dump", Moment.epoch())
-  find(
-    state,
-    viewer,
-    series,
-    [Cover { version: 1, span: track.span }],
-    Span { first: 5, last },
-    10,
-    room,
-  ).map(hole => (hole.first, hole.last))
+  add_samples(edit state, span, samples_at(times, 1.0))
+  (covers, window) = ([Cover { version: 1, span }], Span { first: 5, last })
+  find(state, lab_viewer(), series, covers, window, 10, room).map(hole => (hole.first, hole.last))
 }
 
 test "a hole is a run of the grid's times that have no sample" {

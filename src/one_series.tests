@@ -1,5 +1,8 @@
 // Helpers for tests that keep a series in a State of their own, with no server.
 import ./access { Viewer }
+import ./alignment { Track }
+import ./comparison { Difference, PageLimits }
+import ./history
 import ./samples { Sample, Span, max_time }
 import ./state { SeriesId, State }
 import ./version_reader { Sizes, Walk }
@@ -8,6 +11,18 @@ pub const series: SeriesId = SeriesId { lab: "lab", hub: "h", sensor: "a" }
 pub const all_time: Span = Span { first: 0, last: max_time }
 
 pub fn lab_viewer() -> Viewer { access.viewer_for_worker(series.lab) }
+
+// ## Adding versions
+
+pub fn samples_at(times: [Int], value: F64) -> List<Sample> {
+  times.map(time => Sample { time, value })
+}
+
+// Adds a version that has these samples in its span and in its seam. No later seam starts at it.
+pub fn add_samples(edit state: State, span: Span, own: [Sample], seam: [Sample] = []) {
+  track = Track(series.sensor, span, own, (0.0, 0.0)).with_seam(seam)
+  _ = history.add_version(edit state, lab_viewer(), series.hub, track, "dump", Moment.epoch())
+}
 
 // ## Reading
 
@@ -31,4 +46,25 @@ pub fn read_version(
   var found = List<Sample>()
   each_batch(state, walk, batch => found.extend(batch))
   found
+}
+
+// ## Comparing
+
+// Follows a comparison's pages to the last.
+pub fn each_page(
+  state: State,
+  before: Int,
+  after: Int,
+  window: Span,
+  limits: PageLimits,
+  visit: fn([Difference]),
+) {
+  var next: Int? = window.first
+  while next is some(first) {
+    rest = Span { ..window, first }
+    page = comparison.compare(state, lab_viewer(), series, before, after, rest, limits)
+    expect page.differences.size <= limits.differences and page.next_from_us != first
+    visit(page.differences)
+    next = page.next_from_us
+  }
 }

@@ -1,5 +1,5 @@
 // Drawn uploads, against a plain version of the rules that keeps a whole copy of each series.
-import ./one_series { read_version }
+import ./one_series { add_samples, all_time, lab_viewer, read_version, samples_at, series }
 
 type Tick = Int where 0 <= it < 24
 type Length = Int where 1 <= it <= 24
@@ -85,7 +85,7 @@ fn Upload.save(self, edit state: State, viewer: Viewer, period: Interval) -> (Tr
 }
 
 test "it matches a plain version of the rules" (uploads: [Upload; 12]) {
-  (viewer, period) = (access.viewer_for_worker("lab"), each(1, 3))
+  (viewer, period) = (lab_viewer(), each(1, 3))
   var state = State(), copies = Map<Bool, List<F64?>>()
   for at, upload in uploads {
     edit values = copies.get_or_insert(upload.sensor, List<F64?>.filled(24, none))
@@ -103,7 +103,7 @@ test "it matches a plain version of the rules" (uploads: [Upload; 12]) {
 test "outside its span, a dump keeps every sample and only adds close, modest ones" (
   uploads: [Upload; 12],
 ) {
-  viewer = access.viewer_for_worker("lab")
+  viewer = lab_viewer()
   var state = State()
   for at, upload in uploads {
     (track, number) = upload.save(edit state, viewer, 1)
@@ -125,7 +125,7 @@ test "once a dump has been overlapped, its values make no difference to any new 
   faulty: Upload,
   after: [Upload; 8],
 ) {
-  viewer = access.viewer_for_worker("lab")
+  viewer = lab_viewer()
   other_values = Upload {
     ..faulty,
     first: Reading { ..faulty.first, value: ~faulty.first.value },
@@ -145,38 +145,29 @@ test "once a dump has been overlapped, its values make no difference to any new 
 }
 
 test "a version that reaches into a seam is found, however long it is" {
-  (viewer, series) =
-    (access.viewer_for_worker("lab"), SeriesId { lab: "lab", hub: "h", sensor: "a" })
   last = min((1 << each(2..=53)) + each(-1..=2), samples.max_time)
-  var track = Track("a", Span { first: 0, last }, [], (0.0, 0.0))
+  var state = State()
   if each(false, true) {
     // Only its own seam reaches back that far.
-    track = Track("a", Span { first: last, last }, [], (0.0, 0.0))
-      .with_seam([Sample { time: 0, value: 0.0 }])
+    add_samples(edit state, Span { first: last, last }, [], seam: samples_at([0], 0.0))
+  } else {
+    add_samples(edit state, Span { first: 0, last }, [])
   }
 
-  var state = State()
-  _ = history.add_version(edit state, viewer, "h", track, "dump", Moment.epoch())
   for time in [1, last / 2, last] {
     expect versions_near(state, series, Span { first: time, last: time }) == [1]
   }
 }
 
 test "a seam in a long history reads only the versions that are near it" {
-  (viewer, series) =
-    (access.viewer_for_worker("lab"), SeriesId { lab: "lab", hub: "h", sensor: "a" })
   var state = State()
   hourly = List.filled_by(1000, i => Span { first: i * 3600, last: i * 3600 + 3599 })
-  for span in hourly + [Span { first: 0, last: samples.max_time }] {
-    track = Track("a", span, [], (0.0, 0.0))
-    _ = history.add_version(edit state, viewer, "h", track, "dump", Moment.epoch())
-  }
-
+  for span in hourly + [all_time] { add_samples(edit state, span, []) }
   expect versions_near(state, series, Span { first: 3600, last: 3600 }) == [2, 1001]
 }
 
 test "all of a dump's seams and its own samples share one limit" {
-  (viewer, grid) = (access.viewer_for_worker("lab"), Grid { period: 1 })
+  (viewer, grid) = (lab_viewer(), Grid { period: 1 })
   var state = State()
   ends = "sync,0,0\nsync,1,1\nreading,0,a,1\nreading,0,b,1\n"
   for track in alignment.align(ends, grid, 0, alignment.Limits {}).tracks {

@@ -1,11 +1,11 @@
 // Drawn histories that are long enough to fill blocks and batches, against whole copies of each
 // version. Their edges fall on and beside the ends of blocks and batches.
 import server/scenarios
-import ./alignment { Track }
 import ./blocks { samples_per_block }
 import ./comparison { Difference, PageLimits }
-import ./history { add_version }
-import ./one_series { each_batch, read_version, series }
+import ./one_series {
+  add_samples, all_time, each_batch, each_page, lab_viewer, read_version, samples_at, series,
+}
 import ./scenes { TestHub, start_lab_with_hub, with_server }
 import ./texts { dump_with, sheet_with }
 
@@ -42,29 +42,22 @@ fn samples_between(values: [F64?], first: Int, last: Int) -> List<Sample> {
 }
 
 // Saves the uploads as versions, in which no two samples have the same value.
-fn saved(viewer: Viewer, uploads: [Upload]) -> (State, List<List<F64?>>) {
+fn saved(uploads: [Upload]) -> (State, List<List<F64?>>) {
   var state = State(), copies = List<List<F64?>>(), values = List<F64?>()
   for at, upload in uploads {
     (first, last) = upload.paint(edit values, samples_per_block, step => F64(step * 10 + at))
-    track = Track("a", Span { first, last }, samples_between(values, first, last), (0.0, 0.0))
-    _ = add_version(edit state, viewer, "h", track, "dump", Moment.epoch())
+    add_samples(edit state, Span { first, last }, samples_between(values, first, last))
     copies.push(values)
   }
 
   (state, copies)
 }
 
-fn samples_at(times: [Int], value: F64) -> List<Sample> {
-  times.map(time => Sample { time, value })
-}
-
 test "a version has its seam's samples in its holes, and the earlier samples between them" {
-  (viewer, now) = (access.viewer_for_worker("lab"), Moment.epoch())
   var state = State()
-  earlier = Track("a", Span { first: 2, last: 9 }, samples_at([2, 4, 9], 1.0), (1.0, 1.0))
-  later = Track("a", Span { first: 5, last: 5 }, samples_at([5], 2.0), (2.0, 2.0))
-    .with_seam(samples_at([0, 1, 3], 2.0))
-  for track in [earlier, later] { _ = add_version(edit state, viewer, "h", track, "dump", now) }
+  add_samples(edit state, Span { first: 2, last: 9 }, samples_at([2, 4, 9], 1.0))
+  seam = samples_at([0, 1, 3], 2.0)
+  add_samples(edit state, Span { first: 5, last: 5 }, samples_at([5], 2.0), seam)
 
   found = read_version(state, 2)
   expect found.map(sample => sample.time) == [0, 1, 2, 3, 4, 5, 9]
@@ -77,19 +70,18 @@ type Tick = Int where 0 <= it < 12
 data Careless { ends: (Tick, Tick), times: List<Tick> }
 
 test "a seam replaces no sample, whatever was stored for it" (dumps: [Careless; 6], size: Tick) {
-  (viewer, window) = (access.viewer_for_worker("lab"), Span { first: 0, last: 11 })
+  window = Span { first: 0, last: 11 }
   var state = State(), values = List<F64?>.filled(12, none)
   for at, dump in dumps {
     span = Span { first: min(dump.ends.0, dump.ends.1), last: max(dump.ends.0, dump.ends.1) }
     made = samples_at(Set.of(dump.times).keys().sorted(), F64(at))
-    track = Track("a", span, made.filter(it => span.has(it.time)), (0.0, 0.0))
-      .with_seam(made.filter(it => it.time < span.first))
-    _ = add_version(edit state, viewer, "h", track, "dump", Moment.epoch())
+    (own, seam) = (made.filter(it => span.has(it.time)), made.filter(it => it.time < span.first))
+    add_samples(edit state, span, own, seam)
 
     for time in span.first..=span.last { values[time] = none }
-    for sample in track.samples { values[sample.time] = values[sample.time] else sample.value }
+    for sample in seam + own { values[sample.time] = values[sample.time] else sample.value }
 
-    walk = Walk(state, viewer, series, at + 1, window, Sizes { batch: size + 1 })
+    walk = Walk(state, lab_viewer(), series, at + 1, window, Sizes { batch: size + 1 })
     var unread = samples_between(values, 0, 11)
     each_batch(state, walk, batch => {
       expect batch == unread.first_items(size + 1)
@@ -106,8 +98,7 @@ test "every version reads back in batches, through any window" (
   length: Length,
   batch_size: Length,
 ) {
-  viewer = access.viewer_for_worker("lab")
-  (state, copies) = saved(viewer, uploads)
+  (state, copies) = saved(uploads)
   first = from.of(samples_per_block)
   window = Span { first, last: first + 2 * length.of(samples_per_block) }
   size = samples_per_block / 2 + batch_size.of(samples_per_block / 2)
@@ -122,22 +113,15 @@ test "a comparison of long versions has every difference once" (
   uploads: [Upload; 4],
   page: Length,
 ) {
-  viewer = access.viewer_for_worker("lab")
-  (state, copies) = saved(viewer, uploads)
+  (state, copies) = saved(uploads)
   limits = PageLimits { differences: 1000, samples: 512 + page.of(512) }
-  var expected = List<Difference>(), found = List<Difference>(), next: Int? = 0
+  var expected = List<Difference>(), found = List<Difference>()
   for time_us, after in copies[3] {
     before = copies[1].get(time_us) else none
     if before != after { expected.push(Difference { time_us, before, after }) }
   }
 
-  while next is some(first) {
-    window = Span { first, last: samples.max_time }
-    compared = comparison.compare(state, viewer, series, 2, 4, window, limits)
-    found.extend(compared.differences)
-    next = compared.next_from_us
-  }
-
+  each_page(state, 2, 4, all_time, limits, differences => found.extend(differences))
   expect found == expected
 }
 

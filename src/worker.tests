@@ -1,5 +1,6 @@
 import io
 import server/scenarios { read_file_bytes }
+import ./one_series { lab_viewer }
 import ./scenes { start_lab_with_hub, with_server }
 import ./resample
 
@@ -47,7 +48,7 @@ test "a lab can't go past its quota of samples" {
   state.usage.put("lab", Usage { samples: max_samples_per_lab - 1 })
   contents = "sync,0,0\nsync,1,1\nreading,0,a,1\n"
   result = alignment.align(contents, resample.Grid { period: 1 }, 0, alignment.Limits {})
-  (viewer, now) = (access.viewer_for_worker("lab"), Moment.epoch())
+  (viewer, now) = (lab_viewer(), Moment.epoch())
   settings = Hub { grid: resample.Grid { period: 1 }, tolerance: 0 }
   dump = Dump { hub: "h", settings, received_at: now, size: contents.size }
   expect add_versions(edit state, viewer, "1", dump, result, now) is :aligned(_)
@@ -58,8 +59,7 @@ test "a lab can't go past its quota of samples" {
 test "a seam's samples count toward the lab's quota" {
   var state = State()
   state.usage.put("lab", Usage { samples: max_samples_per_lab - 4 })
-  (viewer, now, grid) =
-    (access.viewer_for_worker("lab"), Moment.epoch(), resample.Grid { period: 1 })
+  (viewer, now, grid) = (lab_viewer(), Moment.epoch(), resample.Grid { period: 1 })
   settings = Hub { grid, tolerance: 0, max_seam: 9 }
   dump = Dump { hub: "h", settings, received_at: now, size: 0 }
   statuses = [0, 4, 3].map(time => {
@@ -81,7 +81,7 @@ test "a seam's samples count toward the lab's quota" {
 test "a waiting dump counts toward the quota of bytes, and a failed one is let go" {
   var state = State(), tx = saved_state.fake_tx("", Moment.epoch())
   state.usage.put("lab", Usage { raw_bytes: max_raw_bytes_per_lab - 100_000 })
-  viewer = access.viewer_for_worker("lab")
+  viewer = lab_viewer()
   settings = Hub { grid: resample.Grid { period: 1 }, tolerance: 0 }
   dump = Dump { hub: "h", settings, received_at: Moment.epoch(), size: 100_000 }
   contents = List.filled_by(100_000, i => u8(i % 251))
