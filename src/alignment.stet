@@ -6,6 +6,7 @@ import ./raw_dump { RawDump, Reading }
 import ./resample { Grid, Interval }
 import ./samples { Sample, Span, Time, Value, is_in, strictly_increase }
 import ./segments
+import ./state { Hub }
 import ./timeline { Leg, Timeline }
 
 // All of a dump's samples are saved in one change, so they have to fit in one.
@@ -29,15 +30,13 @@ pub type Track {
 
 pub Track is Equal
 
-pub fn Track.new(
-  sensor: Str,
-  span: Span,
-  take samples: List<Sample>,
-  values: (Value, Value),
-) -> Track {
-  proved require strictly_increase(samples) and every sample in samples { span.has(sample.time) }
+// `first` and `last` are the sensor's readings at either end.
+pub fn Track.new(sensor: Str, first: Sample, last: Sample, take samples: List<Sample>) -> Track {
+  proved require strictly_increase(samples)
+    and every sample in samples { first.time <= sample.time <= last.time }
 
-  Track { sensor, span, first_value: values.0, last_value: values.1, samples }
+  span = Span { first: first.time, last: last.time }
+  Track { sensor, span, first_value: first.value, last_value: last.value, samples }
 }
 
 // Returns the track with these samples before its own.
@@ -123,50 +122,45 @@ spec fn is_aligned_by(
     }
 }
 
-pub fn align(
-  contents: [u8],
-  grid: Grid,
-  tolerance: Time,
-  limits: Limits,
-  segment_length: Interval? = none,
-) -> Alignment {
+// The tracks have no seams yet, since those depend on the hub's earlier dumps.
+pub fn align(contents: [u8], hub: Hub) -> Alignment {
   claim if succeeds {
     every track in result.tracks {
       strictly_increase(track.samples) and every sample in track.samples {
-        track.span.has(sample.time) and sample.time % grid.period == 0
+        track.span.has(sample.time) and sample.time % hub.grid.period == 0
       }
     }
   }
 
-  claim if succeeds { result.clock.worst_error_us <= tolerance }
+  claim if succeeds { result.clock.worst_error_us <= hub.tolerance }
 
   // The readings are moved by the same timeline that the pulses were checked against, and its lines
   // stretch or squeeze them by no more than the hub's clock could. Without segments, it's straight.
   claim if raw_dump.parse(contents) returns parsed {
     if succeeds {
       any used: Timeline {
-        is_aligned_by(used, result.tracks, parsed, grid, tolerance)
-          and used.drifts_within(limits.max_drift)
-          and (segment_length is not none or used.is_straight())
+        is_aligned_by(used, result.tracks, parsed, hub.grid, hub.tolerance)
+          and used.drifts_within(hub.limits.max_drift)
+          and (hub.segment_length is not none or used.is_straight())
       }
     }
   }
 
   // No reading is moved by a line that's carried further past the pulses than the hub allows.
   claim if raw_dump.parse(contents) returns parsed {
-    if succeeds { parsed.reaches_all(limits.max_extrapolation) }
+    if succeeds { parsed.reaches_all(hub.limits.max_extrapolation) }
   }
 
   // The hub's limits refuse just the dumps that are past them, and don't change the timeline.
   claim if raw_dump.parse(contents) returns parsed {
-    if timeline.fit(parsed.pulses, tolerance, segment_length) returns fitted {
-      if not fitted.drifts_within(limits.max_drift) {
+    if timeline.fit(parsed.pulses, hub.tolerance, hub.segment_length) returns fitted {
+      if not fitted.drifts_within(hub.limits.max_drift) {
         fails Failure { reason: :drift_too_large, .. }
-      } else if not parsed.reaches_all(limits.max_extrapolation) {
+      } else if not parsed.reaches_all(hub.limits.max_extrapolation) {
         fails Failure { reason: :reading_too_far, line: some(line), .. }
-          and parsed.first_strays_at(line, limits.max_extrapolation)
+          and parsed.first_strays_at(line, hub.limits.max_extrapolation)
       } else if succeeds {
-        is_aligned_by(fitted, result.tracks, parsed, grid, tolerance)
+        is_aligned_by(fitted, result.tracks, parsed, hub.grid, hub.tolerance)
       } else {
         fails Failure { reason: :out_of_range | :too_many_samples, .. }
       }
@@ -175,7 +169,7 @@ pub fn align(
 
   // A dump whose pulses are refused fails in just that way.
   claim if raw_dump.parse(contents) returns parsed {
-    if timeline.fit(parsed.pulses, tolerance, segment_length) fails Failure(refusal) {
+    if timeline.fit(parsed.pulses, hub.tolerance, hub.segment_length) fails Failure(refusal) {
       fails Failure(failure) and identical(failure, refusal)
     }
   }
@@ -183,7 +177,7 @@ pub fn align(
   // If a pulse is said to miss, then it or one of the two that are given with it is really wrong.
   claim if raw_dump.parse(contents) returns parsed {
     if fails Failure { reason: :pulse_misses, .. } {
-      fails Failure(failure) and drift.shows_conflict(failure, parsed.pulses, tolerance, 0)
+      fails Failure(failure) and drift.shows_conflict(failure, parsed.pulses, hub.tolerance, 0)
     }
   }
 
@@ -191,9 +185,9 @@ pub fn align(
   claim if raw_dump.parse(contents) returns parsed {
     every line: Line {
       if parsed.pulses.size >= 2
-          and segments.split(parsed.pulses, segment_length).size == 1
+          and segments.split(parsed.pulses, hub.segment_length).size == 1
           and drift.advance(parsed.pulses)
-          and line.fits_all(parsed.pulses, tolerance) {
+          and line.fits_all(parsed.pulses, hub.tolerance) {
         succeeds
           or fails Failure {
             reason: :drift_too_large | :reading_too_far | :out_of_range | :too_many_samples,
@@ -204,19 +198,20 @@ pub fn align(
   }
 
   dump = raw_dump.parse(contents)
-  correction = timeline.fit(dump.pulses, tolerance, segment_length)
-  if limits.max_drift is some(limit) { correction.check_drift(limit) }
-  if limits.max_extrapolation is some(limit) { dump.check_extrapolation(limit) }
+  correction = timeline.fit(dump.pulses, hub.tolerance, hub.segment_length)
+  if hub.limits.max_drift is some(limit) { correction.check_drift(limit) }
+  if hub.limits.max_extrapolation is some(limit) { dump.check_extrapolation(limit) }
 
   var tracks = List<Track>(), room = max_samples
   for sensor, readings in dump.readings {
     spec sensors = dump.readings.entry_list()
 
     invariant every at, track in tracks {
-      track.sensor == sensors[at].key and is_made_from(track, sensors[at].value, correction, grid)
+      track.sensor == sensors[at].key
+        and is_made_from(track, sensors[at].value, correction, hub.grid)
     }
 
-    track = track_of(sensor, readings, correction, grid, room)
+    track = track_of(sensor, readings, correction, hub.grid, room)
     room -= track.samples.size
     tracks.push(track)
   }
@@ -225,7 +220,7 @@ pub fn align(
     pulses: dump.pulses.size,
     drift_ppm: correction.most_drifting().drift_ppm(),
     worst_error_us: Int(correction.worst_error(dump.pulses)),
-    segments: if segment_length is none { none } else { correction.legs.map(report_on) },
+    segments: if hub.segment_length is none { none } else { correction.legs.map(report_on) },
   }
 
   Alignment { clock, tracks }
@@ -259,8 +254,7 @@ fn track_of(
 
   corrected = correct(readings, correction)
   (first, last) = (corrected[0], corrected[corrected.size - 1])
-  span = Span { first: first.time, last: last.time }
-  Track(sensor, span, resample.resample(corrected, grid, room), (first.value, last.value))
+  Track(sensor, first, last, resample.resample(corrected, grid, room))
 }
 
 // Moves readings to reference time. Of those that land on the same microsecond, the last is kept.

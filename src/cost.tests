@@ -2,7 +2,7 @@
 // which are the same on every machine.
 import runtime
 import tasks
-import ./alignment { Limits }
+import ./alignment
 import ./comparison { PageLimits }
 import ./history
 import ./layout { ends_per_stretch }
@@ -10,7 +10,7 @@ import ./one_series { add_samples, all_time, each_batch, each_page, lab_viewer, 
 import ./resample { Grid }
 import ./samples { Sample, Span, max_time }
 import ./seams
-import ./state { State }
+import ./state { Hub, State }
 import ./version_reader { Sizes, Walk }
 
 fn steps_of(work: fn()) -> Int {
@@ -23,7 +23,8 @@ fn steps_of(work: fn()) -> Int {
 fn save(edit state: State, times: [Int], grid: Grid) {
   viewer = lab_viewer()
   text = "sync,0,0\nsync,1,1\n" + times.map(time => "reading,{time},a,1\n").join("")
-  dump = seams.fill(state, viewer, "h", alignment.align(text, grid, 0, Limits {}), grid, max_time)
+  own = alignment.align(text, Hub { grid, tolerance: 0 })
+  dump = seams.fill(state, viewer, "h", own, grid, max_time)
   _ = history.add_version(edit state, viewer, "h", dump.tracks[0], "dump", Moment.epoch(), true)
 }
 

@@ -20,7 +20,8 @@ pub fn samples_at(times: [Int], value: F64) -> List<Sample> {
 
 // Adds a version that has these samples in its span and in its seam. No later seam starts at it.
 pub fn add_samples(edit state: State, span: Span, own: [Sample], seam: [Sample] = []) {
-  track = Track(series.sensor, span, own, (0.0, 0.0)).with_seam(seam)
+  ends = samples_at([span.first, span.last], 0.0)
+  track = Track(series.sensor, ends[0], ends[1], own).with_seam(seam)
   _ = history.add_version(edit state, lab_viewer(), series.hub, track, "dump", Moment.epoch())
 }
 

@@ -6,6 +6,7 @@ import ./failures { Failure }
 import ./raw_dump { Pulse }
 import ./resample { Grid, Interval }
 import ./samples { Time, max_time }
+import ./state { Hub }
 import ./timeline
 
 // `first` and `last` are positions in the dump's pulses.
@@ -150,10 +151,10 @@ test "a dump of one segment comes out as it does without the setting, but for th
 
   // It's the shortest length that makes one segment.
   length = 1 + max_time.partition_point(n => plain_segments(pulses, n + 1).size > 1)
-  (grid, limits) = (Grid { period: 3 }, Limits { max_drift })
-  var expected = alignment.align(contents, grid, tolerance, limits) catch before {
-    expect alignment.align(contents, grid, tolerance, limits, length) fails Failure(failure)
-      and failure == before
+  hub = Hub { grid: Grid { period: 3 }, tolerance, limits: Limits { max_drift } }
+  with_segments = Hub { ..hub, segment_length: length }
+  var expected = alignment.align(contents, hub) catch before {
+    expect alignment.align(contents, with_segments) fails Failure(failure) and failure == before
     return
   }
 
@@ -164,5 +165,5 @@ test "a dump of one segment comes out as it does without the setting, but for th
   }
 
   expected.clock.segments = [only]
-  expect alignment.align(contents, grid, tolerance, limits, length) == expected
+  expect alignment.align(contents, with_segments) == expected
 }

@@ -1,5 +1,6 @@
 // Drawn uploads, against a plain version of the rules that keeps a whole copy of each series.
 import ./one_series { add_samples, all_time, lab_viewer, read_version, samples_at, series }
+import ./state { Hub }
 
 type Tick = Int where 0 <= it < 24
 type Length = Int where 1 <= it <= 24
@@ -78,7 +79,7 @@ fn Upload.paint(self, edit values: List<F64?>, earlier: [Upload], period: Int) -
 // Aligns and saves the upload as the worker does. Returns its track and its version's number.
 fn Upload.save(self, edit state: State, viewer: Viewer, period: Interval) -> (Track, Int) {
   grid = Grid { period, max_gap: @max_gap.map(gap => gap) }
-  var dump = alignment.align(@text(), grid, 0, alignment.Limits {})
+  var dump = alignment.align(@text(), Hub { grid, tolerance: 0 })
   if @max_seam is some(limit) { dump = fill(state, viewer, "h", dump, grid, limit) }
   (track, has_setting) = (dump.tracks[0], @max_seam is not none)
   (track, history.add_version(edit state, viewer, "h", track, "dump", Moment.epoch(), has_setting))
@@ -170,13 +171,13 @@ test "all of a dump's seams and its own samples share one limit" {
   (viewer, grid) = (lab_viewer(), Grid { period: 1 })
   var state = State()
   ends = "sync,0,0\nsync,1,1\nreading,0,a,1\nreading,0,b,1\n"
-  for track in alignment.align(ends, grid, 0, alignment.Limits {}).tracks {
+  for track in alignment.align(ends, Hub { grid, tolerance: 0 }).tracks {
     _ = history.add_version(edit state, viewer, "h", track, "dump", Moment.epoch(), true)
   }
 
   last = each(1_000_000, 1_000_001)
   contents = "sync,0,0\nsync,1,1\nreading,1000000,a,1\nreading,500000,b,1\nreading,{last},b,1\n"
-  dump = alignment.align(contents, grid, 0, alignment.Limits {})
+  dump = alignment.align(contents, Hub { grid, tolerance: 0 })
   if last == 1_000_000 {
     filled = fill(state, viewer, "h", dump, grid, 1_000_000)
     expect filled.tracks.sum(track => track.samples.size) == 2_000_000

@@ -20,7 +20,7 @@ import ./failures { Failure }
 import ./history
 import ./inbox
 import ./seams
-import ./state { Aligned, Dump, Hub, NewVersion, State, Status, Usage, database }
+import ./state { Aligned, Dump, NewVersion, State, Status, Usage, database }
 import ./stored
 
 // The waits between tries double up to ten minutes, so these take about two hours.
@@ -101,18 +101,15 @@ fn align(job: jobs.Job<DumpId>) -> Outcome {
     (find(state, viewer, id), Frozen.of(inbox.contents_of(state, viewer, id)))
   })
 
-  Hub { grid, tolerance, limits, segment_length, max_seam } = dump.settings
-  aligned = cores.compute(
-    () => Frozen.of(alignment.align(contents, grid, tolerance, limits, segment_length))
-  ) catch failure {
+  aligned = cores.compute(() => Frozen.of(alignment.align(contents, dump.settings))) catch failure {
     return :failed(failure)
   }
 
   var result = aligned else fail error.unavailable("the alignment was cut short")
-  if max_seam is some(limit) {
+  if dump.settings.max_seam is some(limit) {
     // Only this job adds to the lab's series, so they'll be the same when its result is saved.
     result = store.read_state(database.state(), state => {
-      Frozen.of(seams.fill(state, viewer, dump.hub, result, grid, limit))
+      Frozen.of(seams.fill(state, viewer, dump.hub, result, dump.settings.grid, limit))
     }) catch Failure(failure) {
       return :failed(failure)
     }

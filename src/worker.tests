@@ -2,7 +2,10 @@ import io
 import server/scenarios { read_file_bytes }
 import ./one_series { lab_viewer }
 import ./scenes { start_lab_with_hub, with_server }
-import ./resample
+import ./resample { Grid }
+import ./state { Hub }
+
+const settings = Hub { grid: Grid { period: 1 }, tolerance: 0 }
 
 fn count_attachments_with(contents: Str) -> Int {
   io.list_names("data/blobs").count(name => {
@@ -47,9 +50,8 @@ test "a lab can't go past its quota of samples" {
   var state = State()
   state.usage.put("lab", Usage { samples: max_samples_per_lab - 1 })
   contents = "sync,0,0\nsync,1,1\nreading,0,a,1\n"
-  result = alignment.align(contents, resample.Grid { period: 1 }, 0, alignment.Limits {})
+  result = alignment.align(contents, settings)
   (viewer, now) = (lab_viewer(), Moment.epoch())
-  settings = Hub { grid: resample.Grid { period: 1 }, tolerance: 0 }
   dump = Dump { hub: "h", settings, received_at: now, size: contents.size }
   expect add_versions(edit state, viewer, "1", dump, result, now) is :aligned(_)
   expect add_versions(edit state, viewer, "2", dump, result, now)
@@ -60,10 +62,9 @@ test "a seam's samples count toward the lab's quota" {
   var state = State()
   state.usage.put("lab", Usage { samples: max_samples_per_lab - 4 })
   (viewer, now, grid) = (lab_viewer(), Moment.epoch(), resample.Grid { period: 1 })
-  settings = Hub { grid, tolerance: 0, max_seam: 9 }
-  dump = Dump { hub: "h", settings, received_at: now, size: 0 }
+  dump = Dump { hub: "h", settings: Hub { ..settings, max_seam: 9 }, received_at: now, size: 0 }
   statuses = [0, 4, 3].map(time => {
-    own = alignment.align("sync,0,0\nsync,1,1\nreading,{time},a,1\n", grid, 0, alignment.Limits {})
+    own = alignment.align("sync,0,0\nsync,1,1\nreading,{time},a,1\n", settings)
     add_versions(
       edit state,
       viewer,
@@ -82,7 +83,6 @@ test "a waiting dump counts toward the quota of bytes, and a failed one is let g
   var state = State(), tx = saved_state.fake_tx("", Moment.epoch())
   state.usage.put("lab", Usage { raw_bytes: max_raw_bytes_per_lab - 100_000 })
   viewer = lab_viewer()
-  settings = Hub { grid: resample.Grid { period: 1 }, tolerance: 0 }
   dump = Dump { hub: "h", settings, received_at: Moment.epoch(), size: 100_000 }
   contents = List.filled_by(100_000, i => u8(i % 251))
 
