@@ -67,6 +67,8 @@ pub ClockReport is Json
 
 pub data Alignment { clock: ClockReport, tracks: List<Track> }
 
+pub fn Alignment.sample_count(self) -> Int { @tracks.sum(track => track.samples.size) }
+
 // The timeline moved each reading to one of these times, and of those that it moved to the same
 // time, the last is the one that's kept.
 spec fn are_moved(moved: [Sample], readings: [Reading], correction: Timeline) -> Bool {

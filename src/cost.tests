@@ -2,15 +2,13 @@
 // which are the same on every machine.
 import runtime
 import tasks
-import ./alignment
 import ./comparison { PageLimits }
-import ./history
 import ./layout { ends_per_stretch }
-import ./one_series { add_samples, all_time, each_batch, each_page, lab_viewer, series }
+import ./one_series { add_dump, add_samples, all_time, each_batch, each_page, lab_viewer, series }
 import ./resample { Grid }
 import ./samples { Sample, Span, max_time }
-import ./seams
 import ./state { Hub, State }
+import ./texts { dump_with }
 import ./version_reader { Sizes, Walk }
 
 fn steps_of(work: fn()) -> Int {
@@ -19,13 +17,10 @@ fn steps_of(work: fn()) -> Int {
   (runtime.read(:test_steps) else panic("a test counts its steps")) - before
 }
 
-// Aligns and saves a dump with readings at these times, as the worker does.
-fn save(edit state: State, times: [Int], grid: Grid) {
-  viewer = lab_viewer()
-  text = "sync,0,0\nsync,1,1\n" + times.map(time => "reading,{time},a,1\n").join("")
-  own = alignment.align(text, Hub { grid, tolerance: 0 })
-  dump = seams.fill(state, viewer, "h", own, grid, max_time)
-  _ = history.add_version(edit state, viewer, "h", dump.tracks[0], "dump", Moment.epoch(), true)
+// Adds a dump with readings at these times, from a hub whose seams may have any length.
+fn add_readings(edit state: State, times: [Int], grid: Grid) {
+  hub = Hub { grid, tolerance: 0, max_seam: max_time }
+  _ = add_dump(edit state, dump_with(times.map(time => (time, 1))), hub)
 }
 
 // These keep nothing that they read, so they take just the memory that a request does.
@@ -65,9 +60,9 @@ test "a seam that filled many gaps costs about what as many ordinary samples do"
   }
 
   var filled = State(), ordinary = State()
-  for dump in [[0], times + [size]] { save(edit filled, dump, Grid { ..grid, max_gap: 1 }) }
-  save(edit filled, [size], grid)
-  for _ in 0..3 { save(edit ordinary, [0, size], grid) }
+  for dump in [[0], times + [size]] { add_readings(edit filled, dump, Grid { ..grid, max_gap: 1 }) }
+  add_readings(edit filled, [size], grid)
+  for _ in 0..3 { add_readings(edit ordinary, [0, size], grid) }
 
   window = each(all_time, Span { first: 500, last: 502 })
   sheets = [copy filled, copy ordinary].map(state => steps_of(() => {
@@ -80,8 +75,8 @@ test "a seam that filled many gaps costs about what as many ordinary samples do"
 
   expect sheets[0] < 10 * sheets[1]
   expect comparisons[0] < 10 * comparisons[1]
-  expect steps_of(() => save(edit filled, [size], grid))
-    < 10 * steps_of(() => save(edit ordinary, [0, size], grid))
+  expect steps_of(() => add_readings(edit filled, [size], grid))
+    < 10 * steps_of(() => add_readings(edit ordinary, [0, size], grid))
 }
 
 // These tests have a share of the versions that a lab may, and the same share of a request's
@@ -94,7 +89,7 @@ test "the latest versions of a long series can be compared" {
   (versions, request_limits) = (max_versions / 10, tasks.Limits { memory: request_memory / 10 })
   var state = State()
   for minute in 0..versions {
-    save(edit state, [minute * 60 + 5, minute * 60 + 55], Grid { period: 10 })
+    add_readings(edit state, [minute * 60 + 5, minute * 60 + 55], Grid { period: 10 })
   }
 
   count = tasks.isolated(limits: request_limits, () => {

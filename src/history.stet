@@ -4,20 +4,19 @@ import ./access { Viewer }
 import ./alignment { Track }
 import ./blocks
 import ./samples { Cover, Sample, includes, is_in }
-import ./state { SeriesId, State, Version }
+import ./state { Dump, SeriesId, State, Version }
 import ./stored { cover_of, has_sample }
 
-// Adds the next version of a series, and returns its number.
+// Adds one of a dump's tracks as the next version of its series, and returns its number.
 pub fn add_version(
   edit state: State,
   viewer: Viewer,
-  hub: Str,
+  dump_id: Str,
+  dump: Dump,
   track: Track,
-  dump: Str,
   now: Moment,
-  may_start_seam: Bool = false,
 ) -> Int {
-  spec series_id = SeriesId { lab: viewer.lab(), hub, sensor: track.sensor }
+  spec series_id = SeriesId { lab: viewer.lab(), hub: dump.hub, sensor: track.sensor }
   claim stored.only_adds_versions(old state, state)
   claim if stored.is_sound(old state) {
     stored.is_sound(state) and result == stored.latest_of(old state, series_id) + 1
@@ -39,7 +38,7 @@ pub fn add_version(
   }
 
   // A later seam can start at the track's last reading, or else not at this version at all.
-  claim if may_start_seam {
+  claim if dump.settings.has_seams() {
     stored.end_of(state.versions, series_id, result)
       == Sample { time: track.span.last, value: track.last_value }
   } else {
@@ -47,16 +46,16 @@ pub fn add_version(
   }
 
   lab = viewer.lab()
-  key = (lab, hub, track.sensor[..])
-  series = SeriesId { lab, hub, sensor: track.sensor }
+  key = (lab, dump.hub[..], track.sensor[..])
+  series = SeriesId { lab, hub: dump.hub, sensor: track.sensor }
   number = if state.latest.get(key) is some(latest) { viewer.open(latest) + 1 } else { 1 }
   version = Version {
-    dump,
+    dump: dump_id,
     span: track.span,
     sample_count: track.samples.size,
     created_at: now,
     seam: track.seam,
-    last_value: if may_start_seam { track.last_value } else { none },
+    last_value: if dump.settings.has_seams() { track.last_value } else { none },
   }
 
   state.versions.insert((series, number), Private(lab, version))

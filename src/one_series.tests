@@ -1,18 +1,33 @@
 // Helpers for tests that keep a series in a State of their own, with no server.
 import ./access { Viewer }
-import ./alignment { Track }
+import ./alignment { Alignment, Track }
 import ./comparison { Difference, PageLimits }
 import ./history
+import ./resample { Grid }
 import ./samples { Sample, Span, max_time }
-import ./state { SeriesId, State }
+import ./seams
+import ./state { Dump, Hub, SeriesId, State, Status }
 import ./version_reader { Sizes, Walk }
+import ./worker
 
 pub const series: SeriesId = SeriesId { lab: "lab", hub: "h", sensor: "a" }
 pub const all_time: Span = Span { first: 0, last: max_time }
+pub const every_microsecond: Hub = Hub { grid: Grid { period: 1 }, tolerance: 0 }
 
 pub fn lab_viewer() -> Viewer { access.viewer_for_worker(series.lab) }
 
 // ## Adding versions
+
+fn dump_from(settings: Hub) -> Dump {
+  Dump { hub: series.hub, settings, received_at: Moment.epoch(), size: 0 }
+}
+
+// Takes a dump through the worker's three steps. Returns its tracks, and what became of it.
+pub fn add_dump(edit state: State, contents: Str, settings: Hub) -> (Frozen<Alignment>, Status) {
+  (viewer, dump) = (lab_viewer(), dump_from(settings))
+  result = seams.fill(state, viewer, dump, Frozen.of(alignment.align(contents, settings)))
+  (result, worker.add_versions(edit state, viewer, "dump", dump, result, dump.received_at))
+}
 
 pub fn samples_at(times: [Int], value: F64) -> List<Sample> {
   times.map(time => Sample { time, value })
@@ -22,7 +37,8 @@ pub fn samples_at(times: [Int], value: F64) -> List<Sample> {
 pub fn add_samples(edit state: State, span: Span, own: [Sample], seam: [Sample] = []) {
   ends = samples_at([span.first, span.last], 0.0)
   track = Track(series.sensor, ends[0], ends[1], own).with_seam(seam)
-  _ = history.add_version(edit state, lab_viewer(), series.hub, track, "dump", Moment.epoch())
+  dump = dump_from(every_microsecond)
+  _ = history.add_version(edit state, lab_viewer(), "dump", dump, track, dump.received_at)
 }
 
 // ## Reading

@@ -4,9 +4,9 @@ import ./alignment { Alignment, Track, max_samples }
 import ./failures { Failure }
 import ./history
 import ./holes
-import ./resample { Grid, Interval }
+import ./resample { Interval }
 import ./samples { Cover, Holes, Sample, Span, Time, includes, is_in_any, strictly_increase }
-import ./state { SeriesId, State, scales }
+import ./state { Dump, Hub, SeriesId, State, scales }
 import ./stored { end_of }
 
 // Whether a sample is on the grid, strictly between two readings, and between their values.
@@ -23,8 +23,7 @@ spec fn is_filled_from(
   track: Track,
   state: State,
   series: SeriesId,
-  grid: Grid,
-  max_seam: Interval,
+  hub: Hub,
 ) -> Bool {
   end = Sample { time: track.span.first, value: track.first_value }
   filled.sensor == track.sensor
@@ -34,39 +33,40 @@ spec fn is_filled_from(
     and every sample in filled.samples {
       includes(track.samples, sample) or any number: Int {
         end_of(state.versions, series, number) is some(start)
-          and is_between(sample, start, end, grid.period)
-          and end.time - start.time <= min(max_seam, grid.max_gap else max_seam)
+          and is_between(sample, start, end, hub.grid.period)
+          and hub.max_seam is some(max_seam)
+          and end.time - start.time <= min(max_seam, hub.grid.max_gap else max_seam)
       }
     }
 }
 
-// Returns the dump with its seams' samples, for the next version of each of its series.
+// Returns the dump's alignment with its seams' samples, for the next version of each of its series.
 pub fn fill(
   state: State,
   viewer: Viewer,
-  hub: Str,
-  dump: Alignment,
-  grid: Grid,
-  max_seam: Interval,
-) -> Alignment {
+  dump: Dump,
+  aligned: Frozen<Alignment>,
+) -> Frozen<Alignment> {
   claim if succeeds {
-    result.tracks.size == dump.tracks.size and every at, track in dump.tracks {
-      series = SeriesId { lab: viewer.lab(), hub, sensor: track.sensor }
-      is_filled_from(result.tracks[at], track, state, series, grid, max_seam)
+    result.tracks.size == aligned.tracks.size and every at, track in aligned.tracks {
+      series = SeriesId { lab: viewer.lab(), hub: dump.hub, sensor: track.sensor }
+      is_filled_from(result.tracks[at], track, state, series, dump.settings)
     }
   }
 
   claim succeeds or fails Failure { reason: :too_many_samples, .. }
 
-  var tracks = List<Track>(), room = max_samples - dump.tracks.sum(track => track.samples.size)
-  for track in dump.tracks {
-    series = SeriesId { lab: viewer.lab(), hub, sensor: track.sensor }
-    filled = fill_one(state, viewer, series, track, grid, max_seam, room)
+  if not dump.settings.has_seams() { return aligned }
+
+  var tracks = List<Track>(), room = max_samples - aligned.sample_count()
+  for track in aligned.tracks {
+    series = SeriesId { lab: viewer.lab(), hub: dump.hub, sensor: track.sensor }
+    filled = fill_one(state, viewer, series, track, dump.settings, room)
     room -= filled.samples.size - track.samples.size
     tracks.push(filled)
   }
 
-  Alignment { clock: dump.clock, tracks }
+  Frozen.of(Alignment { clock: aligned.clock, tracks })
 }
 
 fn fill_one(
@@ -74,17 +74,16 @@ fn fill_one(
   viewer: Viewer,
   series: SeriesId,
   track: Track,
-  grid: Grid,
-  max_seam: Interval,
+  hub: Hub,
   room: Size,
 ) -> Track {
-  claim if succeeds { is_filled_from(result, track, state, series, grid, max_seam) }
+  claim if succeeds { is_filled_from(result, track, state, series, hub) }
   claim succeeds or fails Failure { reason: :too_many_samples, .. }
 
   end = Sample { time: track.span.first, value: track.first_value }
   start = start_of_seam(state, viewer, series, end.time) else return track
-  if end.time - start.time > max_seam or not grid.allows_gap(start, end) { return track }
-  inside = holes.on_grid(start.time + 1, end.time - 1, grid.period) else return track
+  if not hub.allows_seam(start, end) { return track }
+  inside = holes.on_grid(start.time + 1, end.time - 1, hub.grid.period) else return track
 
   // A re-upload's seam may cross samples, which aren't its to change. No version ends inside the
   // seam, so any that reaches into it reaches its end.
@@ -93,8 +92,8 @@ fn fill_one(
     Cover { version: number, span: version.span, seam: version.seam }
   })
 
-  unfilled = holes.find(state, viewer, series, crossed, inside, grid.period, room)
-  track.with_seam(samples_in(unfilled, start, end, grid.period, room))
+  unfilled = holes.find(state, viewer, series, crossed, inside, hub.grid.period, room)
+  track.with_seam(samples_in(unfilled, start, end, hub.grid.period, room))
 }
 
 // Returns the closest last reading before this time, and of a tie, the latest version's. It's none

@@ -1,6 +1,7 @@
 // Drawn uploads, against a plain version of the rules that keeps a whole copy of each series.
-import ./one_series { add_samples, all_time, lab_viewer, read_version, samples_at, series }
-import ./state { Hub }
+import ./one_series {
+  add_dump, add_samples, all_time, every_microsecond, read_version, samples_at, series,
+}
 
 type Tick = Int where 0 <= it < 24
 type Length = Int where 1 <= it <= 24
@@ -76,21 +77,20 @@ fn Upload.paint(self, edit values: List<F64?>, earlier: [Upload], period: Int) -
   count
 }
 
-// Aligns and saves the upload as the worker does. Returns its track and its version's number.
-fn Upload.save(self, edit state: State, viewer: Viewer, period: Interval) -> (Track, Int) {
-  grid = Grid { period, max_gap: @max_gap.map(gap => gap) }
-  var dump = alignment.align(@text(), Hub { grid, tolerance: 0 })
-  if @max_seam is some(limit) { dump = fill(state, viewer, "h", dump, grid, limit) }
-  (track, has_setting) = (dump.tracks[0], @max_seam is not none)
-  (track, history.add_version(edit state, viewer, "h", track, "dump", Moment.epoch(), has_setting))
+// Returns the upload's track and its version's number.
+fn Upload.add_to(self, edit state: State, period: Interval = 1) -> (Track, Int) {
+  grid = resample.Grid { period, max_gap: @max_gap.map(gap => gap) }
+  hub = Hub { grid, tolerance: 0, max_seam: @max_seam.map(length => length) }
+  (result, :aligned(saved)) = add_dump(edit state, @text(), hub) else panic("the lab has room")
+  (result.tracks[0], saved.versions[0].version)
 }
 
 test "it matches a plain version of the rules" (uploads: [Upload; 12]) {
-  (viewer, period) = (lab_viewer(), each(1, 3))
+  period = each(1, 3)
   var state = State(), copies = Map<Bool, List<F64?>>()
   for at, upload in uploads {
     edit values = copies.get_or_insert(upload.sensor, List<F64?>.filled(24, none))
-    (track, number) = upload.save(edit state, viewer, period)
+    (track, number) = upload.add_to(edit state, period)
     expect track.samples.size == upload.paint(edit values, uploads[..at], period)
 
     found = read_version(state, number, sensor: track.sensor)
@@ -104,10 +104,9 @@ test "it matches a plain version of the rules" (uploads: [Upload; 12]) {
 test "outside its span, a dump keeps every sample and only adds close, modest ones" (
   uploads: [Upload; 12],
 ) {
-  viewer = lab_viewer()
   var state = State()
   for at, upload in uploads {
-    (track, number) = upload.save(edit state, viewer, 1)
+    (track, number) = upload.add_to(edit state)
     after =
       read_version(state, number, sensor: track.sensor).filter(it => not track.span.has(it.time))
     before = if number > 1 { read_version(state, number - 1, sensor: track.sensor) } else { [] }
@@ -126,7 +125,6 @@ test "once a dump has been overlapped, its values make no difference to any new 
   faulty: Upload,
   after: [Upload; 8],
 ) {
-  viewer = lab_viewer()
   other_values = Upload {
     ..faulty,
     first: Reading { ..faulty.first, value: ~faulty.first.value },
@@ -135,9 +133,9 @@ test "once a dump has been overlapped, its values make no difference to any new 
 
   made = [faulty, other_values].map(sent => {
     var state = State()
-    for upload in before { _ = upload.save(edit state, viewer, 1) }
-    _ = sent.save(edit state, viewer, 1)
-    after.map(upload => upload.save(edit state, viewer, 1).0.samples)
+    for upload in before { _ = upload.add_to(edit state) }
+    _ = sent.add_to(edit state)
+    after.map(upload => upload.add_to(edit state).0.samples)
   })
 
   if after.find_where(it => it.overlaps(faulty)) is some(repair) {
@@ -168,23 +166,15 @@ test "a seam in a long history reads only the versions that are near it" {
 }
 
 test "all of a dump's seams and its own samples share one limit" {
-  (viewer, grid) = (lab_viewer(), Grid { period: 1 })
+  hub = Hub { ..every_microsecond, max_seam: 1_000_000 }
   var state = State()
-  ends = "sync,0,0\nsync,1,1\nreading,0,a,1\nreading,0,b,1\n"
-  for track in alignment.align(ends, Hub { grid, tolerance: 0 }).tracks {
-    _ = history.add_version(edit state, viewer, "h", track, "dump", Moment.epoch(), true)
-  }
+  _ = add_dump(edit state, "sync,0,0\nsync,1,1\nreading,0,a,1\nreading,0,b,1\n", hub)
 
   last = each(1_000_000, 1_000_001)
   contents = "sync,0,0\nsync,1,1\nreading,1000000,a,1\nreading,500000,b,1\nreading,{last},b,1\n"
-  dump = alignment.align(contents, Hub { grid, tolerance: 0 })
   if last == 1_000_000 {
-    filled = fill(state, viewer, "h", dump, grid, 1_000_000)
-    expect filled.tracks.sum(track => track.samples.size) == 2_000_000
+    expect add_dump(edit state, contents, hub).0.sample_count() == 2_000_000
   } else {
-    expect fill(state, viewer, "h", dump, grid, 1_000_000) fails Failure {
-      reason: :too_many_samples,
-      ..,
-    }
+    expect add_dump(edit state, contents, hub) fails Failure { reason: :too_many_samples, .. }
   }
 }

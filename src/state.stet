@@ -46,6 +46,14 @@ pub data Hub {
   max_seam: Interval? = none,
 }
 
+// A seam is only filled if the dumps at both of its ends arrived while this was true.
+pub fn Hub.has_seams(self) -> Bool { @max_seam is not none }
+
+// Whether two readings are close enough to fill the seam between them.
+pub fn Hub.allows_seam(self, start: Sample, end: Sample) -> Bool {
+  @max_seam is some(limit) and end.time - start.time <= limit and @grid.allows_gap(start, end)
+}
+
 pub data NewVersion { sensor: Text, version: Int, samples: Int }
 pub NewVersion is Json
 

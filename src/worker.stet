@@ -83,40 +83,38 @@ fn oldest_waiting(state: State, lab: Str) -> Text? {
 pub fn run(workers: Int) {
   options = jobs.Options {
     max_concurrent: workers,
-    // A job that was given up would strand the rest of its lab's dumps, so `align` gives up
+    // A job that was given up would strand the rest of its lab's dumps, so `process` gives up
     // instead.
     give_up: :not_ever,
     try_timeout: 5m,
     limits: tasks.Limits { cpu: :total(1m) },
   }
 
-  Alignments {}.run(database, :exact, align, save, options)
+  Alignments {}.run(database, :exact, process, save, options)
 }
 
-fn align(job: jobs.Job<DumpId>) -> Outcome {
+fn process(job: jobs.Job<DumpId>) -> Outcome {
   if job.earlier_tries >= max_tries { return :failed(Failure { reason: :server_fault }) }
 
   (viewer, id) = (access.viewer_for_worker(job.value.lab), job.value.id)
-  (dump, contents) = store.read_state(database.state(), state => {
-    (find(state, viewer, id), Frozen.of(inbox.contents_of(state, viewer, id)))
-  })
-
-  aligned = cores.compute(() => Frozen.of(alignment.align(contents, dump.settings))) catch failure {
-    return :failed(failure)
-  }
-
-  var result = aligned else fail error.unavailable("the alignment was cut short")
-  if dump.settings.max_seam is some(limit) {
-    // Only this job adds to the lab's series, so they'll be the same when its result is saved.
-    result = store.read_state(database.state(), state => {
-      Frozen.of(seams.fill(state, viewer, dump.hub, result, dump.settings.grid, limit))
-    }) catch Failure(failure) {
-      return :failed(failure)
-    }
-  }
-
+  (dump, contents) = load(viewer, id)
+  result = align(viewer, dump, contents) catch Failure(failure) { return :failed(failure) }
   if dump.file is none { keep_file(viewer, id, contents) }
   :aligned(result)
+}
+
+fn load(viewer: Viewer, id: Str) -> (Dump, Frozen<List<u8>>) {
+  store.read_state(database.state(), state => {
+    (find(state, viewer, id), Frozen.of(inbox.contents_of(state, viewer, id)))
+  })
+}
+
+fn align(viewer: Viewer, dump: Dump, contents: Frozen<List<u8>>) -> Frozen<Alignment> {
+  computed = cores.compute(() => Frozen.of(alignment.align(contents, dump.settings)))
+  aligned = computed else fail error.unavailable("the alignment was cut short")
+
+  // Only this job adds to the lab's series, so they'll be the same when its result is saved.
+  store.read_state(database.state(), state => seams.fill(state, viewer, dump, aligned))
 }
 
 fn keep_file(viewer: Viewer, id: Str, contents: [u8]) {
@@ -164,7 +162,8 @@ fn save(edit state: State, edit tx: Tx, job: DumpId, outcome: Outcome) {
   }
 }
 
-fn add_versions(
+// Adds a version for each of the dump's sensors, unless the lab has no room for their samples.
+pub fn add_versions(
   edit state: State,
   viewer: Viewer,
   id: Str,
@@ -173,17 +172,16 @@ fn add_versions(
   now: Moment,
 ) -> Status {
   var usage = state.usage_of(viewer.lab())
-  usage.samples += result.tracks.sum(track => track.samples.size)
+  usage.samples += result.sample_count()
   if usage.samples > max_samples_per_lab { return :failed(Failure { reason: :over_quota }) }
   state.usage.put(viewer.lab(), usage)
 
-  may_start_seam = dump.settings.max_seam is not none
   var versions = List<NewVersion>()
   for track in result.tracks {
     invariant stored.only_adds_versions(old state, state)
     invariant if stored.is_sound(old state) { stored.is_sound(state) }
 
-    version = history.add_version(edit state, viewer, dump.hub, track, id, now, may_start_seam)
+    version = history.add_version(edit state, viewer, id, dump, track, now)
     versions.push(NewVersion { sensor: track.sensor, version, samples: track.samples.size })
   }
 

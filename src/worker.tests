@@ -1,11 +1,9 @@
 import io
 import server/scenarios { read_file_bytes }
-import ./one_series { lab_viewer }
+import ./one_series { add_dump, every_microsecond, lab_viewer }
 import ./scenes { start_lab_with_hub, with_server }
-import ./resample { Grid }
 import ./state { Hub }
-
-const settings = Hub { grid: Grid { period: 1 }, tolerance: 0 }
+import ./texts { dump_with }
 
 fn count_attachments_with(contents: Str) -> Int {
   io.list_names("data/blobs").count(name => {
@@ -49,32 +47,16 @@ test "a dump whose pulse misses names it, writes no version and isn't kept" with
 test "a lab can't go past its quota of samples" {
   var state = State()
   state.usage.put("lab", Usage { samples: max_samples_per_lab - 1 })
-  contents = "sync,0,0\nsync,1,1\nreading,0,a,1\n"
-  result = alignment.align(contents, settings)
-  (viewer, now) = (lab_viewer(), Moment.epoch())
-  dump = Dump { hub: "h", settings, received_at: now, size: contents.size }
-  expect add_versions(edit state, viewer, "1", dump, result, now) is :aligned(_)
-  expect add_versions(edit state, viewer, "2", dump, result, now)
-    == :failed(Failure { reason: :over_quota })
+  statuses = [0, 0].map(time => add_dump(edit state, dump_with([(time, 1)]), every_microsecond).1)
+  expect statuses[0] is :aligned(_)
+  expect statuses[1] == :failed(Failure { reason: :over_quota })
 }
 
 test "a seam's samples count toward the lab's quota" {
   var state = State()
   state.usage.put("lab", Usage { samples: max_samples_per_lab - 4 })
-  (viewer, now, grid) = (lab_viewer(), Moment.epoch(), resample.Grid { period: 1 })
-  dump = Dump { hub: "h", settings: Hub { ..settings, max_seam: 9 }, received_at: now, size: 0 }
-  statuses = [0, 4, 3].map(time => {
-    own = alignment.align("sync,0,0\nsync,1,1\nreading,{time},a,1\n", settings)
-    add_versions(
-      edit state,
-      viewer,
-      "{time}",
-      dump,
-      seams.fill(state, viewer, "h", own, grid, 9),
-      now,
-    )
-  })
-
+  hub = Hub { ..every_microsecond, max_seam: 9 }
+  statuses = [0, 4, 3].map(time => add_dump(edit state, dump_with([(time, 1)]), hub).1)
   expect statuses[1] == :failed(Failure { reason: :over_quota })
   expect statuses[2] is :aligned(_) and state.usage_of("lab").samples == max_samples_per_lab
 }
@@ -83,7 +65,7 @@ test "a waiting dump counts toward the quota of bytes, and a failed one is let g
   var state = State(), tx = saved_state.fake_tx("", Moment.epoch())
   state.usage.put("lab", Usage { raw_bytes: max_raw_bytes_per_lab - 100_000 })
   viewer = lab_viewer()
-  dump = Dump { hub: "h", settings, received_at: Moment.epoch(), size: 100_000 }
+  dump = Dump { hub: "h", settings: every_microsecond, received_at: Moment.epoch(), size: 100_000 }
   contents = List.filled_by(100_000, i => u8(i % 251))
 
   id = enqueue(edit state, edit tx, viewer, dump, contents)
