@@ -38,7 +38,7 @@ pub fn add_version(
   }
 
   // A later seam can start at the track's last reading, or else not at this version at all.
-  claim if dump.settings.has_seams() {
+  claim if dump.settings.max_seam is not none {
     stored.end_of(state.versions, series_id, result)
       == Sample { time: track.span.last, value: track.last_value }
   } else {
@@ -73,19 +73,4 @@ pub fn add_version(
   }
 
   number
-}
-
-// Returns a version that's known to exist.
-pub fn version_of(state: State, viewer: Viewer, series: SeriesId, number: Int) -> Version {
-  claim if number > 0 {
-    identical(
-      cover_of(state.versions, series, number),
-      some(Cover { version: number, span: result.span, seam: result.seam }),
-    )
-  }
-
-  claim stored.end_of(state.versions, series, number)
-    == result.last_value.map(value => Sample { time: result.span.last, value })
-
-  viewer.open(state.versions.get((series, number)) else panic("a version is never removed"))
 }

@@ -4,7 +4,7 @@ import ./failures { Failure }
 import ./layers { is_in_piece }
 import ./layout { Layout }
 import ./resample { Interval }
-import ./samples { Cover, Holes, Sample, Span, is_in_any, max_time, strictly_increase }
+import ./samples { Cover, Holes, Sample, Span, is_in_any, strictly_increase }
 import ./state { SeriesId, State }
 import ./stored { has_sample }
 import ./version_reader
@@ -74,7 +74,7 @@ pub fn find(
       }
     }
 
-    found = layers.first_in_piece(state.blocks, viewer, series, piece, max_time + 1)
+    found = layers.all_in_piece(state.blocks, viewer, series, piece)
     next = add_between(edit holes, next, found, period)
     if holes.size > room { fail Failure { reason: :too_many_samples } }
   }

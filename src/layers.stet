@@ -3,7 +3,7 @@
 import ./access { Viewer }
 import ./blocks { first_in_span, has_or_is_full }
 import ./layout { Piece }
-import ./samples { Sample, includes, strictly_increase }
+import ./samples { Sample, includes, max_time, strictly_increase }
 import ./state { SeriesId }
 import ./stored { Blocks, has_one_at, is_from }
 
@@ -34,6 +34,25 @@ spec fn is_in_layers(
 ) -> Bool {
   source = source_among(blocks, series, piece.version, seams, sample.time)
   piece.span.has(sample.time) and is_from(blocks, series, source, sample)
+}
+
+// Returns all of a piece's samples, in order.
+pub fn all_in_piece(
+  blocks: Blocks,
+  viewer: Viewer,
+  series: SeriesId,
+  piece: Piece,
+) -> List<Sample> {
+  claim if stored.blocks_are_in_order(blocks) {
+    strictly_increase(result)
+      and (every sample in result { is_in_piece(blocks, series, piece, sample) })
+      and every sample: Sample {
+        if is_in_piece(blocks, series, piece, sample) { includes(result, sample) }
+      }
+  }
+
+  one_for_every_time = max_time + 1
+  first_in_piece(blocks, viewer, series, piece, limit: one_for_every_time)
 }
 
 // Returns a piece's samples in order, up to `limit` of them.

@@ -2,12 +2,12 @@
 import ./access { Viewer }
 import ./alignment { Alignment, Track, max_samples }
 import ./failures { Failure }
-import ./history
 import ./holes
 import ./resample { Interval }
 import ./samples { Cover, Holes, Sample, Span, Time, includes, is_in_any, strictly_increase }
-import ./state { Dump, Hub, SeriesId, State, scales }
+import ./state { Dump, Hub, SeriesId, State }
 import ./stored { end_of }
+import ./version_search
 
 // Whether a sample is on the grid, strictly between two readings, and between their values.
 spec fn is_between(sample: Sample, start: Sample, end: Sample, period: Interval) -> Bool {
@@ -87,54 +87,25 @@ fn fill_one(
 
   // A re-upload's seam may cross samples, which aren't its to change. No version ends inside the
   // seam, so any that reaches into it reaches its end.
-  crossed = versions_near(state, series, Span { first: end.time, last: end.time }).map(number => {
-    version = history.version_of(state, viewer, series, number)
-    Cover { version: number, span: version.span, seam: version.seam }
-  })
-
+  crossed = version_search.covers_near(state, viewer, series, end.time)
   unfilled = holes.find(state, viewer, series, crossed, inside, hub.grid.period, room)
   track.with_seam(samples_in(unfilled, start, end, hub.grid.period, room))
 }
 
-// Returns the closest last reading before this time, and of a tie, the latest version's. It's none
-// if that dump arrived without `max_seam_us`, or if a later one overlaps it and so may be its
-// repair.
+// Returns the reading that a seam to this time starts at. Only the closest is ever tried.
 fn start_of_seam(state: State, viewer: Viewer, series: SeriesId, time: Time) -> Sample? {
   claim if result is some(start) {
     any number: Int { end_of(state.versions, series, number) == start }
   }
 
-  closest = scales.flat_map(scale => {
-    rows = state.versions.all_by(it => it.end).under((series, scale)).before((series, scale, time))
-    rows.reversed()
-      .limit(1)
-      .keys()
-      .map(key => (history.version_of(state, viewer, series, key.1), key.1))
-  })
+  closest = try version_search.closest_before(state, viewer, series, time)
 
-  (version, number) = try closest.max_by(found => (found.0.span.last, found.1))
-  value = try version.last_value
-  if is_overlapped(state, viewer, series, number, version.span) { return none }
-  Sample { time: version.span.last, value }
-}
+  // A dump that arrived without `max_seam_us` has no last value.
+  value = try closest.version.last_value
 
-// Whether a later version's span shares any time with this one's.
-fn is_overlapped(state: State, viewer: Viewer, series: SeriesId, number: Int, span: Span) -> Bool {
-  state.versions.has((series, number + 1)) and versions_near(state, series, span).any(other => {
-    other > number and history.version_of(state, viewer, series, other).span.overlaps(span)
-  })
-}
-
-// Returns the numbers of the versions that may reach into this span, in order. Each ends in it, or
-// after it by no more than its scale. Reading all of the series' versions instead would make
-// resending a long history take quadratic time.
-fn versions_near(state: State, series: SeriesId, span: Span) -> List<Int> {
-  numbers = scales.flat_map(scale => {
-    rows = state.versions.all_by(it => it.end).from((series, scale, span.first))
-    rows.through((series, scale, span.last + scale)).keys().map(key => key.1)
-  })
-
-  numbers.sorted()
+  // A later dump that overlaps it may be its repair.
+  if version_search.is_overlapped(state, viewer, series, closest) { return none }
+  Sample { time: closest.version.span.last, value }
 }
 
 // Interpolates across the holes. Fails if that would take more than `room` samples.

@@ -1,7 +1,6 @@
 // Drawn uploads, against a plain version of the rules that keeps a whole copy of each series.
-import ./one_series {
-  add_dump, add_samples, all_time, every_microsecond, read_version, samples_at, series,
-}
+import ./one_series { add_dump, every_microsecond, read_version }
+import ./resample { Grid }
 
 type Tick = Int where 0 <= it < 24
 type Length = Int where 1 <= it <= 24
@@ -79,7 +78,7 @@ fn Upload.paint(self, edit values: List<F64?>, earlier: [Upload], period: Int) -
 
 // Returns the upload's track and its version's number.
 fn Upload.add_to(self, edit state: State, period: Interval = 1) -> (Track, Int) {
-  grid = resample.Grid { period, max_gap: @max_gap.map(gap => gap) }
+  grid = Grid { period, max_gap: @max_gap.map(gap => gap) }
   hub = Hub { grid, tolerance: 0, max_seam: @max_seam.map(length => length) }
   (result, :aligned(saved)) = add_dump(edit state, @text(), hub) else panic("the lab has room")
   (result.tracks[0], saved.versions[0].version)
@@ -141,28 +140,6 @@ test "once a dump has been overlapped, its values make no difference to any new 
   if after.find_where(it => it.overlaps(faulty)) is some(repair) {
     expect made[0][repair..] == made[1][repair..]
   }
-}
-
-test "a version that reaches into a seam is found, however long it is" {
-  last = min((1 << each(2..=53)) + each(-1..=2), samples.max_time)
-  var state = State()
-  if each(false, true) {
-    // Only its own seam reaches back that far.
-    add_samples(edit state, Span { first: last, last }, [], seam: samples_at([0], 0.0))
-  } else {
-    add_samples(edit state, Span { first: 0, last }, [])
-  }
-
-  for time in [1, last / 2, last] {
-    expect versions_near(state, series, Span { first: time, last: time }) == [1]
-  }
-}
-
-test "a seam in a long history reads only the versions that are near it" {
-  var state = State()
-  hourly = List.filled_by(1000, i => Span { first: i * 3600, last: i * 3600 + 3599 })
-  for span in hourly + [all_time] { add_samples(edit state, span, []) }
-  expect versions_near(state, series, Span { first: 3600, last: 3600 }) == [2, 1001]
 }
 
 test "all of a dump's seams and its own samples share one limit" {

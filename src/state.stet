@@ -9,7 +9,7 @@ import server/store
 import ./alignment { ClockReport, Limits }
 import ./failures { Failure }
 import ./resample { Grid, Interval }
-import ./samples { Holes, Sample, Span, Time, Value }
+import ./samples { Cover, Holes, Sample, Span, Time, Value }
 import ./stored
 
 pub type LabName = Text where not it.is_blank() and it.char_count() <= 80
@@ -94,6 +94,10 @@ pub data Version {
   last_value: Value? = none,
 }
 
+pub fn Version.cover(self, number: Int) -> Cover {
+  Cover { version: number, span: @span, seam: @seam }
+}
+
 pub Version is store.Row {
   version = 2
 
@@ -116,10 +120,12 @@ data VersionV1 {
 
 pub VersionV1 is store.Row
 
-// Powers of 16. A version's scale is the first that's as long as all that it covers.
+// Powers of 16. A version's scale is the first that's as long as all that it covers, so it reaches
+// back no further than that from its last reading.
 pub const scales = List.filled_by(14, i => 16 << (4 * i))
 
-// by series, scale and the time of the last reading
+// By series, scale and the time of the last reading. With this, version_search.stet finds the
+// versions near a seam without reading the rest.
 pub data VersionIndexes { end: store.Index<(SeriesId, Int, Int)> }
 
 pub VersionIndexes is store.Indexes<(SeriesId, Int), Private<Version>> {

@@ -158,8 +158,7 @@ fn covers_through(
     }
 
     saved = row.value()
-    version = viewer.open(saved)
-    covers.push(Cover { version: covers.size + 1, span: version.span, seam: version.seam })
+    covers.push(viewer.open(saved).cover(covers.size + 1))
   }
 
   covers
