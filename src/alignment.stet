@@ -115,9 +115,7 @@ spec fn is_aligned_by(
   tolerance: Time,
 ) -> Bool {
   sensors = dump.readings.entry_list()
-  (every pulse in dump.pulses {
-    -tolerance <= correction.at(pulse.hub_time) - pulse.reference_time <= tolerance
-  })
+  (every pulse in dump.pulses { pulse.is_within(tolerance, correction.at(pulse.hub_time)) })
     and tracks.size == sensors.size
     and every at, track in tracks {
       track.sensor == sensors[at].key and is_made_from(track, sensors[at].value, correction, grid)

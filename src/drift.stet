@@ -62,8 +62,7 @@ pub spec fn Line.at(self, hub_time: Int) -> Int {
 
 pub proof fn fitting_is_rounding(line: Line, pulse: Pulse, tolerance: Time) {
   require line.run > 0
-  claim line.fits(pulse, tolerance)
-    == (-tolerance <= line.at(pulse.hub_time) - pulse.reference_time <= tolerance)
+  claim line.fits(pulse, tolerance) == pulse.is_within(tolerance, line.at(pulse.hub_time))
 }
 
 pub proof fn passes_through(line: Line, hub_time: Int, time: Int) {
@@ -140,9 +139,7 @@ fn Correction.worst_error(self, pulses: [Pulse]) -> i128 {
 pub fn fit(pulses: [Pulse], tolerance: Time, skipped: Size = 0) -> Correction {
   proved require pulses.size >= 2 and are_in_order(pulses)
   claim if succeeds {
-    every pulse in pulses {
-      -tolerance <= result.apply(pulse.hub_time) - pulse.reference_time <= tolerance
-    }
+    every pulse in pulses { pulse.is_within(tolerance, result.apply(pulse.hub_time)) }
   }
 
   claim if succeeds and advance(pulses) { result.line().rise > 0 }

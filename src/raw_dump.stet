@@ -10,6 +10,11 @@ const max_sensors = 1000
 pub data Pulse { line: Int, hub_time: Time, reference_time: Time }
 pub data Reading { line: Int, time: Time, value: Value }
 
+// Whether the pulse is within the tolerance, once it has been corrected to this time.
+pub spec fn Pulse.is_within(self, tolerance: Time, corrected: Int) -> Bool {
+  -tolerance <= corrected - @reference_time <= tolerance
+}
+
 pub spec fn are_in_order(pulses: [Pulse]) -> Bool {
   every i in 0..pulses.size {
     every j in i + 1..pulses.size { pulses[i].hub_time < pulses[j].hub_time }

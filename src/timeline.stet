@@ -143,9 +143,7 @@ spec fn Leg.is_fitted_to(self, pulses: [Pulse], tolerance: Time) -> Bool {
     and @start == pulses[first].hub_time
     and @bridge_start == pulses[last - 1].hub_time
     and every at in first..=last {
-      -tolerance
-        <= @correction.line().at(pulses[at].hub_time) - pulses[at].reference_time
-        <= tolerance
+      pulses[at].is_within(tolerance, @correction.line().at(pulses[at].hub_time))
     }
 }
 
@@ -175,9 +173,7 @@ spec fn is_first_miss(
 pub fn fit(pulses: [Pulse], tolerance: Time, length: Interval?) -> Timeline {
   proved require are_in_order(pulses)
   claim if succeeds {
-    every pulse in pulses {
-      -tolerance <= result.at(pulse.hub_time) - pulse.reference_time <= tolerance
-    }
+    every pulse in pulses { pulse.is_within(tolerance, result.at(pulse.hub_time)) }
   }
 
   claim if succeeds {

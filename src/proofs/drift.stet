@@ -297,7 +297,7 @@ proof fn worst_conflict(pulses: [Pulse], best: Fit, tolerance: Time) {
 
   prove every pulse in pulses {
     if best.correction.line().fits(pulse, tolerance) {
-      -tolerance <= best.correction.line().at(pulse.hub_time) - pulse.reference_time <= tolerance
+      pulse.is_within(tolerance, best.correction.line().at(pulse.hub_time))
     }
   } by {
     fitting_is_rounding(best.correction.line(), pulse, tolerance)

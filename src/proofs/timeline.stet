@@ -83,12 +83,10 @@ proof fn keeps_pulses_close(
     leg.segment == parts[at] and leg.is_fitted_to(pulses, tolerance)
   }
 
-  claim every pulse in pulses {
-    -tolerance <= timeline.at(pulse.hub_time) - pulse.reference_time <= tolerance
-  }
+  claim every pulse in pulses { pulse.is_within(tolerance, timeline.at(pulse.hub_time)) }
 
   prove every i in 0..pulses.size {
-    -tolerance <= timeline.at(pulses[i].hub_time) - pulses[i].reference_time <= tolerance
+    pulses[i].is_within(tolerance, timeline.at(pulses[i].hub_time))
   } by {
     // A shared pulse belongs to the later of its segments.
     at = parts.find_last_where(segment => segment.first <= i) else 0
