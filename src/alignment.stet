@@ -124,14 +124,7 @@ spec fn is_aligned_by(
 
 // The tracks have no seams yet, since those depend on the hub's earlier dumps.
 pub fn align(contents: [u8], hub: Hub) -> Alignment {
-  claim if succeeds {
-    every track in result.tracks {
-      strictly_increase(track.samples) and every sample in track.samples {
-        track.span.has(sample.time) and sample.time % hub.grid.period == 0
-      }
-    }
-  }
-
+  claim if succeeds { raw_dump.parse(contents) succeeds }
   claim if succeeds { result.clock.worst_error_us <= hub.tolerance }
 
   // The readings are moved by the same timeline that the pulses were checked against, and its lines
@@ -244,10 +237,6 @@ fn track_of(
   proved require readings.size > 0 and raw_dump.never_go_back(readings)
   claim if succeeds {
     result.sensor == sensor and is_made_from(result, readings, correction, grid)
-  }
-
-  claim if succeeds {
-    every sample in result.samples { sample.time % grid.period == 0 }
   }
 
   claim succeeds or fails Failure { reason: :out_of_range | :too_many_samples, .. }

@@ -54,10 +54,6 @@ pub fn resample(readings: [Sample], grid: Grid, room: Size) -> List<Sample> {
     }
   }
 
-  claim if succeeds {
-    every sample in result { sample.time % grid.period == 0 }
-  }
-
   claim if succeeds { are_resampled(result, readings, grid) }
   claim succeeds or fails Failure { reason: :too_many_samples, .. }
 

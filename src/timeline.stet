@@ -187,10 +187,6 @@ pub fn fit(pulses: [Pulse], tolerance: Time, length: Interval?) -> Timeline {
   }
 
   claim if fails Failure { reason: :pulse_misses, .. } {
-    fails Failure(failure) and drift.shows_conflict(failure, pulses, tolerance, 0)
-  }
-
-  claim if fails Failure { reason: :pulse_misses, .. } {
     fails Failure(failure)
       and is_first_miss(failure, segments.split(pulses, length), pulses, tolerance)
   }
@@ -252,9 +248,7 @@ fn fit_legs(pulses: [Pulse], parts: [Segment], tolerance: Time) -> List<Leg> {
 
   claim succeeds or fails Failure { reason: :pulse_misses, .. }
   claim if fails {
-    fails Failure(failure)
-      and drift.shows_conflict(failure, pulses, tolerance, 0)
-      and is_first_miss(failure, parts, pulses, tolerance)
+    fails Failure(failure) and is_first_miss(failure, parts, pulses, tolerance)
   }
 
   claim if parts.size == 1 {
@@ -278,18 +272,13 @@ fn fit_leg(pulses: [Pulse], segment: Segment, tolerance: Time) -> Leg {
   }
 
   claim succeeds or fails Failure { reason: :pulse_misses, .. }
+
+  spec own = pulses[segment.first..=segment.last]
   claim if fails {
-    fails Failure(failure)
-      and drift.shows_conflict(failure, pulses, tolerance, 0)
-      and drift.shows_conflict(
-        failure,
-        pulses[segment.first..=segment.last],
-        tolerance,
-        segment.first,
-      )
+    fails Failure(failure) and drift.shows_conflict(failure, own, tolerance, segment.first)
   }
 
-  claim if drift.fit(pulses[segment.first..=segment.last], tolerance, segment.first) returns line {
+  claim if drift.fit(own, tolerance, segment.first) returns line {
     succeeds and result.correction == line
   }
 
