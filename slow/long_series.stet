@@ -2,10 +2,7 @@
 // half an hour, so the gate leaves it out. README.md says how to run it.
 import exec
 import json { Json }
-import web
-import ../test/built_server {
-  Lab, check, download, start, start_empty_lab, upload, wait_until_aligned,
-}
+import ../test/built_server { Hub, check, start, start_lab_with_hub }
 
 const dumps = 1_000_000
 const minute = 60_000_000
@@ -19,17 +16,16 @@ data Comparison is Json { differences: List<Difference>, next_from_us: Int? }
 
 fn main() {
   server = start()
-  Lab { api, id: lab } = start_empty_lab("ann")
-  hub = json.object().put("period_us", period).put("tolerance_us", 5).put("max_seam_us", 2 * period)
-  _ = api.request("/labs/{lab}/hubs/h", web.Request { method: "PUT", body: :json(hub.finish()) })
+  hub = Hub { period_us: period, tolerance_us: 5, max_seam_us: 2 * period }
+  lab = start_lab_with_hub("ann", hub)
   for n in 0..dumps {
     pulses = "sync,0,{n * minute}\nsync,{minute},{(n + 1) * minute}\n"
-    id = upload(api, lab, pulses + readings)
-    if (n + 1) % 1000 == 0 { wait_until_aligned(api, lab, id) }
+    id = lab.upload(pulses + readings)
+    if (n + 1) % 1000 == 0 { lab.wait_until_aligned(id) }
   }
 
-  latest =
-    api.get_json<Comparison>("/labs/{lab}/series/h/t/compare?before={dumps - 1}&after={dumps}")
+  path: Url = "/labs/{lab.id}/series/h/t/compare?before={dumps - 1}&after={dumps}"
+  latest = lab.api.get_json<Comparison>(path)
   check(latest.differences.size == 6 and latest.next_from_us is none, "the comparison is wrong")
   for at, value in [1.5, 1.1, 1.3, 1.5, 1.7, 1.9] {
     Difference { time_us, before, after } = latest.differences[at]
@@ -37,9 +33,9 @@ fn main() {
     check(before is none and (after - value).abs() < 1e-12, "a difference has the wrong values")
   }
 
-  sheet = download(api, "/labs/{lab}/series/h/t/versions/{dumps}/sheet")
+  sheet = lab.sheet("t", dumps)
   check(sheet.count("\n") == 6 * dumps, "the sheet has the wrong length")
-  empty = download(api, "/labs/{lab}/series/h/u/versions/{dumps}/sheet")
+  empty = lab.sheet("u", dumps)
   check(empty == "time_us,value\r\n", "the sheet with no samples is wrong")
   _ = exec.stop(server, :term, 10s)
 }

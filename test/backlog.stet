@@ -6,7 +6,7 @@ import exec
 import json { Json }
 import tasks
 import web
-import ./built_server { Lab, check, largest_dump, start, start_lab, upload, wait_until_aligned }
+import ./built_server { Lab, check, largest_dump, start, start_lab_with_hub }
 
 const backlog = 16
 
@@ -33,9 +33,7 @@ fn saves(lab: Lab) -> List<Moment> {
 }
 
 fn send_backlog(lab: Lab, dump: Str) {
-  for id in tasks.map_index(backlog, _ => upload(lab.api, lab.id, dump)) {
-    wait_until_aligned(lab.api, lab.id, id)
-  }
+  for id in tasks.map_index(backlog, _ => lab.upload(dump)) { lab.wait_until_aligned(id) }
 }
 
 // Sends small dumps until the busy lab's are all aligned, and returns when each was sent.
@@ -43,7 +41,7 @@ fn send_small_dumps(quiet: Lab, busy: Lab) -> List<Moment> {
   var sent = List<Moment>()
   while sent.size < 1000 {
     sent.push(Clock.now())
-    wait_until_aligned(quiet.api, quiet.id, upload(quiet.api, quiet.id, small_dump))
+    quiet.align(small_dump)
     series = busy.api.request("/labs/{busy.id}/series", web.Request {}).text()
     if series.contains("\"latest_version\":{backlog}") { break }
     _ = tasks.sleep(50ms)
@@ -54,7 +52,7 @@ fn send_small_dumps(quiet: Lab, busy: Lab) -> List<Moment> {
 
 fn main() {
   server = start()
-  (busy, quiet, dump) = (start_lab("ann"), start_lab("bo"), largest_dump(0))
+  (busy, quiet, dump) = (start_lab_with_hub("ann"), start_lab_with_hub("bo"), largest_dump(0))
   (_, sent) = tasks.all(() => send_backlog(busy, dump), () => send_small_dumps(quiet, busy))
 
   (large_arrivals, large_saves) = (arrivals(busy), saves(busy))

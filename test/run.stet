@@ -1,14 +1,11 @@
 // Runs the largest dump that the limits allow through the built server, on real sockets and files.
 import exec
-import json { Json }
 import unix
 import web
 import ./built_server {
-  Lab, check, client_with, declare_hub, download, epoch, largest_dump, max_samples, start,
-  start_lab, upload, wait_until_aligned,
+  Hub, check, epoch, largest_dump, max_dump_bytes, max_samples, start, start_lab_with_hub,
+  strict_hub,
 }
-
-data Key is Json { key: Text }
 
 fn expected_sheet(first_value: Int) -> Text {
   var sheet = "time_us,value\r\n"
@@ -23,15 +20,13 @@ fn reading_at(step: Int) -> Text {
 
 // The second dump's seam has as many samples as it may, and the repair's seam crosses them all.
 fn check_longest_seam() {
-  Lab { api, id: lab } = start_lab("bo")
-  declare_hub(api, lab, [("max_seam_us", max_samples * 10_000)])
-  for step in [0, max_samples, max_samples - 1] {
-    wait_until_aligned(api, lab, upload(api, lab, reading_at(step)))
-  }
+  lab = start_lab_with_hub("bo")
+  lab.set_hub(Hub { ..strict_hub, max_seam_us: max_samples * 10_000 })
+  for step in [0, max_samples, max_samples - 1] { lab.align(reading_at(step)) }
 
-  versions = download(api, "/labs/{lab}/series/h/s/versions")
+  versions = lab.download("/labs/{lab.id}/series/h/s/versions")
   check(versions.count("\"samples\":{max_samples}") == 1, "the seam wasn't filled just once")
-  rows = download(api, "/labs/{lab}/series/h/s/versions/3/sheet").lines().map(row => copy row)
+  rows = lab.sheet("s", 3).lines().map(row => copy row)
   check(rows.size == max_samples + 2, "the seam's sheet has the wrong length")
   for step, row in rows[1..] {
     (time, value) = row.cut(',')
@@ -42,13 +37,13 @@ fn check_longest_seam() {
 
 // The repair is sent as soon as the largest chunked upload has its 202.
 fn check_repair_of_chunked_upload() {
-  Lab { api, id: lab } = start_lab("cy")
+  lab = start_lab_with_hub("cy")
   faulty = "sync,0,0\nsync,10000,10000\nreading,0,s,9999\n"
   repair = faulty.replace("9999", "20")
-  padded = faulty + "#".repeat((32 << 20) - 100)
+  padded = faulty + "#".repeat(max_dump_bytes - 100)
   for round in 1..=5 {
     request = web.Request { method: "POST", timeout: 5m }
-    reply = api.upload("/labs/{lab}/hubs/h/dumps", request, size: none, (edit at) => {
+    reply = lab.api.upload("/labs/{lab.id}/hubs/h/dumps", request, size: none, (edit at) => {
       if at == padded.size { return none }
       chunk = padded.bytes[at..].first_items(64 << 10)
       at += chunk.size
@@ -56,28 +51,27 @@ fn check_repair_of_chunked_upload() {
     })
 
     check(reply.status() == some(202), "the chunked upload wasn't accepted")
-    wait_until_aligned(api, lab, upload(api, lab, repair))
-    sheet = download(api, "/labs/{lab}/series/h/s/versions/{2 * round}/sheet")
+    lab.align(repair)
+    sheet = lab.sheet("s", 2 * round)
     check(sheet == "time_us,value\r\n0,20\r\n", "the repair was overwritten")
   }
 }
 
 fn main() {
   var server = start()
-  Lab { api, id: lab } = start_lab("ann")
-  key = api.post_json<Key>("/labs/{lab}/keys", `{"label":"attic"}`).key
-  collector = client_with(key)
+  lab = start_lab_with_hub("ann")
+  collector = lab.as_collector()
 
   dumps = [largest_dump(0), largest_dump(1), largest_dump(2)]
-  var ids = dumps[..2].map(dump => upload(collector, lab, dump))
+  var ids = dumps[..2].map(dump => collector.upload(dump))
 
   // The third has a segment for every ten of its 9,999 gaps between pulses.
-  declare_hub(api, lab, [("segment_us", 20_000_000)])
-  ids.push(upload(collector, lab, dumps[2]))
+  lab.set_hub(Hub { ..strict_hub, segment_us: 20_000_000 })
+  ids.push(collector.upload(dumps[2]))
 
   too_large = web.Request { method: "POST", body: :bytes("text/plain", dumps[0] + "#") }
   check(
-    collector.send("/labs/{lab}/hubs/h/dumps", too_large).status() == some(413),
+    collector.api.send("/labs/{lab.id}/hubs/h/dumps", too_large).status() == some(413),
     "no limit on size",
   )
 
@@ -85,16 +79,16 @@ fn main() {
   _ = exec.stop(server, :kill, 0s)
   server = start()
   for at, id in ids {
-    wait_until_aligned(collector, lab, id)
-    sheet = download(api, "/labs/{lab}/series/h/s/versions/{at + 1}/sheet")
+    collector.wait_until_aligned(id)
+    sheet = lab.sheet("s", at + 1)
     check(sheet == expected_sheet(at), "the sheet is wrong")
-    check(download(api, "/labs/{lab}/dumps/{id}/raw") == dumps[at], "the raw dump has changed")
+    check(lab.download("/labs/{lab.id}/dumps/{id}/raw") == dumps[at], "the raw dump has changed")
   }
 
-  report = download(api, "/labs/{lab}/dumps/{ids[2]}")
+  report = lab.download("/labs/{lab.id}/dumps/{ids[2]}")
   check(report.count("first_pulse") == 999, "the segments are wrong")
 
-  comparison = download(api, "/labs/{lab}/series/h/s/compare?before=1&after=2&limit=100000")
+  comparison = lab.download("/labs/{lab.id}/series/h/s/compare?before=1&after=2&limit=100000")
   check(comparison.count("time_us") == 100_000, "the comparison is wrong")
 
   check_longest_seam()
