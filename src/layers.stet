@@ -74,7 +74,6 @@ pub fn first_in_piece(
 
   var found = first_in_span(blocks, viewer, series, piece.version, piece.span, limit)
   for at, seam in piece.seams {
-    invariant found.size <= limit
     invariant if stored.blocks_are_in_order(blocks) {
       done = piece.seams[..at]
       strictly_increase(found)

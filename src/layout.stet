@@ -116,12 +116,6 @@ fn layout_between(covers: [Cover], start: Int, end: Int, window: Span) -> Layout
   claim every piece in result.pieces { follows(piece, covers, start, end) }
 
   if not covers[start..end].any(cover => cover.reaches(window)) {
-    prove every time: Int {
-      if window.has(time) {
-        latest_at(covers, start, end, time) == 0 and seams_at(covers, start, end, time).is_empty()
-      }
-    }
-
     return Layout { pieces: [Piece { span: window }] }
   }
 

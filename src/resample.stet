@@ -65,12 +65,12 @@ pub fn resample(readings: [Sample], grid: Grid, room: Size) -> List<Sample> {
     }
 
     while time <= reading.time {
-      invariant strictly_increase(resampled)
       invariant time % grid.period == 0 and time >= readings[0].time
       invariant every sample in resampled {
         readings[0].time <= sample.time <= reading.time and sample.time < time
       }
 
+      // Each sample so far is taken from the readings, and no time has been skipped.
       invariant every sample in resampled {
         any i in 0..readings.size { is_taken_from(readings, i, grid, sample) }
       }

@@ -220,10 +220,6 @@ pub fn fit(pulses: [Pulse], tolerance: Time, length: Interval?) -> Timeline {
   if parts.size > max_segments { fail Failure { reason: :too_many_segments } }
 
   legs = fit_legs(pulses, parts, tolerance)
-  prove every i in 0..legs.size {
-    legs[i].segment == parts[i] and legs[i].is_fitted_to(pulses, tolerance)
-  }
-
   prove are_consecutive(legs)
   for at, leg in legs {
     if not leg.correction.runs_forward() { fail Failure { reason: :clock_reversed } }

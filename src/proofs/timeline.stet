@@ -85,10 +85,10 @@ proof fn keeps_pulses_close(
 
   claim every pulse in pulses { pulse.is_within(tolerance, timeline.at(pulse.hub_time)) }
 
+  // A shared pulse belongs to the later of its segments.
   prove every i in 0..pulses.size {
     pulses[i].is_within(tolerance, timeline.at(pulses[i].hub_time))
   } by {
-    // A shared pulse belongs to the later of its segments.
     at = parts.find_last_where(segment => segment.first <= i) else 0
     prove line_in(legs, at, pulses[i].hub_time) == legs[at].correction.line()
   }
