@@ -3,7 +3,7 @@ import json { Json }
 import ./drift { Line, MaxDrift }
 import ./failures { Failure }
 import ./raw_dump { RawDump, Reading }
-import ./resample { Grid, Interval }
+import ./resample { Grid }
 import ./samples { Sample, Span, Time, Value, is_in, strictly_increase }
 import ./segments
 import ./state { Hub }

@@ -3,7 +3,7 @@ import error
 import json { Json }
 import ./access { Viewer }
 import ./layout { Layout, ends_per_stretch, stretches_of }
-import ./samples { Sample, Span, Time }
+import ./samples { Sample, Span }
 import ./state { SeriesId, State }
 import ./version_reader
 

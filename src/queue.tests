@@ -2,7 +2,7 @@
 import io
 import tasks
 import server/scenarios {
-  Reply, kill, move_clock, power_loss, write_file, remove_file, set_disk_fault, start, wait,
+  Reply, move_clock, power_loss, write_file, remove_file, set_disk_fault, start, wait,
 }
 import ./main
 import ./scenes { TestHub, TestLab, every_ten, sign_up, start_lab_with_hub, with_server }

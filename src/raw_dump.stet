@@ -3,7 +3,7 @@
 //     sync,HUB_TIME,REFERENCE_TIME
 //     reading,HUB_TIME,SENSOR,VALUE
 import ./failures { Failure, Reason }
-import ./samples { Name, Time, Value }
+import ./samples { Time, Value }
 
 const max_sensors = 1000
 

@@ -4,7 +4,7 @@ import ./alignment { Alignment, Track, max_samples }
 import ./failures { Failure }
 import ./holes
 import ./resample { Interval }
-import ./samples { Cover, Holes, Sample, Span, Time, includes, is_in_any, strictly_increase }
+import ./samples { Holes, Sample, Time, includes, is_in_any, strictly_increase }
 import ./state { Dump, Hub, SeriesId, State }
 import ./stored { end_of }
 import ./version_search

@@ -1,7 +1,7 @@
 import io
 import server/scenarios { read_file_bytes }
 import ./one_series { add_dump, every_microsecond, lab_viewer }
-import ./scenes { start_lab_with_hub, with_server }
+import ./scenes { TestHub, start_lab_with_hub, with_server }
 import ./state { Hub }
 import ./texts { dump_with }
 
@@ -38,7 +38,7 @@ test "a dump whose pulse misses names it, writes no version and isn't kept" with
     expect lab.manager.get("{lab.path}/dumps/{failed.text_at("id")}/raw").status() == 404
     expect count_attachments_with(contents) == 0
 
-    _ = lab.declare_hub("h", `{"period_us":10,"tolerance_us":5}`)
+    lab.set_hub(TestHub { period_us: 10, tolerance_us: 5 })
     expect lab.align(contents).int_at("versions.0.version") == 1
     expect count_attachments_with(contents) == 1
   })
